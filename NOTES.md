@@ -1,0 +1,39 @@
+# Notes
+
+## Open questions
+The brief doesn't settle these. Each says what the board does today.
+
+- **Does looking at a post count as reading it?** No. The brief has members mark what they've read, so nothing is marked by scrolling. Your own post starts out read.
+- **Where does a reply go if the post that it answers has just been split away?** It stays in the topic that it was written to, with a link to the post that it answers.
+- **Does a removed post count as unread?** Yes, until you mark it. It leaves a placeholder, which is numbered, counted and moved like any other post.
+- **May visitors read the board?** No. Anyone may join, but reading takes an account.
+
+## Rules that always hold
+
+### Who may do what
+- A **visitor** sees nothing but the forms to join and sign in.
+- A **member** reads every topic, starts topics, replies, marks posts as read or unread, and edits or removes their own posts.
+- A **moderator** also splits, merges and renames topics, moves posts between them, and removes anyone's post. They see members' email addresses, and invite and disable members.
+- An **admin** also gives out roles.
+
+### Reading
+- Moving a post never changes whether anyone has read it.
+- Every unread count equals the unread posts that are now in that topic.
+- The jump to your first unread post leads to the earliest one, however scattered your reading is.
+- Only you can change what you've read, and nobody else can find it out, not even an admin.
+- Marking some posts leaves every other post as it was.
+
+### Posts
+- Every post is in exactly one topic, and its link always leads to it.
+- A topic's posts are numbered from 1, with no gaps, in the order that they were written.
+- Nobody writes in someone else's name, and a post keeps its author and its date.
+- Only its author can change a post's words. A moderator can only remove them.
+
+### Rearranging
+- Only a moderator moves posts, or renames or merges a topic.
+- No topic is ever left empty.
+- A reply written to a topic that has been merged away lands in the combined topic, however many merges have followed.
+- The history of rearrangements is never rewritten.
+
+## Other rules that you'd notice
+- "By date" means the order in which the server saved the posts. So two posts from the same instant, or a clock that's put back, can't shuffle a conversation.
