@@ -1,0 +1,5 @@
+.two-lines { display: grid; gap: .125rem; justify-items: start; padding-block: .375rem }
+.topic-title { font: 600 1.0625rem/1.3 var(--font-heading); color: inherit; text-decoration: none; overflow-wrap: anywhere }
+.starter { font-weight: 400; overflow-wrap: anywhere }
+.latest { display: flex; align-items: center; gap: .625rem; color: inherit; text-decoration: none }
+.latest-author { max-width: 11rem; overflow: hidden; text-overflow: ellipsis }

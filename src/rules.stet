@@ -1,0 +1,33 @@
+// The rules that every change has to follow, whichever mutation, job or sign-up made it. If one is
+// broken, nothing is saved. state.tests breaks each of them on purpose.
+part of state
+
+fn check_names(before: State, after: State, edit tx: saved_state.Tx) {
+  only_own = after.names.all_changes(before.names, (member_id, _, _) => member_id == tx.user_id)
+  tx.guard_rule("only staff can set someone else's name", only_own or tx.role >= Role.staff.rank())
+}
+
+fn check_writing(before: State, after: State, edit tx: saved_state.Tx) {
+  in_own_name =
+    after.posts.all_new_values(before.posts, post => post.author_id, id => id == tx.user_id)
+  tx.guard_rule("nobody writes in someone else's name", in_own_name)
+
+  posts_last = after.posts.all_changes(before.posts, (_, old_post, new_post) => {
+    was = old_post else return true
+    new_post is some(post) and post.author_id == was.author_id and post.written == was.written
+  })
+
+  tx.guard_rule("a post keeps its link, its author and its date", posts_last)
+}
+
+fn check_topics(before: State, after: State, edit checks: saved_state.Checks) {
+  has_topic =
+    after.posts.all_new_values(before.posts, post => post.topic, id => after.topics.has(id))
+  checks.guard_rule("every post is in a topic", has_topic)
+
+  has_posts = after.topics.all_changes(before.topics, (id, _, topic) => {
+    (topic is not none) == (after.post_count(id) > 0)
+  })
+
+  checks.guard_rule("a topic begins with a post, and goes only once it has none", has_posts)
+}

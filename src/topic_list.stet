@@ -1,0 +1,60 @@
+// The list of topics, which a member can search, sort and page through.
+import fields
+import text_search
+import extra/data_table { Query, ServerPage }
+import server/backend { User }
+import ../share/ids { PostId, TopicId }
+import ./account
+import ./state { State }
+
+pub data ListedTopic {
+  id: TopicId,
+  title: Text,
+  starter: Text,
+  post_count: Int,
+  latest_post: PostId,
+  latest_author: Text,
+  latest_time: Moment,
+}
+
+pub ListedTopic is fields.Fields
+
+export query list(_user: User, db: State, query: Query) -> ServerPage<ListedTopic> {
+  var found = with_words_in_title(db, query.search_words())
+  order = query.order("-latest_time")
+  found = in_order(db, found, order.field)
+  if order.is_descending { found.reverse() }
+  page = query.page_of(found)
+  ServerPage { rows: page.rows.map(id => listed(db, id)), total: page.total, query: page.query }
+}
+
+fn with_words_in_title(db: State, words: [Text]) -> List<TopicId> {
+  db.topics.all()
+    .keys()
+    .filter(id => words.all(word => text_search.contains(db.topic(id).title, word)))
+}
+
+// Topics that tie go by their latest posts, so that no topic is on two pages.
+fn in_order(db: State, ids: [TopicId], field: Str) -> List<TopicId> {
+  keyed = ids.map(id => {
+    title = if field == "title" { text_search.fold(db.topic(id).title) } else { "" }
+    count = if field == "post_count" { db.post_count(id) } else { 0 }
+    (title, count, db.latest_post(id), id)
+  })
+
+  keyed.sorted().map(key => key.3)
+}
+
+fn listed(db: State, id: TopicId) -> ListedTopic {
+  latest_post = db.latest_post(id)
+  latest = db.post(latest_post)
+  ListedTopic {
+    id,
+    title: db.topic(id).title,
+    starter: account.name_of(db, db.post(db.first_post(id)).author_id),
+    post_count: db.post_count(id),
+    latest_post,
+    latest_author: account.name_of(db, latest.author_id),
+    latest_time: latest.written,
+  }
+}

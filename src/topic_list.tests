@@ -1,0 +1,59 @@
+import test_tabs { BrowserTab, css, open_tab }
+import server/scenarios { anonymous }
+import ./account { join_by_form, joined }
+import ./main { play }
+import ./topics
+
+with scenarios
+
+fn titles(tab: BrowserTab) -> List<Text> { tab.texts(css(".topic-title")) }
+
+test "a newcomer joins an empty board and starts its first topic" with test_tabs {
+  play(() => {
+    tab = open_tab("/")
+    join_by_form(tab, "ann")
+    expect tab.is_visible("There are no topics yet. Start the first one!")
+    tab.click("New topic")
+    tab.type("Title", " ")
+    tab.type("First post", "When do you sow them?")
+    tab.click("Start topic")
+    expect tab.is_visible("Enter a title of up to 120 characters.")
+    tab.type("Title", "Beans")
+    tab.click("Start topic")
+    tab.click("Topics")
+    expect titles(tab) == ["Beans"] and tab.is_visible("Started by ann")
+  })
+}
+
+test "the list has the latest topic first, and can be sorted and searched" with test_tabs {
+  play(() => {
+    ann = joined("ann")
+    for title in ["Slugs", "broad beans", "Runner Beans"] {
+      _ = ann.send(Server.topics.start(title, "Hi"))
+    }
+
+    tab = ann.open_tab("/")
+    expect titles(tab) == ["Runner Beans", "broad beans", "Slugs"]
+    tab.click("Topic")
+    expect titles(tab) == ["broad beans", "Runner Beans", "Slugs"]
+    tab.type("Find a topic", "BEAN")
+    scenarios.wait(1s)
+    expect titles(tab) == ["broad beans", "Runner Beans"]
+  })
+}
+
+test "the second page starts where the first one ends" {
+  play(() => {
+    ann = joined("ann")
+    for title in ["A", "B", "C"] { _ = ann.send(Server.topics.start(title, "Hi")) }
+    second = ann.send(Server.topic_list.list(Query { page: 2, page_size: 2 }))
+    expect second.total == 3 and second.rows.map(row => row.title) == ["A"]
+  })
+}
+
+test "a visitor can't see the list or start a topic" {
+  play(() => {
+    expect anonymous().send(Server.topic_list.list(Query {})) fails e and e.kind is :signed_out
+    expect anonymous().send(Server.topics.start("Beans", "Hi")) fails e and e.kind is :signed_out
+  })
+}
