@@ -4,7 +4,10 @@ part of state
 
 fn check_names(before: State, after: State, edit tx: saved_state.Tx) {
   only_own = after.names.all_changes(before.names, (member_id, _, _) => member_id == tx.user_id)
-  tx.guard_rule("only staff can set someone else's name", only_own or tx.role >= Role.staff.rank())
+  tx.guard_rule(
+    "only staff can set someone else's name",
+    only_own or tx.role >= Role.moderator.rank(),
+  )
 }
 
 fn check_writing(before: State, after: State, edit tx: saved_state.Tx) {

@@ -20,7 +20,7 @@ pub view Layout(children: view()) {
 // Goes around the screens that need an account.
 pub view Shell(children: view()) in Layout {
   live name = await Server.account.my_name()
-  live is_staff = await Server.account.is_staff()
+  live is_moderator = await Server.account.is_moderator()
 
   // Shows what other people write and move, as they do it.
   task live { await Server.follow_changes() }
@@ -30,7 +30,7 @@ pub view Shell(children: view()) in Layout {
       <a class="brand" href="/"><Icon name={icons.spool}/>"Skein"</a>
       <nav>
         <NavLink href="/" section=""><Icon name={icons.messages_square}/>"Topics"</NavLink>
-        if @is_staff {
+        if @is_moderator {
           <NavLink href="/people" section="people"><Icon name={icons.users}/>"People"</NavLink>
         }
       </nav>
