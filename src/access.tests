@@ -12,7 +12,10 @@ test "each route keeps users apart" with scenarios {
   access_test.run(play, set_up_users, [
     :shared("/_calls/account/join"),
     :shared("/_calls/reset/*"),
+    :shared("/_calls/links/topic_of"),
+    :shared("/_calls/posts/reply"),
     :shared("/_calls/topic_list/list"),
+    :shared("/_calls/topic_page/show"),
   ])
 }
 

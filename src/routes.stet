@@ -3,10 +3,13 @@ import server/backend
 import server/http
 import ./account
 import ./account_mail
+import ./links
 import ./people
+import ./posts
 import ./reset
 import ./state { database }
 import ./topic_list
+import ./topic_page
 import ./topics
 
 // To keep one user from filling the server, add `calls_per_tenant` (`stet doc OVERLOAD`).
@@ -19,9 +22,12 @@ pub fn config() -> http.Config {
 // A file's add_routes serves its queries and mutations.
 pub fn add(edit router: backend.Router) {
   account.add_routes(edit router)
+  links.add_routes(edit router)
   people.add_routes(edit router)
+  posts.add_routes(edit router)
   reset.add_routes(edit router)
   topic_list.add_routes(edit router)
+  topic_page.add_routes(edit router)
   topics.add_routes(edit router)
   backend.add_sign_out(edit router, database)
   router.background(() => account_mail.send_codes(database))

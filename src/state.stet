@@ -74,6 +74,11 @@ pub State is saved_state.Stored {
 pub fn State.topic(self, id: TopicId) -> Topic { @topics.get(id) else panic("no such topic") }
 pub fn State.post(self, id: PostId) -> Post { @posts.get(id) else panic("no such post") }
 
+// A topic's posts, oldest first. A post's number is its place in this list.
+pub fn State.posts_in(self, topic: TopicId) -> List<PostId> {
+  @posts.all_with_key(it => it.topic, topic).keys()
+}
+
 pub fn State.post_count(self, topic: TopicId) -> Int { @posts.count_by(it => it.topic, topic) }
 
 pub fn State.first_post(self, topic: TopicId) -> PostId {

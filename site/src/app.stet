@@ -6,9 +6,11 @@ import ./layout { Layout }
 import ./account_screen
 import ./new_topic_screen
 import ./people_screen
+import ./post_link_screen
 import ./reset_screens
 import ./sign_in { SignInForm }
 import ./topic_list_screen
+import ./topic_screen
 
 // The page's settings, which an ordinary app leaves as they are.
 const config = site.Config {}

@@ -10,8 +10,8 @@ view NewTopicScreen() at "/new" in Shell {
     <form
       key={1}
       on.submit={
-        _ = await Server.topics.start(form)
-        router.push("/")
+        topic = await Server.topics.start(form)
+        router.push("/t/{topic}")
       }
     >
       <Field label="Title" name="title" required autofocus autocomplete="off"/>

@@ -71,17 +71,17 @@ view TopicListScreen(
 
 view TitleCell(topic: ListedTopic) {
   <div class="two-lines">
-    <span class="topic-title">{topic.title}</span>
+    <a class="topic-title" href="/t/{topic.id}">{topic.title}</a>
     <small class="muted starter">"Started by {topic.starter}"</small>
   </div>
 }
 
 view LatestCell(topic: ListedTopic) {
-  <div class="latest">
+  <a class="latest" href="/p/{topic.latest_post}">
     <Avatar name={topic.latest_author}/>
     <div class="two-lines">
       <span class="latest-author">{topic.latest_author}</span>
       <small class="muted"><RelativeTime at={topic.latest_time} is_past={true}/></small>
     </div>
-  </div>
+  </a>
 }

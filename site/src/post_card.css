@@ -1,0 +1,22 @@
+.post {
+  display: grid;
+  grid-template-columns: minmax(0, 1fr);
+  gap: .5rem;
+  margin: 0;
+  padding: .875rem 1rem .5rem;
+  border: 1px solid var(--border);
+  border-radius: var(--radius);
+  background: var(--card);
+  scroll-margin-block: 9rem;
+}
+.linked { outline: 2px solid var(--ring); outline-offset: 1px }
+
+header { display: flex; align-items: center; gap: .625rem }
+.byline { display: flex; flex: 1; flex-wrap: wrap; align-items: baseline; gap: 0 .625rem; min-width: 0; overflow-wrap: anywhere }
+.post-number { color: var(--muted-foreground); font-variant-numeric: tabular-nums; text-decoration: none }
+.post-number:hover { text-decoration: underline }
+
+.body { max-width: none; font-size: 1rem; line-height: 1.55; white-space: pre-wrap; overflow-wrap: anywhere }
+
+footer { display: flex; flex-wrap: wrap; align-items: center; margin-inline: -.5rem }
+footer > :global(button) { color: var(--muted-foreground) }

@@ -1,0 +1,20 @@
+// The form at the foot of a topic.
+import router
+import ../../share/ids { TopicId }
+import ../../src/posts
+
+pub view ReplyForm(topic: TopicId) {
+  <form
+    key={Int(topic)}
+    on.submit={
+      post = await Server.posts.reply(topic, form)
+      form.reset()
+      router.replace("/t/{topic}?post={post}#post-{post}")
+    }
+  >
+    <div>
+      <label>"Your reply" <textarea id="reply" name="body" rows="4" required></textarea></label>
+    </div>
+    <footer><button class="primary">"Post reply"</button></footer>
+  </form>
+}

@@ -1,0 +1,36 @@
+// A topic's posts, a page at a time.
+import router
+import extra/data_table/pagination { Pagination }
+import ../../share/ids { PostId, TopicId }
+import ../../src/topic_page
+import ./layout { Shell }
+import ./post_card { PostCard }
+import ./reply_form { ReplyForm }
+
+// `post` is the one that a link has led to.
+view TopicScreen(id: TopicId, page: Int = 1, post: PostId? = none) at "/t/{id}" in Shell {
+  live topic = await Server.topic_page.show(id, page: page, post: post)
+
+  <title>"{@topic.title} · Skein"</title>
+  <main class="flow topic">
+    <header>
+      <hgroup>
+        <h1>{@topic.title}</h1>
+        <p class="tally">{@topic.post_ids.size.with_noun("post", "posts")}</p>
+      </hgroup>
+    </header>
+    <ol class="posts">
+      for shown in @topic.posts {
+        <PostCard post={shown} is_linked={post == shown.id}/>
+      }
+    </ol>
+    if @topic.page_count > 1 {
+      <Pagination
+        page={@topic.page_number}
+        page_count={@topic.page_count}
+        on.change={router.push("/t/{id}?page={value}")}
+      />
+    }
+    <ReplyForm topic={id}/>
+  </main>
+}

@@ -1,0 +1,53 @@
+// One page of a topic, as a member sees it.
+import server/backend { User }
+import ../share/ids { PostId, TopicId }
+import ./access
+import ./account
+import ./state { State }
+
+const posts_per_page = 40
+
+pub data ShownPost { key id: PostId, number: Int, author: Text, written: Moment, body: Text }
+
+pub data TopicPage {
+  id: TopicId,
+  title: Text,
+  post_ids: List<PostId>,  // of the whole topic, in order
+  page_number: Size,
+  page_count: Size,
+  posts: List<ShownPost>,  // on this page
+}
+
+// Gives the page that has `post`, or else the page with that number, or the nearest that there is.
+export query show(
+  user: User,
+  db: State,
+  id: TopicId,
+  page: Int = 1,
+  post: PostId? = none,
+) -> TopicPage {
+  topic = access.topic(db, user, id)
+  post_ids = db.posts_in(topic)
+  page_count = post_ids.size.ceil_div(posts_per_page)
+  page_number = (page_with(post_ids, post) else page).clamp(1, page_count)
+  start = (page_number - 1) * posts_per_page
+  on_page = post_ids[start..min(start + posts_per_page, post_ids.size)]
+  posts = List.filled_by(on_page.size, i => shown(db, on_page[i], start + i + 1))
+  TopicPage { id: topic, title: db.topic(topic).title, post_ids, page_number, page_count, posts }
+}
+
+fn page_with(post_ids: [PostId], post: PostId?) -> Int? {
+  position = try post_ids.find(try post)
+  position / posts_per_page + 1
+}
+
+fn shown(db: State, id: PostId, number: Int) -> ShownPost {
+  post = db.post(id)
+  ShownPost {
+    id,
+    number,
+    author: account.name_of(db, post.author_id),
+    written: post.written,
+    body: post.body,
+  }
+}
