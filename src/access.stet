@@ -3,8 +3,18 @@
 
 import calls
 import server/backend { User }
+import server/private_rows { Private }
 import ../share/ids { PostId, TopicId }
 import ./state { Post, State }
+
+// Returns none if the row is someone else's, whatever the user's role.
+pub fn own<T>(user: User, stored: Private<T>) -> read T? {
+  from stored
+
+  claim if result is not none { stored.owner == user.id }
+
+  stored.read(private_rows.read_as(user.id))
+}
 
 // Every member may read and reply to every topic.
 pub fn topic(db: State, _user: User, id: TopicId) -> TopicId {

@@ -2,8 +2,10 @@ import server/access_test { Customer }
 import server/scenarios { anonymous }
 import server/two_worlds
 import ./account { joined, signed_in }
+import ./helpers { post_ids, write_topic }
 import ./main { play }
 import ./people { invited }
+import ./reading
 
 // This fails if a user can see or change what's another's, or use what's only for staff. It finds
 // each export by itself. The board is meant to be shared, so its routes are listed here.
@@ -14,14 +16,14 @@ test "each route keeps users apart" with scenarios {
     :shared("/_calls/reset/*"),
     :shared("/_calls/links/topic_of"),
     :shared("/_calls/posts/reply"),
-    :shared("/_calls/topic_list/list"),
+    :shared("/_calls/reading/*"),
+    :shared("/_calls/topic_list/*"),
     :shared("/_calls/topic_page/show"),
   ])
 }
 
 // The test above lets a `:shared` route send anything. This one plays a scene twice, changing only
-// a secret, and fails if any route then sends an outsider something different. Copy it for each
-// thing that your app hides, such as a private title or a bid.
+// a secret, and fails if any route then sends an outsider something different.
 test "only staff can tell what a member's email address is" with scenarios {
   set_time_limit(5m)
   two_worlds.run(play, worlds => {
@@ -31,6 +33,19 @@ test "only staff can tell what a member's email address is" with scenarios {
       outsiders: [bo, anonymous()],
       () => admin.post_call(Server.people.invite("Ann", "ann@example.com", :member)),
       () => admin.post_call(Server.people.invite("Ann", "amy@example.com", :member)),
+    )
+  })
+}
+
+test "nobody else can tell what a member has read, not even an admin" with scenarios {
+  set_time_limit(5m)
+  two_worlds.run(play, worlds => {
+    (admin, ann, bo) = (signed_in("admin"), joined("ann"), joined("bo"))
+    _ = write_topic(bo, "Beans", ["b1", "b2", "b3"])
+    _ = worlds.secretly(
+      owner: ann,
+      outsiders: [admin, bo, anonymous()],
+      () => ann.post_call(Server.reading.mark(post_ids([1, 3]), true)),
     )
   })
 }

@@ -1,8 +1,11 @@
 // What the scenes share.
 import test_tabs { BrowserTab, css }
+import extra/data_table { Query }
 import server/scenarios { TestClient }
 import ../share/ids { PostId, TopicId }
 import ./posts
+import ./reading
+import ./topic_list
 import ./topic_page
 import ./topics
 
@@ -22,6 +25,18 @@ pub fn write_long_topic(author: TestClient, title: Str, post_count: Int) -> Topi
 
 pub fn reply(author: TestClient, topic: TopicId, body: Str) -> PostId {
   author.send(Server.posts.reply(topic, body))
+}
+
+pub fn post_ids(ids: [Int]) -> List<PostId> { ids.map(id => PostId(id)) }
+
+pub fn mark_read(reader: TestClient, ids: [Int]) {
+  reader.send(Server.reading.mark(post_ids(ids), true))
+}
+
+// Each topic's title and unread count, as in "Beans 2", in the order of the titles.
+pub fn unread_counts(reader: TestClient) -> List<Text> {
+  listed = reader.send(Server.topic_list.list(Query { sort: "title" }))
+  listed.rows.map(row => "{row.title} {row.progress.unread_count}")
 }
 
 // What the posts on a topic's first page say, according to the server.

@@ -2,9 +2,17 @@
 import server/backend { Tx, User }
 import ../share/ids { PostId, TopicId }
 import ./access
+import ./marks
 import ./state { Body, Post, State }
 
 export mutation reply(user: User, edit db: State, edit tx: Tx, id: TopicId, body: Body) -> PostId {
   topic = access.topic(db, user, id)
-  db.add_post(Post { topic, author_id: user.id, written: tx.now, body })
+  add(edit db, user, Post { topic, author_id: user.id, written: tx.now, body })
+}
+
+// Saves a new post, which its author has of course read.
+pub fn add(edit db: State, user: User, take post: Post) -> PostId {
+  id = db.add_post(post)
+  marks.set(edit db, user, id, true)
+  id
 }

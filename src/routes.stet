@@ -6,6 +6,7 @@ import ./account_mail
 import ./links
 import ./people
 import ./posts
+import ./reading
 import ./reset
 import ./state { database }
 import ./topic_list
@@ -25,6 +26,7 @@ pub fn add(edit router: backend.Router) {
   links.add_routes(edit router)
   people.add_routes(edit router)
   posts.add_routes(edit router)
+  reading.add_routes(edit router)
   reset.add_routes(edit router)
   topic_list.add_routes(edit router)
   topic_page.add_routes(edit router)

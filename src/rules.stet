@@ -23,6 +23,11 @@ fn check_writing(before: State, after: State, edit tx: saved_state.Tx) {
   tx.guard_rule("a post keeps its link, its author and its date", posts_last)
 }
 
+fn check_marks(before: State, after: State, edit tx: saved_state.Tx) {
+  only_own = after.marks.all_changes(before.marks, (key, _, _) => key.0 == tx.user_id)
+  tx.guard_rule("only you can change what you've read", only_own)
+}
+
 fn check_topics(before: State, after: State, edit checks: saved_state.Checks) {
   has_topic =
     after.posts.all_new_values(before.posts, post => post.topic, id => after.topics.has(id))

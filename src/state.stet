@@ -3,6 +3,7 @@
 part rules
 
 import server/members
+import server/private_rows { Private }
 import server/saved_state
 import server/store
 import ../share/ids { PostId, TopicId }
@@ -34,6 +35,9 @@ pub type State {
   pub names: store.Table<Text, UserName> = store.Table(),
   pub topics: store.Table<TopicId, Topic> = store.Table(),
   pub posts: store.Table<PostId, Post, store.InMemory, PostIndexes> = store.Table(),
+
+  // By user id and block of posts, with a bit for each post that they've read (marks.stet).
+  pub marks: store.Table<(Text, Int), Private<u64>> = store.Table(),
 }
 
 pub State is store.Tables
@@ -58,9 +62,10 @@ pub State is saved_state.Stored {
 
   fn rules(before: State, after: State, edit tx: saved_state.Tx) {
     // A new table won't compile until it's listed here. Give it a rule in rules.stet.
-    State { names: _, topics: _, posts: _ } = after
+    State { names: _, topics: _, posts: _, marks: _ } = after
     check_names(before, after, edit tx)
     check_writing(before, after, edit tx)
+    check_marks(before, after, edit tx)
   }
 
   fn invariants(before: State, after: State, edit checks: saved_state.Checks) {

@@ -55,6 +55,15 @@ test "a post keeps its link, its author and its date" {
   expect not is_allowed("ann", admin, db => change_post(edit db, 2, post => { post.written += 1h }))
 }
 
+test "only you can change what you've read" {
+  expect is_allowed("ann", db => db.marks.put(("ann", 0), Private("ann", u64(2))))
+  expect not is_allowed(
+    "bo",
+    Role.admin.rank(),
+    db => db.marks.put(("ann", 0), Private("ann", u64(2))),
+  )
+}
+
 test "every post is in a topic" {
   expect not is_allowed("ann", db => { _ = db.add_post(post_by("ann", TopicId(9))) })
 }

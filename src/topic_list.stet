@@ -5,13 +5,15 @@ import extra/data_table { Query, ServerPage }
 import server/backend { User }
 import ../share/ids { PostId, TopicId }
 import ./account
+import ./marks
+import ./progress { Progress, progress_in }
 import ./state { State }
 
 pub data ListedTopic {
   id: TopicId,
   title: Text,
   starter: Text,
-  post_count: Int,
+  progress: Progress,
   latest_post: PostId,
   latest_author: Text,
   latest_time: Moment,
@@ -19,14 +21,20 @@ pub data ListedTopic {
 
 pub ListedTopic is fields.Fields
 
-export query list(_user: User, db: State, query: Query) -> ServerPage<ListedTopic> {
+export query list(user: User, db: State, query: Query) -> ServerPage<ListedTopic> {
   var found = with_words_in_title(db, query.search_words())
   order = query.order("-latest_time")
   found = in_order(db, found, order.field)
   if order.is_descending { found.reverse() }
   page = query.page_of(found)
-  ServerPage { rows: page.rows.map(id => listed(db, id)), total: page.total, query: page.query }
+  ServerPage {
+    rows: page.rows.map(id => listed(db, user, id)),
+    total: page.total,
+    query: page.query,
+  }
 }
+
+export query unread_total(user: User, db: State) -> Int { marks.unread_total(db, user) }
 
 fn with_words_in_title(db: State, words: [Text]) -> List<TopicId> {
   db.topics.all()
@@ -45,14 +53,14 @@ fn in_order(db: State, ids: [TopicId], field: Str) -> List<TopicId> {
   keyed.sorted().map(key => key.3)
 }
 
-fn listed(db: State, id: TopicId) -> ListedTopic {
+fn listed(db: State, user: User, id: TopicId) -> ListedTopic {
   latest_post = db.latest_post(id)
   latest = db.post(latest_post)
   ListedTopic {
     id,
     title: db.topic(id).title,
     starter: account.name_of(db, db.post(db.first_post(id)).author_id),
-    post_count: db.post_count(id),
+    progress: progress_in(db, user, id),
     latest_post,
     latest_author: account.name_of(db, latest.author_id),
     latest_time: latest.written,

@@ -1,6 +1,7 @@
 // Starting a topic.
 import server/backend { Tx, User }
 import ../share/ids { TopicId }
+import ./posts
 import ./state { Body, Post, State, Title }
 
 export mutation start(
@@ -11,6 +12,6 @@ export mutation start(
   body: Body,
 ) -> TopicId {
   topic = db.add_topic(title)
-  _ = db.add_post(Post { topic, author_id: user.id, written: tx.now, body })
+  _ = posts.add(edit db, user, Post { topic, author_id: user.id, written: tx.now, body })
   topic
 }

@@ -60,7 +60,7 @@ view TopicListScreen(
       view cell(topic, field) {
         match field {
           "title" => <TitleCell topic={topic}/>
-          "post_count" => "{topic.post_count.with_commas()}"
+          "post_count" => "{topic.progress.post_count.with_commas()}"
           else => <LatestCell topic={topic}/>
         }
       }

@@ -1,0 +1,72 @@
+// Which posts each member has read.
+//
+// A mark goes by the post's id, and says nothing of its topic or its number. Unread counts aren't
+// saved either, but are worked out from the posts that a topic has now. So a rearrangement has no
+// marks or counts to bring up to date, and can't get them wrong.
+//
+// Each mark is one bit, so a member who has read 100,000 posts takes under 1,600 rows.
+import server/backend { User }
+import server/private_rows { Private }
+import ../share/ids { PostId, TopicId }
+import ./access
+import ./state { State }
+
+const posts_per_block = 64
+
+type Slot = Int where 0 <= it < posts_per_block
+
+fn block_of(post: PostId) -> Int { Int(post).floor_div(posts_per_block) }
+fn slot_of(post: PostId) -> Slot { Int(post).floor_mod(posts_per_block) }
+
+fn has_bit(bits: u64, slot: Slot) -> Bool { ((bits >> slot) & 1) == 1 }
+
+fn with_bit(bits: u64, slot: Slot, is_on: Bool) -> u64 {
+  claim has_bit(result, slot) == is_on
+  claim every other: Slot {
+    other == slot or has_bit(result, other) == has_bit(bits, other)
+  }
+
+  if is_on { bits | (u64(1) << slot) } else { bits & ~(u64(1) << slot) }
+}
+
+fn read_bits(db: State, user: User, block: Int) -> u64 {
+  stored = db.marks.get((user.id, block)) else return 0
+  access.own(user, stored) else 0
+}
+
+pub fn has_read(db: State, user: User, post: PostId) -> Bool {
+  has_bit(read_bits(db, user, block_of(post)), slot_of(post))
+}
+
+pub fn set(edit db: State, user: User, post: PostId, is_read: Bool) {
+  claim has_read(db, user, post) == is_read
+
+  // Marking a post leaves every other post as it was.
+  claim every other: PostId {
+    other == post or has_read(db, user, other) == has_read(old db, user, other)
+  }
+
+  block = block_of(post)
+  bits = with_bit(read_bits(db, user, block), slot_of(post), is_read)
+  db.marks.put((user.id, block), Private(user.id, bits))
+}
+
+// Every unread count, and every jump to a first unread post, comes from this list.
+pub fn unread_in(db: State, user: User, topic: TopicId) -> List<PostId> {
+  // It has just the posts that are in the topic now and that the user hasn't read.
+  claim every post: PostId {
+    result.has(post) == (db.posts.row(post)?.topic == topic and not has_read(db, user, post))
+  }
+
+  // Each is there once, and the oldest comes first.
+  claim every i in 1..result.size { result[i - 1] < result[i] }
+
+  db.posts_in(topic).filter(post => not has_read(db, user, post))
+}
+
+// The unread posts on the whole board. No post is ever deleted, and only one that exists can be
+// marked, so this needn't look at any of them.
+pub fn unread_total(db: State, user: User) -> Int {
+  blocks = db.marks.all().under(user.id).keys()
+  db.posts.size() - blocks.sum(((_, block)) => read_bits(db, user, block).count_ones())
+}
