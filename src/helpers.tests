@@ -54,3 +54,5 @@ pub fn numbered_posts(tab: BrowserTab) -> List<Text> {
 pub fn linked_post(tab: BrowserTab) -> Text {
   tab.texts(css(".linked .post-number, .linked .body")).join(" ")
 }
+
+pub fn unread_numbers(tab: BrowserTab) -> List<Text> { tab.texts(css(".unread .post-number")) }

@@ -1,8 +1,12 @@
+import test_tabs { BrowserTab, css }
 import extra/data_table { Query }
-import server/scenarios { anonymous, kill, start }
+import server/scenarios { anonymous, becomes_true, kill, start }
 import ../share/stretches
 import ./account { joined }
-import ./helpers { mark_read, post_ids, reply, unread_counts, write_long_topic, write_topic }
+import ./helpers {
+  linked_post, mark_read, unread_numbers, post_ids, reply, unread_counts, write_long_topic,
+  write_topic,
+}
 import ./main { play }
 import ./topic_list
 
@@ -42,4 +46,65 @@ test "a post can't be marked before it's written, and then none of the others ar
     expect unread_counts(bo) == ["Beans 1"]
     expect mark_read(anonymous(), [1]) fails e and e.kind is :signed_out
   })
+}
+
+// ## Through the page
+
+test "the list shows each member their own counts, and jumps to their first unread post"
+    with test_tabs {
+  play(() => {
+    (ann, bo) = (joined("ann"), joined("bo"))
+    slugs = write_topic(ann, "Slugs", ["s1"])
+    _ = write_topic(ann, "Beans", ["b1", "b2", "b3", "b4", "b5"])
+    mark_read(bo, [1, 2, 4])
+    expect ann.open_tab("/").texts(css(".unread-count")) == ["All read", "All read"]
+
+    tab = bo.open_tab("/")
+    expect tab.texts(css(".unread-count")) == ["3 unread", "All read"]
+    expect tab.texts(css(".post-count")) == ["5", "1"]
+    tab.click("Unread (3)")
+    expect tab.texts(css(".topic-title")) == ["Beans"]
+    _ = reply(ann, slugs, "s2")
+    expect becomes_true(5s, () => tab.texts(css(".unread-count")) == ["1 unread", "3 unread"])
+    expect tab.is_visible("Unread (4)")
+
+    scenarios.wait(1s)
+    tab.click("3 unread in Beans")
+    expect linked_post(tab) == "#2 b2"
+  })
+}
+
+test "a member marks posts one by one, and the tally and the strip follow" with test_tabs {
+  play(() => {
+    beans = write_topic(joined("ann"), "Beans", ["b1", "b2", "b3", "b4"])
+    tab = joined("bo").open_tab("/t/{beans}")
+    for number in [1, 2, 4] { tab.click("Mark #{number} read") }
+    tab.click("Mark #2 unread")
+    expect unread_numbers(tab) == ["#2", "#3"] and tab.is_visible("2 unread of 4")
+
+    (strip, stretch) = (css(".read-map"), css(".read-map rect"))
+    expect tab.attribute(strip, "aria-label") == "Unread: #2–3"
+    expect tab.attribute(strip, "viewBox") == "0 0 4 1"
+    expect tab.attribute(stretch, "x") == "1" and tab.attribute(stretch, "width") == "2"
+  })
+}
+
+test "the jump scrolls to the first unread post, even on another page" with test_tabs {
+  play(() => {
+    ann = joined("ann")
+    _ = write_long_topic(ann, "Beans", 60)
+    ann.send(Server.reading.mark(post_ids([30, 50]), false))
+    tab = ann.open_tab("/")
+    tab.click("2 unread in Beans")
+    expect becomes_true(5s, () => is_in_view(tab, "#post-30"))
+    tab.click("Mark #30 read")
+    tab.click("First unread")
+    expect becomes_true(5s, () => is_in_view(tab, "#post-50"))
+  })
+}
+
+// Whether it starts in the top half of the window, and isn't under the bar that stays there.
+fn is_in_view(tab: BrowserTab, selector: Str) -> Bool {
+  (bar, post) = (tab.bounding_box(css(".reading-bar")), tab.bounding_box(css(selector)))
+  0.0 <= bar.y and bar.y + bar.height <= post.y < 400.0
 }

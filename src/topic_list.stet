@@ -21,8 +21,17 @@ pub data ListedTopic {
 
 pub ListedTopic is fields.Fields
 
-export query list(user: User, db: State, query: Query) -> ServerPage<ListedTopic> {
+export query list(
+  user: User,
+  db: State,
+  query: Query,
+  only_unread: Bool = false,
+) -> ServerPage<ListedTopic> {
   var found = with_words_in_title(db, query.search_words())
+  if only_unread {
+    found.retain(id => not marks.unread_in(db, user, id).is_empty())
+  }
+
   order = query.order("-latest_time")
   found = in_order(db, found, order.field)
   if order.is_descending { found.reverse() }

@@ -3,16 +3,26 @@ import server/backend { User }
 import ../share/ids { PostId, TopicId }
 import ./access
 import ./account
+import ./marks
+import ./progress { Progress, progress_in }
 import ./state { State }
 
 const posts_per_page = 40
 
-pub data ShownPost { key id: PostId, number: Int, author: Text, written: Moment, body: Text }
+pub data ShownPost {
+  key id: PostId,
+  number: Int,
+  author: Text,
+  written: Moment,
+  body: Text,
+  is_read: Bool,
+}
 
 pub data TopicPage {
   id: TopicId,
   title: Text,
   post_ids: List<PostId>,  // of the whole topic, in order
+  progress: Progress,
   page_number: Size,
   page_count: Size,
   posts: List<ShownPost>,  // on this page
@@ -32,8 +42,16 @@ export query show(
   page_number = (page_with(post_ids, post) else page).clamp(1, page_count)
   start = (page_number - 1) * posts_per_page
   on_page = post_ids[start..min(start + posts_per_page, post_ids.size)]
-  posts = List.filled_by(on_page.size, i => shown(db, on_page[i], start + i + 1))
-  TopicPage { id: topic, title: db.topic(topic).title, post_ids, page_number, page_count, posts }
+  posts = List.filled_by(on_page.size, i => shown(db, user, on_page[i], start + i + 1))
+  TopicPage {
+    id: topic,
+    title: db.topic(topic).title,
+    post_ids,
+    progress: progress_in(db, user, topic),
+    page_number,
+    page_count,
+    posts,
+  }
 }
 
 fn page_with(post_ids: [PostId], post: PostId?) -> Int? {
@@ -41,7 +59,7 @@ fn page_with(post_ids: [PostId], post: PostId?) -> Int? {
   position / posts_per_page + 1
 }
 
-fn shown(db: State, id: PostId, number: Int) -> ShownPost {
+fn shown(db: State, user: User, id: PostId, number: Int) -> ShownPost {
   post = db.post(id)
   ShownPost {
     id,
@@ -49,5 +67,6 @@ fn shown(db: State, id: PostId, number: Int) -> ShownPost {
     author: account.name_of(db, post.author_id),
     written: post.written,
     body: post.body,
+    is_read: marks.has_read(db, user, id),
   }
 }

@@ -3,6 +3,7 @@ import avatar { Avatar }
 import icons { Icon }
 import router
 import widgets/toasts
+import widgets/tooltips
 import ../../src/account
 import ./sign_in { SignInAgain }
 
@@ -45,6 +46,7 @@ pub view Shell(children: view()) in Layout {
     children()
   </div>
   <toasts.ToastList/>
+  <tooltips.Tooltips/>
 }
 
 // Goes around the forms that someone uses before they've signed in.

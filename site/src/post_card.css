@@ -6,10 +6,10 @@
   padding: .875rem 1rem .5rem;
   border: 1px solid var(--border);
   border-radius: var(--radius);
-  background: var(--card);
   scroll-margin-block: 9rem;
 }
-.linked { outline: 2px solid var(--ring); outline-offset: 1px }
+.unread { background: var(--card); box-shadow: inset 3px 0 var(--chart-1) }
+.linked { outline: 3px solid color-mix(in oklab, var(--warning-mark) 45%, transparent) }
 
 header { display: flex; align-items: center; gap: .625rem }
 .byline { display: flex; flex: 1; flex-wrap: wrap; align-items: baseline; gap: 0 .625rem; min-width: 0; overflow-wrap: anywhere }

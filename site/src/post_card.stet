@@ -4,20 +4,23 @@ import browser
 import icons { Icon }
 import locale
 import widgets/toasts
+import ../../src/reading
 import ../../src/topic_page { ShownPost }
 
 pub view PostCard(post: ShownPost, is_linked: Bool) {
-  <li id="post-{post.id}" class="post" class.linked={is_linked}>
+  <li id="post-{post.id}" class="post" class.unread={not post.is_read} class.linked={is_linked}>
     <header>
       <Avatar name={post.author}/>
       <div class="byline">
         <strong class="author">{post.author}</strong>
         <small class="muted">{locale.date_time(post.written)}</small>
       </div>
+      if not post.is_read { <span class="badge primary">"Unread"</span> }
       <a class="post-number" href="/p/{post.id}">"#{post.number}"</a>
     </header>
     <p class="body" dir="auto">{post.body}</p>
     <footer>
+      <MarkButton post={post}/>
       <button
         class="ghost small"
         aria-label="Copy link to #{post.number}"
@@ -27,6 +30,18 @@ pub view PostCard(post: ShownPost, is_linked: Bool) {
       </button>
     </footer>
   </li>
+}
+
+view MarkButton(post: ShownPost) {
+  live wanted = if post.is_read { "unread" } else { "read" }
+
+  <button
+    class="ghost small"
+    aria-label="Mark #{post.number} {@wanted}"
+    on.click={await Server.reading.mark([post.id], not post.is_read)}
+  >
+    <Icon name={if post.is_read { icons.undo_2 } else { icons.check }}/>"Mark {@wanted}"
+  </button>
 }
 
 fn copy_link(post: ShownPost) {

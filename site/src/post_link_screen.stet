@@ -3,11 +3,12 @@ import router
 import ../../share/ids { PostId }
 import ../../src/links
 import ./layout { Shell }
+import ./topic_screen { post_address }
 
 view PostLinkScreen(id: PostId) at "/p/{id}" in Shell {
   live topic = await Server.links.topic_of(id)
 
-  task forward { router.replace("/t/{@topic}?post={id}#post-{id}") }
+  task forward { router.replace(post_address(@topic, id)) }
 
-  <main class="flow"><a href="/t/{@topic}?post={id}#post-{id}">"Go to the post"</a></main>
+  <main class="flow"><a href={post_address(@topic, id)}>"Go to the post"</a></main>
 }

@@ -2,6 +2,7 @@
 import router
 import ../../share/ids { TopicId }
 import ../../src/posts
+import ./topic_screen { post_address }
 
 pub view ReplyForm(topic: TopicId) {
   <form
@@ -9,7 +10,7 @@ pub view ReplyForm(topic: TopicId) {
     on.submit={
       post = await Server.posts.reply(topic, form)
       form.reset()
-      router.replace("/t/{topic}?post={post}#post-{post}")
+      router.replace(post_address(topic, post))
     }
   >
     <div>

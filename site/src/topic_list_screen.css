@@ -3,3 +3,7 @@
 .starter { font-weight: 400; overflow-wrap: anywhere }
 .latest { display: flex; align-items: center; gap: .625rem; color: inherit; text-decoration: none }
 .latest-author { max-width: 11rem; overflow: hidden; text-overflow: ellipsis }
+.topic-title:hover, .latest:hover .latest-author { text-decoration: underline }
+.toolbar { justify-content: space-between }
+.reading { display: grid; gap: .375rem; justify-items: start; width: 11rem }
+a.unread-count { font-size: .8125rem; font-weight: 600; text-decoration: none }

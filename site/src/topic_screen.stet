@@ -5,7 +5,11 @@ import ../../share/ids { PostId, TopicId }
 import ../../src/topic_page
 import ./layout { Shell }
 import ./post_card { PostCard }
+import ./reading_bar { ReadingBar }
 import ./reply_form { ReplyForm }
+
+// Where a post is for now. Its lasting link, /p/ID, forwards here.
+pub fn post_address(topic: TopicId, post: PostId) -> Href { "/t/{topic}?post={post}#post-{post}" }
 
 // `post` is the one that a link has led to.
 view TopicScreen(id: TopicId, page: Int = 1, post: PostId? = none) at "/t/{id}" in Shell {
@@ -16,9 +20,10 @@ view TopicScreen(id: TopicId, page: Int = 1, post: PostId? = none) at "/t/{id}" 
     <header>
       <hgroup>
         <h1>{@topic.title}</h1>
-        <p class="tally">{@topic.post_ids.size.with_noun("post", "posts")}</p>
+        <p>{@topic.post_ids.size.with_noun("post", "posts")}</p>
       </hgroup>
     </header>
+    <ReadingBar topic={@topic}/>
     <ol class="posts">
       for shown in @topic.posts {
         <PostCard post={shown} is_linked={post == shown.id}/>

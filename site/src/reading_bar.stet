@@ -1,0 +1,28 @@
+// Stays at the top of a topic, and shows what's left to read.
+import icons { Icon }
+import ../../src/topic_page { TopicPage }
+import ./read_map { ReadMap }
+import ./topic_screen { post_address }
+
+pub view ReadingBar(topic: TopicPage) {
+  live progress = topic.progress
+
+  <div class="reading-bar">
+    <div class="row">
+      <p class="tally">
+        if @progress.unread_count == 0 {
+          "You've read everything here"
+        } else {
+          <strong>"{@progress.unread_count.with_commas()} unread"</strong>
+          " of {@progress.post_count.with_commas()}"
+        }
+      </p>
+      if @progress.first_unread is some(post) {
+        <a class="button small" href={post_address(topic.id, post)}>
+          <Icon name={icons.arrow_down_to_line}/>"First unread"
+        </a>
+      }
+    </div>
+    <ReadMap progress={@progress}/>
+  </div>
+}
