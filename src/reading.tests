@@ -1,4 +1,4 @@
-import test_tabs { BrowserTab, css }
+import test_tabs { BrowserTab, css, role }
 import extra/data_table { Query }
 import server/scenarios { anonymous, becomes_true, kill, start }
 import ../share/stretches
@@ -86,6 +86,40 @@ test "a member marks posts one by one, and the tally and the strip follow" with 
     expect tab.attribute(strip, "aria-label") == "Unread: #2–3"
     expect tab.attribute(strip, "viewBox") == "0 0 4 1"
     expect tab.attribute(stretch, "x") == "1" and tab.attribute(stretch, "width") == "2"
+  })
+}
+
+test "a member marks scattered stretches, with Shift or without it" with test_tabs {
+  play(() => {
+    beans = write_long_topic(joined("ann"), "Beans", 9)
+    tab = joined("bo").open_tab("/t/{beans}")
+    tab.click("Select #2")
+    tab.key_down("shift")
+    tab.click("Select #4")
+    tab.key_up("shift")
+    tab.click("Select #9")
+    expect tab.is_visible("4 selected #2–4, #9") and tab.is_checked("Select #3")
+    tab.click(role(:button, "Mark read"))
+    expect unread_numbers(tab) == ["#1", "#5", "#6", "#7", "#8"] and not tab.is_checked("Select #2")
+
+    for number in [8, 6] { tab.click("Select #{number}") }
+    tab.click("Select all between")
+    tab.click(role(:button, "Mark read"))
+    tab.click("Select #3")
+    tab.click(role(:button, "Mark unread"))
+    expect unread_numbers(tab) == ["#1", "#3", "#5"]
+  })
+}
+
+test "a selection lasts from one page to the next" with test_tabs {
+  play(() => {
+    beans = write_long_topic(joined("ann"), "Beans", 42)
+    tab = joined("bo").open_tab("/t/{beans}")
+    tab.click("Select #39")
+    tab.click("Next page")
+    tab.click("Select #41")
+    tab.click("Select all between")
+    expect tab.is_visible("3 selected #39–41")
   })
 }
 

@@ -9,6 +9,7 @@
   scroll-margin-block: 9rem;
 }
 .unread { background: var(--card); box-shadow: inset 3px 0 var(--chart-1) }
+.selected { border-color: var(--ring); background: var(--selected) }
 .linked { outline: 3px solid color-mix(in oklab, var(--warning-mark) 45%, transparent) }
 
 header { display: flex; align-items: center; gap: .625rem }

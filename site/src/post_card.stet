@@ -7,8 +7,15 @@ import widgets/toasts
 import ../../src/reading
 import ../../src/topic_page { ShownPost }
 
-pub view PostCard(post: ShownPost, is_linked: Bool) {
-  <li id="post-{post.id}" class="post" class.unread={not post.is_read} class.linked={is_linked}>
+// `on.pick` is told whether Shift was held.
+pub view PostCard(post: ShownPost, is_linked: Bool, is_selected: Bool, on.pick: Bool) {
+  <li
+    id="post-{post.id}"
+    class="post"
+    class.unread={not post.is_read}
+    class.linked={is_linked}
+    class.selected={is_selected}
+  >
     <header>
       <Avatar name={post.author}/>
       <div class="byline">
@@ -17,6 +24,13 @@ pub view PostCard(post: ShownPost, is_linked: Bool) {
       </div>
       if not post.is_read { <span class="badge primary">"Unread"</span> }
       <a class="post-number" href="/p/{post.id}">"#{post.number}"</a>
+      <input
+        type="checkbox"
+        aria-label="Select #{post.number}"
+        data-tip="Select. Hold Shift for a whole stretch."
+        checked={is_selected}
+        on.click={on.pick(event.shift)}
+      />
     </header>
     <p class="body" dir="auto">{post.body}</p>
     <footer>

@@ -5,8 +5,10 @@ import ../../share/ids { PostId, TopicId }
 import ../../src/topic_page
 import ./layout { Shell }
 import ./post_card { PostCard }
+import ./post_selection { picking }
 import ./reading_bar { ReadingBar }
 import ./reply_form { ReplyForm }
+import ./selection_bar { SelectionBar }
 
 // Where a post is for now. Its lasting link, /p/ID, forwards here.
 pub fn post_address(topic: TopicId, post: PostId) -> Href { "/t/{topic}?post={post}#post-{post}" }
@@ -14,6 +16,7 @@ pub fn post_address(topic: TopicId, post: PostId) -> Href { "/t/{topic}?post={po
 // `post` is the one that a link has led to.
 view TopicScreen(id: TopicId, page: Int = 1, post: PostId? = none) at "/t/{id}" in Shell {
   live topic = await Server.topic_page.show(id, page: page, post: post)
+  live picked = picking(@topic.post_ids)
 
   <title>"{@topic.title} · Skein"</title>
   <main class="flow topic">
@@ -26,7 +29,12 @@ view TopicScreen(id: TopicId, page: Int = 1, post: PostId? = none) at "/t/{id}" 
     <ReadingBar topic={@topic}/>
     <ol class="posts">
       for shown in @topic.posts {
-        <PostCard post={shown} is_linked={post == shown.id}/>
+        <PostCard
+          post={shown}
+          is_linked={post == shown.id}
+          is_selected={@picked.posts.has(shown.id)}
+          on.pick={@picked.click(shown.id, extend: value)}
+        />
       }
     </ol>
     if @topic.page_count > 1 {
@@ -37,5 +45,6 @@ view TopicScreen(id: TopicId, page: Int = 1, post: PostId? = none) at "/t/{id}" 
       />
     }
     <ReplyForm topic={id}/>
+    <SelectionBar picked={@picked}/>
   </main>
 }

@@ -1,0 +1,31 @@
+// Stays at the foot of the window while posts are selected, with what can be done to them.
+import icons { Icon }
+import ../../share/stretches { describe }
+import ../../src/reading
+import ./post_selection { picking }
+
+pub view SelectionBar(picked: picking) {
+  fn mark(is_read: Bool) {
+    await Server.reading.mark(picked.posts, is_read)
+    picked.clear()
+  }
+
+  if not picked.posts.is_empty() {
+    <div class="selection-bar" role="group" aria-label="Selected posts">
+      <p class="selected-count">
+        <strong>"{picked.posts.size.with_commas()} selected"</strong>
+        <span class="muted">" {describe(picked.stretches)}"</span>
+      </p>
+      <div class="row">
+        if picked.stretches.size > 1 {
+          <button class="ghost" on.click={picked.fill_gaps()}>"Select all between"</button>
+        }
+        <button on.click={await mark(true)}><Icon name={icons.check}/>"Mark read"</button>
+        <button on.click={await mark(false)}><Icon name={icons.undo_2}/>"Mark unread"</button>
+      </div>
+      <button class="ghost icon clear" aria-label="Clear selection" on.click={picked.clear()}>
+        <Icon name={icons.x}/>
+      </button>
+    </div>
+  }
+}
