@@ -3,11 +3,15 @@ import test_tabs { BrowserTab, css }
 import extra/data_table { Query }
 import server/scenarios { TestClient }
 import ../share/ids { PostId, TopicId }
+import ./moderation
+import ./people { invited }
 import ./posts
 import ./reading
 import ./topic_list
 import ./topic_page
 import ./topics
+
+pub fn moderator(name: Str) -> TestClient { invited(name, :moderator).0 }
 
 // Starts a topic with a post for each of `bodies`.
 pub fn write_topic(author: TestClient, title: Str, bodies: [Str]) -> TopicId {
@@ -31,6 +35,10 @@ pub fn post_ids(ids: [Int]) -> List<PostId> { ids.map(id => PostId(id)) }
 
 pub fn mark_read(reader: TestClient, ids: [Int]) {
   reader.send(Server.reading.mark(post_ids(ids), true))
+}
+
+pub fn split_off(client: TestClient, source: TopicId, ids: [Int], title: Str) -> TopicId {
+  client.send(Server.moderation.split(source, post_ids(ids), title))
 }
 
 // Each topic's title and unread count, as in "Beans 2", in the order of the titles.

@@ -4,6 +4,7 @@ import server/http
 import ./account
 import ./account_mail
 import ./links
+import ./moderation
 import ./people
 import ./posts
 import ./reading
@@ -24,6 +25,7 @@ pub fn config() -> http.Config {
 pub fn add(edit router: backend.Router) {
   account.add_routes(edit router)
   links.add_routes(edit router)
+  moderation.add_routes(edit router)
   people.add_routes(edit router)
   posts.add_routes(edit router)
   reading.add_routes(edit router)

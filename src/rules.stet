@@ -28,6 +28,28 @@ fn check_marks(before: State, after: State, edit tx: saved_state.Tx) {
   tx.guard_rule("only you can change what you've read", only_own)
 }
 
+fn check_moves(before: State, after: State, edit tx: saved_state.Tx) {
+  none_moved = after.posts.all_changes(before.posts, (_, old_post, new_post) => {
+    old_post is none or new_post?.topic == old_post?.topic
+  })
+
+  marks_untouched = after.marks.all_changes(before.marks, (_, _, _) => false)
+  tx.guard_rule(
+    "moving a post never changes whether anyone has read it",
+    none_moved or marks_untouched,
+  )
+
+  topics_untouched = after.topics.all_old_rows(before.topics, _ => false)
+  is_moderator = tx.role >= Role.moderator.rank()
+  tx.guard_rule(
+    "only a moderator rearranges topics",
+    is_moderator or (none_moved and topics_untouched),
+  )
+
+  history_is_fixed = after.moves.all_old_rows(before.moves, _ => false)
+  tx.guard_rule("the history is never rewritten", history_is_fixed)
+}
+
 fn check_topics(before: State, after: State, edit checks: saved_state.Checks) {
   has_topic =
     after.posts.all_new_values(before.posts, post => post.topic, id => after.topics.has(id))
@@ -38,4 +60,10 @@ fn check_topics(before: State, after: State, edit checks: saved_state.Checks) {
   })
 
   checks.guard_rule("a topic begins with a post, and goes only once it has none", has_posts)
+
+  none_emptied = after.posts.all_old_rows(before.posts, post => {
+    not after.topics.has(post.topic) or after.post_count(post.topic) > 0
+  })
+
+  checks.guard_rule("no topic is left empty", none_emptied)
 }

@@ -30,11 +30,35 @@ pub PostIndexes is store.Indexes<PostId, Post> {
   fn add_keys(edit self, _id: PostId, post: Post) { @topic.add(post.topic) }
 }
 
+pub type MoveKind = split
+
+// One rearrangement, with the titles that the topics had at the time.
+pub data Move {
+  kind: MoveKind,
+  moderator_id: Text,
+  time: Moment,
+  source: TopicId,
+  source_title: Text,
+  target: TopicId,
+  target_title: Text,
+  post_count: Int,
+}
+
+pub data MoveIndexes { topic: store.Index<TopicId> }
+
+pub MoveIndexes is store.Indexes<Int, Move> {
+  fn add_keys(edit self, _id: Int, move: Move) {
+    @topic.add(move.source)
+    @topic.add(move.target)
+  }
+}
+
 pub type State {
   // By user id. Show these to others, and not email addresses.
   pub names: store.Table<Text, UserName> = store.Table(),
   pub topics: store.Table<TopicId, Topic> = store.Table(),
   pub posts: store.Table<PostId, Post, store.InMemory, PostIndexes> = store.Table(),
+  pub moves: store.Table<Int, Move, store.InMemory, MoveIndexes> = store.Table(),  // from 1
 
   // By user id and block of posts, with a bit for each post that they've read (marks.stet).
   pub marks: store.Table<(Text, Int), Private<u64>> = store.Table(),
@@ -62,10 +86,11 @@ pub State is saved_state.Stored {
 
   fn rules(before: State, after: State, edit tx: saved_state.Tx) {
     // A new table won't compile until it's listed here. Give it a rule in rules.stet.
-    State { names: _, topics: _, posts: _, marks: _ } = after
+    State { names: _, topics: _, posts: _, moves: _, marks: _ } = after
     check_names(before, after, edit tx)
     check_writing(before, after, edit tx)
     check_marks(before, after, edit tx)
+    check_moves(before, after, edit tx)
   }
 
   fn invariants(before: State, after: State, edit checks: saved_state.Checks) {
@@ -109,3 +134,5 @@ pub fn State.add_post(edit self, take post: Post) -> PostId {
   @posts.insert(id, post)
   id
 }
+
+pub fn State.add_move(edit self, take move: Move) { @moves.insert(@moves.size() + 1, move) }

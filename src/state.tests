@@ -8,13 +8,24 @@ fn post_by(author_id: Str, topic: TopicId) -> Post {
   Post { topic, author_id, written: Moment.epoch(), body: "Hello" }
 }
 
-// Ann wrote posts 1 and 2, about beans, and Bo wrote post 3, about slugs.
+// Ann wrote posts 1 and 2, about beans, and Bo wrote post 3, which was split off into Slugs.
 fn sample_state() -> State {
   var db = State {}
   _ = (db.add_topic("Beans"), db.add_topic("Slugs"))
   for post in [post_by("ann", beans), post_by("ann", beans), post_by("bo", slugs)] {
     _ = db.add_post(post)
   }
+
+  db.add_move(Move {
+    kind: :split,
+    moderator_id: "mo",
+    time: Moment.epoch(),
+    source: beans,
+    source_title: "Beans",
+    target: slugs,
+    target_title: "Slugs",
+    post_count: 1,
+  })
 
   db
 }
@@ -75,4 +86,32 @@ test "a topic begins with a post" {
   })
 
   expect not is_allowed("ann", db => { _ = db.add_topic("Kale") })
+}
+
+const moderator = Role.moderator.rank()
+
+fn move_post(edit db: State, id: Int, target: TopicId) {
+  change_post(edit db, id, post => { post.topic = target })
+}
+
+test "moving a post never changes whether anyone has read it" {
+  expect not is_allowed("mo", moderator, db => {
+    move_post(edit db, 2, slugs)
+    db.marks.put(("mo", 0), Private("mo", u64(4)))
+  })
+}
+
+test "only a moderator rearranges topics" {
+  expect is_allowed("mo", moderator, db => move_post(edit db, 2, slugs))
+  expect not is_allowed("ann", db => move_post(edit db, 2, slugs))
+  expect is_allowed("mo", moderator, db => db.topics.put(beans, Topic { title: "Peas" }))
+  expect not is_allowed("ann", db => db.topics.put(beans, Topic { title: "Peas" }))
+}
+
+test "the history is never rewritten" {
+  expect not is_allowed("mo", Role.admin.rank(), db => db.moves.remove(1))
+}
+
+test "no topic is left empty" {
+  expect not is_allowed("mo", moderator, db => move_post(edit db, 3, beans))
 }

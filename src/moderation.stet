@@ -1,0 +1,61 @@
+// What moderators do to topics. Each export takes `Staff`, so the server refuses anyone else.
+import calls
+import server/backend { Staff, Tx }
+import ../share/ids { PostId, TopicId }
+import ./rearrange
+import ./state { Move, MoveKind, State, Title }
+
+export mutation split(
+  _: Staff,
+  edit db: State,
+  edit tx: Tx,
+  source: TopicId,
+  posts: List<PostId>,
+  title: Title,
+) -> TopicId {
+  chosen = posts_to_lift(db, source, posts)
+  target = rearrange.split(edit db, chosen, title)
+  db.add_move(describe_move(db, tx, :split, chosen, source, target))
+  target
+}
+
+// Returns the chosen posts, each once and in order. The moderator's screen may be out of date, and
+// it would be a surprise to pull a post out of a topic that someone else has just put it in.
+fn posts_to_lift(db: State, source: TopicId, posts: [PostId]) -> List<PostId> {
+  if posts.is_empty() { fail calls.invalid("Select at least one post.") }
+  wanted = Set.of(posts)
+  chosen = db.posts_in(source).filter(id => wanted.has(id))
+  if chosen.size < wanted.size {
+    fail calls.invalid(
+      "Some of those posts are no longer in this topic, so nothing was moved. Check your selection."
+    )
+  }
+
+  if chosen.size == db.post_count(source) {
+    fail calls.invalid(
+      "Leave at least one post behind. To move them all, merge or rename the topic."
+    )
+  }
+
+  chosen
+}
+
+fn describe_move(
+  db: State,
+  tx: Tx,
+  kind: MoveKind,
+  posts: [PostId],
+  source: TopicId,
+  target: TopicId,
+) -> Move {
+  Move {
+    kind,
+    moderator_id: tx.user_id,
+    time: tx.now,
+    source,
+    source_title: db.topic(source).title,
+    target,
+    target_title: db.topic(target).title,
+    post_count: posts.size,
+  }
+}
