@@ -10,6 +10,9 @@
 .account > a { display: flex; align-items: center; gap: .5rem; color: inherit; text-decoration: none }
 .account .wide-only { max-width: 12rem; overflow: hidden; text-overflow: ellipsis; white-space: nowrap }
 
+dialog.roomy { width: 38rem }
+dialog.roomy form { max-width: none; grid-template-columns: minmax(0, 1fr) }
+
 .sign-in { width: 100%; max-width: 24rem; margin-inline: auto }
 .signed-out { visibility: hidden }
 .sign-in-again { width: 26rem; border: 0; background: none; box-shadow: none }

@@ -5,6 +5,7 @@ import calls
 import server/backend { User }
 import server/private_rows { Private }
 import ../share/ids { PostId, TopicId }
+import ./roles { Role }
 import ./state { Post, State }
 
 // Returns none if the row is someone else's, whatever the user's role.
@@ -26,3 +27,5 @@ pub fn topic(db: State, _user: User, id: TopicId) -> TopicId {
 pub fn post(db: State, _user: User, id: PostId) -> Post {
   db.posts.get(id) else fail calls.not_found("There's no such post.")
 }
+
+pub fn may_moderate(user: User) -> Bool { user.role >= Role.moderator.rank() }

@@ -2,8 +2,20 @@
 import calls
 import server/backend { Staff, Tx }
 import ../share/ids { PostId, TopicId }
+import ./glimpse { Glimpse, glimpse_of }
 import ./rearrange
 import ./state { Move, MoveKind, State, Title }
+
+const preview_size = 100
+
+export query preview_split(_: Staff, db: State, posts: List<PostId>) -> List<Glimpse> {
+  preview(db, posts.filter(id => db.posts.has(id)))
+}
+
+// The first few of these posts, in the order that they'd have in one topic.
+fn preview(db: State, posts: [PostId]) -> List<Glimpse> {
+  posts.sorted()[..min(posts.size, preview_size)].map(id => glimpse_of(db, id))
+}
 
 export mutation split(
   _: Staff,

@@ -1,6 +1,10 @@
-import server/scenarios { anonymous }
+import test_tabs { css }
+import server/scenarios { anonymous, wait }
 import ./account { joined, signed_in }
-import ./helpers { bodies_in, mark_read, moderator, split_off, unread_counts, write_topic }
+import ./helpers {
+  bodies_in, linked_post, mark_read, moderator, numbered_posts, split_off, unread_counts,
+  unread_numbers, write_topic,
+}
 import ./links
 import ./main { play }
 
@@ -48,5 +52,49 @@ test "neither a member nor a visitor can split a topic, even their own" {
     beans = write_topic(ann, "Beans", ["b1", "b2"])
     expect split_off(ann, beans, [2], "Slugs") fails e and e.kind is :forbidden
     expect split_off(anonymous(), beans, [2], "Slugs") fails e and e.kind is :signed_out
+  })
+}
+
+// ## Through the page
+
+test "a moderator splits a topic, and it's renumbered under a member who is reading it"
+    with test_tabs {
+  play(() => {
+    bo = joined("bo")
+    beans = write_topic(joined("ann"), "Beans", ["b1", "s1", "b2", "s2"])
+    mark_read(bo, [1, 2])
+    (reader, tab) = (bo.open_tab("/p/4"), moderator("mo").open_tab("/t/{beans}"))
+    for number in [3, 4] { reader.click("Select #{number}") }
+    expect not reader.is_visible("Split…")
+
+    for number in [4, 2] { tab.click("Select #{number}") }
+    tab.click("Split…")
+    expect tab.texts(css(".renumbering")) == ["#1 was #2", "#2 was #4"]
+    expect tab.texts(css(".preview .excerpt")) == ["s1", "s2"]
+    tab.type("New topic's title", "Slugs")
+    tab.click("Split off 2 posts")
+    expect numbered_posts(tab) == ["#1 s1", "#2 s2"]
+
+    wait(2s)
+    expect numbered_posts(reader) == ["#1 b1", "#2 b2"] and unread_numbers(reader) == ["#2"]
+    expect reader.is_visible("1 selected #2")
+    reader.click("#2 in Slugs")
+    expect linked_post(reader) == "#2 s2" and unread_numbers(reader) == ["#2"]
+  })
+}
+
+test "a moderator is told if a post was taken while they were typing the title" with test_tabs {
+  play(() => {
+    admin = signed_in("admin")
+    beans = write_topic(admin, "Beans", ["b1", "s1", "s2"])
+    tab = moderator("mo").open_tab("/t/{beans}")
+    for number in [2, 3] { tab.click("Select #{number}") }
+    tab.click("Split…")
+    tab.type("New topic's title", "Slugs")
+    _ = split_off(admin, beans, [3], "Snails")
+    wait(2s)
+    tab.click("Split off 2 posts")
+    expect tab.has_text(css("dialog"), "no longer in this topic, so nothing was moved")
+    expect bodies_in(admin, beans) == ["b1", "s1"]
   })
 }

@@ -3,6 +3,7 @@ import server/backend { User }
 import ../share/ids { PostId, TopicId }
 import ./access
 import ./account
+import ./glimpse { Glimpse, glimpse_of }
 import ./marks
 import ./progress { Progress, progress_in }
 import ./state { State }
@@ -26,6 +27,8 @@ pub data TopicPage {
   page_number: Size,
   page_count: Size,
   posts: List<ShownPost>,  // on this page
+  moved_away: Glimpse?,    // the post that was asked for, if it has left this topic
+  may_moderate: Bool,
 }
 
 // Gives the page that has `post`, or else the page with that number, or the nearest that there is.
@@ -51,12 +54,20 @@ export query show(
     page_number,
     page_count,
     posts,
+    moved_away: if_moved_away(db, topic, post),
+    may_moderate: access.may_moderate(user),
   }
 }
 
+// If the post has been moved away, this is the page where it was, so a reader keeps their place.
 fn page_with(post_ids: [PostId], post: PostId?) -> Int? {
-  position = try post_ids.find(try post)
-  position / posts_per_page + 1
+  wanted = try post
+  post_ids.partition_point(id => id < wanted) / posts_per_page + 1
+}
+
+fn if_moved_away(db: State, topic: TopicId, post: PostId?) -> Glimpse? {
+  id = try post
+  if (try db.posts.get(id)).topic == topic { none } else { glimpse_of(db, id) }
 }
 
 fn shown(db: State, user: User, id: PostId, number: Int) -> ShownPost {

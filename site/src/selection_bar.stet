@@ -2,9 +2,14 @@
 import icons { Icon }
 import ../../share/stretches { describe }
 import ../../src/reading
+import ../../src/topic_page { TopicPage }
 import ./post_selection { picking }
+import ./split_dialog { Lift, SplitDialog }
 
-pub view SelectionBar(picked: picking) {
+pub view SelectionBar(topic: TopicPage, picked: picking) {
+  var splitting: Lift? = none
+  live lift = Lift { source: topic.id, posts: picked.posts }
+
   fn mark(is_read: Bool) {
     await Server.reading.mark(picked.posts, is_read)
     picked.clear()
@@ -22,10 +27,16 @@ pub view SelectionBar(picked: picking) {
         }
         <button on.click={await mark(true)}><Icon name={icons.check}/>"Mark read"</button>
         <button on.click={await mark(false)}><Icon name={icons.undo_2}/>"Mark unread"</button>
+        if topic.may_moderate {
+          <button on.click={@splitting = @lift}><Icon name={icons.split}/>"Split…"</button>
+        }
       </div>
       <button class="ghost icon clear" aria-label="Clear selection" on.click={picked.clear()}>
         <Icon name={icons.x}/>
       </button>
     </div>
+  }
+  if @splitting is some(chosen) {
+    <SplitDialog lift={chosen} on.close={@splitting = none}/>
   }
 }

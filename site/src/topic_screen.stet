@@ -26,6 +26,14 @@ view TopicScreen(id: TopicId, page: Int = 1, post: PostId? = none) at "/t/{id}" 
         <p>{@topic.post_ids.size.with_noun("post", "posts")}</p>
       </hgroup>
     </header>
+    if @topic.moved_away is some(moved) {
+      <p class="alert warning" role="status">
+        <span>
+          "The post that you came for has been moved. It's now "
+          <a href="/p/{moved.id}">"#{moved.number} in {moved.topic_title}"</a> "."
+        </span>
+      </p>
+    }
     <ReadingBar topic={@topic}/>
     <ol class="posts">
       for shown in @topic.posts {
@@ -45,6 +53,6 @@ view TopicScreen(id: TopicId, page: Int = 1, post: PostId? = none) at "/t/{id}" 
       />
     }
     <ReplyForm topic={id}/>
-    <SelectionBar picked={@picked}/>
+    <SelectionBar topic={@topic} picked={@picked}/>
   </main>
 }
