@@ -17,10 +17,10 @@ pub fn own<T>(user: User, stored: Private<T>) -> read T? {
   stored.read(private_rows.read_as(user.id))
 }
 
-// Every member may read and reply to every topic.
+// Every member may read and reply to every topic. If it has been merged away, they get the combined
+// topic.
 pub fn topic(db: State, _user: User, id: TopicId) -> TopicId {
-  if not db.topics.has(id) { fail calls.not_found("There's no such topic.") }
-  id
+  db.leads_to(id) else fail calls.not_found("There's no such topic.")
 }
 
 // Every member may read every post.

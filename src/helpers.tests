@@ -1,9 +1,10 @@
 // What the scenes share.
+import calls { Seen }
 import test_tabs { BrowserTab, css }
 import extra/data_table { Query }
 import server/scenarios { TestClient }
 import ../share/ids { PostId, TopicId }
-import ./moderation
+import ./moderation { MergePlan }
 import ./people { invited }
 import ./posts
 import ./reading
@@ -39,6 +40,18 @@ pub fn mark_read(reader: TestClient, ids: [Int]) {
 
 pub fn split_off(client: TestClient, source: TopicId, ids: [Int], title: Str) -> TopicId {
   client.send(Server.moderation.split(source, post_ids(ids), title))
+}
+
+// The two topics as this client sees them now.
+pub fn merge_plan(client: TestClient, source: TopicId, target: TopicId) -> Seen<MergePlan> {
+  Seen.of(MergePlan {
+    source: client.send(Server.topic_page.show(source)).arrangement,
+    target: client.send(Server.topic_page.show(target)).arrangement,
+  })
+}
+
+pub fn merge_into(client: TestClient, source: TopicId, target: TopicId) {
+  client.send(Server.moderation.merge(merge_plan(client, source, target)))
 }
 
 // Each topic's title and unread count, as in "Beans 2", in the order of the titles.

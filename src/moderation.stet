@@ -1,7 +1,9 @@
 // What moderators do to topics. Each export takes `Staff`, so the server refuses anyone else.
-import calls
-import server/backend { Staff, Tx }
+import calls { Seen }
+import server/backend { Staff, Tx, User }
 import ../share/ids { PostId, TopicId }
+import ./access
+import ./arrangement { Arrangement, arrangement_of }
 import ./glimpse { Glimpse, glimpse_of }
 import ./rearrange
 import ./state { Move, MoveKind, State, Title }
@@ -29,6 +31,27 @@ export mutation split(
   target = rearrange.split(edit db, chosen, title)
   db.add_move(describe_move(db, tx, :split, chosen, source, target))
   target
+}
+
+// The two topics as the moderator saw them.
+pub data MergePlan { source: Arrangement, target: Arrangement }
+
+fn plan_for(db: State, source: TopicId, target: TopicId) -> MergePlan {
+  MergePlan { source: arrangement_of(db, source), target: arrangement_of(db, target) }
+}
+
+// Replies that have come in since the moderator looked go along with the rest.
+export mutation merge(staff: Staff, edit db: State, edit tx: Tx, seen: Seen<MergePlan>) {
+  source = access.topic(db, User.of_staff(staff), seen.value.source.topic)
+  target = access.topic(db, User.of_staff(staff), seen.value.target.topic)
+  seen.check_unchanged(
+    plan_for(db, source, target),
+    message: "One of these topics has just been rearranged, so nothing was merged. Look again first.",
+  )
+  if source == target { fail calls.invalid("A topic can't be merged with itself.") }
+
+  db.add_move(describe_move(db, tx, :merge, db.posts_in(source), source, target))
+  rearrange.merge(edit db, source, target)
 }
 
 // Returns the chosen posts, each once and in order. The moderator's screen may be out of date, and

@@ -1,12 +1,13 @@
 import test_tabs { css }
-import server/scenarios { anonymous, wait }
+import server/scenarios { anonymous, kill, start, wait }
 import ./account { joined, signed_in }
 import ./helpers {
-  bodies_in, linked_post, mark_read, moderator, numbered_posts, split_off, unread_counts,
-  unread_numbers, write_topic,
+  bodies_in, linked_post, mark_read, merge_into, merge_plan, moderator, reply, numbered_posts,
+  split_off, unread_counts, unread_numbers, write_topic,
 }
 import ./links
 import ./main { play }
+import ./topic_page
 
 with scenarios
 
@@ -52,6 +53,64 @@ test "neither a member nor a visitor can split a topic, even their own" {
     beans = write_topic(ann, "Beans", ["b1", "b2"])
     expect split_off(ann, beans, [2], "Slugs") fails e and e.kind is :forbidden
     expect split_off(anonymous(), beans, [2], "Slugs") fails e and e.kind is :signed_out
+  })
+}
+
+test "a merge weaves two topics together by date, whichever way it goes" {
+  play(() => {
+    (ann, bo, mo) = (joined("ann"), joined("bo"), moderator("mo"))
+    (beans, peas) = (write_topic(ann, "Pods", ["b1"]), write_topic(ann, "Pods", ["p1", "p2"]))
+    _ = (reply(ann, beans, "b2"), reply(ann, peas, "p3"))
+    mark_read(bo, [1, 3])
+    (source, target) = each((beans, peas), (peas, beans))
+    merge_into(mo, source, target)
+    expect bodies_in(bo, target) == ["b1", "p1", "p2", "b2", "p3"]
+    expect unread_counts(bo) == ["Pods 3"] and unread_counts(ann) == ["Pods 0"]
+    shown = bo.send(Server.topic_page.show(source))
+    expect shown.id == target
+      and shown.posts.map(it => it.is_read) == [true, false, true, false, false]
+  })
+}
+
+test "a reply lands in the combined topic after several merges and a restart" {
+  play(() => {
+    (ann, mo) = (joined("ann"), moderator("mo"))
+    topics = ["a", "b", "c"].map(name => write_topic(ann, name, [name]))
+    merge_into(mo, topics[0], topics[1])
+    merge_into(mo, topics[1], topics[2])
+    kill()
+    start([])
+    expect not topics.has(write_topic(ann, "d", ["d"]))
+    _ = reply(ann, topics[0], "late")
+    expect bodies_in(ann, topics[2]) == ["a", "b", "c", "late"]
+  })
+}
+
+test "a merge takes along a new reply, but is refused after another rearrangement" {
+  play(() => {
+    (mo, admin) = (moderator("mo"), signed_in("admin"))
+    (beans, peas) = (write_topic(mo, "Beans", ["b1", "b2"]), write_topic(mo, "Peas", ["p1", "p2"]))
+    stale = merge_plan(mo, peas, beans)
+    (topic, post) = each((beans, 2), (peas, 4))
+    _ = split_off(admin, topic, [post], "Slugs")
+    expect mo.send(Server.moderation.merge(stale)) fails e
+      and e.message.contains("just been rearranged")
+
+    plan = merge_plan(mo, peas, beans)
+    _ = reply(admin, peas, "p3")
+    mo.send(Server.moderation.merge(plan))
+    expect bodies_in(mo, beans).last() == "p3"
+    expect mo.send(Server.moderation.merge(plan)) fails e
+      and e.message.contains("just been rearranged")
+  })
+}
+
+test "a topic can't be merged with itself, or by a member" {
+  play(() => {
+    (ann, mo) = (joined("ann"), moderator("mo"))
+    (beans, peas) = (write_topic(ann, "Beans", ["b1"]), write_topic(ann, "Peas", ["p1"]))
+    expect merge_into(mo, beans, beans) fails e and e.message.contains("with itself")
+    expect merge_into(ann, peas, beans) fails e and e.kind is :forbidden
   })
 }
 

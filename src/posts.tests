@@ -1,7 +1,7 @@
 import test_tabs
 import server/scenarios { becomes_true, kill, start, wait }
 import ./account { joined }
-import ./helpers { bodies_in, linked_post, numbered_posts, write_topic }
+import ./helpers { bodies_in, linked_post, merge_into, moderator, numbered_posts, write_topic }
 import ./main { play }
 
 with scenarios
@@ -44,5 +44,35 @@ test "a reply is posted once, even if it's sent again after the server is killed
     start([])
     _ = helpers.reply(same_call, beans, "b2")
     expect bodies_in(ann, beans) == ["b1", "b2"]
+  })
+}
+
+test "a reply that's half written when its topic is merged away is kept, and lands there"
+    with test_tabs {
+  play(() => {
+    mo = moderator("mo")
+    (beans, peas) = (write_topic(mo, "Beans", ["b1"]), write_topic(mo, "Peas", ["p1"]))
+    tab = joined("bo").open_tab("/t/{peas}")
+    tab.type("Your reply", "p2")
+    merge_into(mo, peas, beans)
+    wait(2s)
+    expect tab.is_visible("“Peas” has been merged into this topic. Replies to it land here.")
+    tab.click("Post reply")
+    expect numbered_posts(tab) == ["#1 b1", "#2 p1", "#3 p2"]
+  })
+}
+
+test "a reply that a merge overtakes on the network lands in the combined topic" with test_tabs {
+  play(() => {
+    mo = moderator("mo")
+    (beans, peas) = (write_topic(mo, "Beans", ["b1"]), write_topic(mo, "Peas", ["p1"]))
+    tab = joined("bo").open_tab("/t/{peas}")
+    tab.type("Your reply", "p2")
+    tab.set_network(:late_request(3s))
+    tab.click("Post reply")
+    merge_into(mo, peas, beans)
+    expect bodies_in(mo, beans) == ["b1", "p1"]
+    wait(20s)
+    expect linked_post(tab) == "#3 p2" and bodies_in(mo, beans) == ["b1", "p1", "p2"]
   })
 }

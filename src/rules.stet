@@ -40,6 +40,7 @@ fn check_moves(before: State, after: State, edit tx: saved_state.Tx) {
   )
 
   topics_untouched = after.topics.all_old_rows(before.topics, _ => false)
+    and after.forwards.all_changes(before.forwards, (_, _, _) => false)
   is_moderator = tx.role >= Role.moderator.rank()
   tx.guard_rule(
     "only a moderator rearranges topics",
@@ -48,6 +49,23 @@ fn check_moves(before: State, after: State, edit tx: saved_state.Tx) {
 
   history_is_fixed = after.moves.all_old_rows(before.moves, _ => false)
   tx.guard_rule("the history is never rewritten", history_is_fixed)
+}
+
+fn check_merges(before: State, after: State, edit tx: saved_state.Tx) {
+  still_lead_somewhere = after.topics.all_changes(
+    before.topics,
+    (id, _, _) => after.leads_to(id) is not none,
+  ) and after.forwards.all_changes(before.forwards, (_, _, forward) => forward is not none)
+  tx.guard_rule("a topic's address never stops working", still_lead_somewhere)
+
+  leads_to_its_posts = after.posts.all_changes(before.posts, (_, old_post, new_post) => {
+    was = old_post else return true
+    after.topics.has(was.topic)
+      or new_post?.topic == was.topic
+      or new_post?.topic == after.leads_to(was.topic)
+  })
+
+  tx.guard_rule("a topic that's merged away leads to where its posts went", leads_to_its_posts)
 }
 
 fn check_topics(before: State, after: State, edit checks: saved_state.Checks) {
@@ -66,4 +84,17 @@ fn check_topics(before: State, after: State, edit checks: saved_state.Checks) {
   })
 
   checks.guard_rule("no topic is left empty", none_emptied)
+}
+
+fn check_forwards(before: State, after: State, edit checks: saved_state.Checks) {
+  end_at_topics = after.forwards.all_new_values(
+    before.forwards,
+    forward => forward.into,
+    id => after.topics.has(id),
+  )
+    and after.topics.all_changes(before.topics, (id, _, topic) => {
+      topic is not none or after.forwards.count_by(it => it.into, id) == 0
+    })
+
+  checks.guard_rule("a merged topic leads to one that exists", end_at_topics)
 }

@@ -22,6 +22,16 @@ pub type Body = Text
 
 pub data Topic { title: Title }
 
+// What's left of a topic that has been merged away. `into` is updated by each later merge, so
+// there's never a chain to follow.
+pub data Forward { title: Text, into: TopicId }
+
+pub data ForwardIndexes { into: store.Index<TopicId> }
+
+pub ForwardIndexes is store.Indexes<TopicId, Forward> {
+  fn add_keys(edit self, _id: TopicId, forward: Forward) { @into.add(forward.into) }
+}
+
 pub data Post { topic: TopicId, author_id: Text, written: Moment, body: Body }
 
 pub data PostIndexes { topic: store.Index<TopicId> }
@@ -30,7 +40,7 @@ pub PostIndexes is store.Indexes<PostId, Post> {
   fn add_keys(edit self, _id: PostId, post: Post) { @topic.add(post.topic) }
 }
 
-pub type MoveKind = split
+pub type MoveKind = split | merge
 
 // One rearrangement, with the titles that the topics had at the time.
 pub data Move {
@@ -57,6 +67,7 @@ pub type State {
   // By user id. Show these to others, and not email addresses.
   pub names: store.Table<Text, UserName> = store.Table(),
   pub topics: store.Table<TopicId, Topic> = store.Table(),
+  pub forwards: store.Table<TopicId, Forward, store.InMemory, ForwardIndexes> = store.Table(),
   pub posts: store.Table<PostId, Post, store.InMemory, PostIndexes> = store.Table(),
   pub moves: store.Table<Int, Move, store.InMemory, MoveIndexes> = store.Table(),  // from 1
 
@@ -86,21 +97,28 @@ pub State is saved_state.Stored {
 
   fn rules(before: State, after: State, edit tx: saved_state.Tx) {
     // A new table won't compile until it's listed here. Give it a rule in rules.stet.
-    State { names: _, topics: _, posts: _, moves: _, marks: _ } = after
+    State { names: _, topics: _, forwards: _, posts: _, moves: _, marks: _ } = after
     check_names(before, after, edit tx)
     check_writing(before, after, edit tx)
     check_marks(before, after, edit tx)
     check_moves(before, after, edit tx)
+    check_merges(before, after, edit tx)
   }
 
   fn invariants(before: State, after: State, edit checks: saved_state.Checks) {
     check_topics(before, after, edit checks)
+    check_forwards(before, after, edit checks)
   }
 }
 
 // ## Looking things up
-// These take ids that came from the store, and not from a browser.
 
+// The topic that an id stands for now, which is the combined topic if it has been merged away.
+pub fn State.leads_to(self, id: TopicId) -> TopicId? {
+  if @topics.has(id) { id } else { @forwards.get(id)?.into }
+}
+
+// These two are for ids that are known to exist. For one from a browser, use access.stet.
 pub fn State.topic(self, id: TopicId) -> Topic { @topics.get(id) else panic("no such topic") }
 pub fn State.post(self, id: PostId) -> Post { @posts.get(id) else panic("no such post") }
 
@@ -124,7 +142,7 @@ pub fn State.latest_post(self, topic: TopicId) -> PostId {
 // ## Adding things
 
 pub fn State.add_topic(edit self, title: Title) -> TopicId {
-  id = TopicId(@topics.size() + 1)
+  id = TopicId(@topics.size() + @forwards.size() + 1)
   @topics.insert(id, Topic { title })
   id
 }

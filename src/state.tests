@@ -3,6 +3,7 @@
 
 const beans = TopicId(1)
 const slugs = TopicId(2)
+const peas = TopicId(3)  // This has been merged into Beans.
 
 fn post_by(author_id: Str, topic: TopicId) -> Post {
   Post { topic, author_id, written: Moment.epoch(), body: "Hello" }
@@ -12,6 +13,7 @@ fn post_by(author_id: Str, topic: TopicId) -> Post {
 fn sample_state() -> State {
   var db = State {}
   _ = (db.add_topic("Beans"), db.add_topic("Slugs"))
+  db.forwards.put(peas, Forward { title: "Peas", into: beans })
   for post in [post_by("ann", beans), post_by("ann", beans), post_by("bo", slugs)] {
     _ = db.add_post(post)
   }
@@ -114,4 +116,48 @@ test "the history is never rewritten" {
 
 test "no topic is left empty" {
   expect not is_allowed("mo", moderator, db => move_post(edit db, 3, beans))
+}
+
+// Moves Bo's post to Beans and removes Slugs, which then leads to `into`.
+fn merge_slugs(edit db: State, into: TopicId?) {
+  move_post(edit db, 3, beans)
+  db.topics.remove(slugs)
+  if into is some(target) {
+    db.forwards.put(slugs, Forward { title: "Slugs", into: target })
+  }
+}
+
+test "a topic that's merged away leads to where its posts went" {
+  expect is_allowed("mo", moderator, db => merge_slugs(edit db, beans))
+  expect not is_allowed("mo", moderator, db => merge_slugs(edit db, none))
+  expect not is_allowed("mo", moderator, db => {
+    kale = db.add_topic("Kale")
+    _ = db.add_post(post_by("mo", kale))
+    merge_slugs(edit db, kale)
+  })
+}
+
+test "a topic's address never stops working" {
+  expect not is_allowed("mo", moderator, db => db.forwards.remove(peas))
+}
+
+test "a merged topic leads to one that exists" {
+  expect not is_allowed("mo", moderator, db => db.forwards.put(peas, Forward {
+    title: "Peas",
+    into: TopicId(9),
+  }))
+
+  // This merges Beans away, but forgets that Peas leads there.
+  expect not is_allowed("mo", moderator, db => {
+    for id in [1, 2] { move_post(edit db, id, slugs) }
+    db.topics.remove(beans)
+    db.forwards.put(beans, Forward { title: "Beans", into: slugs })
+  })
+}
+
+test "a topic goes only once it has no posts" {
+  expect not is_allowed("mo", moderator, db => {
+    db.topics.remove(slugs)
+    db.forwards.put(slugs, Forward { title: "Slugs", into: beans })
+  })
 }

@@ -3,6 +3,7 @@ import server/backend { User }
 import ../share/ids { PostId, TopicId }
 import ./access
 import ./account
+import ./arrangement { Arrangement, arrangement_of }
 import ./glimpse { Glimpse, glimpse_of }
 import ./marks
 import ./progress { Progress, progress_in }
@@ -22,6 +23,8 @@ pub data ShownPost {
 pub data TopicPage {
   id: TopicId,
   title: Text,
+  merged_title: Text?,  // of the topic that was asked for, if it has been merged into this one
+  arrangement: Arrangement,
   post_ids: List<PostId>,  // of the whole topic, in order
   progress: Progress,
   page_number: Size,
@@ -49,6 +52,8 @@ export query show(
   TopicPage {
     id: topic,
     title: db.topic(topic).title,
+    merged_title: db.forwards.get(id)?.title,
+    arrangement: arrangement_of(db, topic),
     post_ids,
     progress: progress_in(db, user, topic),
     page_number,

@@ -26,6 +26,11 @@ view TopicScreen(id: TopicId, page: Int = 1, post: PostId? = none) at "/t/{id}" 
         <p>{@topic.post_ids.size.with_noun("post", "posts")}</p>
       </hgroup>
     </header>
+    if @topic.merged_title is some(title) {
+      <p class="alert warning" role="status">
+        "“{title}” has been merged into this topic. Replies to it land here."
+      </p>
+    }
     if @topic.moved_away is some(moved) {
       <p class="alert warning" role="status">
         <span>
