@@ -1,12 +1,14 @@
 // What moderators do to topics. Each export takes `Staff`, so the server refuses anyone else.
-import calls { Seen }
+import calls { Edit, Seen }
 import server/backend { Staff, Tx, User }
 import ../share/ids { PostId, TopicId }
 import ./access
 import ./arrangement { Arrangement, arrangement_of }
 import ./glimpse { Glimpse, glimpse_of }
 import ./rearrange
-import ./state { Move, MoveKind, State, Title }
+import ./state { Move, MoveKind, State, Topic }
+
+pub type Title = state.Title
 
 const preview_size = 100
 
@@ -40,6 +42,33 @@ fn plan_for(db: State, source: TopicId, target: TopicId) -> MergePlan {
   MergePlan { source: arrangement_of(db, source), target: arrangement_of(db, target) }
 }
 
+pub data MergePreview {
+  plan: MergePlan,
+  source_title: Text,
+  target_title: Text,
+  posts: List<Glimpse>,
+  total: Int,
+}
+
+export query preview_merge(
+  staff: Staff,
+  db: State,
+  source_id: TopicId,
+  target_id: TopicId,
+) -> MergePreview {
+  source = access.topic(db, User.of_staff(staff), source_id)
+  target = access.topic(db, User.of_staff(staff), target_id)
+  if source == target { fail calls.invalid("These two are already one topic.") }
+  posts = db.posts_in(source) + db.posts_in(target)
+  MergePreview {
+    plan: plan_for(db, source, target),
+    source_title: db.topic(source).title,
+    target_title: db.topic(target).title,
+    posts: preview(db, posts),
+    total: posts.size,
+  }
+}
+
 // Replies that have come in since the moderator looked go along with the rest.
 export mutation merge(staff: Staff, edit db: State, edit tx: Tx, seen: Seen<MergePlan>) {
   source = access.topic(db, User.of_staff(staff), seen.value.source.topic)
@@ -52,6 +81,14 @@ export mutation merge(staff: Staff, edit db: State, edit tx: Tx, seen: Seen<Merg
 
   db.add_move(describe_move(db, tx, :merge, db.posts_in(source), source, target))
   rearrange.merge(edit db, source, target)
+}
+
+export mutation rename(_: Staff, edit db: State, id: TopicId, change: Edit<Title>) -> Title {
+  saved = db.topics.get(id)
+    else fail calls.not_found("That topic has gone. It may just have been merged into another.")
+  title = change.over(saved.title)
+  db.topics.put(id, Topic { title })
+  title
 }
 
 // Returns the chosen posts, each once and in order. The moderator's screen may be out of date, and

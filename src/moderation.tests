@@ -114,6 +114,19 @@ test "a topic can't be merged with itself, or by a member" {
   })
 }
 
+test "a rename is refused to a member, over someone else's, and for a topic that has gone" {
+  play(() => {
+    (ann, mo) = (joined("ann"), moderator("mo"))
+    (beans, peas) = (write_topic(ann, "Beans", ["b1"]), write_topic(ann, "Peas", ["p1"]))
+    renaming = Server.moderation.rename(peas, Edit.of("Peas", "Pods"))
+    expect ann.send(renaming) fails e and e.kind is :forbidden
+    _ = mo.send(Server.moderation.rename(peas, Edit.of("Peas", "Mangetout")))
+    expect mo.send(renaming) fails e and e.code == "changed_elsewhere"
+    merge_into(mo, peas, beans)
+    expect mo.send(renaming) fails e and e.message.contains("That topic has gone")
+  })
+}
+
 // ## Through the page
 
 test "a moderator splits a topic, and it's renumbered under a member who is reading it"
@@ -155,5 +168,48 @@ test "a moderator is told if a post was taken while they were typing the title" 
     tab.click("Split off 2 posts")
     expect tab.has_text(css("dialog"), "no longer in this topic, so nothing was moved")
     expect bodies_in(admin, beans) == ["b1", "s1"]
+  })
+}
+
+test "a moderator previews a merge, makes it, and renames the result" with test_tabs {
+  play(() => {
+    ann = joined("ann")
+    (beans, peas) = (write_topic(ann, "Beans", ["b1"]), write_topic(ann, "Peas", ["p1"]))
+    _ = reply(ann, beans, "b2")
+    member = ann.open_tab("/t/{peas}")
+    expect not member.is_visible("Merge…") and not member.is_visible("Rename…")
+
+    tab = moderator("mo").open_tab("/t/{peas}")
+    tab.click("Merge…")
+    tab.type("Merge into", "ea")
+    expect tab.texts(css("[role=option]")) == ["Beans (2 posts)"]
+    tab.click(css("[role=option]"))
+    expect tab.texts(css(".renumbering")) == ["#1 was #1", "#2 was #1", "#3 was #2"]
+    expect tab.texts(css(".arriving .excerpt")) == ["p1"]
+    expect tab.has_text(css("dialog"), "will have 3 posts, and be called “Beans”")
+    tab.click("Merge topics")
+    expect tab.address() == "/t/{beans}" and numbered_posts(tab) == ["#1 b1", "#2 p1", "#3 b2"]
+
+    tab.click("Rename…")
+    tab.type("Title", "Pods")
+    tab.click("Save")
+    expect tab.texts(css("h1")) == ["Pods"]
+  })
+}
+
+test "Merge is stopped once if a topic was rearranged while its preview was open" with test_tabs {
+  play(() => {
+    admin = signed_in("admin")
+    (beans, peas) = (write_topic(admin, "Beans", ["b1", "s1"]), write_topic(admin, "Peas", ["p1"]))
+    tab = moderator("mo").open_tab("/t/{peas}")
+    tab.click("Merge…")
+    tab.type("Merge into", "Beans")
+    tab.click(css("[role=option]"))
+    _ = split_off(admin, beans, [2], "Slugs")
+    wait(2s)
+    tab.click("Merge topics")
+    expect tab.has_text(css("body"), "has changed since") and bodies_in(admin, beans) == ["b1"]
+    tab.click("Merge topics")
+    expect bodies_in(admin, beans) == ["b1", "p1"]
   })
 }

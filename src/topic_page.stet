@@ -7,7 +7,7 @@ import ./arrangement { Arrangement, arrangement_of }
 import ./glimpse { Glimpse, glimpse_of }
 import ./marks
 import ./progress { Progress, progress_in }
-import ./state { State }
+import ./state { State, Title }
 
 const posts_per_page = 40
 
@@ -22,7 +22,7 @@ pub data ShownPost {
 
 pub data TopicPage {
   id: TopicId,
-  title: Text,
+  title: Title,
   merged_title: Text?,  // of the topic that was asked for, if it has been merged into this one
   arrangement: Arrangement,
   post_ids: List<PostId>,  // of the whole topic, in order

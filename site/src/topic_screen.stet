@@ -9,6 +9,7 @@ import ./post_selection { picking }
 import ./reading_bar { ReadingBar }
 import ./reply_form { ReplyForm }
 import ./selection_bar { SelectionBar }
+import ./topic_tools { TopicTools }
 
 // Where a post is for now. Its lasting link, /p/ID, forwards here.
 pub fn post_address(topic: TopicId, post: PostId) -> Href { "/t/{topic}?post={post}#post-{post}" }
@@ -25,6 +26,8 @@ view TopicScreen(id: TopicId, page: Int = 1, post: PostId? = none) at "/t/{id}" 
         <h1>{@topic.title}</h1>
         <p>{@topic.post_ids.size.with_noun("post", "posts")}</p>
       </hgroup>
+      // The key closes a dialog if someone else merges its topic away.
+      if @topic.may_moderate { <TopicTools key={Int(@topic.id)} topic={@topic}/> }
     </header>
     if @topic.merged_title is some(title) {
       <p class="alert warning" role="status">
