@@ -4,11 +4,12 @@ import server/scenarios { anonymous, becomes_true, kill, start }
 import ../share/stretches
 import ./account { joined }
 import ./helpers {
-  linked_post, mark_read, unread_numbers, post_ids, reply, unread_counts, write_long_topic,
-  write_topic,
+  linked_post, mark_read, merge_into, moderator, split_off, unread_numbers, post_ids, reply,
+  unread_counts, write_long_topic, write_topic,
 }
 import ./main { play }
 import ./topic_list
+import ./topic_page
 
 with scenarios
 
@@ -45,6 +46,33 @@ test "a post can't be marked before it's written, and then none of the others ar
     expect mark_read(bo, [1, each(2, 0, -1)]) fails e and e.message == "There's no such post."
     expect unread_counts(bo) == ["Beans 1"]
     expect mark_read(anonymous(), [1]) fails e and e.kind is :signed_out
+  })
+}
+
+test "Mark all read leaves out a reply that came after the screen was drawn" {
+  play(() => {
+    (ann, bo) = (joined("ann"), joined("bo"))
+    _ = write_topic(ann, "Slugs", ["s1"])
+    beans = write_topic(ann, "Beans", ["b1", "b2"])
+    shown = bo.send(Server.topic_page.show(beans))
+    _ = reply(ann, beans, "b3")
+    marked = bo.send(Server.reading.mark_through(Seen.of(shown.arrangement), shown.post_ids[1]))
+    expect marked == post_ids([2, 3]) and unread_counts(bo) == ["Beans 1", "Slugs 1"]
+  })
+}
+
+test "a screen from before a rearrangement can mark the posts that it shows, and no others" {
+  play(() => {
+    (mo, bo) = (moderator("mo"), joined("bo"))
+    (peas, beans) = (write_topic(mo, "Peas", ["p1"]), write_topic(mo, "Beans", ["b1", "s1"]))
+    shown = bo.send(Server.topic_page.show(beans))
+    merge_into(mo, peas, beans)
+    expect bo.send(Server.reading.mark_through(Seen.of(shown.arrangement), PostId(3))) fails e
+      and e.message.contains("nothing was marked")
+
+    _ = split_off(mo, beans, [3], "Slugs")
+    bo.send(Server.reading.mark(shown.post_ids, true))
+    expect unread_counts(bo) == ["Beans 1", "Slugs 0"]
   })
 }
 
@@ -120,6 +148,36 @@ test "a selection lasts from one page to the next" with test_tabs {
     tab.click("Select #41")
     tab.click("Select all between")
     expect tab.is_visible("3 selected #39–41")
+  })
+}
+
+test "a member catches up, and Undo brings back just what was unread" with test_tabs {
+  play(() => {
+    (beans, bo) = (write_long_topic(joined("ann"), "Beans", 6), joined("bo"))
+    mark_read(bo, [5])
+    tab = bo.open_tab("/t/{beans}")
+    tab.click("Read up to here, #3")
+    expect unread_numbers(tab) == ["#4", "#6"]
+    tab.click("Mark all read")
+    expect tab.is_visible("You've read everything here")
+      and tab.is_visible("Marked 2 posts as read.")
+    tab.click("Undo")
+    expect unread_numbers(tab) == ["#4", "#6"]
+  })
+}
+
+test "Read up to here is stopped once if posts were woven in while the member read" with test_tabs {
+  play(() => {
+    mo = moderator("mo")
+    (peas, beans) = (write_topic(mo, "Peas", ["p1"]), write_topic(mo, "Beans", ["b1", "b2"]))
+    tab = joined("bo").open_tab("/t/{beans}")
+    merge_into(mo, peas, beans)
+    scenarios.wait(2s)
+    tab.click("Read up to here, #3")
+    expect unread_numbers(tab) == ["#1", "#2", "#3"]
+      and tab.has_text(css("body"), "has changed since")
+    tab.click("Read up to here, #3")
+    expect unread_numbers(tab).is_empty()
   })
 }
 

@@ -8,7 +8,14 @@ import ../../src/reading
 import ../../src/topic_page { ShownPost }
 
 // `on.pick` is told whether Shift was held.
-pub view PostCard(post: ShownPost, is_linked: Bool, is_selected: Bool, on.pick: Bool) {
+pub view PostCard(
+  post: ShownPost,
+  is_linked: Bool,
+  is_selected: Bool,
+  follows_unread: Bool,
+  on.read_through,
+  on.pick: Bool,
+) {
   <li
     id="post-{post.id}"
     class="post"
@@ -35,6 +42,15 @@ pub view PostCard(post: ShownPost, is_linked: Bool, is_selected: Bool, on.pick: 
     <p class="body" dir="auto">{post.body}</p>
     <footer>
       <MarkButton post={post}/>
+      if follows_unread {
+        <button
+          class="ghost small"
+          aria-label="Read up to here, #{post.number}"
+          on.click={await on.read_through()}
+        >
+          <Icon name={icons.check_check}/>"Read up to here"
+        </button>
+      }
       <button
         class="ghost small"
         aria-label="Copy link to #{post.number}"

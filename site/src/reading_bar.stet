@@ -1,10 +1,11 @@
 // Stays at the top of a topic, and shows what's left to read.
 import icons { Icon }
+import ../../share/ids { PostId }
 import ../../src/topic_page { TopicPage }
 import ./read_map { ReadMap }
 import ./topic_screen { post_address }
 
-pub view ReadingBar(topic: TopicPage) {
+pub view ReadingBar(topic: TopicPage, on.read_through: PostId) {
   live progress = topic.progress
 
   <div class="reading-bar">
@@ -19,8 +20,13 @@ pub view ReadingBar(topic: TopicPage) {
       </p>
       if @progress.first_unread is some(post) {
         <a class="button small" href={post_address(topic.id, post)}>
-          <Icon name={icons.arrow_down_to_line}/>"First unread"
+          <Icon name={icons.arrow_down_to_line} class="wide-only"/>"First unread"
         </a>
+        if topic.post_ids.last() is some(last) {
+          <button class="small" on.click={await on.read_through(last)}>
+            <Icon name={icons.check_check} class="wide-only"/>"Mark all read"
+          </button>
+        }
       }
     </div>
     <ReadMap progress={@progress}/>

@@ -3,6 +3,7 @@ import router
 import extra/data_table/pagination { Pagination }
 import ../../share/ids { PostId, TopicId }
 import ../../src/topic_page
+import ./catching_up { catch_up }
 import ./layout { Shell }
 import ./post_card { PostCard }
 import ./post_selection { picking }
@@ -18,6 +19,7 @@ pub fn post_address(topic: TopicId, post: PostId) -> Href { "/t/{topic}?post={po
 view TopicScreen(id: TopicId, page: Int = 1, post: PostId? = none) at "/t/{id}" in Shell {
   live topic = await Server.topic_page.show(id, page: page, post: post)
   live picked = picking(@topic.post_ids)
+  live reader = catch_up(@topic.arrangement)
 
   <title>"{@topic.title} · Skein"</title>
   <main class="flow topic">
@@ -42,13 +44,15 @@ view TopicScreen(id: TopicId, page: Int = 1, post: PostId? = none) at "/t/{id}" 
         </span>
       </p>
     }
-    <ReadingBar topic={@topic}/>
+    <ReadingBar topic={@topic} on.read_through={await @reader.through(value)}/>
     <ol class="posts">
       for shown in @topic.posts {
         <PostCard
           post={shown}
           is_linked={post == shown.id}
           is_selected={@picked.posts.has(shown.id)}
+          follows_unread={@topic.progress.first_unread is some(first) and first < shown.id}
+          on.read_through={await @reader.through(shown.id)}
           on.pick={@picked.click(shown.id, extend: value)}
         />
       }
