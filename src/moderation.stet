@@ -35,6 +35,22 @@ export mutation split(
   target
 }
 
+// Weaves the chosen posts into a topic that's already there, as for some that a split missed.
+export mutation move(
+  staff: Staff,
+  edit db: State,
+  edit tx: Tx,
+  source: TopicId,
+  posts: List<PostId>,
+  target_id: TopicId,
+) {
+  target = access.topic(db, User.of_staff(staff), target_id)
+  chosen = posts_to_lift(db, source, posts)
+  if source == target { fail calls.invalid("Those posts are already in that topic.") }
+  rearrange.move_posts(edit db, chosen, target)
+  db.add_move(describe_move(db, tx, :move, chosen, source, target))
+}
+
 // The two topics as the moderator saw them.
 pub data MergePlan { source: Arrangement, target: Arrangement }
 

@@ -2,8 +2,8 @@ import test_tabs { css }
 import server/scenarios { anonymous, kill, start, wait }
 import ./account { joined, signed_in }
 import ./helpers {
-  bodies_in, linked_post, mark_read, merge_into, merge_plan, moderator, reply, numbered_posts,
-  split_off, unread_counts, unread_numbers, write_topic,
+  bodies_in, linked_post, mark_read, merge_into, merge_plan, moderator, post_ids, reply,
+  numbered_posts, split_off, unread_counts, unread_numbers, write_topic,
 }
 import ./links
 import ./main { play }
@@ -114,6 +114,20 @@ test "a topic can't be merged with itself, or by a member" {
   })
 }
 
+test "a move is refused to a member, to the same topic, to no topic, and of every post" {
+  play(() => {
+    (ann, mo) = (joined("ann"), moderator("mo"))
+    (beans, peas) = (write_topic(ann, "Beans", ["b1", "b2"]), write_topic(ann, "Peas", ["p1"]))
+    (one, both) = (post_ids([2]), post_ids([1, 2]))
+    expect ann.send(Server.moderation.move(beans, one, peas)) fails e and e.kind is :forbidden
+    expect mo.send(Server.moderation.move(beans, one, beans)) fails e
+      and e.message.contains("already in")
+    expect mo.send(Server.moderation.move(beans, one, TopicId(9))) fails e and e.kind is :not_found
+    expect mo.send(Server.moderation.move(beans, both, peas)) fails e
+      and e.message.contains("Leave at least")
+  })
+}
+
 test "a rename is refused to a member, over someone else's, and for a topic that has gone" {
   play(() => {
     (ann, mo) = (joined("ann"), moderator("mo"))
@@ -211,5 +225,21 @@ test "Merge is stopped once if a topic was rearranged while its preview was open
     expect tab.has_text(css("body"), "has changed since") and bodies_in(admin, beans) == ["b1"]
     tab.click("Merge topics")
     expect bodies_in(admin, beans) == ["b1", "p1"]
+  })
+}
+
+test "a moderator moves a stray post to the topic where it belongs" with test_tabs {
+  play(() => {
+    ann = joined("ann")
+    beans = write_topic(ann, "Beans", ["b1", "stray"])
+    _ = write_topic(ann, "Slugs", ["s1"])
+    tab = moderator("mo").open_tab("/t/{beans}")
+    tab.click("Select #2")
+    tab.click("Move…")
+    tab.type("Move to", "slug")
+    expect tab.is_disabled("Move 1 post")
+    tab.click(css("[role=option]"))
+    tab.click("Move 1 post")
+    expect numbered_posts(tab) == ["#1 stray", "#2 s1"] and bodies_in(ann, beans) == ["b1"]
   })
 }

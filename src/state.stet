@@ -40,7 +40,7 @@ pub PostIndexes is store.Indexes<PostId, Post> {
   fn add_keys(edit self, _id: PostId, post: Post) { @topic.add(post.topic) }
 }
 
-pub type MoveKind = split | merge
+pub type MoveKind = split | move | merge
 
 // One rearrangement, with the titles that the topics had at the time.
 pub data Move {

@@ -3,11 +3,12 @@ import icons { Icon }
 import ../../share/stretches { describe }
 import ../../src/reading
 import ../../src/topic_page { TopicPage }
+import ./lift_dialogs { Lift, MoveDialog, SplitDialog }
 import ./post_selection { picking }
-import ./split_dialog { Lift, SplitDialog }
 
 pub view SelectionBar(topic: TopicPage, picked: picking) {
   var splitting: Lift? = none
+  var moving: Lift? = none
   live lift = Lift { source: topic.id, posts: picked.posts }
 
   fn mark(is_read: Bool) {
@@ -29,6 +30,7 @@ pub view SelectionBar(topic: TopicPage, picked: picking) {
         <button on.click={await mark(false)}><Icon name={icons.undo_2}/>"Mark unread"</button>
         if topic.may_moderate {
           <button on.click={@splitting = @lift}><Icon name={icons.split}/>"Split…"</button>
+          <button on.click={@moving = @lift}><Icon name={icons.corner_up_right}/>"Move…"</button>
         }
       </div>
       <button class="ghost icon clear" aria-label="Clear selection" on.click={picked.clear()}>
@@ -36,6 +38,7 @@ pub view SelectionBar(topic: TopicPage, picked: picking) {
       </button>
     </div>
   }
+  if @moving is some(chosen) { <MoveDialog lift={chosen} on.close={@moving = none}/> }
   if @splitting is some(chosen) {
     <SplitDialog lift={chosen} on.close={@splitting = none}/>
   }

@@ -1,4 +1,4 @@
-// Asks a moderator what to call the topic that the chosen posts will make.
+// The dialogs that ask a moderator where the selected posts should go.
 import router
 import widgets/dialog
 import widgets/toasts
@@ -6,6 +6,7 @@ import ../../share/ids { PostId, TopicId }
 import ../../src/moderation
 import ./layout { Field }
 import ./post_preview { PostPreview }
+import ./topic_picker { TopicPicker }
 
 // A selection as it was when its dialog opened. If another moderator moves one of these posts
 // meanwhile, the server refuses, where a live selection would quietly leave that post out.
@@ -33,5 +34,33 @@ pub view SplitDialog(lift: Lift, on.close) {
         <button class="primary">"Split off {lift.posts.size.with_noun("post", "posts")}"</button>
       </footer>
     </form>
+  </dialog.Dialog>
+}
+
+pub view MoveDialog(lift: Lift, on.close) {
+  var target: TopicId? = none
+  live how_many = lift.posts.size.with_noun("post", "posts")
+
+  fn move() {
+    topic = @target else return
+    await Server.moderation.move(lift.source, lift.posts, topic)
+    toasts.show("Moved {@how_many}.", kind: :success)
+    router.push("/p/{lift.posts[0]}")
+  }
+
+  <dialog.Dialog aria-label="Move to another topic" class="roomy" on.close={on.close()}>
+    <div class="stack">
+      <h2>"Move to another topic"</h2>
+      <TopicPicker label="Move to" except={lift.source} chosen={edit @target}/>
+      <p class="muted">
+        "They'll be woven in by date. Links will follow them, and so will what everyone has read."
+      </p>
+      <div class="row">
+        <button class="end" on.click={on.close()}>"Cancel"</button>
+        <button class="primary" disabled={@target is none} on.click={await move()}>
+          "Move {@how_many}"
+        </button>
+      </div>
+    </div>
   </dialog.Dialog>
 }
