@@ -5,6 +5,9 @@
 
 :root { --font-heading: "Iowan Old Style", Charter, "Bitstream Charter", Georgia, serif }
 
+main.column { max-width: 56rem }
+.move { font-weight: 400; overflow-wrap: anywhere }
+
 .brand { font-family: var(--font-heading); font-size: 1.25rem }
 .account { flex-wrap: nowrap }
 .account > a { display: flex; align-items: center; gap: .5rem; color: inherit; text-decoration: none }

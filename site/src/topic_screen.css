@@ -1,3 +1,2 @@
-.topic { max-width: 54rem }
 h1 { overflow-wrap: anywhere }
 .posts { display: grid; gap: .5rem; padding: 0; list-style: none }

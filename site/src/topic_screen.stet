@@ -2,8 +2,10 @@
 import router
 import extra/data_table/pagination { Pagination }
 import ../../share/ids { PostId, TopicId }
+import ../../src/history
 import ../../src/topic_page
 import ./catching_up { catch_up }
+import ./history_screen { MoveList }
 import ./layout { Shell }
 import ./post_card { PostCard }
 import ./post_selection { picking }
@@ -18,11 +20,12 @@ pub fn post_address(topic: TopicId, post: PostId) -> Href { "/t/{topic}?post={po
 // `post` is the one that a link has led to.
 view TopicScreen(id: TopicId, page: Int = 1, post: PostId? = none) at "/t/{id}" in Shell {
   live topic = await Server.topic_page.show(id, page: page, post: post)
+  live moves = await Server.history.of_topic(id)
   live picked = picking(@topic.post_ids)
   live reader = catch_up(@topic.arrangement)
 
   <title>"{@topic.title} · Skein"</title>
-  <main class="flow topic">
+  <main class="flow column">
     <header>
       <hgroup>
         <h1>{@topic.title}</h1>
@@ -31,6 +34,12 @@ view TopicScreen(id: TopicId, page: Int = 1, post: PostId? = none) at "/t/{id}" 
       // The key closes a dialog if someone else merges its topic away.
       if @topic.may_moderate { <TopicTools key={Int(@topic.id)} topic={@topic}/> }
     </header>
+    if not @moves.is_empty() {
+      <details>
+        <summary>"Rearranged {@topic.arrangement.move_count.with_noun("time", "times")}"</summary>
+        <MoveList moves={@moves}/>
+      </details>
+    }
     if @topic.merged_title is some(title) {
       <p class="alert warning" role="status">
         "“{title}” has been merged into this topic. Replies to it land here."

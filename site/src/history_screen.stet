@@ -1,0 +1,58 @@
+// The history of splits, moves and merges.
+import icons { Icon }
+import locale
+import ../../src/history { NamedTopic, ShownMove }
+import ./layout { Shell }
+
+view HistoryScreen(before: Text? = none) at "/history" in Shell {
+  live page = await Server.history.of_board(before)
+
+  <title>"History · Skein"</title>
+  <main class="flow column">
+    <hgroup>
+      <h1>"History"</h1>
+      <p>"Every split, move and merge. None of them changes what you've read."</p>
+    </hgroup>
+    if @page.moves.is_empty() {
+      <p class="empty">"Nothing has been rearranged yet."</p>
+    } else {
+      <MoveList moves={@page.moves}/>
+    }
+    <nav class="row" aria-label="Pages">
+      if before is not none { <a href="/history">"Newest"</a> }
+      if @page.next is some(next) { <a href="/history?before={next}" class="end">"Older"</a> }
+    </nav>
+  </main>
+}
+
+pub view MoveList(moves: [ShownMove]) {
+  <ul class="list">
+    for move in moves {
+      <li>
+        match move.kind {
+          :split => <Icon name={icons.split}/>
+          :move => <Icon name={icons.corner_up_right}/>
+          :merge => <Icon name={icons.merge}/>
+        }
+        <div><Sentence move={move}/><small>{locale.date_time(move.time)}</small></div>
+      </li>
+    }
+  </ul>
+}
+
+view Sentence(move: ShownMove) {
+  live posts = move.post_count.with_noun("post", "posts")
+
+  <p class="move">
+    match move.kind {
+      :split => "{move.moderator} split {@posts} from "
+      :move => "{move.moderator} moved {@posts} from "
+      :merge => "{move.moderator} merged the {@posts} of "
+    }
+    <TopicLink topic={move.source}/>
+    " into "
+    <TopicLink topic={move.target}/>
+  </p>
+}
+
+view TopicLink(topic: NamedTopic) { <a href="/t/{topic.id}">{topic.title}</a> }

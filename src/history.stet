@@ -1,0 +1,49 @@
+// Who rearranged what, and when. Every member may read this.
+import server/backend { User }
+import ../share/ids { TopicId }
+import ./access
+import ./account
+import ./state { Move, State }
+
+pub type MoveKind = state.MoveKind
+
+pub data NamedTopic { id: TopicId, title: Text }
+
+pub data ShownMove {
+  key id: Int,
+  kind: MoveKind,
+  moderator: Text,
+  time: Moment,
+  source: NamedTopic,
+  target: NamedTopic,
+  post_count: Int,
+}
+
+// `next` is what to pass as `before` for the following page, if there is one.
+pub data MovePage { moves: List<ShownMove>, next: Text? }
+
+const page_size = 50
+
+export query of_board(_user: User, db: State, before: Text?) -> MovePage {
+  page =
+    db.moves.all().reversed().page(before else "", page_size, (id, move) => shown(db, id, move))
+  MovePage { moves: page.items, next: page.next }
+}
+
+// Gives the latest moves into or out of a topic, newest first.
+export query of_topic(user: User, db: State, id: TopicId) -> List<ShownMove> {
+  moves = db.moves.all_with_key(it => it.topic, access.topic(db, user, id))
+  moves.reversed().limit(page_size).map(row => shown(db, row.key(), row.value()))
+}
+
+fn shown(db: State, id: Int, move: Move) -> ShownMove {
+  ShownMove {
+    id,
+    kind: move.kind,
+    moderator: account.name_of(db, move.moderator_id),
+    time: move.time,
+    source: NamedTopic { id: move.source, title: move.source_title },
+    target: NamedTopic { id: move.target, title: move.target_title },
+    post_count: move.post_count,
+  }
+}
