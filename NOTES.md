@@ -40,3 +40,4 @@ The brief doesn't settle these. Each says what the board does today.
 - A merge keeps the title of the topic that's merged into. The other topic's address then shows the combined topic, and says why.
 - A split is refused whole if any chosen post has left the topic meanwhile. A merge is refused if either topic has been rearranged meanwhile, but new replies just go along.
 - "Read up to here" and "Mark all read" cover earlier pages too, and can be undone. They're stopped once if the topic has been rearranged since you opened it.
+- An edited post says so, and doesn't become unread again. A removed post's words can't be brought back.

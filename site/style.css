@@ -13,6 +13,10 @@ main.column { max-width: 56rem }
 .account > a { display: flex; align-items: center; gap: .5rem; color: inherit; text-decoration: none }
 .account .wide-only { max-width: 12rem; overflow: hidden; text-overflow: ellipsis; white-space: nowrap }
 
+form.writing { max-width: none }
+form.writing textarea { min-height: 8rem; font-size: 1rem }
+form.writing > footer { margin: 0; padding: 0; border: 0 }
+
 dialog.roomy { width: 38rem }
 dialog.roomy form { max-width: none; grid-template-columns: minmax(0, 1fr) }
 

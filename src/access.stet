@@ -23,9 +23,38 @@ pub fn topic(db: State, _user: User, id: TopicId) -> TopicId {
   db.leads_to(id) else fail calls.not_found("There's no such topic.")
 }
 
-// Every member may read every post.
-pub fn post(db: State, _user: User, id: PostId) -> Post {
-  db.posts.get(id) else fail calls.not_found("There's no such post.")
+pub type PostAction = read | update | remove
+
+// Returns the post if `user` may do `action` to it. Otherwise the page shows why they may not.
+pub fn post(db: State, user: User, id: PostId, action: PostAction) -> Post {
+  saved = db.posts.get(id) else fail calls.not_found("There's no such post.")
+  if post_refusal(user, saved, action) is some(reason) { fail calls.forbidden(reason) }
+  saved
+}
+
+// A topic's page asks this too, so it offers only what the server would allow.
+pub fn post_refusal(user: User, saved: Post, action: PostAction) -> Str? {
+  post_rules(
+    action,
+    is_removed: saved.body is none,
+    is_author: saved.author_id == user.id,
+    is_moderator: may_moderate(user),
+  )
+}
+
+// The first row that matches wins.
+table post_rules(
+  action: PostAction,
+  is_removed: Bool,
+  is_author: Bool,
+  is_moderator: Bool,
+) -> Str? {
+  :read   | _    | _    | _     => none
+  _       | true | _    | _     => "That post has been removed."
+  _       | _    | true | _     => none
+  :update | _    | _    | _     => "Only its author can edit a post."
+  :remove | _    | _    | true  => none
+  :remove | _    | _    | false => "Only its author or a moderator can remove a post."
 }
 
 pub fn may_moderate(user: User) -> Bool { user.role >= Role.moderator.rank() }

@@ -2,10 +2,11 @@ import server/access_test { Customer }
 import server/scenarios { anonymous }
 import server/two_worlds
 import ./account { joined, signed_in }
-import ./helpers { post_ids, write_topic }
+import ./helpers { post_ids, reply, write_topic }
 import ./main { play }
 import ./people { invited }
 import ./reading
+import ./moderation
 
 // This fails if a user can see or change what's another's, or use what's only for staff. It finds
 // each export by itself. The board is meant to be shared, so its routes are listed here.
@@ -64,6 +65,10 @@ fn set_up_users(name: Str) -> Customer {
   expect signed_out.post("/_calls/sign_out", "").status() == 204
   ((clerk, _), (leaver, leaver_id)) =
     (invited("clerk-{name}", :moderator), invited("left-{name}", :moderator))
+
+  // The test can't make up a move by itself, since its three ids have to agree.
+  (source, target) = (write_topic(user, name, [name]), write_topic(user, "More {name}", [name]))
+  clerk.send(Server.moderation.move(source, [reply(user, source, name)], target))
   Customer {
     people: [user],
     staff: [copy admin, copy clerk],  // They may see every user's data.

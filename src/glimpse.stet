@@ -22,7 +22,7 @@ pub fn glimpse_of(db: State, id: PostId) -> Glimpse {
     number: db.posts.all_with_key(it => it.topic, post.topic).through(id).count(),
     author: account.name_of(db, post.author_id),
     written: post.written,
-    excerpt: excerpt_of(post.body),
+    excerpt: excerpt_of(post.body else "This post has been removed."),
   }
 }
 

@@ -62,7 +62,7 @@ pub fn unread_counts(reader: TestClient) -> List<Text> {
 
 // What the posts on a topic's first page say, according to the server.
 pub fn bodies_in(reader: TestClient, topic: TopicId) -> List<Text> {
-  reader.send(Server.topic_page.show(topic)).posts.map(post => post.body)
+  reader.send(Server.topic_page.show(topic)).posts.map(post => post.body else "(removed)")
 }
 
 // The posts on the screen, each as "#1 its words".

@@ -5,5 +5,5 @@ import ./access
 import ./state { State }
 
 export query topic_of(user: User, db: State, id: PostId) -> TopicId {
-  access.post(db, user, id).topic
+  access.post(db, user, id, :read).topic
 }

@@ -1,9 +1,12 @@
-// Writing posts.
+// Writing, editing and removing posts.
+import calls { Edit, Seen }
 import server/backend { Tx, User }
 import ../share/ids { PostId, TopicId }
 import ./access
 import ./marks
-import ./state { Body, Post, State }
+import ./state { Post, State }
+
+pub type Body = state.Body
 
 export mutation reply(user: User, edit db: State, edit tx: Tx, id: TopicId, body: Body) -> PostId {
   // A merge never gets a reply refused, and it lands in the combined topic.
@@ -21,4 +24,22 @@ pub fn add(edit db: State, user: User, take post: Post) -> PostId {
   id = db.add_post(post)
   marks.set(edit db, user, id, true)
   id
+}
+
+export mutation update(user: User, edit db: State, id: PostId, change: Edit<Body>) -> Body {
+  saved = access.post(db, user, id, :update)
+  body = change.over(saved.body else panic("a removed post can't be edited"))
+  if saved.body != body { db.posts.put(id, Post { ..saved, body, is_edited: true }) }
+  body
+}
+
+// A post's words as someone saw them when they chose to remove it.
+pub data PostText { id: PostId, body: Body? }
+
+// The post stays as a placeholder, so that its link, its number and its marks all still hold.
+export mutation remove(user: User, edit db: State, seen: Seen<PostText>) {
+  id = seen.value.id
+  saved = access.post(db, user, id, :remove)
+  seen.check_unchanged(PostText { id, body: saved.body })
+  db.posts.put(id, Post { ..saved, body: none, is_edited: false })
 }

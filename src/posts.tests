@@ -1,8 +1,12 @@
-import test_tabs
+import test_tabs { css }
 import server/scenarios { becomes_true, kill, start, wait }
 import ./account { joined }
-import ./helpers { bodies_in, linked_post, merge_into, moderator, numbered_posts, write_topic }
+import ./helpers {
+  bodies_in, linked_post, merge_into, moderator, numbered_posts, mark_read, unread_counts,
+  write_topic,
+}
 import ./main { play }
+import ./topic_page
 
 with scenarios
 
@@ -74,5 +78,55 @@ test "a reply that a merge overtakes on the network lands in the combined topic"
     expect bodies_in(mo, beans) == ["b1", "p1"]
     wait(20s)
     expect linked_post(tab) == "#3 p2" and bodies_in(mo, beans) == ["b1", "p1", "p2"]
+  })
+}
+
+test "an author edits a post and removes it, and it keeps its number, link and marks"
+    with test_tabs {
+  play(() => {
+    (ann, bo) = (joined("ann"), joined("bo"))
+    tab = ann.open_tab("/t/{write_topic(ann, "Beans", ["b1", "b2"])}")
+    mark_read(bo, [1])
+    tab.click("More for #1")
+    tab.click("Edit")
+    tab.type("Your post", "better")
+    tab.click("Save")
+    expect numbered_posts(tab) == ["#1 better", "#2 b2"] and tab.has_text(css("#post-1"), "edited")
+
+    tab.click("More for #1")
+    tab.click("Remove")
+    tab.click("Remove it")
+    expect linked_post(bo.open_tab("/p/1")) == "#1 This post has been removed."
+    expect unread_counts(bo) == ["Beans 1"]
+    expect ann.send(Server.posts.update(PostId(1), Edit.of("better", "back"))) fails e
+      and e.message == "That post has been removed."
+  })
+}
+
+test "each person is offered just what the server allows them" {
+  play(() => {
+    (ann, bo, mo) = (joined("ann"), joined("bo"), moderator("mo"))
+    for (person, may_edit, may_remove) in [
+      (copy ann, true, true),
+      (bo, false, false),
+      (mo, false, true),
+    ] {
+      topic = write_topic(ann, "Beans", ["b1"])
+      post = copy person.send(Server.topic_page.show(topic)).posts[0]
+      expect (post.may_edit, post.may_remove) == (may_edit, may_remove)
+      expect may_edit != (person.send(Server.posts.update(post.id, Edit.of("b1", "b1"))) fails _)
+      seen = Seen.of(PostText { id: post.id, body: "b1" })
+      expect may_remove != (person.send(Server.posts.remove(seen)) fails _)
+    }
+  })
+}
+
+test "a post isn't removed if its author has mended it since the moderator looked" {
+  play(() => {
+    ann = joined("ann")
+    _ = write_topic(ann, "Beans", ["rude"])
+    _ = ann.send(Server.posts.update(PostId(1), Edit.of("rude", "polite")))
+    seen = Seen.of(PostText { id: PostId(1), body: "rude" })
+    expect moderator("mo").send(Server.posts.remove(seen)) fails e and e.code == "changed_elsewhere"
   })
 }

@@ -10,7 +10,7 @@ import ./state { State }
 // This goes by ids, so it marks the posts that the member chose even if they've been moved since.
 export mutation mark(user: User, edit db: State, posts: List<PostId>, is_read: Bool) {
   for post in posts {
-    _ = access.post(db, user, post)
+    _ = access.post(db, user, post, :read)
     marks.set(edit db, user, post, is_read)
   }
 }

@@ -21,6 +21,19 @@ fn check_writing(before: State, after: State, edit tx: saved_state.Tx) {
   })
 
   tx.guard_rule("a post keeps its link, its author and its date", posts_last)
+
+  only_own_words = after.posts.all_changes(before.posts, (_, old_post, new_post) => {
+    was = old_post else return true
+    body = new_post?.body
+    body == was.body
+      or (was.body is not none and was.author_id == tx.user_id)
+      or (body is none and tx.role >= Role.moderator.rank())
+  })
+
+  tx.guard_rule(
+    "only its author changes a post's words, though a moderator can remove them",
+    only_own_words,
+  )
 }
 
 fn check_marks(before: State, after: State, edit tx: saved_state.Tx) {

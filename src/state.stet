@@ -32,7 +32,13 @@ pub ForwardIndexes is store.Indexes<TopicId, Forward> {
   fn add_keys(edit self, _id: TopicId, forward: Forward) { @into.add(forward.into) }
 }
 
-pub data Post { topic: TopicId, author_id: Text, written: Moment, body: Body }
+pub data Post {
+  topic: TopicId,
+  author_id: Text,
+  written: Moment,
+  body: Body?,  // This is none once the post has been removed.
+  is_edited: Bool = false,
+}
 
 pub data PostIndexes { topic: store.Index<TopicId> }
 

@@ -68,6 +68,17 @@ test "a post keeps its link, its author and its date" {
   expect not is_allowed("ann", admin, db => change_post(edit db, 2, post => { post.written += 1h }))
 }
 
+test "only its author changes a post's words, though a moderator can remove them" {
+  expect is_allowed("ann", db => set_body(edit db, each(some("Changed"), none)))
+  expect not is_allowed("bo", db => set_body(edit db, each(some("Changed"), none)))
+  expect is_allowed("mo", moderator, db => set_body(edit db, none))
+  expect not is_allowed("mo", moderator, db => set_body(edit db, "Changed"))
+}
+
+fn set_body(edit db: State, body: Body?) {
+  change_post(edit db, 1, post => { post.body = body })
+}
+
 test "only you can change what you've read" {
   expect is_allowed("ann", db => db.marks.put(("ann", 0), Private("ann", u64(2))))
   expect not is_allowed(

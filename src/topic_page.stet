@@ -7,7 +7,7 @@ import ./arrangement { Arrangement, arrangement_of }
 import ./glimpse { Glimpse, glimpse_of }
 import ./marks
 import ./progress { Progress, progress_in }
-import ./state { State, Title }
+import ./state { Body, State, Title }
 
 const posts_per_page = 40
 
@@ -16,8 +16,11 @@ pub data ShownPost {
   number: Int,
   author: Text,
   written: Moment,
-  body: Text,
+  body: Body?,  // This is none if the post has been removed.
+  is_edited: Bool,
   is_read: Bool,
+  may_edit: Bool,
+  may_remove: Bool,
 }
 
 pub data TopicPage {
@@ -83,6 +86,9 @@ fn shown(db: State, user: User, id: PostId, number: Int) -> ShownPost {
     author: account.name_of(db, post.author_id),
     written: post.written,
     body: post.body,
+    is_edited: post.is_edited,
     is_read: marks.has_read(db, user, id),
+    may_edit: access.post_refusal(user, post, :update) is none,
+    may_remove: access.post_refusal(user, post, :remove) is none,
   }
 }

@@ -44,7 +44,8 @@ test "a copied link leads someone else to the post, once they've signed in" {
     (ann, _) = (joined("ann"), joined("bo"))
     _ = write_topic(ann, "Slugs", ["s1"])
     tab = ann.open_tab("/t/{write_topic(ann, "Beans", ["b1", "b2"])}")
-    tab.click("Copy link to #2")
+    tab.click("More for #2")
+    tab.click("Copy link")
     expect tab.copied() is some(link) and link.ends_with("/p/3")
 
     visitor = open_tab("/p/3", browser: "phone")

@@ -8,6 +8,7 @@ view NewTopicScreen() at "/new" in Shell {
   <main class="flow narrow">
     <h1>"New topic"</h1>
     <form
+      class="writing"
       key={1}
       on.submit={
         topic = await Server.topics.start(form)

@@ -1,11 +1,11 @@
 // One post in a topic.
 import avatar { Avatar }
-import browser
 import icons { Icon }
 import locale
-import widgets/toasts
 import ../../src/reading
 import ../../src/topic_page { ShownPost }
+import ./post_editor { PostEditor }
+import ./post_menu { PostMenu }
 
 // `on.pick` is told whether Shift was held.
 pub view PostCard(
@@ -16,6 +16,8 @@ pub view PostCard(
   on.read_through,
   on.pick: Bool,
 ) {
+  var is_editing = false
+
   <li
     id="post-{post.id}"
     class="post"
@@ -27,7 +29,10 @@ pub view PostCard(
       <Avatar name={post.author}/>
       <div class="byline">
         <strong class="author">{post.author}</strong>
-        <small class="muted">{locale.date_time(post.written)}</small>
+        <small class="muted">
+          {locale.date_time(post.written)}
+          if post.is_edited { " · edited" }
+        </small>
       </div>
       if not post.is_read { <span class="badge primary">"Unread"</span> }
       <a class="post-number" href="/p/{post.id}">"#{post.number}"</a>
@@ -39,7 +44,15 @@ pub view PostCard(
         on.click={on.pick(event.shift)}
       />
     </header>
-    <p class="body" dir="auto">{post.body}</p>
+    match post.body {
+      none => <p class="body removed">"This post has been removed."</p>
+      some(body) if @is_editing => <PostEditor
+        id={post.id}
+        body={body}
+        on.close={@is_editing = false}
+      />
+      some(body) => <p class="body" dir="auto">{body}</p>
+    }
     <footer>
       <MarkButton post={post}/>
       if follows_unread {
@@ -51,13 +64,7 @@ pub view PostCard(
           <Icon name={icons.check_check}/>"Read up to here"
         </button>
       }
-      <button
-        class="ghost small"
-        aria-label="Copy link to #{post.number}"
-        on.click={await copy_link(post)}
-      >
-        <Icon name={icons.link}/>"Copy link"
-      </button>
+      <PostMenu post={post} on.edit={@is_editing = true}/>
     </footer>
   </li>
 }
@@ -72,13 +79,4 @@ view MarkButton(post: ShownPost) {
   >
     <Icon name={if post.is_read { icons.undo_2 } else { icons.check }}/>"Mark {@wanted}"
   </button>
-}
-
-fn copy_link(post: ShownPost) {
-  link: Text = "{window.origin}/p/{post.id}"
-  if await Clipboard.write(link) {
-    toasts.show("Link copied. It will follow this post wherever it's moved.", kind: :success)
-  } else {
-    toasts.show("This browser wouldn't copy it. The link is {link}", kind: :warning, duration: 0s)
-  }
 }

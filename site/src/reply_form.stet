@@ -6,6 +6,7 @@ import ./topic_screen { post_address }
 
 pub view ReplyForm(topic: TopicId) {
   <form
+    class="writing"
     key={Int(topic)}
     on.submit={
       post = await Server.posts.reply(topic, form)
