@@ -41,3 +41,4 @@ The brief doesn't settle these. Each says what the board does today.
 - A split is refused whole if any chosen post has left the topic meanwhile. A merge is refused if either topic has been rearranged meanwhile, but new replies just go along.
 - "Read up to here" and "Mark all read" cover earlier pages too, and can be undone. They're stopped once if the topic has been rearranged since you opened it.
 - An edited post says so, and doesn't become unread again. A removed post's words can't be brought back.
+- A post is plain text of up to 10,000 characters, in which web addresses become links. A title has up to 120. A page has 40 posts.

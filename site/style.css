@@ -13,7 +13,21 @@ main.column { max-width: 56rem }
 .account > a { display: flex; align-items: center; gap: .5rem; color: inherit; text-decoration: none }
 .account .wide-only { max-width: 12rem; overflow: hidden; text-overflow: ellipsis; white-space: nowrap }
 
-form.writing { max-width: none }
+.one-line { flex: 1; min-width: 0; overflow: hidden; text-overflow: ellipsis; white-space: nowrap }
+.quote {
+  display: flex;
+  align-items: center;
+  gap: .5rem;
+  padding: .375rem .625rem;
+  border-radius: var(--radius);
+  background: var(--secondary);
+  color: var(--muted-foreground);
+  font-size: .8125rem;
+  text-decoration: none;
+}
+a.quote:hover { background: var(--accent) }
+
+form.writing { max-width: none; grid-template-columns: minmax(0, 1fr) }
 form.writing textarea { min-height: 8rem; font-size: 1rem }
 form.writing > footer { margin: 0; padding: 0; border: 0 }
 

@@ -29,7 +29,7 @@ pub fn write_long_topic(author: TestClient, title: Str, post_count: Int) -> Topi
 }
 
 pub fn reply(author: TestClient, topic: TopicId, body: Str) -> PostId {
-  author.send(Server.posts.reply(topic, body))
+  author.send(Server.posts.reply(topic, none, body))
 }
 
 pub fn post_ids(ids: [Int]) -> List<PostId> { ids.map(id => PostId(id)) }

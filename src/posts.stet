@@ -8,15 +8,25 @@ import ./state { Post, State }
 
 pub type Body = state.Body
 
-export mutation reply(user: User, edit db: State, edit tx: Tx, id: TopicId, body: Body) -> PostId {
+export mutation reply(
+  user: User,
+  edit db: State,
+  edit tx: Tx,
+  id: TopicId,
+  answers: PostId?,
+  body: Body,
+) -> PostId {
   // A merge never gets a reply refused, and it lands in the combined topic.
-  claim succeeds == ((old db).leads_to(id) is not none)
+  claim succeeds
+    == ((old db).leads_to(id) is not none
+      and if answers is some(earlier) { (old db).posts.row(earlier) is not none })
   claim if succeeds {
     db.posts.row(result) is some(post) and post.topic == (old db).leads_to(id) and post.body == body
   }
 
   topic = access.topic(db, user, id)
-  add(edit db, user, Post { topic, author_id: user.id, written: tx.now, body })
+  if answers is some(earlier) { _ = access.post(db, user, earlier, :read) }
+  add(edit db, user, Post { topic, author_id: user.id, written: tx.now, body, answers })
 }
 
 // Saves a new post, which its author has of course read.

@@ -2,8 +2,8 @@ import test_tabs { css }
 import server/scenarios { becomes_true, kill, start, wait }
 import ./account { joined }
 import ./helpers {
-  bodies_in, linked_post, merge_into, moderator, numbered_posts, mark_read, unread_counts,
-  write_topic,
+  bodies_in, linked_post, merge_into, moderator, numbered_posts, mark_read, split_off,
+  unread_counts, write_topic,
 }
 import ./main { play }
 import ./topic_page
@@ -128,5 +128,35 @@ test "a post isn't removed if its author has mended it since the moderator looke
     _ = ann.send(Server.posts.update(PostId(1), Edit.of("rude", "polite")))
     seen = Seen.of(PostText { id: PostId(1), body: "rude" })
     expect moderator("mo").send(Server.posts.remove(seen)) fails e and e.code == "changed_elsewhere"
+  })
+}
+
+test "an answer keeps pointing at its post, even one that's split away as it's written"
+    with test_tabs {
+  play(() => {
+    mo = moderator("mo")
+    beans = write_topic(mo, "Beans", ["b1", "b2", "s1"])
+    tab = joined("bo").open_tab("/t/{beans}")
+    tab.click("Reply to #3")
+    tab.type("Your reply", "Agreed")
+    slugs = split_off(mo, beans, [3], "Slugs")
+    wait(2s)
+    tab.click("Post reply")
+    expect linked_post(tab) == "#3 Agreed" and tab.texts(css(".quote")) == ["mo, #1 in Slugs: s1"]
+
+    merge_into(mo, slugs, beans)
+    wait(2s)
+    tab.click("mo, #3: s1")
+    expect linked_post(tab) == "#3 s1"
+    expect mo.send(Server.posts.reply(beans, PostId(99), "Eh?")) fails e and e.kind is :not_found
+  })
+}
+
+test "a post's addresses become links, and its HTML is shown as text" with test_tabs {
+  play(() => {
+    (ann, body) = (joined("ann"), "<b>See</b> https://app.example/p/1.")
+    tab = ann.open_tab("/t/{write_topic(ann, "Beans", [body])}")
+    expect numbered_posts(tab) == ["#1 {body}"]
+    expect tab.attribute(css(".body a"), "href") == "https://app.example/p/1"
   })
 }

@@ -38,6 +38,7 @@ pub data Post {
   written: Moment,
   body: Body?,  // This is none once the post has been removed.
   is_edited: Bool = false,
+  answers: PostId? = none,
 }
 
 pub data PostIndexes { topic: store.Index<TopicId> }

@@ -17,6 +17,7 @@ pub data ShownPost {
   author: Text,
   written: Moment,
   body: Body?,  // This is none if the post has been removed.
+  answers: Glimpse?,
   is_edited: Bool,
   is_read: Bool,
   may_edit: Bool,
@@ -86,6 +87,7 @@ fn shown(db: State, user: User, id: PostId, number: Int) -> ShownPost {
     author: account.name_of(db, post.author_id),
     written: post.written,
     body: post.body,
+    answers: post.answers.map(earlier => glimpse_of(db, earlier)),
     is_edited: post.is_edited,
     is_read: marks.has_read(db, user, id),
     may_edit: access.post_refusal(user, post, :update) is none,

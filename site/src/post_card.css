@@ -17,7 +17,7 @@ header { display: flex; align-items: center; gap: .625rem }
 .post-number { color: var(--muted-foreground); font-variant-numeric: tabular-nums; text-decoration: none }
 .post-number:hover { text-decoration: underline }
 
-.body { max-width: none; font-size: 1rem; line-height: 1.55; white-space: pre-wrap; overflow-wrap: anywhere }
+.post :global(.body) { max-width: none; font-size: 1rem; line-height: 1.55; white-space: pre-wrap; overflow-wrap: anywhere }
 .removed { color: var(--muted-foreground); font-style: italic }
 
 footer { display: flex; flex-wrap: wrap; align-items: center; margin-inline: -.5rem }

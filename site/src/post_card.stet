@@ -2,18 +2,24 @@
 import avatar { Avatar }
 import icons { Icon }
 import locale
+import ../../share/ids { TopicId }
+import ../../src/glimpse { Glimpse }
 import ../../src/reading
 import ../../src/topic_page { ShownPost }
+import ./post_body { PostBody }
 import ./post_editor { PostEditor }
 import ./post_menu { PostMenu }
+import ./topic_screen { post_address }
 
 // `on.pick` is told whether Shift was held.
 pub view PostCard(
   post: ShownPost,
+  topic: TopicId,
   is_linked: Bool,
   is_selected: Bool,
   follows_unread: Bool,
   on.read_through,
+  on.answer,
   on.pick: Bool,
 ) {
   var is_editing = false
@@ -44,6 +50,7 @@ pub view PostCard(
         on.click={on.pick(event.shift)}
       />
     </header>
+    if post.answers is some(earlier) { <Quote earlier={earlier} topic={topic}/> }
     match post.body {
       none => <p class="body removed">"This post has been removed."</p>
       some(body) if @is_editing => <PostEditor
@@ -51,7 +58,7 @@ pub view PostCard(
         body={body}
         on.close={@is_editing = false}
       />
-      some(body) => <p class="body" dir="auto">{body}</p>
+      some(body) => <PostBody text={body}/>
     }
     <footer>
       <MarkButton post={post}/>
@@ -64,9 +71,24 @@ pub view PostCard(
           <Icon name={icons.check_check}/>"Read up to here"
         </button>
       }
+      <button class="ghost small" aria-label="Reply to #{post.number}" on.click={on.answer()}>
+        <Icon name={icons.reply}/>"Reply"
+      </button>
       <PostMenu post={post} on.edit={@is_editing = true}/>
     </footer>
   </li>
+}
+
+// The post that this one answers, as it's numbered now.
+view Quote(earlier: Glimpse, topic: TopicId) {
+  live elsewhere: Text = if earlier.topic == topic { "" } else { " in {earlier.topic_title}" }
+
+  <a class="quote" href={post_address(earlier.topic, earlier.id)}>
+    <Icon name={icons.reply}/>
+    <span class="one-line">
+      <strong>"{earlier.author}, #{earlier.number}{@elsewhere}: "</strong>{earlier.excerpt}
+    </span>
+  </a>
 }
 
 view MarkButton(post: ShownPost) {

@@ -4,4 +4,3 @@ li + li { border-top: 1px solid var(--border) }
 li > div { min-width: 0 }
 .arriving { background: var(--selected) }
 .renumbering { display: grid; flex: none; min-width: 3.75rem }
-.excerpt { overflow: hidden; text-overflow: ellipsis; white-space: nowrap }

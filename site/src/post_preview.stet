@@ -13,7 +13,7 @@ pub view PostPreview(posts: [Glimpse], total: Int, arriving: TopicId? = none) {
         </span>
         <div>
           <small class="muted">"{post.author} · {locale.date_time(post.written)}"</small>
-          <p class="excerpt">{post.excerpt}</p>
+          <p class="excerpt one-line">{post.excerpt}</p>
         </div>
       </li>
     }

@@ -3,7 +3,7 @@ import router
 import extra/data_table/pagination { Pagination }
 import ../../share/ids { PostId, TopicId }
 import ../../src/history
-import ../../src/topic_page
+import ../../src/topic_page { ShownPost }
 import ./catching_up { catch_up }
 import ./history_screen { MoveList }
 import ./layout { Shell }
@@ -23,6 +23,7 @@ view TopicScreen(id: TopicId, page: Int = 1, post: PostId? = none) at "/t/{id}" 
   live moves = await Server.history.of_topic(id)
   live picked = picking(@topic.post_ids)
   live reader = catch_up(@topic.arrangement)
+  var answering: ShownPost? = none
 
   <title>"{@topic.title} · Skein"</title>
   <main class="flow column">
@@ -58,10 +59,15 @@ view TopicScreen(id: TopicId, page: Int = 1, post: PostId? = none) at "/t/{id}" 
       for shown in @topic.posts {
         <PostCard
           post={shown}
+          topic={@topic.id}
           is_linked={post == shown.id}
           is_selected={@picked.posts.has(shown.id)}
           follows_unread={@topic.progress.first_unread is some(first) and first < shown.id}
           on.read_through={await @reader.through(shown.id)}
+          on.answer={
+            @answering = shown
+            Window.focus("reply")
+          }
           on.pick={@picked.click(shown.id, extend: value)}
         />
       }
@@ -73,7 +79,7 @@ view TopicScreen(id: TopicId, page: Int = 1, post: PostId? = none) at "/t/{id}" 
         on.change={router.push("/t/{id}?page={value}")}
       />
     }
-    <ReplyForm topic={id}/>
+    <ReplyForm topic={id} answering={edit @answering}/>
     <SelectionBar topic={@topic} picked={@picked}/>
   </main>
 }

@@ -1,0 +1,15 @@
+fn addresses_in(text: Str) -> List<Text> {
+  pieces_of(text).filter(piece => piece.is_address).map(piece => piece.text)
+}
+
+test "an address is found without the punctuation round it" {
+  expect addresses_in("See https://a.example/p/3, (or http://b.example).")
+    == ["https://a.example/p/3", "http://b.example"]
+  expect addresses_in("https://a.example/Bean_(plant).") == ["https://a.example/Bean_(plant)"]
+  expect addresses_in("httpd, javascript:alert(1) and http").is_empty()
+}
+
+test "finding the addresses loses none of the text" (parts: List<Text>) {
+  text = parts.join(each("http", " https://", "http://é"))
+  expect pieces_of(text).map(piece => piece.text).join("") == text
+}
