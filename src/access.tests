@@ -19,6 +19,7 @@ test "each route keeps users apart" with scenarios {
     :shared("/_calls/links/topic_of"),
     :shared("/_calls/posts/reply"),
     :shared("/_calls/reading/*"),
+    :shared("/_calls/search/find"),
     :shared("/_calls/topic_list/*"),
     :shared("/_calls/topic_page/show"),
   ])

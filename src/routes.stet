@@ -10,6 +10,7 @@ import ./people
 import ./posts
 import ./reading
 import ./reset
+import ./search
 import ./state { database }
 import ./topic_list
 import ./topic_page
@@ -32,6 +33,7 @@ pub fn add(edit router: backend.Router) {
   posts.add_routes(edit router)
   reading.add_routes(edit router)
   reset.add_routes(edit router)
+  search.add_routes(edit router)
   topic_list.add_routes(edit router)
   topic_page.add_routes(edit router)
   topics.add_routes(edit router)

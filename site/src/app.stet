@@ -9,6 +9,7 @@ import ./new_topic_screen
 import ./people_screen
 import ./post_link_screen
 import ./reset_screens
+import ./search_screen
 import ./sign_in { SignInForm }
 import ./topic_list_screen
 import ./topic_screen

@@ -33,6 +33,7 @@ pub view Shell(children: view()) in Layout {
       <a class="brand" href="/"><Icon name={icons.spool}/>"Skein"</a>
       <nav>
         <NavLink href="/" section=""><Icon name={icons.messages_square}/>"Topics"</NavLink>
+        <NavLink href="/search" section="search"><Icon name={icons.search}/>"Search"</NavLink>
         <NavLink href="/history" section="history"><Icon name={icons.history}/>"History"</NavLink>
         if @is_moderator {
           <NavLink href="/people" section="people"><Icon name={icons.users}/>"People"</NavLink>

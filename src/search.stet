@@ -1,0 +1,38 @@
+// Finding a post by its words, whichever topic it has ended up in.
+import text_search
+import server/backend { User }
+import ../share/ids { PostId }
+import ./glimpse { Glimpse, glimpse_of }
+import ./marks
+import ./state { State }
+
+pub type SearchText = Text where it.char_count() <= 100, "Search for up to 100 characters."
+
+pub data Hit { post: Glimpse, is_read: Bool }
+
+// `next` is what to pass as `before` to go on through older posts, if there are any.
+pub data Hits { hits: List<Hit> = [], next: PostId? = none }
+
+// These keep one call quick, however large the board grows.
+const max_hits = 30
+const max_bytes_searched = 4_000_000
+
+// Gives the posts that have all of the words, newest first.
+export query find(user: User, db: State, text: SearchText, before: PostId?) -> Hits {
+  words = text.words().list().map(word => text_search.fold(word))
+  var hits = List<Hit>(), bytes_searched = 0, next = copy before
+  for row in db.posts.all().before(before).reversed() {
+    if hits.size == max_hits or bytes_searched > max_bytes_searched { return Hits { hits, next } }
+    next = row.key()
+    body = text_search.fold(row.value().body else continue)
+    bytes_searched += body.size
+    if words.all(word => body.contains(word)) {
+      hits.push(Hit {
+        post: glimpse_of(db, row.key()),
+        is_read: marks.has_read(db, user, row.key()),
+      })
+    }
+  }
+
+  Hits { hits }
+}

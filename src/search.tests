@@ -1,0 +1,38 @@
+import calls { Seen }
+import test_tabs { css }
+import server/scenarios
+import ./account { joined }
+import ./helpers { linked_post, mark_read, moderator, split_off, write_long_topic, write_topic }
+import ./main { play }
+import ./posts { PostText }
+
+with scenarios, test_tabs
+
+test "a search finds posts where they are now, and not those that were removed" {
+  play(() => {
+    (mo, bo) = (moderator("mo"), joined("bo"))
+    beans = write_topic(mo, "Beans", ["beer", "Beer traps", "a trap of beer", "beer trap, rudely"])
+    _ = split_off(mo, beans, [3], "Slugs")
+    mo.send(Server.posts.remove(Seen.of(PostText { id: PostId(4), body: "beer trap, rudely" })))
+    mark_read(bo, [2])
+
+    tab = bo.open_tab("/search?words=kale")
+    expect tab.is_visible("No posts were found.")
+    tab.type("Words to find", "TRAP beer")
+    tab.click("Find posts")
+    expect tab.texts(css(".hit a, .list .badge")) == ["#1 in Slugs", "Unread", "#2 in Beans"]
+    tab.click("#1 in Slugs")
+    expect linked_post(tab) == "#1 a trap of beer"
+  })
+}
+
+test "a search of older posts starts where the first one stopped" {
+  play(() => {
+    ann = joined("ann")
+    _ = write_long_topic(ann, "Beans", 32)
+    tab = ann.open_tab("/search?words=p")
+    expect tab.texts(css(".hit p")).last() == "p3"
+    tab.click("Search older posts")
+    expect tab.texts(css(".hit p")) == ["p2", "p1"] and not tab.is_visible("Search older posts")
+  })
+}
