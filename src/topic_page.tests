@@ -1,8 +1,11 @@
 import test_tabs { css, open_tab }
 import server/scenarios
 import ./account { joined, sign_in_by_form }
-import ./helpers { linked_post, numbered_posts, reply, write_long_topic, write_topic }
+import ./helpers {
+  linked_post, moderator, numbered_posts, reply, split_off, write_long_topic, write_topic,
+}
 import ./main { play }
+import ./posts
 
 with scenarios, test_tabs
 
@@ -27,6 +30,8 @@ test "a long topic is in pages, and a post's link opens the right one" {
     expect numbered_posts(tab).size == 40
     tab.click("Next page")
     expect numbered_posts(tab) == ["#41 p41", "#42 p42"]
+    tab.click("Earlier posts")
+    expect numbered_posts(tab).last() == "#40 p40"
     for number in [40, 41] {
       tab.visit("/p/{number}")
       expect linked_post(tab) == "#{number} p{number}"
@@ -61,5 +66,19 @@ test "a link to nothing says so" {
     expect tab.is_visible("There's no such post.")
     tab.visit("/t/7")
     expect tab.is_visible("There's no such topic.")
+  })
+}
+
+test "long words don't push any screen wider than a phone" {
+  play(() => {
+    (mo, word) = (moderator("mo"), "w".repeat(120))
+    _ = split_off(mo, write_topic(mo, word, [word, word]), [2], word)
+    _ = mo.send(Server.posts.reply(TopicId(1), PostId(2), word))
+    tab = mo.open_tab("/")
+    tab.resize(390, 800)
+    for address in ["/", "/t/1?post=2", "/history", "/search?words=w"] {
+      tab.visit(address)
+      expect not tab.overflows_horizontally(css("html"))
+    }
   })
 }

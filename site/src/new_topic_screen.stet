@@ -18,8 +18,8 @@ view NewTopicScreen() at "/new" in Shell {
       <Field label="Title" name="title" required autofocus autocomplete="off"/>
       <div><label>"First post" <textarea name="body" rows="8" required></textarea></label></div>
       <footer>
-        <button class="primary">"Start topic"</button>
         <button type="button" class="ghost" on.click={router.push("/")}>"Cancel"</button>
+        <button class="primary">"Start topic"</button>
       </footer>
     </form>
   </main>

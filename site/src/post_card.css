@@ -22,3 +22,7 @@ header { display: flex; align-items: center; gap: .625rem }
 
 footer { display: flex; flex-wrap: wrap; align-items: center; margin-inline: -.5rem }
 footer > :global(button) { color: var(--muted-foreground) }
+
+@media (max-width: 30rem) {
+  footer > button:not(.icon) :global(svg) { display: none }
+}

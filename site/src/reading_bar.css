@@ -8,6 +8,6 @@
   padding: .5rem .25rem .75rem;
   background: var(--background);
 }
-.row { min-height: 1.75rem }
-.tally { flex: 1; color: var(--muted-foreground); white-space: nowrap }
+.row { --gap: .375rem; min-height: 1.75rem }
+.tally { flex: none; color: var(--muted-foreground); white-space: nowrap }
 .tally strong { color: var(--primary-text) }

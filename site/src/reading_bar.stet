@@ -18,8 +18,10 @@ pub view ReadingBar(topic: TopicPage, on.read_through: PostId) {
           " of {@progress.post_count.with_commas()}"
         }
       </p>
+      // After a jump to a post, the heading is out of sight.
+      <span class="one-line muted wide-only">"· {topic.title}"</span>
       if @progress.first_unread is some(post) {
-        <a class="button small" href={post_address(topic.id, post)}>
+        <a class="button small end" href={post_address(topic.id, post)}>
           <Icon name={icons.arrow_down_to_line} class="wide-only"/>"First unread"
         </a>
         if topic.post_ids.last() is some(last) {

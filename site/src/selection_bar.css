@@ -12,7 +12,9 @@
   background: var(--popover);
   box-shadow: 0 .5rem 2rem rgb(0 0 0 / 18%);
 }
-.selected-count { overflow: hidden; text-overflow: ellipsis; white-space: nowrap }
+.summary { display: flex; align-items: center; gap: .75rem; min-width: 0 }
+.summary p { flex: initial; margin: 0 }
+.summary button { flex: none }
 .row { --gap: .375rem }
 
 /* On a phone the bar takes two rows, and sits above the navigation. */
@@ -20,4 +22,6 @@
   .selection-bar { bottom: 4.5rem; grid-template-columns: minmax(0, 1fr) auto }
   .clear { grid-area: 1 / 2 }
   .row { grid-column: 1 / -1 }
+  .row button { flex: auto; padding-inline: .375rem }
+  .row :global(svg) { display: none }
 }

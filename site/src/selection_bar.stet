@@ -18,14 +18,16 @@ pub view SelectionBar(topic: TopicPage, picked: picking) {
 
   if not picked.posts.is_empty() {
     <div class="selection-bar" role="group" aria-label="Selected posts">
-      <p class="selected-count">
-        <strong>"{picked.posts.size.with_commas()} selected"</strong>
-        <span class="muted">" {describe(picked.stretches)}"</span>
-      </p>
-      <div class="row">
+      <div class="summary">
+        <p class="one-line">
+          <strong>"{picked.posts.size.with_commas()} selected"</strong>
+          <span class="muted">" {describe(picked.stretches)}"</span>
+        </p>
         if picked.stretches.size > 1 {
-          <button class="ghost" on.click={picked.fill_gaps()}>"Select all between"</button>
+          <button class="link" on.click={picked.fill_gaps()}>"Select all between"</button>
         }
+      </div>
+      <div class="row">
         <button on.click={await mark(true)}><Icon name={icons.check}/>"Mark read"</button>
         <button on.click={await mark(false)}><Icon name={icons.undo_2}/>"Mark unread"</button>
         if topic.may_moderate {

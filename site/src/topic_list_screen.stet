@@ -26,7 +26,7 @@ view TopicListScreen(
   live columns = [
     data_table.column("title", "Topic", cell_class: "wrap"),
     data_table.column("reading", "Your reading", sortable: false),
-    data_table.column("post_count", "Posts", numeric: true),
+    data_table.column("post_count", "Posts", numeric: true, cell_class: "wide-only"),
     data_table.column("latest_time", "Latest post"),
   ]
   live table = data_table.table(
@@ -115,7 +115,7 @@ view TitleCell(topic: ListedTopic) {
 
 view LatestCell(topic: ListedTopic) {
   <a class="latest" href="/p/{topic.latest_post}">
-    <Avatar name={topic.latest_author}/>
+    <Avatar name={topic.latest_author} class="wide-only"/>
     <div class="two-lines">
       <span class="latest-author">{topic.latest_author}</span>
       <small class="muted"><RelativeTime at={topic.latest_time} is_past={true}/></small>

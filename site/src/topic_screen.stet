@@ -55,6 +55,9 @@ view TopicScreen(id: TopicId, page: Int = 1, post: PostId? = none) at "/t/{id}" 
       </p>
     }
     <ReadingBar topic={@topic} on.read_through={await @reader.through(value)}/>
+    if @topic.page_number > 1 {
+      <a href="/t/{id}?page={@topic.page_number - 1}">"Earlier posts"</a>
+    }
     <ol class="posts">
       for shown in @topic.posts {
         <PostCard
