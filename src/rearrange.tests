@@ -1,0 +1,65 @@
+// Rearrangements while other people are acting, and while the server is failing.
+import tasks
+import server/scenarios
+import ./account { joined, signed_in }
+import ./helpers {
+  bodies_in, mark_read, merge_plan, moderator, post_ids, unread_counts, write_topic,
+}
+import ./main { play }
+import ./moderation
+import ./posts
+import ./reading
+
+with scenarios
+
+test "two moderators merge in opposite directions while members reply and mark" {
+  set_time_limit(5m)
+  play(() => {
+    (admin, mo, ann, bo) = (signed_in("admin"), moderator("mo"), joined("ann"), joined("bo"))
+    (beans, peas) = (write_topic(ann, "Pods", ["b1"]), write_topic(ann, "Pods", ["p1"]))
+    (one_way, other_way) = (merge_plan(mo, peas, beans), merge_plan(admin, beans, peas))
+    statuses = simulate(only: [], () => tasks.map_index(4, i => {
+      reply = match i {
+        0 => mo.post_call(Server.moderation.merge(one_way))
+        1 => admin.post_call(Server.moderation.merge(other_way))
+        2 => ann.post_call(Server.posts.reply(peas, none, "p2"))
+        else => bo.post_call(Server.reading.mark(post_ids([2]), true))
+      }
+
+      reply.status()
+    }))
+
+    expect statuses[..2].sorted() == [200, 400] and statuses[2..] == [200, 200]
+    for topic in [beans, peas] { expect bodies_in(bo, topic) == ["b1", "p1", "p2"] }
+    expect unread_counts(bo) == ["Pods 2"] and unread_counts(ann) == ["Pods 0"]
+  })
+}
+
+test "two splits at once can't empty a topic between them" {
+  set_time_limit(5m)
+  play(() => {
+    moderators = [signed_in("admin"), moderator("mo")]
+    beans = write_topic(joined("ann"), "Beans", ["b1", "b2"])
+    statuses = simulate(only: [], () => tasks.map_index(2, i => {
+      moderators[i].post_call(Server.moderation.split(beans, post_ids([i + 1]), "Slugs")).status()
+    }))
+
+    expect statuses.sorted() == [200, 400]
+    expect unread_counts(moderators[0]) == ["Beans 1", "Slugs 1"]
+  })
+}
+
+test "a split is made whole and once, even if the server crashes or its disk fails" {
+  set_time_limit(5m)
+  play(() => {
+    (admin, bo) = (signed_in("admin"), joined("bo"))
+    beans = write_topic(admin, "Beans", ["b1", "s1", "s2", "s3"])
+    mark_read(bo, [3])
+    same_call = admin.with_header("idempotency-key", "the-split")
+    splitting = Server.moderation.split(beans, post_ids([2, 3, 4]), "Slugs")
+    _ = simulate(() => same_call.post_call(splitting))
+    slugs = same_call.send(splitting)
+    expect bodies_in(bo, slugs) == ["s1", "s2", "s3"]
+    expect unread_counts(bo) == ["Beans 1", "Slugs 2"]
+  })
+}
