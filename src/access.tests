@@ -1,10 +1,12 @@
+import calls { Seen }
 import server/access_test { Customer }
-import server/scenarios { anonymous }
+import server/scenarios { TestClient, anonymous }
 import server/two_worlds
 import ./account { joined, signed_in }
-import ./helpers { post_ids, reply, write_topic }
+import ./helpers { merge_into, post_ids, reply, write_topic }
 import ./main { play }
 import ./people { invited }
+import ./posts { PostText }
 import ./reading
 import ./moderation
 
@@ -59,6 +61,11 @@ const only_for_admins = """
   /_calls/people/set_disabled
   """
 
+const only_for_members = """
+  /_calls/* except /_calls/account/join /_calls/account/sign_in /_calls/reset/* /_calls/session
+  /_calls/sign_out
+  """
+
 // This is called for each of two users, on one server. If the test can't make an export work, it
 // prints a line to add here, and a release waits for that.
 fn set_up_users(name: Str) -> Customer {
@@ -66,15 +73,22 @@ fn set_up_users(name: Str) -> Customer {
   expect signed_out.post("/_calls/sign_out", "").status() == 204
   ((clerk, _), (leaver, leaver_id)) =
     (invited("clerk-{name}", :moderator), invited("left-{name}", :moderator))
-
-  // The test can't make up a move by itself, since its three ids have to agree.
-  (source, target) = (write_topic(user, name, [name]), write_topic(user, "More {name}", [name]))
-  clerk.send(Server.moderation.move(source, [reply(user, source, name)], target))
+  use_the_board(user, clerk, name)
   Customer {
     people: [user],
     staff: [copy admin, copy clerk],  // They may see every user's data.
     staff_only: ["/_calls/moderation/*", "/_calls/people/*"],
-    refused: [(signed_out, "/_calls/account/my_name"), (clerk, only_for_admins)],
+    refused: [(signed_out, only_for_members), (clerk, only_for_admins)],
     leavers: [(leaver, admin.new_call(Server.people.set_disabled(leaver_id, true)))],
   }
+}
+
+// The test can't make up these calls by itself, since their arguments have to agree.
+fn use_the_board(user: TestClient, moderator: TestClient, name: Str) {
+  (source, target) = (write_topic(user, name, [name]), write_topic(user, "More {name}", [name]))
+  post = reply(user, source, name)
+  moderator.send(Server.moderation.move(source, [post], target))
+  user.send(Server.posts.remove(Seen.of(PostText { id: post, body: name })))
+  _ = moderator.send(Server.moderation.preview_merge(source, target))
+  merge_into(moderator, write_topic(user, "Spare {name}", [name]), target)
 }
