@@ -51,6 +51,23 @@ pub fn set(edit db: State, user: User, post: PostId, is_read: Bool) {
   db.marks.put((user.id, block), Private(user.id, bits))
 }
 
+pub fn set_all(edit db: State, user: User, posts: [PostId], is_read: Bool) {
+  claim every post: PostId {
+    has_read(db, user, post) == if posts.has(post) { is_read } else { has_read(old db, user, post) }
+  }
+
+  claim identical(db, State { ..old db, marks: db.marks })
+
+  for done, next in posts {
+    invariant every post: PostId {
+      has_read(db, user, post)
+        == if posts[..done].has(post) { is_read } else { has_read(old db, user, post) }
+    }
+
+    set(edit db, user, next, is_read)
+  }
+}
+
 // Every unread count, and every jump to a first unread post, comes from this list.
 pub fn unread_in(db: State, user: User, topic: TopicId) -> List<PostId> {
   // It has just the posts that are in the topic now and that the user hasn't read.

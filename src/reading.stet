@@ -9,10 +9,8 @@ import ./state { State }
 
 // This goes by ids, so it marks the posts that the member chose even if they've been moved since.
 export mutation mark(user: User, edit db: State, posts: List<PostId>, is_read: Bool) {
-  for post in posts {
-    _ = access.post(db, user, post, :read)
-    marks.set(edit db, user, post, is_read)
-  }
+  for post in posts { _ = access.post(db, user, post, :read) }
+  marks.set_all(edit db, user, posts, is_read)
 }
 
 // Marks a topic as read from its start through `last`, and returns the posts that were unread, for
@@ -29,6 +27,6 @@ export mutation mark_through(
     message: "A moderator has just rearranged this topic, so nothing was marked. Look again first.",
   )
   newly_read = marks.unread_in(db, user, topic).filter(post => post <= last)
-  for post in newly_read { marks.set(edit db, user, post, true) }
+  marks.set_all(edit db, user, newly_read, true)
   newly_read
 }

@@ -1,113 +1,142 @@
 // The rules that every change has to follow, whichever mutation, job or sign-up made it. If one is
-// broken, nothing is saved. state.tests breaks each of them on purpose.
+// broken, nothing is saved. Those that have a `proved require` are also proved never to be broken.
+// state.tests breaks each of them on purpose.
 part of state
 
-fn check_names(before: State, after: State, edit tx: saved_state.Tx) {
-  only_own = after.names.all_changes(before.names, (member_id, _, _) => member_id == tx.user_id)
-  tx.guard_rule(
-    "only staff can set someone else's name",
-    only_own or tx.role >= Role.moderator.rank(),
-  )
+pub State is saved_state.Stored {
+  keeps_members = true
+  keeps_jobs = true
+  staff_role = Role.moderator.rank()  // The lowest rank for an export that takes `Staff`.
+
+  fn rules(before: State, after: State, edit tx: saved_state.Tx) {
+    // A new table won't compile until it's listed here, as a reminder to give it a rule.
+    State { names, topics: _, forwards: _, posts, moves, marks } = after
+    is_moderator = tx.role >= Role.moderator.rank()
+
+    own_name = names.all_changes(before.names, (member_id, _, _) => member_id == tx.user_id)
+    tx.guard_rule("only staff can set someone else's name", own_name or is_moderator)
+
+    is_author = posts.all_new_values(before.posts, post => post.author_id, id => id == tx.user_id)
+    kept_authors = tx.keeps_rule("nobody writes in someone else's name", is_author)
+    proved require kept_authors
+
+    kept_posts =
+      tx.keeps_rule("a post keeps its link, its author and its date", posts_last(before, after))
+    proved require kept_posts
+
+    kept_words = tx.keeps_rule(
+      "only its author changes a post's words, though a moderator can remove them",
+      words_are_respected(before, after, tx.user_id, is_moderator),
+    )
+    proved require kept_words
+
+    own_marks = marks.all_changes(before.marks, (key, _, _) => key.0 == tx.user_id)
+    kept_own_marks = tx.keeps_rule("only you can change what you've read", own_marks)
+    proved require kept_own_marks
+
+    none_moved = posts_stay_put(before, after)
+    same_marks = marks.all_changes(before.marks, (_, _, _) => false)
+    kept_marks = tx.keeps_rule(
+      "moving a post never changes whether anyone has read it",
+      none_moved or same_marks,
+    )
+    proved require kept_marks
+
+    kept_arrangement = tx.keeps_rule(
+      "only a moderator rearranges topics",
+      is_moderator or (none_moved and topics_stay_put(before, after)),
+    )
+    proved require kept_arrangement
+
+    only_added = moves.all_old_rows(before.moves, _ => false)
+    kept_history = tx.keeps_rule("the history is never rewritten", only_added)
+    proved require kept_history
+
+    kept_addresses =
+      tx.keeps_rule("a topic's address never stops working", addresses_last(before, after))
+    proved require kept_addresses
+
+    kept_trail = tx.keeps_rule(
+      "a topic that's merged away leads to where its posts went",
+      forwards_follow_posts(before, after),
+    )
+    proved require kept_trail
+  }
+
+  // These are also tested on all of the saved rows when a new build starts.
+  fn invariants(before: State, after: State, edit checks: saved_state.Checks) {
+    checks.guard_rule("every post is in a topic", posts_have_topics(before, after))
+    checks.guard_rule("no topic is empty", topics_have_posts(before, after))
+    checks.guard_rule("a merged topic leads to a real one", forwards_have_topics(before, after))
+  }
 }
 
-fn check_writing(before: State, after: State, edit tx: saved_state.Tx) {
-  in_own_name =
-    after.posts.all_new_values(before.posts, post => post.author_id, id => id == tx.user_id)
-  tx.guard_rule("nobody writes in someone else's name", in_own_name)
-
-  posts_last = after.posts.all_changes(before.posts, (_, old_post, new_post) => {
+fn posts_last(before: State, after: State) -> Bool {
+  after.posts.all_changes(before.posts, (_, old_post, new_post) => {
     was = old_post else return true
     new_post is some(post) and post.author_id == was.author_id and post.written == was.written
   })
+}
 
-  tx.guard_rule("a post keeps its link, its author and its date", posts_last)
-
-  only_own_words = after.posts.all_changes(before.posts, (_, old_post, new_post) => {
+fn words_are_respected(before: State, after: State, user_id: Str, is_moderator: Bool) -> Bool {
+  after.posts.all_changes(before.posts, (_, old_post, new_post) => {
     was = old_post else return true
     body = new_post?.body
     body == was.body
-      or (was.body is not none and was.author_id == tx.user_id)
-      or (body is none and tx.role >= Role.moderator.rank())
+      or (was.body is not none and was.author_id == user_id)
+      or (body is none and is_moderator)
   })
-
-  tx.guard_rule(
-    "only its author changes a post's words, though a moderator can remove them",
-    only_own_words,
-  )
 }
 
-fn check_marks(before: State, after: State, edit tx: saved_state.Tx) {
-  only_own = after.marks.all_changes(before.marks, (key, _, _) => key.0 == tx.user_id)
-  tx.guard_rule("only you can change what you've read", only_own)
-}
-
-fn check_moves(before: State, after: State, edit tx: saved_state.Tx) {
-  none_moved = after.posts.all_changes(before.posts, (_, old_post, new_post) => {
+fn posts_stay_put(before: State, after: State) -> Bool {
+  after.posts.all_changes(before.posts, (_, old_post, new_post) => {
     old_post is none or new_post?.topic == old_post?.topic
   })
+}
 
-  marks_untouched = after.marks.all_changes(before.marks, (_, _, _) => false)
-  tx.guard_rule(
-    "moving a post never changes whether anyone has read it",
-    none_moved or marks_untouched,
-  )
-
-  topics_untouched = after.topics.all_old_rows(before.topics, _ => false)
+// A topic may have been added, but none has been renamed or merged.
+fn topics_stay_put(before: State, after: State) -> Bool {
+  after.topics.all_old_rows(before.topics, _ => false)
     and after.forwards.all_changes(before.forwards, (_, _, _) => false)
-  is_moderator = tx.role >= Role.moderator.rank()
-  tx.guard_rule(
-    "only a moderator rearranges topics",
-    is_moderator or (none_moved and topics_untouched),
-  )
-
-  history_is_fixed = after.moves.all_old_rows(before.moves, _ => false)
-  tx.guard_rule("the history is never rewritten", history_is_fixed)
 }
 
-fn check_merges(before: State, after: State, edit tx: saved_state.Tx) {
-  still_lead_somewhere = after.topics.all_changes(
+fn addresses_last(before: State, after: State) -> Bool {
+  after.topics.all_changes(before.topics, (id, _, _) => after.leads_to(id) is not none)
+    and after.forwards.all_changes(before.forwards, (_, _, forward) => forward is not none)
+}
+
+fn forwards_follow_posts(before: State, after: State) -> Bool {
+  after.posts.all_changes(before.posts, (_, old_post, new_post) => {
+    source = old_post?.topic else return true
+    target = new_post?.topic
+    target == source or after.topics.has(source) or target == after.leads_to(source)
+  })
+}
+
+// A reference can be broken at either end, so each of these has two halves.
+
+fn posts_have_topics(before: State, after: State) -> Bool {
+  after.posts.all_new_values(before.posts, post => post.topic, id => after.topics.has(id))
+    and after.topics.all_changes(
+      before.topics,
+      (id, _, topic) => topic is not none or after.post_count(id) == 0,
+    )
+}
+
+fn topics_have_posts(before: State, after: State) -> Bool {
+  after.topics.all_changes(
     before.topics,
-    (id, _, _) => after.leads_to(id) is not none,
-  ) and after.forwards.all_changes(before.forwards, (_, _, forward) => forward is not none)
-  tx.guard_rule("a topic's address never stops working", still_lead_somewhere)
-
-  leads_to_its_posts = after.posts.all_changes(before.posts, (_, old_post, new_post) => {
-    was = old_post else return true
-    after.topics.has(was.topic)
-      or new_post?.topic == was.topic
-      or new_post?.topic == after.leads_to(was.topic)
-  })
-
-  tx.guard_rule("a topic that's merged away leads to where its posts went", leads_to_its_posts)
-}
-
-fn check_topics(before: State, after: State, edit checks: saved_state.Checks) {
-  has_topic =
-    after.posts.all_new_values(before.posts, post => post.topic, id => after.topics.has(id))
-  checks.guard_rule("every post is in a topic", has_topic)
-
-  has_posts = after.topics.all_changes(before.topics, (id, _, topic) => {
-    (topic is not none) == (after.post_count(id) > 0)
-  })
-
-  checks.guard_rule("a topic begins with a post, and goes only once it has none", has_posts)
-
-  none_emptied = after.posts.all_old_rows(before.posts, post => {
-    not after.topics.has(post.topic) or after.post_count(post.topic) > 0
-  })
-
-  checks.guard_rule("no topic is left empty", none_emptied)
-}
-
-fn check_forwards(before: State, after: State, edit checks: saved_state.Checks) {
-  end_at_topics = after.forwards.all_new_values(
-    before.forwards,
-    forward => forward.into,
-    id => after.topics.has(id),
+    (id, old_topic, _) => old_topic is not none or after.post_count(id) > 0,
   )
+    and after.posts.all_old_rows(
+      before.posts,
+      post => not after.topics.has(post.topic) or after.post_count(post.topic) > 0,
+    )
+}
+
+fn forwards_have_topics(before: State, after: State) -> Bool {
+  after.forwards.all_new_values(before.forwards, it => it.into, id => after.topics.has(id))
     and after.topics.all_changes(before.topics, (id, _, topic) => {
       topic is not none or after.forwards.count_by(it => it.into, id) == 0
     })
-
-  checks.guard_rule("a merged topic leads to one that exists", end_at_topics)
 }

@@ -97,27 +97,6 @@ pub const store_options: saved_state.Options = saved_state.Options {
   },
 }
 
-pub State is saved_state.Stored {
-  keeps_members = true
-  keeps_jobs = true
-  staff_role = Role.moderator.rank()  // The lowest rank for an export that takes `Staff`.
-
-  fn rules(before: State, after: State, edit tx: saved_state.Tx) {
-    // A new table won't compile until it's listed here. Give it a rule in rules.stet.
-    State { names: _, topics: _, forwards: _, posts: _, moves: _, marks: _ } = after
-    check_names(before, after, edit tx)
-    check_writing(before, after, edit tx)
-    check_marks(before, after, edit tx)
-    check_moves(before, after, edit tx)
-    check_merges(before, after, edit tx)
-  }
-
-  fn invariants(before: State, after: State, edit checks: saved_state.Checks) {
-    check_topics(before, after, edit checks)
-    check_forwards(before, after, edit checks)
-  }
-}
-
 // ## Looking things up
 
 // The topic that an id stands for now, which is the combined topic if it has been merged away.
@@ -131,6 +110,9 @@ pub fn State.post(self, id: PostId) -> Post { @posts.get(id) else panic("no such
 
 // A topic's posts, oldest first. A post's number is its place in this list.
 pub fn State.posts_in(self, topic: TopicId) -> List<PostId> {
+  claim every id: PostId { result.has(id) == (@posts.row(id)?.topic == topic) }
+  claim every i in 1..result.size { result[i - 1] < result[i] }
+
   @posts.all_with_key(it => it.topic, topic).keys()
 }
 

@@ -152,7 +152,7 @@ test "a topic's address never stops working" {
   expect not is_allowed("mo", moderator, db => db.forwards.remove(peas))
 }
 
-test "a merged topic leads to one that exists" {
+test "a merged topic leads to a real one" {
   expect not is_allowed("mo", moderator, db => db.forwards.put(peas, Forward {
     title: "Peas",
     into: TopicId(9),
