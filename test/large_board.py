@@ -1,0 +1,90 @@
+#!/usr/bin/env python3
+"""Runs the built server on the longest posts and on two long topics, and prints how long it takes.
+
+Set POSTS for a larger board than the gate uses.
+"""
+import http.client
+import json
+import os
+import subprocess
+import time
+from concurrent.futures import ThreadPoolExecutor
+
+POSTS = int(os.environ.get("POSTS", 2000))
+LOGIN = {"email": "admin@example.com", "password": "a-long-password"}
+headers = {"content-type": "application/json", "origin": os.environ["URL"]}
+
+
+def call(name, **arguments):
+    connection = http.client.HTTPConnection("127.0.0.1", os.environ["PORT"], timeout=60)
+    connection.request("POST", f"/_calls/{name}", json.dumps(arguments), headers)
+    reply = connection.getresponse()
+    body = reply.read()
+    connection.close()
+    assert reply.status == 200, f"{name}: {reply.status} {body[:300]}"
+    if cookies := reply.headers.get_all("set-cookie"):
+        headers["cookie"] = "; ".join(cookie.split(";")[0] for cookie in cookies)
+    return json.loads(body or "null")
+
+
+def timed(name, **arguments):
+    start = time.monotonic()
+    result = call(name, **arguments)
+    print(f"{name}: {(time.monotonic() - start) * 1000:.0f} ms")
+    return result
+
+
+def sign_in_once_started():
+    for _ in range(300):
+        try:
+            return call("account/sign_in", **LOGIN)
+        except ConnectionRefusedError:
+            time.sleep(0.1)
+    raise SystemExit("The server didn't start.")
+
+
+def show(topic):
+    return timed("topic_page/show", id=topic, page=1)
+
+
+def rearrange_long_topics():
+    beans, peas = (call("topics/start", title=title, body="First") for title in ["Beans", "Peas"])
+    with ThreadPoolExecutor(16) as pool:
+        topics = [beans, peas] * (POSTS // 2 - 1)
+        list(pool.map(lambda topic: call("posts/reply", id=topic, body="More " * 60), topics))
+
+    unread, lifted = range(1, POSTS + 1, 3), range(2, POSTS + 1, 2)
+    timed("reading/mark", posts=list(unread), is_read=False)
+    plan = {"source": show(peas)["arrangement"], "target": show(beans)["arrangement"]}
+    timed("moderation/merge", seen=plan)
+    assert show(peas)["post_ids"] == list(range(1, POSTS + 1))
+
+    slugs = timed("moderation/split", source=beans, posts=list(lifted), title="Slugs")
+    assert show(slugs)["progress"]["unread_count"] == len(set(unread) & set(lifted))
+    assert show(beans)["progress"]["unread_count"] == len(set(unread) - set(lifted))
+    assert timed("topic_list/unread_total") == len(unread)
+
+
+def search_past_the_longest_posts():
+    longest = "🧶" * 10_000
+    topic = call("topics/start", title="🧶" * 120, body="needle")
+    for _ in range(110):
+        call("posts/reply", id=topic, body=longest)
+    assert show(topic)["posts"][39]["body"] == longest
+
+    # That's more text than one search reads, so it takes two to get back to the needle.
+    first = timed("search/find", text="needle")
+    assert first["hits"] == []
+    assert len(timed("search/find", text="needle", before=first["next"])["hits"]) == 1
+
+
+settings = {"ADMIN_EMAIL": LOGIN["email"], "ADMIN_PASSWORD": LOGIN["password"]}
+with open("server.log", "w") as log:
+    server = subprocess.Popen([os.environ["PROGRAM"]], env=os.environ | settings, stderr=log)
+    try:
+        sign_in_once_started()
+        rearrange_long_topics()
+        search_past_the_longest_posts()
+    finally:
+        server.terminate()
+        server.wait()
