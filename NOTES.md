@@ -42,3 +42,4 @@ The brief doesn't settle these. Each says what the board does today.
 - "Read up to here" and "Mark all read" cover earlier pages too, and can be undone. They're stopped once if the topic has been rearranged since you opened it.
 - An edited post says so, and doesn't become unread again. A removed post's words can't be brought back.
 - A post is plain text of up to 10,000 characters, in which web addresses become links. A title has up to 120. A page has 40 posts.
+- Nobody can join or be invited under a name that's in use, even in another case.

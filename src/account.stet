@@ -1,5 +1,7 @@
 // Joining, signing in, and a user's own account.
 import calls
+import error
+import unicode
 import server/backend { Password, Session, User }
 import ../share/joining { anyone_may_join }
 import ./access
@@ -10,6 +12,16 @@ import ./state { database, State }
 pub type UserName = state.UserName
 
 pub fn name_of(db: State, user_id: Str) -> Text { db.names.get(user_id) else "" }
+
+// A post shows only its author's name, so nobody may take one that's in use.
+pub fn give_name(edit db: State, user_id: Str, name: UserName) {
+  holders = db.names.all_with_key(it => it.name, unicode.name_key(name)).keys()
+  if holders.any(id => id != user_id) {
+    fail error.bad_request("Someone here already has that name. Try adding an initial.")
+  }
+
+  db.names.put(user_id, name)
+}
 
 export query my_name(user: User, db: State) -> Text { name_of(db, user.id) }
 
@@ -32,7 +44,7 @@ export mutation join(
   if not anyone_may_join { fail calls.forbidden("You need an invitation to join.") }
   account_mail.check_can_send()
   backend.sign_up_with_code(edit session, email, password, code, database, (draft, user) => {
-    draft.state.names.insert(user.id, name)
+    give_name(edit draft.state, user.id, name)
   })
 }
 

@@ -2,6 +2,7 @@
 // the reply is sent.
 part rules
 
+import unicode
 import server/members
 import server/private_rows { Private }
 import server/saved_state
@@ -19,6 +20,12 @@ pub type Title = Text
 pub type Body = Text
   where not it.is_blank() and it.char_count() <= 10_000,
     "Write something, in up to 10,000 characters."
+
+pub data NameIndexes { name: store.Index<Text> }
+
+pub NameIndexes is store.Indexes<Text, UserName> {
+  fn add_keys(edit self, _id: Text, name: UserName) { @name.add(unicode.name_key(name)) }
+}
 
 pub data Topic { title: Title }
 
@@ -72,7 +79,7 @@ pub MoveIndexes is store.Indexes<Int, Move> {
 
 pub type State {
   // By user id. Show these to others, and not email addresses.
-  pub names: store.Table<Text, UserName> = store.Table(),
+  pub names: store.Table<Text, UserName, store.InMemory, NameIndexes> = store.Table(),
   pub topics: store.Table<TopicId, Topic> = store.Table(),
   pub forwards: store.Table<TopicId, Forward, store.InMemory, ForwardIndexes> = store.Table(),
   pub posts: store.Table<PostId, Post, store.InMemory, PostIndexes> = store.Table(),
