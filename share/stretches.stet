@@ -27,10 +27,15 @@ pub fn stretches_of(chosen: Set<PostId>, posts: [PostId]) -> List<Stretch> {
   stretches
 }
 
-// Gives text such as "#2–4, #7".
-pub fn describe(stretches: [Stretch]) -> Text { stretches.map(it => it.label()).join(", ") }
+const max_described = 8
 
-pub fn Stretch.label(self) -> Text {
+// Gives text such as "#2–4, #7", which ends in "…" if there are too many to list.
+pub fn describe(stretches: [Stretch]) -> Text {
+  listed = stretches[..min(stretches.size, max_described)].map(it => it.label()).join(", ")
+  if stretches.size > max_described { "{listed}, …" } else { listed }
+}
+
+fn Stretch.label(self) -> Text {
   if @first == @last { "#{@first}" } else { "#{@first}–{@last}" }
 }
 
@@ -39,4 +44,9 @@ test "stretches go by the posts' numbers, and not their ids" {
   chosen = Set.of([3, 8, 9, 30, 99].map(id => PostId(id)))
   expect describe(stretches_of(chosen, posts)) == "#1–3, #6"
   expect stretches_of(Set<PostId>(), posts).is_empty() and stretches_of(chosen, []).is_empty()
+}
+
+test "a long list of stretches is cut short" {
+  stretches = List.filled_by(9, i => Stretch { first: 2 * i + 1, last: 2 * i + 1 })
+  expect describe(stretches) == "#1, #3, #5, #7, #9, #11, #13, #15, …"
 }

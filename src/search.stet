@@ -2,7 +2,7 @@
 import text_search
 import server/backend { User }
 import ../share/ids { PostId }
-import ./glimpse { Glimpse, glimpse_of }
+import ./glimpse { Glimpse, excerpt_of, glimpse_of }
 import ./marks
 import ./state { State }
 
@@ -26,13 +26,26 @@ export query find(user: User, db: State, text: SearchText, before: PostId?) -> H
     next = row.key()
     body = text_search.fold(row.value().body else continue)
     bytes_searched += body.size
-    if words.all(word => body.contains(word)) {
-      hits.push(Hit {
-        post: glimpse_of(db, row.key()),
-        is_read: marks.has_read(db, user, row.key()),
-      })
-    }
+    if words.all(word => body.contains(word)) { hits.push(hit(db, user, row.key(), words)) }
   }
 
   Hits { hits }
 }
+
+fn hit(db: State, user: User, id: PostId, words: [Text]) -> Hit {
+  excerpt = excerpt_near(db.post(id).body else "", words)
+  Hit { post: Glimpse { ..glimpse_of(db, id), excerpt }, is_read: marks.has_read(db, user, id) }
+}
+
+const words_before_match = 12
+
+// An excerpt that starts shortly before the first of the words that were searched for.
+fn excerpt_near(body: Str, wanted: [Text]) -> Text {
+  words = body.words().list()
+  found = words.find_where(word => wanted.any(it => text_search.contains(word, it))) else 0
+  if found <= words_before_match { return excerpt_of(body) }
+  "…{excerpt_of(words[found - words_before_match..].join(" "))}"
+}
+
+expect excerpt_near("Beer traps", ["trap"]) == "Beer traps"
+expect excerpt_near("{"so ".repeat(200)}Traps", ["trap"]) == "…{"so ".repeat(12)}Traps"

@@ -46,9 +46,12 @@ export query list(
 export query unread_total(user: User, db: State) -> Int { marks.unread_total(db, user) }
 
 fn with_words_in_title(db: State, words: [Text]) -> List<TopicId> {
-  db.topics.all()
-    .keys()
-    .filter(id => words.all(word => text_search.contains(db.topic(id).title, word)))
+  var found = db.topics.all().keys()
+  for word in Set.of(words) {
+    found.retain(id => text_search.fold(db.topic(id).title).contains(word))
+  }
+
+  found
 }
 
 // Topics that tie go by their latest posts, so that no topic is on two pages.

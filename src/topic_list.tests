@@ -1,6 +1,7 @@
 import test_tabs { BrowserTab, css, open_tab }
 import server/scenarios { anonymous }
 import ./account { join_by_form, joined }
+import ./helpers { write_long_topic }
 import ./main { play }
 import ./topics
 
@@ -39,6 +40,17 @@ test "the list has the latest topic first, and can be sorted and searched" with 
     tab.type("Find a topic", "BEAN")
     scenarios.wait(1s)
     expect titles(tab) == ["broad beans", "Runner Beans"]
+  })
+}
+
+test "the list sorts by length, and says when nothing is unread" with test_tabs {
+  play(() => {
+    ann = joined("ann")
+    for length in [2, 3, 1] { _ = write_long_topic(ann, "Of {length}", length) }
+    tab = ann.open_tab("/?sort=-post_count")
+    expect titles(tab) == ["Of 3", "Of 2", "Of 1"]
+    tab.click("Unread (0)")
+    expect tab.is_visible("You're all caught up.")
   })
 }
 
