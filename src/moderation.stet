@@ -91,7 +91,7 @@ export mutation merge(staff: Staff, edit db: State, edit tx: Tx, seen: Seen<Merg
   target = access.topic(db, User.of_staff(staff), seen.value.target.topic)
   seen.check_unchanged(
     plan_for(db, source, target),
-    message: "One of these topics has just been rearranged, so nothing was merged. Look again first.",
+    message: "One of these topics has just been rearranged, so nothing was merged. Look again.",
   )
   if source == target { fail calls.invalid("A topic can't be merged with itself.") }
 

@@ -82,3 +82,24 @@ test "long words don't push any screen wider than a phone" {
     }
   })
 }
+
+test "a half-written reply stays while its author looks back at another page" {
+  play(() => {
+    ann = joined("ann")
+    tab = ann.open_tab("/t/{write_long_topic(ann, "Beans", 41)}?page=2")
+    tab.type("Your reply", "p42")
+    tab.click("Earlier posts")
+    tab.click("Post reply")
+    expect linked_post(tab) == "#42 p42"
+  })
+}
+
+test "random presses by a moderator never break the page" {
+  set_time_limit(5m)
+  play(() => {
+    (ann, mo) = (joined("ann"), moderator("mo"))
+    _ = (write_long_topic(ann, "Beans", 6), write_long_topic(ann, "Peas", 3))
+    tab = mo.open_tab("/t/1")
+    simulate(only: [], () => tab.run_random_steps(40))
+  })
+}

@@ -3,7 +3,7 @@ import router
 import extra/data_table/pagination { Pagination }
 import ../../share/ids { PostId, TopicId }
 import ../../src/history
-import ../../src/topic_page { ShownPost }
+import ../../src/topic_page { ShownPost, TopicPage }
 import ./catching_up { catch_up }
 import ./history_screen { MoveList }
 import ./layout { Shell }
@@ -41,19 +41,7 @@ view TopicScreen(id: TopicId, page: Int = 1, post: PostId? = none) at "/t/{id}" 
         <MoveList moves={@moves}/>
       </details>
     }
-    if @topic.merged_title is some(title) {
-      <p class="alert warning" role="status">
-        "“{title}” has been merged into this topic. Replies to it land here."
-      </p>
-    }
-    if @topic.moved_away is some(moved) {
-      <p class="alert warning" role="status">
-        <span>
-          "The post that you came for has been moved. It's now "
-          <a href="/p/{moved.id}">"#{moved.number} in {moved.topic_title}"</a> "."
-        </span>
-      </p>
-    }
+    <MoveNotices topic={@topic}/>
     <ReadingBar topic={@topic} on.read_through={await @reader.through(value)}/>
     if @topic.page_number > 1 {
       <a href="/t/{id}?page={@topic.page_number - 1}">"Earlier posts"</a>
@@ -85,4 +73,21 @@ view TopicScreen(id: TopicId, page: Int = 1, post: PostId? = none) at "/t/{id}" 
     <ReplyForm topic={id} answering={edit @answering}/>
     <SelectionBar topic={@topic} picked={@picked}/>
   </main>
+}
+
+// Says why this isn't quite what the address asked for.
+view MoveNotices(topic: TopicPage) {
+  if topic.merged_title is some(title) {
+    <p class="alert warning" role="status">
+      "“{title}” has been merged into this topic. Replies to it land here."
+    </p>
+  }
+  if topic.moved_away is some(moved) {
+    <p class="alert warning" role="status">
+      <span>
+        "The post that you came for has been moved. It's now "
+        <a href="/p/{moved.id}">"#{moved.number} in {moved.topic_title}"</a> "."
+      </span>
+    </p>
+  }
 }
