@@ -166,6 +166,14 @@ test "a member catches up, and Undo brings back just what was unread" with test_
   })
 }
 
+test "Mark all read covers the pages that aren't showing" with test_tabs {
+  play(() => {
+    (beans, bo) = (write_long_topic(joined("ann"), "Beans", 42), joined("bo"))
+    bo.open_tab("/t/{beans}").click("Mark all read")
+    expect unread_counts(bo) == ["Beans 0"]
+  })
+}
+
 test "Read up to here is stopped once if posts were woven in while the member read" with test_tabs {
   play(() => {
     mo = moderator("mo")

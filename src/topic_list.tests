@@ -1,7 +1,7 @@
 import test_tabs { BrowserTab, css, open_tab }
 import server/scenarios { anonymous }
 import ./account { join_by_form, joined }
-import ./helpers { write_long_topic }
+import ./helpers { linked_post, reply, write_long_topic, write_topic }
 import ./main { play }
 import ./topics
 
@@ -51,6 +51,20 @@ test "the list sorts by length, and says when nothing is unread" with test_tabs 
     expect titles(tab) == ["Of 3", "Of 2", "Of 1"]
     tab.click("Unread (0)")
     expect tab.is_visible("You're all caught up.")
+  })
+}
+
+test "a row says who started its topic, and who wrote last and when" with test_tabs {
+  play(() => {
+    (beans, bo) = (write_topic(joined("ann"), "Beans", ["b1"]), joined("bo"))
+    scenarios.wait(3h)
+    _ = reply(bo, beans, "b2")
+    scenarios.wait(121m)
+    tab = bo.open_tab("/")
+    expect tab.is_visible("Started by ann") and tab.texts(css(".latest time")) == ["2 hours ago"]
+    tab.click(css(".latest"))
+    expect linked_post(tab) == "#2 b2"
+    expect tab.has_text(css("#post-1"), "9:00") and tab.has_text(css("#post-2"), "12:00")
   })
 }
 

@@ -20,6 +20,7 @@ test "a topic shows its own posts, numbered from 1, with their authors" {
     tab.click("Beans")
     expect numbered_posts(tab) == ["#1 b1", "#2 b2"]
     expect tab.texts(css(".post .author")) == ["ann", "bo"]
+    expect tab.attribute("#2", "href") == "/p/4"
   })
 }
 
@@ -27,7 +28,7 @@ test "a long topic is in pages, and a post's link opens the right one" {
   play(() => {
     ann = joined("ann")
     tab = ann.open_tab("/t/{write_long_topic(ann, "Beans", 42)}")
-    expect numbered_posts(tab).size == 40
+    expect numbered_posts(tab).size == 40 and tab.is_visible("42 posts")
     tab.click("Next page")
     expect numbered_posts(tab) == ["#41 p41", "#42 p42"]
     tab.click("Earlier posts")
