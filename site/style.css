@@ -34,6 +34,10 @@ form.writing > footer { margin: 0; padding: 0; border: 0 }
 dialog.roomy { width: 38rem }
 dialog.roomy form { max-width: none; grid-template-columns: minmax(0, 1fr) }
 
+@media (max-width: 48rem) {
+  .toasts { --toasts-inset: auto 1rem 4.5rem auto }
+}
+
 .sign-in { width: 100%; max-width: 24rem; margin-inline: auto }
 .signed-out { visibility: hidden }
 .sign-in-again { width: 26rem; border: 0; background: none; box-shadow: none }
