@@ -29,8 +29,11 @@ export mutation split(
   posts: List<PostId>,
   title: Title,
 ) -> TopicId {
+  claim if succeeds and (old db).is_valid() { db.is_valid() }
+
   chosen = posts_to_lift(db, source, posts)
   target = rearrange.split(edit db, chosen, title)
+  prove db.is_in(posts[0], target) and any id: PostId { db.is_in(id, source) }
   db.add_move(describe_move(db, tx, :split, chosen, source, target))
   target
 }
@@ -44,6 +47,8 @@ export mutation move(
   posts: List<PostId>,
   target_id: TopicId,
 ) {
+  claim if succeeds and (old db).is_valid() { db.is_valid() }
+
   target = access.topic(db, User.of_staff(staff), target_id)
   chosen = posts_to_lift(db, source, posts)
   if source == target { fail calls.invalid("Those posts are already in that topic.") }
@@ -87,6 +92,8 @@ export query preview_merge(
 
 // Replies that have come in since the moderator looked go along with the rest.
 export mutation merge(staff: Staff, edit db: State, edit tx: Tx, seen: Seen<MergePlan>) {
+  claim if succeeds and (old db).is_valid() { db.is_valid() }
+
   source = access.topic(db, User.of_staff(staff), seen.value.source.topic)
   target = access.topic(db, User.of_staff(staff), seen.value.target.topic)
   seen.check_unchanged(
@@ -110,22 +117,34 @@ export mutation rename(_: Staff, edit db: State, id: TopicId, change: Edit<Title
 // Returns the chosen posts, each once and in order. The moderator's screen may be out of date, and
 // it would be a surprise to pull a post out of a topic that someone else has just put it in.
 fn posts_to_lift(db: State, source: TopicId, posts: [PostId]) -> List<PostId> {
+  claim succeeds == can_lift(db, source, posts)
+  claim if succeeds {
+    every id: PostId { result.has(id) == posts.has(id) }
+  }
+
   if posts.is_empty() { fail calls.invalid("Select at least one post.") }
-  wanted = Set.of(posts)
-  chosen = db.posts_in(source).filter(id => wanted.has(id))
-  if chosen.size < wanted.size {
+  in_topic = db.posts_in(source)
+  (wanted, present) = (Set.of(posts), Set.of(in_topic))
+  if not posts.all(id => present.has(id)) {
     fail calls.invalid(
       "Some of those posts are no longer in this topic, so nothing was moved. Check your selection."
     )
   }
 
-  if chosen.size == db.post_count(source) {
+  if in_topic.all(id => wanted.has(id)) {
     fail calls.invalid(
       "Leave at least one post behind. To move them all, merge or rename the topic."
     )
   }
 
-  chosen
+  in_topic.filter(id => wanted.has(id))
+}
+
+// Some posts were chosen, all of them are in the topic, and at least one would be left there.
+spec fn can_lift(db: State, source: TopicId, posts: [PostId]) -> Bool {
+  posts.size > 0
+    and (every id in posts { db.is_in(id, source) })
+    and (any id: PostId { db.is_in(id, source) and not posts.has(id) })
 }
 
 fn describe_move(

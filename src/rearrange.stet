@@ -3,11 +3,7 @@ import ../share/ids { PostId, TopicId }
 import ./state { Forward, Post, State, Title }
 
 pub fn move_posts(edit db: State, posts: [PostId], target: TopicId) {
-  // The chosen posts change their topic and nothing else, and the others stay as they are.
-  claim every id: PostId {
-    db.posts.row(id)
-      == if posts.has(id) { moved((old db).posts.row(id), target) } else { (old db).posts.row(id) }
-  }
+  claim only_moved(old db, db, posts, target) and db.posts.size() == old db.posts.size()
 
   // Nothing else changes, so everyone has read just what they had.
   claim identical(db, State { ..old db, posts: db.posts })
@@ -15,16 +11,22 @@ pub fn move_posts(edit db: State, posts: [PostId], target: TopicId) {
   for id in posts { db.posts.put(id, Post { ..db.post(id), topic: target }) }
 }
 
+// The chosen posts have changed their topic and nothing else, and the others are as they were.
+pub spec fn only_moved(before: State, after: State, posts: [PostId], target: TopicId) -> Bool {
+  every id: PostId {
+    after.posts.row(id)
+      == if posts.has(id) { moved(before.posts.row(id), target) } else { before.posts.row(id) }
+  }
+}
+
 spec fn moved(post: Post?, target: TopicId) -> Post? { Post { ..try post, topic: target } }
 
 // Lifts the posts into a new topic, and returns that.
 pub fn split(edit db: State, posts: [PostId], title: Title) -> TopicId {
   claim (old db).topics.row(result) is none and db.topics.row(result)?.title == title
-  claim every id: PostId {
-    db.posts.row(id)
-      == if posts.has(id) { moved((old db).posts.row(id), result) } else { (old db).posts.row(id) }
-  }
-
+  claim only_moved(old db, db, posts, result) and db.posts.size() == old db.posts.size()
+  claim db.topics.differs_only_at(old db.topics, result)
+  claim Int(result) == db.address_count() == (old db).address_count() + 1
   claim identical(db.marks, old db.marks)
 
   target = db.add_topic(title)
@@ -37,26 +39,32 @@ pub fn split(edit db: State, posts: [PostId], title: Title) -> TopicId {
 pub fn merge(edit db: State, source: TopicId, target: TopicId) {
   require source != target and db.topics.has(source) and db.topics.has(target)
 
-  claim every id: PostId {
-    db.posts.row(id)
-      == if (old db).posts.row(id)?.topic == source {
-        moved((old db).posts.row(id), target)
-      } else {
-        (old db).posts.row(id)
-      }
-  }
-
-  // Whatever led to the source now leads to the target, including topics that were merged earlier.
-  claim every id: TopicId {
-    db.leads_to(id) == if (old db).leads_to(id) == source { target } else { (old db).leads_to(id) }
-  }
-
+  claim only_merged(old db, db, source, target)
+  claim if (old db).is_valid() { db.is_valid() }
   claim identical(db.marks, old db.marks)
 
   move_posts(edit db, db.posts_in(source), target)
   redirect(edit db, source, target)
   db.forwards.put(source, Forward { title: db.topic(source).title, into: target })
   db.topics.remove(source)
+}
+
+pub spec fn only_merged(before: State, after: State, source: TopicId, target: TopicId) -> Bool {
+  posts_moved = every id: PostId {
+    after.posts.row(id)
+      == if before.is_in(id, source) { moved(before.posts.row(id), target) } else { before.posts.row(id) }
+  }
+
+  source_gone = every id: TopicId {
+    after.topics.row(id) == if id == source { none } else { before.topics.row(id) }
+  }
+
+  // Whatever led to the source now leads to the target, including topics that were merged earlier.
+  addresses_follow = every id: TopicId {
+    after.leads_to(id) == if before.leads_to(id) == source { target } else { before.leads_to(id) }
+  }
+
+  posts_moved and source_gone and addresses_follow
 }
 
 // Has the topics that were merged into `source` lead to `target` instead.
@@ -66,9 +74,11 @@ fn redirect(edit db: State, source: TopicId, target: TopicId) {
   }
 
   claim identical(db, State { ..old db, forwards: db.forwards })
+  claim db.forwards.size() == old db.forwards.size()
 
   earlier = db.forwards.all_with_key(it => it.into, source).keys()
   for done, topic in earlier {
+    invariant db.forwards.size() == old db.forwards.size()
     invariant every id: TopicId {
       into(db, id) == if earlier[..done].has(id) { target } else { into(old db, id) }
     }

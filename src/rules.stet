@@ -61,13 +61,26 @@ pub State is saved_state.Stored {
       forwards_follow_posts(before, after),
     )
     proved require kept_trail
+
+    // No change makes a valid board invalid, even without the guards in `invariants` to stop it.
+    if not tx.skips_proof {
+      proved require if before.is_valid() { after.is_valid() }
+    }
   }
 
   // These are also tested on all of the saved rows when a new build starts.
   fn invariants(before: State, after: State, edit checks: saved_state.Checks) {
     checks.guard_rule("every post is in a topic", posts_have_topics(before, after))
     checks.guard_rule("no topic is empty", topics_have_posts(before, after))
+    checks.guard_rule(
+      "no saved topic is empty",
+      before.topics.size() > 0 or after.all_topics_have_posts(),
+    )
     checks.guard_rule("a merged topic leads to a real one", forwards_have_topics(before, after))
+    checks.guard_rule("ids count up from 1, and none is used twice", ids_count_up(before, after))
+
+    // So a server only ever starts on a valid board.
+    proved require if before.is_valid() and checks.have_passed() { after.is_valid() }
   }
 }
 
@@ -111,32 +124,4 @@ fn forwards_follow_posts(before: State, after: State) -> Bool {
     target = new_post?.topic
     target == source or after.topics.has(source) or target == after.leads_to(source)
   })
-}
-
-// A reference can be broken at either end, so each of these has two halves.
-
-fn posts_have_topics(before: State, after: State) -> Bool {
-  after.posts.all_new_values(before.posts, post => post.topic, id => after.topics.has(id))
-    and after.topics.all_changes(
-      before.topics,
-      (id, _, topic) => topic is not none or after.post_count(id) == 0,
-    )
-}
-
-fn topics_have_posts(before: State, after: State) -> Bool {
-  after.topics.all_changes(
-    before.topics,
-    (id, old_topic, _) => old_topic is not none or after.post_count(id) > 0,
-  )
-    and after.posts.all_old_rows(
-      before.posts,
-      post => not after.topics.has(post.topic) or after.post_count(post.topic) > 0,
-    )
-}
-
-fn forwards_have_topics(before: State, after: State) -> Bool {
-  after.forwards.all_new_values(before.forwards, it => it.into, id => after.topics.has(id))
-    and after.topics.all_changes(before.topics, (id, _, topic) => {
-      topic is not none or after.forwards.count_by(it => it.into, id) == 0
-    })
 }

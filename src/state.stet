@@ -1,6 +1,7 @@
 // What the server saves. Rows are held in memory, and each change is synced to a log on disk before
 // the reply is sent.
 part rules
+part valid
 
 import unicode
 import server/members
@@ -115,6 +116,10 @@ pub fn State.leads_to(self, id: TopicId) -> TopicId? {
 pub fn State.topic(self, id: TopicId) -> Topic { @topics.get(id) else panic("no such topic") }
 pub fn State.post(self, id: PostId) -> Post { @posts.get(id) else panic("no such post") }
 
+pub spec fn State.is_in(self, post: PostId, topic: TopicId) -> Bool {
+  @posts.row(post)?.topic == topic
+}
+
 // A topic's posts, oldest first. A post's number is its place in this list.
 pub fn State.posts_in(self, topic: TopicId) -> List<PostId> {
   claim every id: PostId { result.has(id) == (@posts.row(id)?.topic == topic) }
@@ -135,10 +140,13 @@ pub fn State.latest_post(self, topic: TopicId) -> PostId {
   newest.first() else panic("no topic is empty")
 }
 
+// How many topics there have ever been.
+pub fn State.address_count(self) -> Int { @topics.size() + @forwards.size() }
+
 // ## Adding things
 
 pub fn State.add_topic(edit self, title: Title) -> TopicId {
-  id = TopicId(@topics.size() + @forwards.size() + 1)
+  id = TopicId(@address_count() + 1)
   @topics.insert(id, Topic { title })
   id
 }

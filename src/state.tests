@@ -38,13 +38,17 @@ fn change_post(edit db: State, id: Int, change: fn(edit Post)) {
   db.posts.put(PostId(id), post)
 }
 
-// Returns whether the rules let `user_id` make this edit to the sample.
-fn is_allowed(user_id: Str, role: Int = 0, make_edit: fn(edit State)) -> Bool {
+// Returns the name of the first rule that stops `user_id` from making this edit to the sample.
+fn broken_rule(user_id: Str, role: Int = 0, make_edit: fn(edit State)) -> Text? {
   before = sample_state()
   var after = copy before, tx = saved_state.fake_tx(user_id, Moment.epoch(), role)
   make_edit(edit after)
   saved_state.run_rules(before, after, edit tx)
-  tx.broken_rule is none  // It's an Error, whose text() is the rule's message, or else its name.
+  tx.broken_rule.map(rule => "{rule}")
+}
+
+fn is_allowed(user_id: Str, role: Int = 0, make_edit: fn(edit State)) -> Bool {
+  broken_rule(user_id, role, make_edit) is none
 }
 
 test "only staff can set someone else's name" {
@@ -171,4 +175,14 @@ test "a topic goes only once it has no posts" {
     db.topics.remove(slugs)
     db.forwards.put(slugs, Forward { title: "Slugs", into: beans })
   })
+}
+
+test "ids count up from 1, and none is used twice" {
+  rule = "ids count up from 1, and none is used twice"
+  expect broken_rule("ann", db => db.posts.put(PostId(5), post_by("ann", beans))) == rule
+  expect broken_rule("mo", moderator, db => {
+    topic = each(TopicId(0), TopicId(5), peas)
+    db.topics.put(topic, Topic { title: "Kale" })
+    _ = db.add_post(post_by("mo", topic))
+  }) == rule
 }
