@@ -8,5 +8,5 @@ pub data Arrangement { topic: TopicId, move_count: Int }
 // For a topic that has been merged away, this is the combined topic's.
 pub fn arrangement_of(db: State, id: TopicId) -> Arrangement {
   topic = db.leads_to(id) else id
-  Arrangement { topic, move_count: db.moves.count_by(it => it.topic, topic) }
+  Arrangement { topic, move_count: db.move_count(topic) }
 }

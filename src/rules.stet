@@ -52,6 +52,12 @@ pub State is saved_state.Stored {
     kept_history = tx.keeps_rule("the history is never rewritten", only_added)
     proved require kept_history
 
+    kept_record = tx.keeps_rule(
+      "a post only moves with an entry in the history",
+      moves_are_recorded(before, after, tx.user_id),
+    )
+    proved require kept_record
+
     kept_addresses =
       tx.keeps_rule("a topic's address never stops working", addresses_last(before, after))
     proved require kept_addresses
@@ -62,8 +68,17 @@ pub State is saved_state.Stored {
     )
     proved require kept_trail
 
-    // No change makes a valid board invalid, even without the guards in `invariants` to stop it.
+    forwards_follow = forwards_follow_merges(before, after)
+    tx.guard_rule(
+      "a merged topic's address only changes by following a later merge",
+      forwards_follow,
+    )
+
+    // Only the tests that break a rule on purpose skip these.
     if not tx.skips_proof {
+      proved require if before.is_valid() { forwards_follow }
+
+      // No change makes a valid board invalid, even without the guards in `invariants` to stop it.
       proved require if before.is_valid() { after.is_valid() }
     }
   }
@@ -124,4 +139,33 @@ fn forwards_follow_posts(before: State, after: State) -> Bool {
     target = new_post?.topic
     target == source or after.topics.has(source) or target == after.leads_to(source)
   })
+}
+
+fn forwards_follow_merges(before: State, after: State) -> Bool {
+  after.forwards.all_changes(before.forwards, (id, old_forward, new_forward) => {
+    was = old_forward else return before.topics.has(id)
+    new_forward?.into == after.leads_to(was.into)
+  })
+}
+
+// A stale "Read up to here" or merge is told by a topic's count of entries (arrangement.stet), so
+// this also tests that the count has gone up at both ends.
+fn moves_are_recorded(before: State, after: State, user_id: Str) -> Bool {
+  next = before.moves.size() + 1
+  entry = after.moves.get(next) else return posts_stay_put(before, after)
+  if before.moves.has(next) { return posts_stay_put(before, after) }
+  entry.moderator_id == user_id
+    and has_more_moves(before, after, entry.source)
+    and has_more_moves(before, after, entry.target)
+    and after.posts.all_changes(before.posts, (_, old_post, new_post) => {
+      source = old_post?.topic else return true
+      new_post?.topic == source or (source == entry.source and new_post?.topic == entry.target)
+    })
+}
+
+// The store's counts stop here, far beyond what would fit in memory.
+pub const max_count = 1 << 50
+
+fn has_more_moves(before: State, after: State, topic: TopicId) -> Bool {
+  after.move_count(topic) >= min(before.move_count(topic) + 1, max_count)
 }

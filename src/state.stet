@@ -130,6 +130,9 @@ pub fn State.posts_in(self, topic: TopicId) -> List<PostId> {
 
 pub fn State.post_count(self, topic: TopicId) -> Int { @posts.count_by(it => it.topic, topic) }
 
+// How many entries in the history name this topic, at either end.
+pub fn State.move_count(self, topic: TopicId) -> Int { @moves.count_by(it => it.topic, topic) }
+
 pub fn State.first_post(self, topic: TopicId) -> PostId {
   oldest = @posts.all_with_key(it => it.topic, topic).limit(1).keys()
   oldest.first() else panic("no topic is empty")

@@ -18,18 +18,21 @@ fn sample_state() -> State {
     _ = db.add_post(post)
   }
 
+  record(edit db, beans, slugs)
+  db
+}
+
+fn record(edit db: State, source: TopicId, target: TopicId, moderator_id: Str = "mo") {
   db.add_move(Move {
-    kind: :split,
-    moderator_id: "mo",
+    kind: :move,
+    moderator_id,
     time: Moment.epoch(),
-    source: beans,
-    source_title: "Beans",
-    target: slugs,
-    target_title: "Slugs",
+    source,
+    source_title: "From",
+    target,
+    target_title: "To",
     post_count: 1,
   })
-
-  db
 }
 
 fn change_post(edit db: State, id: Int, change: fn(edit Post)) {
@@ -64,7 +67,8 @@ test "nobody writes in someone else's name" {
 
 test "a post keeps its link, its author and its date" {
   admin = Role.admin.rank()
-  expect not is_allowed("ann", admin, db => db.posts.remove(PostId(2)))
+  expect broken_rule("ann", admin, db => db.posts.remove(PostId(2)))
+    == "a post keeps its link, its author and its date"
   expect not is_allowed("bo", admin, db => change_post(edit db, 2, post => {
     post.author_id = "bo"
   }))
@@ -107,8 +111,13 @@ test "a topic begins with a post" {
 
 const moderator = Role.moderator.rank()
 
-fn move_post(edit db: State, id: Int, target: TopicId) {
+fn move_unrecorded(edit db: State, id: Int, target: TopicId) {
   change_post(edit db, id, post => { post.topic = target })
+}
+
+fn move_post(edit db: State, id: Int, target: TopicId, moderator_id: Str = "mo") {
+  record(edit db, db.post(PostId(id)).topic, target, moderator_id)
+  move_unrecorded(edit db, id, target)
 }
 
 test "moving a post never changes whether anyone has read it" {
@@ -120,13 +129,24 @@ test "moving a post never changes whether anyone has read it" {
 
 test "only a moderator rearranges topics" {
   expect is_allowed("mo", moderator, db => move_post(edit db, 2, slugs))
-  expect not is_allowed("ann", db => move_post(edit db, 2, slugs))
+  expect not is_allowed("ann", db => move_post(edit db, 2, slugs, "ann"))
   expect is_allowed("mo", moderator, db => db.topics.put(beans, Topic { title: "Peas" }))
   expect not is_allowed("ann", db => db.topics.put(beans, Topic { title: "Peas" }))
 }
 
 test "the history is never rewritten" {
   expect not is_allowed("mo", Role.admin.rank(), db => db.moves.remove(1))
+}
+
+test "a post only moves with an entry in the history" {
+  rule = "a post only moves with an entry in the history"
+  expect broken_rule("mo", moderator, db => move_unrecorded(edit db, 2, slugs)) == rule
+  expect broken_rule("mo", moderator, db => move_post(edit db, 2, slugs, "ann")) == rule
+  expect broken_rule("mo", moderator, db => {
+    (source, target) = each((slugs, beans), (beans, peas), (peas, slugs))
+    record(edit db, source, target)
+    move_unrecorded(edit db, 2, slugs)
+  }) == rule
 }
 
 test "no topic is left empty" {
@@ -153,7 +173,22 @@ test "a topic that's merged away leads to where its posts went" {
 }
 
 test "a topic's address never stops working" {
-  expect not is_allowed("mo", moderator, db => db.forwards.remove(peas))
+  expect broken_rule("mo", moderator, db => db.forwards.remove(peas))
+    == "a topic's address never stops working"
+}
+
+test "a merged topic's address only changes by following a later merge" {
+  rule = "a merged topic's address only changes by following a later merge"
+  expect broken_rule("mo", moderator, db => point(edit db, each(peas, TopicId(4)), slugs)) == rule
+  expect is_allowed("mo", moderator, db => {
+    for id in [1, 2] { move_post(edit db, id, slugs) }
+    db.topics.remove(beans)
+    for address in [beans, peas] { point(edit db, address, slugs) }
+  })
+}
+
+fn point(edit db: State, address: TopicId, into: TopicId) {
+  db.forwards.put(address, Forward { title: "Merged", into })
 }
 
 test "a merged topic leads to a real one" {
