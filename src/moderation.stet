@@ -29,11 +29,21 @@ export mutation split(
   posts: List<PostId>,
   title: Title,
 ) -> TopicId {
+  claim succeeds == can_lift(old db, source, posts)
+  claim if succeeds {
+    rearrange.only_moved(old db, db, posts, result)
+      and not (old db).topics.has(result)
+      and db.topics.row(result)?.title == title
+      and db.topics.differs_only_at(old db.topics, result)
+      and is_recorded(old db, db, :split, tx.user_id, source, result)
+  }
+
+  claim identical(db, State { ..old db, topics: db.topics, posts: db.posts, moves: db.moves })
   claim if succeeds and (old db).is_valid() { db.is_valid() }
 
   chosen = posts_to_lift(db, source, posts)
   target = rearrange.split(edit db, chosen, title)
-  prove db.is_in(posts[0], target) and any id: PostId { db.is_in(id, source) }
+  prove db.is_in(posts[0], target) and any id: PostId { db.is_in(id, source) }  // Neither is empty.
   db.add_move(describe_move(db, tx, :split, chosen, source, target))
   target
 }
@@ -47,6 +57,14 @@ export mutation move(
   posts: List<PostId>,
   target_id: TopicId,
 ) {
+  claim succeeds
+    == (can_lift(old db, source, posts) and (old db).leads_to(target_id) is some(into) and into != source)
+  claim if succeeds and (old db).leads_to(target_id) is some(into) {
+    rearrange.only_moved(old db, db, posts, into)
+      and is_recorded(old db, db, :move, tx.user_id, source, into)
+  }
+
+  claim identical(db, State { ..old db, posts: db.posts, moves: db.moves })
   claim if succeeds and (old db).is_valid() { db.is_valid() }
 
   target = access.topic(db, User.of_staff(staff), target_id)
@@ -92,6 +110,21 @@ export query preview_merge(
 
 // Replies that have come in since the moderator looked go along with the rest.
 export mutation merge(staff: Staff, edit db: State, edit tx: Tx, seen: Seen<MergePlan>) {
+  spec merged = seen.value.source.topic
+  spec into = seen.value.target.topic
+  claim if (old db).is_valid() {
+    succeeds
+      == (merged != into
+        and arrangement.is_current(old db, seen.value.source)
+        and arrangement.is_current(old db, seen.value.target))
+  }
+
+  claim if succeeds and (old db).is_valid() {
+    rearrange.only_merged(old db, db, merged, into)
+      and is_recorded(old db, db, :merge, tx.user_id, merged, into)
+  }
+
+  claim identical(db.marks, old db.marks)
   claim if succeeds and (old db).is_valid() { db.is_valid() }
 
   source = access.topic(db, User.of_staff(staff), seen.value.source.topic)
@@ -107,6 +140,12 @@ export mutation merge(staff: Staff, edit db: State, edit tx: Tx, seen: Seen<Merg
 }
 
 export mutation rename(_: Staff, edit db: State, id: TopicId, change: Edit<Title>) -> Title {
+  claim if succeeds {
+    db.topics.row(id)?.title == result and db.topics.differs_only_at(old db.topics, id)
+  }
+
+  claim identical(db, State { ..old db, topics: db.topics })
+
   saved = db.topics.get(id)
     else fail calls.not_found("That topic has gone. It may just have been merged into another.")
   title = change.over(saved.title)
@@ -114,13 +153,33 @@ export mutation rename(_: Staff, edit db: State, id: TopicId, change: Edit<Title
   title
 }
 
+// Some posts were chosen, all of them are in the topic, and at least one would be left there.
+spec fn can_lift(db: State, source: TopicId, posts: [PostId]) -> Bool {
+  posts.size > 0
+    and (every id in posts { db.is_in(id, source) })
+    and (any id: PostId { db.is_in(id, source) and not posts.has(id) })
+}
+
+// The history has one more entry, which says who did what to which topics.
+spec fn is_recorded(
+  before: State,
+  after: State,
+  kind: MoveKind,
+  moderator_id: Str,
+  source: TopicId,
+  target: TopicId,
+) -> Bool {
+  after.moves.size() == before.moves.size() + 1
+    and after.moves.row(after.moves.size()) is some(entry)
+    and (entry.kind, entry.source, entry.target) == (kind, source, target)
+    and entry.moderator_id == moderator_id
+}
+
 // Returns the chosen posts, each once and in order. The moderator's screen may be out of date, and
 // it would be a surprise to pull a post out of a topic that someone else has just put it in.
 fn posts_to_lift(db: State, source: TopicId, posts: [PostId]) -> List<PostId> {
   claim succeeds == can_lift(db, source, posts)
-  claim if succeeds {
-    every id: PostId { result.has(id) == posts.has(id) }
-  }
+  claim if succeeds { every id: PostId { result.has(id) == posts.has(id) } }
 
   if posts.is_empty() { fail calls.invalid("Select at least one post.") }
   in_topic = db.posts_in(source)
@@ -138,13 +197,6 @@ fn posts_to_lift(db: State, source: TopicId, posts: [PostId]) -> List<PostId> {
   }
 
   in_topic.filter(id => wanted.has(id))
-}
-
-// Some posts were chosen, all of them are in the topic, and at least one would be left there.
-spec fn can_lift(db: State, source: TopicId, posts: [PostId]) -> Bool {
-  posts.size > 0
-    and (every id in posts { db.is_in(id, source) })
-    and (any id: PostId { db.is_in(id, source) and not posts.has(id) })
 }
 
 fn describe_move(

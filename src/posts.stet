@@ -24,6 +24,8 @@ export mutation reply(
     db.posts.row(result) is some(post) and post.topic == (old db).leads_to(id) and post.body == body
   }
 
+  claim if succeeds { only_added(old db, db, user, result) }
+
   topic = access.topic(db, user, id)
   if answers is some(earlier) { _ = access.post(db, user, earlier, :read) }
   add(edit db, user, Post { topic, author_id: user.id, written: tx.now, body, answers })
@@ -31,12 +33,30 @@ export mutation reply(
 
 // Saves a new post, which its author has of course read.
 pub fn add(edit db: State, user: User, take post: Post) -> PostId {
+  claim db.posts.row(result) == old post and only_added(old db, db, user, result)
+
   id = db.add_post(post)
   marks.set(edit db, user, id, true)
   id
 }
 
+// There's one more post, which the user has read, and their other marks are as they were. Its id is
+// higher than any before it, so the order of ids is the order of writing.
+pub spec fn only_added(before: State, after: State, user: User, id: PostId) -> Bool {
+  is_newest = every earlier: PostId {
+    if before.posts.has(earlier) { earlier < id }
+  }
+
+  is_marked = every post: PostId {
+    marks.has_read(after, user, post) == (post == id or marks.has_read(before, user, post))
+  }
+
+  after.posts.differs_only_at(before.posts, id) and is_marked and if before.is_valid() { is_newest }
+}
+
 export mutation update(user: User, edit db: State, id: PostId, change: Edit<Body>) -> Body {
+  claim if succeeds { only_reworded(old db, db, id, result) }
+
   saved = access.post(db, user, id, :update)
   body = change.over(saved.body else panic("a removed post can't be edited"))
   if saved.body != body { db.posts.put(id, Post { ..saved, body, is_edited: true }) }
@@ -48,8 +68,19 @@ pub data PostText { id: PostId, body: Body? }
 
 // The post stays as a placeholder, so that its link, its number and its marks all still hold.
 export mutation remove(user: User, edit db: State, seen: Seen<PostText>) {
+  claim if succeeds { only_reworded(old db, db, seen.value.id, none) }
+
   id = seen.value.id
   saved = access.post(db, user, id, :remove)
   seen.check_unchanged(PostText { id, body: saved.body })
   db.posts.put(id, Post { ..saved, body: none, is_edited: false })
+}
+
+// The post says this now, and stays where it was. No other post has changed, and nobody's marks.
+spec fn only_reworded(before: State, after: State, id: PostId, body: Body?) -> Bool {
+  after.posts.row(id) is some(post)
+    and post.body == body
+    and before.is_in(id, post.topic)
+    and after.posts.differs_only_at(before.posts, id)
+    and identical(after, State { ..before, posts: after.posts })
 }

@@ -1,6 +1,6 @@
 // Starting a topic.
 import server/backend { Tx, User }
-import ../share/ids { TopicId }
+import ../share/ids { PostId, TopicId }
 import ./posts
 import ./state { Body, Post, State, Title }
 
@@ -11,6 +11,13 @@ export mutation start(
   title: Title,
   body: Body,
 ) -> TopicId {
+  claim succeeds and not (old db).topics.has(result) and db.topics.row(result)?.title == title
+  claim succeeds and any id: PostId {
+    posts.only_added(old db, db, user, id)
+      and db.is_in(id, result)
+      and db.posts.row(id)?.body == body
+  }
+
   topic = db.add_topic(title)
   _ = posts.add(edit db, user, Post { topic, author_id: user.id, written: tx.now, body })
   topic
