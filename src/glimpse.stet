@@ -1,6 +1,7 @@
 // Enough of a post to recognize it somewhere else, with where it is now.
 import ../share/ids { PostId, TopicId }
 import ./account
+import ./numbering
 import ./state { State }
 
 pub data Glimpse {
@@ -14,16 +15,33 @@ pub data Glimpse {
 }
 
 pub fn glimpse_of(db: State, id: PostId) -> Glimpse {
+  claim result.id == id and result.is_placed_right(db)
+
   post = db.post(id)
   Glimpse {
     id,
     topic: post.topic,
     topic_title: db.topic(post.topic).title,
-    number: db.posts.all_with_key(it => it.topic, post.topic).through(id).count(),
+    number: number_of(db, post.topic, id),
     author: account.name_of(db, post.author_id),
     written: post.written,
     excerpt: excerpt_of(post.body else "This post has been removed."),
   }
+}
+
+// It names the topic that the post is in now, and its number there.
+pub spec fn Glimpse.is_placed_right(self, db: State) -> Bool {
+  db.is_in(@id, @topic)
+    and db.topics.row(@topic)?.title == @topic_title
+    and @number == min(numbering.number_in(db, @topic, @id), state.max_count)
+}
+
+fn number_of(db: State, topic: TopicId, id: PostId) -> Int {
+  claim result == min(numbering.number_in(db, topic, id), state.max_count)
+
+  so_far = db.posts.all_with_key(it => it.topic, topic).through(id)
+  proof numbering.counts_up_to(db, topic, id, so_far.plan.rows.keys())
+  so_far.count()
 }
 
 const excerpt_bytes = 200

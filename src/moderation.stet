@@ -18,6 +18,8 @@ export query preview_split(_: Staff, db: State, posts: List<PostId>) -> List<Gli
 
 // The first few of these posts, in the order that they'd have in one topic.
 fn preview(db: State, posts: [PostId]) -> List<Glimpse> {
+  claim every it in result { it.is_placed_right(db) }
+
   posts.sorted()[..min(posts.size, preview_size)].map(id => glimpse_of(db, id))
 }
 

@@ -13,19 +13,7 @@ pub data Progress {
 }
 
 pub fn progress_in(db: State, user: User, topic: TopicId) -> Progress {
-  claim result.unread_count == marks.unread_in(db, user, topic).size
-
-  // The jump never skips an unread post, and is never missing while there is one.
-  claim every post: PostId {
-    if db.posts.row(post)?.topic == topic and not marks.has_read(db, user, post) {
-      result.first_unread is some(first) and first <= post
-    }
-  }
-
-  // It never leads to a post that has been read, or to another topic.
-  claim if result.first_unread is some(first) {
-    db.posts.row(first)?.topic == topic and not marks.has_read(db, user, first)
-  }
+  claim result.is_right(db, user, topic)
 
   (posts, unread) = (db.posts_in(topic), marks.unread_in(db, user, topic))
   Progress {
@@ -34,4 +22,23 @@ pub fn progress_in(db: State, user: User, topic: TopicId) -> Progress {
     first_unread: unread.first(),
     unread: stretches_of(Set.of(unread), posts),
   }
+}
+
+pub spec fn Progress.is_right(self, db: State, user: User, topic: TopicId) -> Bool {
+  // The jump never skips an unread post, and is never missing while there is one.
+  skips_none = every post: PostId {
+    if db.is_in(post, topic) and not marks.has_read(db, user, post) {
+      @first_unread is some(first) and first <= post
+    }
+  }
+
+  // It never leads to a post that has been read, or to another topic.
+  leads_to_unread = if @first_unread is some(first) {
+    db.is_in(first, topic) and not marks.has_read(db, user, first)
+  }
+
+  skips_none
+    and leads_to_unread
+    and @post_count == db.posts_in(topic).size
+    and @unread_count == marks.unread_in(db, user, topic).size
 }

@@ -19,6 +19,8 @@ const max_bytes_searched = 4_000_000
 
 // Gives the posts that have all of the words, newest first.
 export query find(user: User, db: State, text: SearchText, before: PostId?) -> Hits {
+  claim succeeds and every it in result.hits { it.is_right(db, user) }
+
   words = text.words().list().map(word => text_search.fold(word))
   var hits = List<Hit>(), bytes_searched = 0, next = copy before
   for row in db.posts.all().before(before).reversed() {
@@ -32,7 +34,13 @@ export query find(user: User, db: State, text: SearchText, before: PostId?) -> H
   Hits { hits }
 }
 
+spec fn Hit.is_right(self, db: State, user: User) -> Bool {
+  @post.is_placed_right(db) and @is_read == marks.has_read(db, user, @post.id)
+}
+
 fn hit(db: State, user: User, id: PostId, words: [Text]) -> Hit {
+  claim result.is_right(db, user)
+
   excerpt = excerpt_near(db.post(id).body else "", words)
   Hit { post: Glimpse { ..glimpse_of(db, id), excerpt }, is_read: marks.has_read(db, user, id) }
 }

@@ -27,15 +27,12 @@ export query list(
   query: Query,
   only_unread: Bool = false,
 ) -> ServerPage<ListedTopic> {
-  var found = with_words_in_title(db, query.search_words())
-  if only_unread {
-    found.retain(id => not marks.unread_in(db, user, id).is_empty())
-  }
+  claim succeeds and every row in result.rows { row.is_right(db, user) }
+  claim succeeds and result.total == matching(db, user, query, only_unread).size
+  claim succeeds
+    and result.rows.map(row => row.id) == query.page_of(matching(db, user, query, only_unread)).rows
 
-  order = query.order("-latest_time")
-  found = in_order(db, found, order.field)
-  if order.is_descending { found.reverse() }
-  page = query.page_of(found)
+  page = query.page_of(matching(db, user, query, only_unread))
   ServerPage {
     rows: page.rows.map(id => listed(db, user, id)),
     total: page.total,
@@ -43,9 +40,40 @@ export query list(
   }
 }
 
+spec fn ListedTopic.is_right(self, db: State, user: User) -> Bool {
+  db.topics.row(@id)?.title == @title and @progress.is_right(db, user, @id)
+}
+
 export query unread_total(user: User, db: State) -> Int { marks.unread_total(db, user) }
 
+// The topics on all of the list's pages, in order.
+fn matching(db: State, user: User, query: Query, only_unread: Bool) -> List<TopicId> {
+  // Only a search leaves a topic out, or the Unread tab if you've read all of it.
+  claim if query.search_words().is_empty() {
+    result.all_distinct(id => id) and every id: TopicId {
+      result.has(id) == (db.topics.has(id) and (not only_unread or has_unread(db, user, id)))
+    }
+  }
+
+  var found = with_words_in_title(db, query.search_words())
+  if only_unread { found.retain(id => has_unread(db, user, id)) }
+  order = query.order("-latest_time")
+  found = in_order(db, found, order.field)
+  if order.is_descending { found.reverse() }
+  found
+}
+
+fn has_unread(db: State, user: User, topic: TopicId) -> Bool {
+  claim result == any post: PostId { db.is_in(post, topic) and not marks.has_read(db, user, post) }
+
+  not marks.unread_in(db, user, topic).is_empty()
+}
+
 fn with_words_in_title(db: State, words: [Text]) -> List<TopicId> {
+  claim if words.is_empty() {
+    result.all_distinct(id => id) and every id: TopicId { result.has(id) == db.topics.has(id) }
+  }
+
   var found = db.topics.all().keys()
   for word in Set.of(words) {
     found.retain(id => text_search.fold(db.topic(id).title).contains(word))
@@ -56,6 +84,8 @@ fn with_words_in_title(db: State, words: [Text]) -> List<TopicId> {
 
 // Topics that tie go by their latest posts, so that no topic is on two pages.
 fn in_order(db: State, ids: [TopicId], field: Str) -> List<TopicId> {
+  claim is_permutation(result, ids)
+
   keyed = ids.map(id => {
     title = if field == "title" { text_search.fold(db.topic(id).title) } else { "" }
     count = if field == "post_count" { db.post_count(id) } else { 0 }
@@ -66,6 +96,8 @@ fn in_order(db: State, ids: [TopicId], field: Str) -> List<TopicId> {
 }
 
 fn listed(db: State, user: User, id: TopicId) -> ListedTopic {
+  claim result.id == id and result.is_right(db, user)
+
   latest_post = db.latest_post(id)
   latest = db.post(latest_post)
   ListedTopic {

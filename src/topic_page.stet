@@ -6,6 +6,7 @@ import ./account
 import ./arrangement { Arrangement, arrangement_of }
 import ./glimpse { Glimpse, glimpse_of }
 import ./marks
+import ./numbering
 import ./progress { Progress, progress_in }
 import ./state { Body, State, Title }
 
@@ -46,8 +47,29 @@ export query show(
   page: Int = 1,
   post: PostId? = none,
 ) -> TopicPage {
+  claim succeeds == (db.leads_to(id) is not none)
+  claim if succeeds { result.id == db.leads_to(id) and result.progress.is_right(db, user, result.id) }
+  claim if succeeds and db.is_valid() {
+    result.arrangement.topic == result.id and arrangement.is_current(db, result.arrangement)
+  }
+
+  claim if succeeds { result.lists_every_post(db) and result.has_its_share() }
+  claim if succeeds { every it in result.posts { it.is_right(db, user, result.id) } }
+
+  // A link or a jump gets the page with its post, or else says where that post has gone.
+  claim if succeeds and post is some(wanted) and db.posts.has(wanted) {
+    if db.is_in(wanted, result.id) {
+      result.moved_away is none and any it in result.posts { it.id == wanted }
+    } else {
+      result.moved_away is some(gone) and gone.id == wanted and gone.is_placed_right(db)
+    }
+  }
+
+  claim if succeeds and post is none and 1 <= page <= result.page_count { result.page_number == page }
+
   topic = access.topic(db, user, id)
   post_ids = db.posts_in(topic)
+  proof numbering.has_no_gaps(db, topic, post_ids)
   page_count = post_ids.size.ceil_div(posts_per_page)
   page_number = (page_with(post_ids, post) else page).clamp(1, page_count)
   start = (page_number - 1) * posts_per_page
@@ -68,6 +90,28 @@ export query show(
   }
 }
 
+spec fn TopicPage.lists_every_post(self, db: State) -> Bool {
+  (every post: PostId { @post_ids.has(post) == db.is_in(post, @id) })
+    and every i in 1..@post_ids.size { @post_ids[i - 1] < @post_ids[i] }
+}
+
+// The pages divide the topic's posts between them, in order, and none is left off the last.
+spec fn TopicPage.has_its_share(self) -> Bool {
+  skipped = (@page_number - 1) * posts_per_page
+  1 <= @page_number <= @page_count
+    and (@page_count - 1) * posts_per_page < @post_ids.size <= @page_count * posts_per_page
+    and @posts.size == min(posts_per_page, @post_ids.size - skipped)
+    and every i, post in @posts { post.id == @post_ids.get(skipped + i) }
+}
+
+spec fn ShownPost.is_right(self, db: State, user: User, topic: TopicId) -> Bool {
+  db.posts.row(@id) is some(saved)
+    and (saved.topic, saved.written, saved.body, saved.answers) == (topic, @written, @body, @answers?.id)
+    and @number == numbering.number_in(db, topic, @id)
+    and @is_read == marks.has_read(db, user, @id)
+    and if @answers is some(quoted) { quoted.is_placed_right(db) }
+}
+
 // If the post has been moved away, this is the page where it was, so a reader keeps their place.
 fn page_with(post_ids: [PostId], post: PostId?) -> Int? {
   wanted = try post
@@ -80,6 +124,11 @@ fn if_moved_away(db: State, topic: TopicId, post: PostId?) -> Glimpse? {
 }
 
 fn shown(db: State, user: User, id: PostId, number: Int) -> ShownPost {
+  claim result.id == id
+  claim every topic: TopicId {
+    if db.is_in(id, topic) and number == numbering.number_in(db, topic, id) { result.is_right(db, user, topic) }
+  }
+
   post = db.post(id)
   ShownPost {
     id,
