@@ -17,8 +17,8 @@ import ./people
 import ./routes
 import ./state { database }
 
-// Only access.own can look inside a member's read marks.
-claim never uses private_rows.read_as except [access.own]
+// Only access.own can look inside a member's read marks, apart from one private test of the rules.
+claim never uses private_rows.read_as except [access.own, state.marks_have_posts]
 
 fn main() {
   system.private_file_modes()  // so that this machine's other users can't read what it saves

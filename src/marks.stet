@@ -29,6 +29,20 @@ fn with_bit(bits: u64, slot: Slot, is_on: Bool) -> u64 {
   if is_on { bits | (u64(1) << slot) } else { bits & ~(u64(1) << slot) }
 }
 
+// A block with these bits marks no id but those from 1 to `post_count`.
+pub spec fn only_marks_up_to(block: Int, bits: u64, post_count: Int) -> Bool {
+  every slot: Slot { if has_bit(bits, slot) { 1 <= block * posts_per_block + slot <= post_count } }
+}
+
+pub fn bits_fit(block: Int, bits: u64, post_count: Size) -> Bool {
+  claim if result { only_marks_up_to(block, bits, post_count) }
+
+  last = PostId(post_count)
+  if block < 0 or block > block_of(last) { return bits == 0 }
+  if block == 0 and has_bit(bits, 0) { return false }
+  block < block_of(last) or (bits >> slot_of(last)) <= 1
+}
+
 fn read_bits(db: State, user: User, block: Int) -> u64 {
   stored = db.marks.get((user.id, block)) else return 0
   access.own(user, stored) else 0
@@ -46,6 +60,9 @@ pub fn set(edit db: State, user: User, post: PostId, is_read: Bool) {
     other == post or has_read(db, user, other) == has_read(old db, user, other)
   }
 
+  claim identical(db, State { ..old db, marks: db.marks })
+  claim if (old db).marks_are_on_posts() and 1 <= Int(post) <= db.posts.size() { db.marks_are_on_posts() }
+
   block = block_of(post)
   bits = with_bit(read_bits(db, user, block), slot_of(post), is_read)
   db.marks.put((user.id, block), Private(user.id, bits))
@@ -57,8 +74,11 @@ pub fn set_all(edit db: State, user: User, posts: [PostId], is_read: Bool) {
   }
 
   claim identical(db, State { ..old db, marks: db.marks })
+  spec starts_valid = (old db).marks_are_on_posts() and every post in posts { 1 <= Int(post) <= old db.posts.size() }
+  claim if starts_valid { db.marks_are_on_posts() }
 
   for done, next in posts {
+    invariant if starts_valid { db.marks_are_on_posts() }
     invariant every post: PostId {
       has_read(db, user, post)
         == if posts[..done].has(post) { is_read } else { has_read(old db, user, post) }

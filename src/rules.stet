@@ -93,6 +93,7 @@ pub State is saved_state.Stored {
     )
     checks.guard_rule("a merged topic leads to a real one", forwards_have_topics(before, after))
     checks.guard_rule("ids count up from 1, and none is used twice", ids_count_up(before, after))
+    checks.guard_rule("only a post that exists is marked", marks_have_posts(before, after))
 
     // So a server only ever starts on a valid board.
     proved require if before.is_valid() and checks.have_passed() { after.is_valid() }

@@ -9,6 +9,7 @@ import server/private_rows { Private }
 import server/saved_state
 import server/store
 import ../share/ids { PostId, TopicId }
+import ./marks { bits_fit, only_marks_up_to }
 import ./roles { Role }
 
 // A form shows the message that follows each `where`.

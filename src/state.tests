@@ -221,3 +221,11 @@ test "ids count up from 1, and none is used twice" {
     _ = db.add_post(post_by("mo", topic))
   }) == rule
 }
+
+test "only a post that exists is marked" {
+  expect is_allowed("ann", db => db.marks.put(("ann", 0), Private("ann", u64(0b1110))))
+  (block, owner, bits) =
+    each((0, "ann", 0b1), (0, "ann", 0b10000), (1, "ann", 0b10), (-1, "ann", 0b10), (0, "bo", 0b10))
+  expect broken_rule("ann", db => db.marks.put(("ann", block), Private(owner, u64(bits))))
+    == "only a post that exists is marked"
+}

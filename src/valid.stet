@@ -3,7 +3,11 @@
 part of state
 
 pub spec fn State.is_valid(self) -> Bool {
-  @posts_are_in_topics() and @no_topic_is_empty() and @forwards_are_real() and @ids_are_counted()
+  @posts_are_in_topics()
+    and @no_topic_is_empty()
+    and @forwards_are_real()
+    and @ids_are_counted()
+    and @marks_are_on_posts()
 }
 
 pub proof fn a_new_board_is_valid() { claim State {}.is_valid() }
@@ -38,6 +42,17 @@ spec fn State.ids_are_counted(self) -> Bool {
     }
 }
 
+// Otherwise a post could be read before it was written, and the board's unread total would be
+// short.
+pub spec fn State.marks_are_on_posts(self) -> Bool {
+  every key: (Text, Int) {
+    if @marks.row(key) is some(stored) {
+      stored.read(private_rows.read_as(key.0)) is some(bits)
+        and only_marks_up_to(key.1, bits, @posts.size())
+    }
+  }
+}
+
 // ## What's tested at each change
 
 // A reference can be broken at either end, so each of these has two halves.
@@ -66,6 +81,14 @@ fn forwards_have_topics(before: State, after: State) -> Bool {
     and after.topics.all_changes(before.topics, (id, _, topic) => {
       topic is not none or after.forwards.count_by(it => it.into, id) == 0
     })
+}
+
+fn marks_have_posts(before: State, after: State) -> Bool {
+  after.marks.all_changes(before.marks, (key, _, row) => {
+    stored = row else return true
+    bits = stored.read(private_rows.read_as(key.0)) else return false
+    bits_fit(key.1, bits, after.posts.size())
+  })
 }
 
 fn ids_count_up(before: State, after: State) -> Bool {
