@@ -5,6 +5,8 @@
 // marks or counts to bring up to date, and can't get them wrong.
 //
 // Each mark is one bit, so a member who has read 100,000 posts takes under 1,600 rows.
+part proofs/marks
+
 import server/backend { User }
 import server/private_rows { Private }
 import ../share/ids { PostId, TopicId }
@@ -44,11 +46,25 @@ pub fn bits_fit(block: Int, bits: u64, post_count: Size) -> Bool {
 }
 
 fn read_bits(db: State, user: User, block: Int) -> u64 {
+  claim result == saved_bits(db, user, block)
+
   stored = db.marks.get((user.id, block)) else return 0
   access.own(user, stored) else 0
 }
 
+// These two say what's saved, for the counts and sums in claims, which can't call the code.
+spec fn saved_bits(db: State, user: User, block: Int) -> u64 {
+  stored = db.marks.row((user.id, block)) else return 0
+  stored.read(private_rows.read_as(user.id)) else 0
+}
+
+spec fn is_marked(db: State, user: User, post: PostId) -> Bool {
+  has_bit(saved_bits(db, user, block_of(post)), slot_of(post))
+}
+
 pub fn has_read(db: State, user: User, post: PostId) -> Bool {
+  claim result == is_marked(db, user, post)
+
   has_bit(read_bits(db, user, block_of(post)), slot_of(post))
 }
 
@@ -104,6 +120,16 @@ pub fn unread_in(db: State, user: User, topic: TopicId) -> List<PostId> {
 // The unread posts on the whole board. No post is ever deleted, and only one that exists can be
 // marked, so this needn't look at any of them.
 pub fn unread_total(db: State, user: User) -> Int {
+  claim if db.is_valid() { result == count_unread(db, user) }
+
   blocks = db.marks.all().under(user.id).keys()
+  proof if db.is_valid() {
+    blocks_add_up(db, user, blocks)
+    blocks_cover_marks(db, user, blocks)
+  }
   db.posts.size() - blocks.sum(((_, block)) => read_bits(db, user, block).count_ones())
+}
+
+pub spec fn count_unread(db: State, user: User) -> Int {
+  db.posts.contents().keys().count(post => not is_marked(db, user, post))
 }

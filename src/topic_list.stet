@@ -44,7 +44,11 @@ spec fn ListedTopic.is_right(self, db: State, user: User) -> Bool {
   db.topics.row(@id)?.title == @title and @progress.is_right(db, user, @id)
 }
 
-export query unread_total(user: User, db: State) -> Int { marks.unread_total(db, user) }
+export query unread_total(user: User, db: State) -> Int {
+  claim succeeds and if db.is_valid() { result == marks.count_unread(db, user) }
+
+  marks.unread_total(db, user)
+}
 
 // The topics on all of the list's pages, in order.
 fn matching(db: State, user: User, query: Query, only_unread: Bool) -> List<TopicId> {
