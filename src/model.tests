@@ -1,148 +1,344 @@
 // Compares the server with a plain model of the brief, through long runs of random steps.
 //
 // The model works the other way round from the server. Each topic holds its own posts, each post
-// carries its date and its readers, and a merge sorts by date.
-import calls { Seen }
+// carries its date and its readers, and a merge sorts by date. The steps are drawn with no regard
+// for whether they're allowed, and the model says which ones the server has to refuse.
+import calls { CallError, Edit, Seen }
 import random
 import extra/data_table { Query }
-import server/scenarios { TestClient }
+import server/scenarios { TestClient, kill, start }
 import ../share/ids { PostId, TopicId }
 import ./account { joined, signed_in }
-import ./helpers { merge_into, reply, write_topic }
+import ./arrangement { Arrangement }
+import ./glimpse { Glimpse }
+import ./helpers { write_topic }
 import ./links
 import ./main { play }
-import ./moderation
+import ./moderation { MergePlan }
+import ./posts { PostText }
 import ./reading
+import ./search
 import ./topic_list
 import ./topic_page
 
-data ModelPost { id: PostId, date: Int, readers: Set<Int> }
+data ModelPost {
+  id: PostId,
+  date: Int,
+  author: Int,
+  body: Text?,
+  readers: Set<Int>,
+  answers: PostId? = none,
+  is_edited: Bool = false,
+}
 
-// `addresses` has its own id, and then those of the topics that were merged into it.
-data ModelTopic { addresses: List<TopicId>, posts: List<ModelPost> }
+// `addresses` has its own id, and then those of the topics that were merged into it. `rearranged`
+// is the date when posts last moved in or out.
+data ModelTopic { addresses: List<TopicId>, posts: List<ModelPost>, rearranged: Int = 0 }
 
 fn ModelTopic.id(self) -> TopicId { @addresses[0] }
 
-fn ModelTopic.weave(edit self, posts: [ModelPost]) {
-  @posts.extend(posts)
+fn ModelTopic.weave(edit self, arriving: [ModelPost], date: Int) {
+  @posts.extend(arriving)
   @posts.sort_by(post => post.date)
+  @rearranged = date
 }
 
-// The first person is the moderator.
+// A topic as someone's screen showed it.
+data Look { topic: TopicId, date: Int, arrangement: Arrangement }
+
+const moderator = 0  // of `people`
+const page_size = 40
+const no_such_post = PostId(9999)
+const no_such_topic = TopicId(9999)
+
+type Step = start | reply | update | remove | mark | mark_through | split | move | merge
+
 type Model {
   people: List<TestClient>,
   dice: random.Rng,
   topics: List<ModelTopic> = [],
+  looks: List<Look> = [],
   date: Int = 0,
+  outcomes: Set<(Step, Bool)> = Set(),  // each kind of step so far, and whether it was allowed
 }
 
-// Each step acts on the first topic, and on the second if it needs two.
-fn Model.step(edit self) {
+// ## Steps
+// Each acts on the first topic, and on the second if it needs two. It returns whether it was
+// allowed.
+
+fn Model.step(edit self, step: Step) {
   @date += 1
-  @dice.shuffle(edit @topics)
   who = @dice.below(@people.size)
-  match if @topics.size < 2 { 0 } else { @dice.below(12) } {
-    0 => @start_topic(who)
-    1..=4 => @add_reply(who)
-    5 | 6 => @mark(who, is_read: true)
-    7 => @mark(who, is_read: false)
-    8 => @mark_through(who)
-    9 => @split()
-    10 => @move()
-    else => @merge()
+  rearranger = if @one_in(4) { who } else { moderator }
+  is_allowed = match step {
+    :start => @start_topic(who)
+    :reply => @reply(who)
+    :update => @update(who)
+    :remove => @remove(who)
+    :mark => @mark(who)
+    :mark_through => @mark_through(who)
+    :split => @split(rearranger)
+    :move => @move(rearranger)
+    :merge => @merge(rearranger)
   }
+
+  _ = @outcomes.add((step, is_allowed))
 }
 
-fn Model.start_topic(edit self, who: Int) {
-  topic = write_topic(@people[who], "Topic", ["{@date}"])
+fn Model.random_step(edit self) {
+  @dice.shuffle(edit @topics)
+  step = if @topics.size < 2 { Step.start } else { Step.all[@dice.below(Step.all.size)] }
+  @step(step)
+}
+
+fn Model.one_in(edit self, n: Int) -> Bool { @dice.below(n) == 0 }
+
+// Makes a call, and expects it to be refused unless it's allowed. A 500 isn't a refusal.
+fn attempt<T>(is_allowed: Bool, call: fn() -> T fails CallError) -> T? {
+  answer = call() catch e {
+    expect not is_allowed and e.kind is :invalid | :forbidden | :not_found
+    return none
+  }
+
+  expect is_allowed
+  some(answer)
+}
+
+fn Model.words(self) -> Text { "on day {@date}" }
+
+fn Model.new_post(self, id: PostId, author: Int, answers: PostId? = none) -> ModelPost {
+  ModelPost { id, date: @date, author, body: @words(), readers: Set.of([author]), answers }
+}
+
+fn Model.start_topic(edit self, who: Int) -> Bool {
+  topic = write_topic(@people[who], "Topic", [@words()])
   id = @people[who].send(Server.topic_page.show(topic)).post_ids[0]
-  post = ModelPost { id, date: @date, readers: Set.of([who]) }
-  @topics.push(ModelTopic { addresses: [topic], posts: [post] })
+  @topics.push(ModelTopic { addresses: [topic], posts: [@new_post(id, who)] })
+  true
 }
 
-fn Model.add_reply(edit self, who: Int) {
-  address = @topics[0].addresses[@dice.below(@topics[0].addresses.size)]
-  id = reply(@people[who], address, "{@date}")
-  @topics[0].posts.push(ModelPost { id, date: @date, readers: Set.of([who]) })
+fn Model.an_address(edit self, topic: Int) -> TopicId {
+  if @one_in(10) { return no_such_topic }
+  @topics[topic].addresses[@dice.below(@topics[topic].addresses.size)]
 }
 
+fn Model.any_post(edit self) -> PostId {
+  if @one_in(10) { return no_such_post }
+  ids = @topics.flat_map(topic => topic.posts.map(post => post.id))
+  ids[@dice.below(ids.size)]
+}
+
+fn Model.reply(edit self, who: Int) -> Bool {
+  address = @an_address(0)
+  answers = if @one_in(3) { some(@any_post()) } else { none }
+  is_allowed = address != no_such_topic and answers != no_such_post
+  id = attempt(is_allowed, () => @people[who].send(Server.posts.reply(address, answers, @words())))
+    else return false
+  @topics[0].posts.push(@new_post(id, who, answers))
+  true
+}
+
+// The words of a post, or sometimes ones that it no longer has.
+fn Model.words_seen(edit self, post: ModelPost) -> Text {
+  if @one_in(5) { "stale" } else { post.body else "stale" }
+}
+
+fn Model.update(edit self, who: Int) -> Bool {
+  at = @dice.below(@topics[0].posts.size)
+  post = copy @topics[0].posts[at]
+  seen = @words_seen(post)
+  attempt(who == post.author and seen == post.body, () => {
+    _ = @people[who].send(Server.posts.update(post.id, Edit.of(seen, @words())))
+  }) else return false
+
+  @topics[0].posts[at] = ModelPost { ..post, body: @words(), is_edited: true }
+  true
+}
+
+fn Model.remove(edit self, who: Int) -> Bool {
+  at = @dice.below(@topics[0].posts.size)
+  post = copy @topics[0].posts[at]
+  seen = PostText { id: post.id, body: @words_seen(post) }
+  is_allowed = (who == post.author or who == moderator) and seen.body == post.body
+  attempt(is_allowed, () => @people[who].send(Server.posts.remove(Seen.of(seen)))) else return false
+  @topics[0].posts[at] = ModelPost { ..post, body: none, is_edited: false }
+  true
+}
+
+// About half of the topic's posts, in any order, and sometimes a repeat or a stray one.
 fn Model.some_posts(edit self) -> List<PostId> {
   var chosen = List<PostId>()
   for post in @topics[0].posts {
     if @dice.below(2) == 0 { chosen.push(post.id) }
   }
 
+  if @one_in(4) { chosen.push(@any_post()) }
+  if @one_in(5) { chosen.push(no_such_post) }
   @dice.shuffle(edit chosen)
   chosen
 }
 
-fn Model.mark(edit self, who: Int, is_read: Bool) {
-  chosen = @some_posts()
-  @people[who].send(Server.reading.mark(chosen, is_read))
-  for edit post in @topics[0].posts {
-    if not chosen.has(post.id) { continue }
-    if is_read { _ = post.readers.add(who) } else { _ = post.readers.swap_remove(who) }
+fn Model.mark(edit self, who: Int) -> Bool {
+  (chosen, is_read) = (@some_posts(), not @one_in(3))
+  attempt(
+    not chosen.has(no_such_post),
+    () => @people[who].send(Server.reading.mark(chosen, is_read)),
+  ) else return false
+  for edit topic in @topics {
+    for edit post in topic.posts {
+      if not chosen.has(post.id) { continue }
+      if is_read { _ = post.readers.add(who) } else { _ = post.readers.swap_remove(who) }
+    }
   }
+
+  true
 }
 
-fn Model.mark_through(edit self, who: Int) {
-  last = @dice.below(@topics[0].posts.size)
-  seen = Seen.of(@people[who].send(Server.topic_page.show(@topics[0].id())).arrangement)
-  _ = @people[who].send(Server.reading.mark_through(seen, @topics[0].posts[last].id))
+// A fresh look at a topic, or sometimes an earlier one, perhaps of a topic that was merged into it.
+fn Model.look_at(edit self, topic: Int) -> Look {
+  earlier = @looks.filter(look => @topics[topic].addresses.has(look.topic))
+  if not earlier.is_empty() and @one_in(2) { return earlier[@dice.below(earlier.size)] }
+  id = @topics[topic].id()
+  shown = @people[moderator].send(Server.topic_page.show(id))
+  look = Look { topic: id, date: @date, arrangement: shown.arrangement }
+  @looks.push(look)
+  look
+}
+
+fn Look.is_current(self, topic: ModelTopic) -> Bool {
+  @topic == topic.id() and topic.rearranged < @date
+}
+
+fn Model.mark_through(edit self, who: Int) -> Bool {
+  (look, last) = (@look_at(0), @dice.below(@topics[0].posts.size))
+  marking = Server.reading.mark_through(Seen.of(look.arrangement), @topics[0].posts[last].id)
+  marked = attempt(look.is_current(@topics[0]), () => @people[who].send(marking)) else return false
+  expect marked == unread(@topics[0].posts[..last + 1], who)
   for i in 0..=last { _ = @topics[0].posts[i].readers.add(who) }
+  true
 }
 
-// Takes some posts out of the first topic, unless the dice chose none of them or all.
-fn Model.lift(edit self) -> List<ModelPost>? {
-  chosen = @some_posts()
-  if chosen.is_empty() or chosen.size == @topics[0].posts.size { return none }
+fn unread(among: [ModelPost], who: Int) -> List<PostId> {
+  among.filter(post => not post.readers.has(who)).map(post => post.id)
+}
+
+fn Model.may_lift(self, who: Int, chosen: [PostId]) -> Bool {
+  present = @topics[0].posts.map(post => post.id)
+  who == moderator and chosen.all(id => present.has(id)) and 0 < Set.of(chosen).size < present.size
+}
+
+fn Model.lift(edit self, chosen: [PostId]) -> List<ModelPost> {
   lifted = @topics[0].posts.filter(post => chosen.has(post.id))
   @topics[0].posts.retain(post => not chosen.has(post.id))
+  @topics[0].rearranged = @date
   lifted
 }
 
-fn Model.split(edit self) {
-  posts = @lift() else return
-  topic = @people[0].send(Server.moderation.split(@topics[0].id(), posts.map(it => it.id), "Split"))
-  @topics.push(ModelTopic { addresses: [topic], posts })
+fn Model.split(edit self, who: Int) -> Bool {
+  chosen = @some_posts()
+  splitting = Server.moderation.split(@topics[0].id(), chosen, "Split")
+  topic = attempt(@may_lift(who, chosen), () => @people[who].send(splitting)) else return false
+  lifted = @lift(chosen)
+  @topics.push(ModelTopic { addresses: [topic], posts: lifted })
+  true
 }
 
-fn Model.move(edit self) {
-  posts = @lift() else return
-  @people[0].send(Server.moderation.move(@topics[0].id(), posts.map(it => it.id), @topics[1].id()))
-  @topics[1].weave(posts)
+fn Model.move(edit self, who: Int) -> Bool {
+  (chosen, target) = (@some_posts(), if @one_in(8) { 0 } else { 1 })
+  address = @an_address(target)
+  moving = Server.moderation.move(@topics[0].id(), chosen, address)
+  is_allowed = @may_lift(who, chosen) and target != 0 and address != no_such_topic
+  attempt(is_allowed, () => @people[who].send(moving)) else return false
+  lifted = @lift(chosen)
+  @topics[target].weave(lifted, @date)
+  true
 }
 
-fn Model.merge(edit self) {
+fn Model.merge(edit self, who: Int) -> Bool {
+  target = if @one_in(8) { 0 } else { 1 }
+  (from, into) = (@look_at(0), @look_at(target))
+  plan = Seen.of(MergePlan { source: from.arrangement, target: into.arrangement })
+  is_allowed =
+    who == moderator and target != 0 and from.is_current(@topics[0]) and into.is_current(@topics[1])
+  attempt(is_allowed, () => @people[who].send(Server.moderation.merge(plan))) else return false
   source = @topics.remove(0)
-  merge_into(@people[0], source.id(), @topics[0].id())
   @topics[0].addresses.extend(source.addresses)
-  @topics[0].weave(source.posts)
+  @topics[0].weave(source.posts, @date)
+  true
+}
+
+// ## What each person should then see
+
+fn Model.check_everything(edit self) {
+  for who in 0..@people.size {
+    @check_list(who)
+    for topic in @topics { @check_topic(who, topic) }
+  }
+
+  // These are the same for everyone.
+  who = @dice.below(@people.size)
+  for topic in @topics { @check_links(who, topic) }
+  @check_search(who)
 }
 
 fn Model.check_list(self, who: Int) {
-  rows = @people[who].send(Server.topic_list.list(Query { page_size: 100 })).rows
   latest_first = @topics.sorted_by(topic => -topic.posts[topic.posts.size - 1].date)
-  expect rows.map(row => row.id) == latest_first.map(topic => topic.id())
-  var total = 0
-  for i, topic in latest_first {
-    unread = topic.posts.filter(post => not post.readers.has(who))
-    expect rows[i].progress.unread_count == unread.size
-    expect rows[i].progress.first_unread == unread.first()?.id
-    total += unread.size
+  for only_unread in [false, true] {
+    rows = @people[who].send(Server.topic_list.list(Query { page_size: 100 }, only_unread)).rows
+    wanted = latest_first.filter(topic => not only_unread or unread(topic.posts, who).size > 0)
+    expect rows.map(row => row.id) == wanted.map(topic => topic.id())
+    for i, topic in wanted {
+      expect rows[i].progress.post_count == topic.posts.size
+      expect rows[i].progress.unread_count == unread(topic.posts, who).size
+      expect rows[i].progress.first_unread == unread(topic.posts, who).first()
+    }
   }
 
+  total = @topics.sum(topic => unread(topic.posts, who).size)
   expect @people[who].send(Server.topic_list.unread_total()) == total
 }
 
 fn Model.check_topic(self, who: Int, topic: ModelTopic) {
-  shown = @people[who].send(Server.topic_page.show(topic.id())).posts
+  page_count = topic.posts.size.ceil_div(page_size)
+  pages =
+    List.filled_by(page_count, i => @people[who].send(Server.topic_page.show(topic.id(), i + 1)))
+  expect pages.all(page => page.page_count == page_count)
+  shown = pages.flat_map(page => page.posts)
   expect shown.map(post => post.id) == topic.posts.map(post => post.id)
   for i, post in topic.posts {
-    expect shown[i].number == i + 1 and shown[i].body == "{post.date}"
-    expect shown[i].is_read == post.readers.has(who)
-    expect @people[who].send(Server.links.topic_of(post.id)) == topic.id()
+    expect shown[i].number == i + 1 and shown[i].is_read == post.readers.has(who)
+    expect shown[i].body == post.body and shown[i].is_edited == post.is_edited
+    expect shown[i].answers?.id == post.answers
+    if shown[i].answers is some(quoted) { @check_glimpse(quoted) }
   }
+}
+
+fn Model.check_glimpse(self, shown: Glimpse) {
+  topic = @topics.first_where(it => it.id() == shown.topic)
+  expect topic?.posts.get(shown.number - 1)?.id == shown.id
+}
+
+fn Model.check_links(self, who: Int, topic: ModelTopic) {
+  for address in topic.addresses[1..] {
+    expect @people[who].send(Server.topic_page.show(address)).id == topic.id()
+  }
+
+  for i, post in topic.posts {
+    expect @people[who].send(Server.links.topic_of(post.id)) == topic.id()
+    if i == page_size - 1 or i == page_size {
+      page = @people[who].send(Server.topic_page.show(topic.id(), 1, post.id))
+      expect page.page_number == i / page_size + 1
+    }
+  }
+}
+
+fn Model.check_search(self, who: Int) {
+  hits = @people[who].send(Server.search.find("day", none)).hits
+  found = @topics.flat_map(topic => topic.posts.filter(post => post.body is not none))
+  newest = found.sorted_by(post => -post.date)[..min(found.size, 30)]
+  expect hits.map(hit => (hit.post.id, hit.is_read))
+    == newest.map(post => (post.id, post.readers.has(who)))
+  for hit in hits { @check_glimpse(hit.post) }
 }
 
 test "the server agrees with the model, whatever is written, read and moved" with scenarios {
@@ -150,12 +346,24 @@ test "the server agrees with the model, whatever is written, read and moved" wit
   play(() => {
     people: List<TestClient> = [signed_in("admin"), joined("ann"), joined("bo")]
     var model = Model { people, dice: random.new(each(1, 2, 3, 4)) }
-    for _ in 0..12 {
-      for _ in 0..15 { model.step() }
-      for who in 0..model.people.size {
-        model.check_list(who)
-        for topic in model.topics { model.check_topic(who, topic) }
+
+    // The first topic has three pages, so that splits and merges move posts between pages too.
+    model.step(:start)
+    while model.topics[0].posts.size <= 2 * page_size { model.step(:reply) }
+    model.check_everything()
+
+    for round in 0..12 {
+      for _ in 0..25 { model.random_step() }
+      if round == 6 {
+        kill()
+        start([])
       }
+
+      model.check_everything()
     }
+
+    // Every kind of step was allowed at some point, and all but a new topic were also refused.
+    expect Step.all.filter(step => not model.outcomes.has((step, true))) == []
+    expect Step.all.filter(step => not model.outcomes.has((step, false))) == [Step.start]
   })
 }
