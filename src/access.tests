@@ -1,14 +1,16 @@
-import calls { Seen }
+import calls { Edit, Seen }
 import server/access_test { Customer }
-import server/scenarios { TestClient, anonymous }
+import server/scenarios { TestClient, anonymous, checkpoint }
 import server/two_worlds
-import ./account { joined, signed_in }
+import ../share/ids { PostId, TopicId }
+import ./account { joined, mailed_code, signed_in }
 import ./helpers { merge_into, post_ids, reply, write_topic }
 import ./main { play }
 import ./people { invited }
 import ./posts { PostText }
 import ./reading
 import ./moderation
+import ./reset
 
 // This fails if a user can see or change what's another's, or use what's only for staff. It finds
 // each export by itself. The board is meant to be shared, so its routes are listed here.
@@ -39,6 +41,10 @@ test "only staff can tell what a member's email address is" with scenarios {
       () => admin.post_call(Server.people.invite("Ann", "ann@example.com", :member)),
       () => admin.post_call(Server.people.invite("Ann", "amy@example.com", :member)),
     )
+
+    beans = write_topic(bo, "Beans", ["b1", "b2"])
+    expect rename_and_remove(anonymous(), beans, 1) == (401, 401)
+    expect rename_and_remove(bo, beans, 1) == (403, 200)
   })
 }
 
@@ -46,13 +52,33 @@ test "nobody else can tell what a member has read, not even an admin" with scena
   set_time_limit(5m)
   two_worlds.run(play, worlds => {
     (admin, ann, bo) = (signed_in("admin"), joined("ann"), joined("bo"))
-    _ = write_topic(bo, "Beans", ["b1", "b2", "b3"])
+    beans = write_topic(bo, "Beans", ["b1", "b2", "b3", "b4"])
     _ = worlds.secretly(
       owner: ann,
       outsiders: [admin, bo, anonymous()],
-      () => ann.post_call(Server.reading.mark(post_ids([1, 3]), true)),
+      () => ann.post_call(Server.reading.mark(post_ids([1, 3, 4]), true)),
     )
+
+    // These remove posts that Ann has read in one world only.
+    expect rename_and_remove(anonymous(), beans, 1) == (401, 401)
+    expect rename_and_remove(bo, beans, 1) == (403, 200)
+    expect rename_and_remove(admin, beans, 3) == (200, 200)
+    for i, outsider in [admin, bo, anonymous()] { reset_password(outsider, "cy{i}") }
   })
+}
+
+// two_worlds can't make up these calls by itself, since their arguments have to agree.
+fn rename_and_remove(client: TestClient, topic: TopicId, post: Int) -> (Int, Int) {
+  renaming = Server.moderation.rename(topic, Edit.of("Beans", "Pods"))
+  removing = Server.posts.remove(Seen.of(PostText { id: PostId(post), body: "b{post}" }))
+  (client.post_call(renaming).status(), client.post_call(removing).status())
+}
+
+// This is for a new account, since it signs the account's owner out.
+fn reset_password(client: TestClient, name: Str) {
+  (_, since) = (joined(name), checkpoint())
+  client.send(Server.reset.send_link("{name}@example.com"))
+  client.send(Server.reset.set_password(mailed_code(name, since), "another-password"))
 }
 
 // List what a lower role may use after `except`, so that a route that's added later is refused too.
