@@ -37,8 +37,10 @@ pub spec fn only_marks_up_to(block: Int, bits: u64, post_count: Int) -> Bool {
 }
 
 pub fn bits_fit(block: Int, bits: u64, post_count: Size) -> Bool {
-  claim if result { only_marks_up_to(block, bits, post_count) }
+  claim result == only_marks_up_to(block, bits, post_count)
 
+  // If any mark is past the last post, the highest is.
+  prove if bits != 0 { has_bit(bits, bits.bit_width() - 1) and (bits >> (bits.bit_width() - 1)) == 1 }
   last = PostId(post_count)
   if block < 0 or block > block_of(last) { return bits == 0 }
   if block == 0 and has_bit(bits, 0) { return false }

@@ -3,6 +3,7 @@ import server/backend { User }
 import ../share/ids { PostId, TopicId }
 import ../share/stretches { Stretch, stretches_of }
 import ./marks
+import ./numbering
 import ./state { State }
 
 pub data Progress {
@@ -16,6 +17,7 @@ pub fn progress_in(db: State, user: User, topic: TopicId) -> Progress {
   claim result.is_right(db, user, topic)
 
   (posts, unread) = (db.posts_in(topic), marks.unread_in(db, user, topic))
+  proof numbering.has_no_gaps(db, topic, posts)
   Progress {
     post_count: posts.size,
     unread_count: unread.size,
@@ -37,7 +39,16 @@ pub spec fn Progress.is_right(self, db: State, user: User, topic: TopicId) -> Bo
     db.is_in(first, topic) and not marks.has_read(db, user, first)
   }
 
+  // The strip covers the numbers of the unread posts, and of no others.
+  strip_matches = every post: PostId {
+    if db.is_in(post, topic) {
+      number = numbering.number_in(db, topic, post)
+      marks.has_read(db, user, post) != any it in @unread { it.first <= number <= it.last }
+    }
+  }
+
   skips_none
+    and strip_matches
     and leads_to_unread
     and @post_count == db.posts_in(topic).size
     and @unread_count == marks.unread_in(db, user, topic).size
