@@ -150,7 +150,7 @@ test "a post only moves with an entry in the history" {
 }
 
 test "no topic is left empty" {
-  expect not is_allowed("mo", moderator, db => move_post(edit db, 3, beans))
+  expect broken_rule("mo", moderator, db => move_post(edit db, 3, beans)) == "no topic is empty"
 }
 
 // Moves Bo's post to Beans and removes Slugs, which then leads to `into`.
@@ -164,7 +164,8 @@ fn merge_slugs(edit db: State, into: TopicId?) {
 
 test "a topic that's merged away leads to where its posts went" {
   expect is_allowed("mo", moderator, db => merge_slugs(edit db, beans))
-  expect not is_allowed("mo", moderator, db => merge_slugs(edit db, none))
+  expect broken_rule("mo", moderator, db => merge_slugs(edit db, none))
+    == "a topic's address never stops working"
   expect not is_allowed("mo", moderator, db => {
     kale = db.add_topic("Kale")
     _ = db.add_post(post_by("mo", kale))
@@ -192,17 +193,20 @@ fn point(edit db: State, address: TopicId, into: TopicId) {
 }
 
 test "a merged topic leads to a real one" {
-  expect not is_allowed("mo", moderator, db => db.forwards.put(peas, Forward {
-    title: "Peas",
-    into: TopicId(9),
-  }))
+  expect not is_allowed("mo", moderator, db => point(edit db, peas, TopicId(9)))
+
+  // An earlier rule stops that change, but a start has only this one to go by.
+  var saved = sample_state()
+  expect forwards_have_topics(State {}, saved)
+  point(edit saved, peas, TopicId(9))
+  expect not forwards_have_topics(State {}, saved)
 
   // This merges Beans away, but forgets that Peas leads there.
-  expect not is_allowed("mo", moderator, db => {
+  expect broken_rule("mo", moderator, db => {
     for id in [1, 2] { move_post(edit db, id, slugs) }
     db.topics.remove(beans)
     db.forwards.put(beans, Forward { title: "Beans", into: slugs })
-  })
+  }) == "a merged topic leads to a real one"
 }
 
 test "a topic goes only once it has no posts" {
