@@ -11,7 +11,8 @@ pub fn arrangement_of(db: State, id: TopicId) -> Arrangement {
   Arrangement { topic, move_count: db.move_count(topic) }
 }
 
-// The topic hasn't been merged away, and its history has just the entries that it had when it was seen.
+// The topic hasn't been merged away, and its history has just the entries that it had when it was
+// seen.
 pub spec fn is_current(db: State, seen: Arrangement) -> Bool {
   db.topics.has(seen.topic) and seen.move_count == db.move_count(seen.topic)
 }

@@ -33,14 +33,19 @@ fn with_bit(bits: u64, slot: Slot, is_on: Bool) -> u64 {
 
 // A block with these bits marks no id but those from 1 to `post_count`.
 pub spec fn only_marks_up_to(block: Int, bits: u64, post_count: Int) -> Bool {
-  every slot: Slot { if has_bit(bits, slot) { 1 <= block * posts_per_block + slot <= post_count } }
+  every slot: Slot {
+    if has_bit(bits, slot) { 1 <= block * posts_per_block + slot <= post_count }
+  }
 }
 
 pub fn bits_fit(block: Int, bits: u64, post_count: Size) -> Bool {
   claim result == only_marks_up_to(block, bits, post_count)
 
   // If any mark is past the last post, the highest is.
-  prove if bits != 0 { has_bit(bits, bits.bit_width() - 1) and (bits >> (bits.bit_width() - 1)) == 1 }
+  prove if bits != 0 {
+    has_bit(bits, bits.bit_width() - 1) and (bits >> (bits.bit_width() - 1)) == 1
+  }
+
   last = PostId(post_count)
   if block < 0 or block > block_of(last) { return bits == 0 }
   if block == 0 and has_bit(bits, 0) { return false }
@@ -79,7 +84,9 @@ pub fn set(edit db: State, user: User, post: PostId, is_read: Bool) {
   }
 
   claim identical(db, State { ..old db, marks: db.marks })
-  claim if (old db).marks_are_on_posts() and 1 <= Int(post) <= db.posts.size() { db.marks_are_on_posts() }
+  claim if (old db).marks_are_on_posts() and 1 <= Int(post) <= db.posts.size() {
+    db.marks_are_on_posts()
+  }
 
   block = block_of(post)
   bits = with_bit(read_bits(db, user, block), slot_of(post), is_read)
@@ -92,7 +99,8 @@ pub fn set_all(edit db: State, user: User, posts: [PostId], is_read: Bool) {
   }
 
   claim identical(db, State { ..old db, marks: db.marks })
-  spec starts_valid = (old db).marks_are_on_posts() and every post in posts { 1 <= Int(post) <= old db.posts.size() }
+  spec starts_valid = (old db).marks_are_on_posts()
+    and every post in posts { 1 <= Int(post) <= old db.posts.size() }
   claim if starts_valid { db.marks_are_on_posts() }
 
   for done, next in posts {
@@ -129,6 +137,7 @@ pub fn unread_total(db: State, user: User) -> Int {
     blocks_add_up(db, user, blocks)
     blocks_cover_marks(db, user, blocks)
   }
+
   db.posts.size() - blocks.sum(((_, block)) => read_bits(db, user, block).count_ones())
 }
 

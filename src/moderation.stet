@@ -60,7 +60,9 @@ export mutation move(
   target_id: TopicId,
 ) {
   claim succeeds
-    == (can_lift(old db, source, posts) and (old db).leads_to(target_id) is some(into) and into != source)
+    == (can_lift(old db, source, posts)
+      and (old db).leads_to(target_id) is some(into)
+      and into != source)
   claim if succeeds and (old db).leads_to(target_id) is some(into) {
     rearrange.only_moved(old db, db, posts, into)
       and is_recorded(old db, db, :move, tx.user_id, source, into)
@@ -181,7 +183,9 @@ spec fn is_recorded(
 // it would be a surprise to pull a post out of a topic that someone else has just put it in.
 fn posts_to_lift(db: State, source: TopicId, posts: [PostId]) -> List<PostId> {
   claim succeeds == can_lift(db, source, posts)
-  claim if succeeds { every id: PostId { result.has(id) == posts.has(id) } }
+  claim if succeeds {
+    every id: PostId { result.has(id) == posts.has(id) }
+  }
 
   if posts.is_empty() { fail calls.invalid("Select at least one post.") }
   in_topic = db.posts_in(source)

@@ -46,10 +46,15 @@ export mutation mark_through(
 }
 
 // These posts have been marked, the user's other marks are as they were, and so is the board.
-spec fn only_marked(before: State, after: State, user: User, posts: [PostId], is_read: Bool) -> Bool {
-  identical(after, State { ..before, marks: after.marks })
-    and every post: PostId {
-      marks.has_read(after, user, post)
-        == if posts.has(post) { is_read } else { marks.has_read(before, user, post) }
-    }
+spec fn only_marked(
+  before: State,
+  after: State,
+  user: User,
+  posts: [PostId],
+  is_read: Bool,
+) -> Bool {
+  identical(after, State { ..before, marks: after.marks }) and every post: PostId {
+    marks.has_read(after, user, post)
+      == if posts.has(post) { is_read } else { marks.has_read(before, user, post) }
+  }
 }

@@ -52,7 +52,11 @@ pub fn merge(edit db: State, source: TopicId, target: TopicId) {
 pub spec fn only_merged(before: State, after: State, source: TopicId, target: TopicId) -> Bool {
   posts_moved = every id: PostId {
     after.posts.row(id)
-      == if before.is_in(id, source) { moved(before.posts.row(id), target) } else { before.posts.row(id) }
+      == if before.is_in(id, source) {
+        moved(before.posts.row(id), target)
+      } else {
+        before.posts.row(id)
+      }
   }
 
   source_gone = every id: TopicId {

@@ -48,13 +48,18 @@ export query show(
   post: PostId? = none,
 ) -> TopicPage {
   claim succeeds == (db.leads_to(id) is not none)
-  claim if succeeds { result.id == db.leads_to(id) and result.progress.is_right(db, user, result.id) }
+  claim if succeeds {
+    result.id == db.leads_to(id) and result.progress.is_right(db, user, result.id)
+  }
+
   claim if succeeds and db.is_valid() {
     result.arrangement.topic == result.id and arrangement.is_current(db, result.arrangement)
   }
 
   claim if succeeds { result.lists_every_post(db) and result.has_its_share() }
-  claim if succeeds { every it in result.posts { it.is_right(db, user, result.id) } }
+  claim if succeeds {
+    every it in result.posts { it.is_right(db, user, result.id) }
+  }
 
   // A link or a jump gets the page with its post, or else says where that post has gone.
   claim if succeeds and post is some(wanted) and db.posts.has(wanted) {
@@ -65,7 +70,9 @@ export query show(
     }
   }
 
-  claim if succeeds and post is none and 1 <= page <= result.page_count { result.page_number == page }
+  claim if succeeds and post is none and 1 <= page <= result.page_count {
+    result.page_number == page
+  }
 
   topic = access.topic(db, user, id)
   post_ids = db.posts_in(topic)
@@ -106,7 +113,8 @@ spec fn TopicPage.has_its_share(self) -> Bool {
 
 spec fn ShownPost.is_right(self, db: State, user: User, topic: TopicId) -> Bool {
   db.posts.row(@id) is some(saved)
-    and (saved.topic, saved.written, saved.body, saved.answers) == (topic, @written, @body, @answers?.id)
+    and (saved.topic, saved.written, saved.body, saved.answers)
+      == (topic, @written, @body, @answers?.id)
     and @number == numbering.number_in(db, topic, @id)
     and @is_read == marks.has_read(db, user, @id)
     and if @answers is some(quoted) { quoted.is_placed_right(db) }
@@ -126,7 +134,9 @@ fn if_moved_away(db: State, topic: TopicId, post: PostId?) -> Glimpse? {
 fn shown(db: State, user: User, id: PostId, number: Int) -> ShownPost {
   claim result.id == id
   claim every topic: TopicId {
-    if db.is_in(id, topic) and number == numbering.number_in(db, topic, id) { result.is_right(db, user, topic) }
+    if db.is_in(id, topic) and number == numbering.number_in(db, topic, id) {
+      result.is_right(db, user, topic)
+    }
   }
 
   post = db.post(id)

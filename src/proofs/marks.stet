@@ -1,24 +1,17 @@
 // Why counting the bits in a member's blocks counts the posts that they've read.
 part of marks
 
-proof fn drops_lowest_bit(bits: u64) {
-  claim bits.count_ones() == (bits >> 1).count_ones() + Int(bits & 1)
-}
-
 proof fn counts_slots_from(bits: u64, first: Slot) {
   decreases posts_per_block - first
   claim (bits >> first).count_ones() == slots_in(bits, first).size
 
-  drops_lowest_bit(bits >> first)
   range_list_join(first, first + 1, posts_per_block)
-  if first + 1 < posts_per_block {
-    prove (bits >> first) >> 1 == bits >> (first + 1)
-    counts_slots_from(bits, first + 1)
-  }
+  if first + 1 < posts_per_block { counts_slots_from(bits, first + 1) }
 }
 
 spec fn slots_in(bits: u64, first: Slot) -> List<Int> {
-  range_list(first, posts_per_block).filter(slot => 0 <= slot < posts_per_block and has_bit(bits, slot))
+  range_list(first, posts_per_block)
+    .filter(slot => 0 <= slot < posts_per_block and has_bit(bits, slot))
 }
 
 // A block's bits and its read posts pair off, since every bit that's set stands for a real post.
@@ -27,19 +20,21 @@ proof fn block_adds_up(db: State, user: User, block: Int) {
 
   spec posts = db.posts.contents().keys()
   spec bits = saved_bits(db, user, block)
-  claim bits.count_ones() == posts.count(post => is_marked(db, user, post) and block_of(post) == block)
+  claim bits.count_ones()
+    == posts.count(post => is_marked(db, user, post) and block_of(post) == block)
 
   marked = posts.filter(post => is_marked(db, user, post) and block_of(post) == block)
   slots = slots_in(bits, 0)
   start = block * posts_per_block
   counts_slots_from(bits, 0)
   prove marked.all_distinct(post => post)
-  prove marked.all_distinct(post => Int(post) - start)
   prove every post in marked { slots.has(Int(post) - start) } by {
-    prove Int(post) - start == slot_of(post)
     prove range_list(0, posts_per_block)[slot_of(post)] == slot_of(post)
   }
+
   pigeonhole(marked, post => Int(post) - start, slots)
+
+  // There are as many posts as ids from 1 to their count, so each of those ids is a post's.
   pigeonhole_in_range(posts, post => Int(post), 1, posts.size + 1)
   prove only_marks_up_to(block, bits, posts.size)
   offsets = marked.map(post => Int(post) - start)
@@ -48,8 +43,8 @@ proof fn block_adds_up(db: State, user: User, block: Int) {
     prove 1 <= start + slot <= posts.size
     id = PostId(start + slot)
     prove posts.has(id) and block_of(id) == block and slot_of(id) == slot
-    prove marked.has(id)
   }
+
   pigeonhole(slots, slot => slot, offsets)
 }
 
@@ -64,31 +59,19 @@ proof fn blocks_add_up(db: State, user: User, blocks: [(Text, Int)]) {
   earlier = blocks[..blocks.size - 1]
   blocks_add_up(db, user, earlier)
   block_adds_up(db, user, last.1)
-  count_in_two(
-    posts,
-    post => is_marked(db, user, post) and covers(blocks, post),
-    post => is_marked(db, user, post) and covers(earlier, post),
-    post => is_marked(db, user, post) and block_of(post) == last.1,
-  )
 }
 
 proof fn blocks_cover_marks(db: State, user: User, blocks: [(Text, Int)]) {
-  require every block: Int { if db.marks.row((user.id, block)) is not none { blocks.has((user.id, block)) } }
+  require every block: Int {
+    if db.marks.row((user.id, block)) is not none { blocks.has((user.id, block)) }
+  }
 
   spec posts = db.posts.contents().keys()
-  claim posts.size == count_unread(db, user) + posts.count(post => is_marked(db, user, post) and covers(blocks, post))
-
-  count_in_two(posts, _ => true, post => not is_marked(db, user, post), post => is_marked(db, user, post) and covers(blocks, post))
+  claim posts.size
+    == count_unread(db, user)
+      + posts.count(post => is_marked(db, user, post) and covers(blocks, post))
 }
 
 spec fn covers(blocks: [(Text, Int)], post: PostId) -> Bool {
   any key in blocks { key.1 == block_of(post) }
-}
-
-proof fn count_in_two(posts: [PostId], whole: fn(PostId) -> Bool, one: fn(PostId) -> Bool, other: fn(PostId) -> Bool) {
-  require every post in posts { Int(whole(post)) == Int(one(post)) + Int(other(post)) }
-
-  claim posts.count(whole) == posts.count(one) + posts.count(other)
-
-  if posts.size > 0 { count_in_two(posts[..posts.size - 1], whole, one, other) }
 }
