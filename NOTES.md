@@ -22,6 +22,7 @@ The brief doesn't settle these. Each says what the board does today.
 - The jump to your first unread post leads to the earliest one, however scattered your reading is.
 - Only you can change what you've read, and nobody else can find it out, not even an admin.
 - Marking some posts leaves every other post as it was.
+- Only a post that exists can be marked, and the board's unread total equals the posts that you haven't read.
 
 ### Posts
 - Every post is in exactly one topic, and its link always leads to it.
@@ -33,7 +34,8 @@ The brief doesn't settle these. Each says what the board does today.
 - Only a moderator moves posts, or renames or merges a topic.
 - No topic is ever left empty.
 - A reply written to a topic that has been merged away lands in the combined topic, however many merges have followed.
-- The history of rearrangements is never rewritten.
+- A merged topic's address only changes where it leads by following a later merge.
+- No post moves without an entry in the history, and the history is never rewritten.
 
 ## Other rules that you'd notice
 - "By date" means the order in which the server saved the posts. So two posts from the same instant, or a clock that's put back, can't shuffle a conversation.

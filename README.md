@@ -21,18 +21,38 @@ The admin makes people moderators on the People screen. Moderators can invite me
 **Proved for every mutation,** and also checked on each change (src/rules.stet):
 - A change that moves a post changes nobody's read marks, and only you can change yours.
 - A post is never lost, and keeps its id, author and date. Nobody posts as another account. Only its author changes its words, though a moderator can remove them.
-- Only a moderator or an admin moves posts, or renames or merges a topic. No entry in the history is changed or removed.
-- When a topic is merged away, its address leads to where its posts went.
+- Only a moderator or an admin moves posts, or renames or merges a topic.
+- A post only moves along with a new entry in the history, which names the moderator and both topics. Each topic's count of entries then goes up, which is how a stale screen is told. No entry is changed or removed.
+- When a topic is merged away, its address leads to where its posts went. After that, it only changes by following a later merge.
 
-**Proved of the function that does it:**
-- A topic's unread count is the number of posts now in it that you haven't read, and the jump is to the earliest of them (src/marks.stet, src/progress.stet).
-- Marking posts changes just those posts.
-- A split or a move takes just the posts that it's given, and a merge takes all of the topic's. Whatever led to a merged topic then leads to the combined one (src/rearrange.stet).
-- A merge never gets a reply refused, and the reply lands in the topic that its address now leads to (src/posts.stet).
+**The board is always valid** (src/valid.stet). It's proved that a new board is, that every mutation keeps it so, and that saved rows which pass a start's checks are. Some of the proofs below rest on this.
+- Every post is in a topic that exists, no topic is empty, and a merged topic leads to one that exists.
+- Ids count up from 1 and none is used twice, so the order of posts' ids is the order in which they were saved.
+- Only a post that exists is marked as read.
 
-**Checked on each change, but not proved:** every post is in a topic that exists, no topic is empty, and a merged topic leads to one that exists.
+**Proved of what a member is shown:**
+- In the list and on a topic's page, the unread count is the number of posts now in the topic that you haven't read. The jump is to the earliest of them, and the strip covers those posts and none that you've read (src/progress.stet).
+- With no search, the list's pages are cut from a list that has every topic once, or on the Unread tab, just those with a post that you haven't read. The cutting is only tested.
+- The board's unread total is the number of posts that you haven't read.
+- A topic's pages have all of its posts between them, in order, each with its words, its date and your mark. A merged topic's address gives the combined topic.
+- A post's number is its place in its topic, from 1 and with no gaps (src/numbering.stet). A quote, a preview and a search result give that same number, and the topic that it's in now.
+- A post's link gives the topic that it's in now. Asking a topic for a post gives the page that has it, or says where it has gone.
+- Nobody else's marks make any difference to a topic's page or its refusal, to a topic's counts, jump and strip, or to your total (src/privacy.stet).
 
-**Only tested:** that the queries and mutations pass those functions the right things, the numbers beside posts, that the order of ids is the order of writing, the board's unread total, search, who may read what, and everything about the page. Read marks are private rows, which only their owner's calls can open, and a test compares what others are sent with and without your marks. Other tests compare the server with a plain model, and race, crash and restart it. The proofs take Stet's store on trust.
+**Proved of the calls that change things:**
+- Marking is accepted exactly when all of the posts exist, and changes just their marks.
+- "Read up to here" is accepted exactly when the topic is still there, with no new entry in its history. It marks just the topic's unread posts up to that one, and returns them for Undo.
+- A split is accepted exactly when some posts are chosen, all are still in the topic, and one is left behind. A move also needs another topic to go to. Each takes just those posts, and changes only their topic.
+- A merge is accepted exactly when two different topics are still there, with no new entry in either's history. It takes all of the first one's posts, and whatever led to that topic then leads to the combined one.
+- A merge never gets a reply refused, and the reply lands in the topic that its address now leads to. A reply or a new topic adds one post, which its author has read.
+- An edit or a removal changes one post, leaves it in its topic and changes no marks. Renaming changes one title.
+
+**Where the proofs stop.** They're about the server's functions, and calls that don't panic. They take Stet's store on trust, and that sign-in supplies the right user. "Accepted" means that the mutation doesn't refuse the call. That the checks of a valid board then let every fair change through is only tested.
+
+**Only tested:** everything in the browser, including the new numbers in a preview; the list's order; which posts and topics a search finds, and which posts a preview has; the names, titles and counts in the history; when an edit, a removal or a renaming is accepted; accounts, and who may read what.
+- Read marks are private rows, which only their owner's calls and one check of the rules can open. For the routes that aren't proved to keep them secret, a test compares what others are sent with and without your marks. Nothing checks how long a reply takes.
+- A plain model is compared with the server through random posts, edits, removals, marks and rearrangements, with topics of several pages, stale screens and refused requests.
+- Other tests race, crash and restart the server.
 
 ## Finding your way
 src/ is the server, site/ is the page, and both use share/. Start with src/state.stet and src/marks.stet. A mark goes by a post's id, and neither counts nor numbers are saved, so moving a post changes just that post's row. The price is that showing a topic reads the ids of all its posts, and the list's Unread tab reads those of the whole board. A topic of 20,000 posts took 30 ms in test/large_board.py.
