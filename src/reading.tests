@@ -189,6 +189,18 @@ test "Read up to here is stopped once if posts were woven in while the member re
   })
 }
 
+test "Read up to here is stopped even if the merge itself brought that button" with test_tabs {
+  play(() => {
+    (mo, bo) = (moderator("mo"), joined("bo"))
+    (peas, beans) = (write_topic(mo, "Peas", ["p1"]), write_topic(mo, "Beans", ["b1"]))
+    tab = bo.open_tab("/t/{beans}")
+    merge_into(mo, peas, beans)
+    scenarios.wait(2s)
+    tab.click("Read up to here, #2")
+    expect unread_counts(bo) == ["Beans 2"]
+  })
+}
+
 test "the jump scrolls to the first unread post, even on another page" with test_tabs {
   play(() => {
     ann = joined("ann")
