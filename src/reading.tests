@@ -8,6 +8,7 @@ import ./helpers {
   unread_counts, write_long_topic, write_topic,
 }
 import ./main { play }
+import ./moderation
 import ./topic_list
 import ./topic_page
 
@@ -198,6 +199,39 @@ test "Read up to here is stopped even if the merge itself brought that button" w
     scenarios.wait(2s)
     tab.click("Read up to here, #2")
     expect unread_counts(bo) == ["Beans 2"]
+  })
+}
+
+type Weaving = merge_in | merge_away | move_in
+type Meanwhile = nothing | saves_a_mark | follows_a_link | presses_too_soon
+
+test "no first press marks a post that was woven in unseen, and the second always works"
+    with test_tabs {
+  set_time_limit(2m)
+  play(() => {
+    (mo, bo) = (moderator("mo"), joined("bo"))
+    (peas, beans) = (write_topic(mo, "Peas", ["p1", "p2"]), write_topic(mo, "Beans", ["b1", "b2"]))
+    (weaving, meanwhile) = (each(Weaving.all), each(Meanwhile.all))
+    button = css(each("#post-4 [aria-label^='Read up to here']", ".reading-bar button"))
+    tab = bo.open_tab("/t/{beans}")
+    if meanwhile is :saves_a_mark | :presses_too_soon { tab.set_network(:late_request(3s)) }
+    if meanwhile is :saves_a_mark { tab.click("Mark #2 read") }
+    if meanwhile is :presses_too_soon { tab.click(button) }
+    match weaving {
+      :merge_in => merge_into(mo, peas, beans)
+      :merge_away => merge_into(mo, beans, peas)
+      :move_in => mo.send(Server.moderation.move(peas, post_ids([1]), beans))
+    }
+
+    tab.set_network(:ok)
+    scenarios.wait(10s)
+    if meanwhile is :follows_a_link { tab.click(css("#post-4 .post-number")) }
+    if meanwhile is not :presses_too_soon { tab.click(button) }
+    expect bo.send(Server.topic_page.show(beans)).progress.first_unread == PostId(1)
+
+    scenarios.wait(2s)
+    tab.click(button)
+    expect bo.send(Server.topic_page.show(beans)).progress.unread_count == 0
   })
 }
 
