@@ -38,7 +38,7 @@ export mutation mark_through(
   topic = access.topic(db, user, seen.value.topic)
   seen.check_unchanged(
     arrangement_of(db, topic),
-    message: "A moderator has just rearranged this topic, so nothing was marked. Look again first.",
+    message: "This topic has changed since you opened it, so nothing was marked. A moderator has rearranged it, so look again first.",
   )
   newly_read = marks.unread_in(db, user, topic).filter(post => post <= last)
   marks.set_all(edit db, user, newly_read, true)

@@ -1,15 +1,37 @@
 // Marking a topic as read up to some post, with a chance to undo that.
-import calls
+import calls { Seen }
 import widgets/toasts
-import ../../share/ids { PostId }
+import ../../share/ids { PostId, TopicId }
 import ../../src/arrangement { Arrangement }
 import ../../src/reading
+import ../../src/topic_page
 
+// What `seen` last was for each topic, since following a post's link starts its screen over.
+var seen_before = Map<TopicId, Arrangement>()
+
+// calls.deciding_on won't do here. It lets a press through if the rearrangement has relabeled the
+// button, or has come with the answer to one of the member's own saves.
 pub helper catch_up(shown: Arrangement) {
-  live decision = calls.deciding_on(shown)
+  // The topic as the member opened it, or as it was when they were last told to look again.
+  var seen = @seen_before.get(shown.topic) else shown
+
+  task remember {
+    restart on shown.topic, @seen
+
+    @seen_before[shown.topic] = @seen
+  }
 
   pub fn through(last: PostId) {
-    offer_undo(await Server.reading.mark_through(@decision.seen, last))
+    marked = await Server.reading.mark_through(Seen.of(@seen), last) catch error {
+      // The refusal can come before the screen has the rearrangement.
+      if error.code == "changed_elsewhere" {
+        @seen = (await Server.topic_page.show(shown.topic)).arrangement
+      }
+
+      fail error
+    }
+
+    offer_undo(marked)
   }
 }
 
