@@ -66,6 +66,16 @@ test "a reply that's half written when its topic is merged away is kept, and lan
   })
 }
 
+test "a half-written reply is still there after a press on a post's number" with test_tabs {
+  play(() => {
+    ann = joined("ann")
+    tab = ann.open_tab("/t/{write_topic(ann, "Beans", ["b1"])}")
+    tab.type("Your reply", "b2")
+    tab.click("#1")
+    expect tab.value("Your reply") == "b2"
+  })
+}
+
 test "a reply that a merge overtakes on the network lands in the combined topic" with test_tabs {
   play(() => {
     mo = moderator("mo")
