@@ -1,6 +1,6 @@
 import test_tabs { css }
 import server/scenarios { becomes_true, kill, start, wait }
-import ./account { joined }
+import ./account { joined, signed_in }
 import ./helpers {
   bodies_in, linked_post, merge_into, moderator, numbered_posts, mark_read, split_off,
   unread_counts, write_topic,
@@ -73,6 +73,49 @@ test "a half-written reply is still there after a press on a post's number" with
     tab.type("Your reply", "b2")
     tab.click("#1")
     expect tab.value("Your reply") == "b2"
+  })
+}
+
+type Detour = post_number | first_unread | topic_list | reload
+type Merger = nobody | someone_else | the_writer
+
+test "no way round the board loses a half-written reply, even if its topic is merged away"
+    with test_tabs {
+  set_time_limit(2m)
+  play(() => {
+    (admin, mo) = (signed_in("admin"), moderator("mo"))
+    (beans, peas) = (write_topic(admin, "Beans", ["b1"]), write_topic(admin, "Peas", ["p1"]))
+    tab = mo.open_tab("/t/{peas}")
+    tab.type("Your reply", "p2")
+    detour = each(Detour.all)
+    match each(Merger.all) {
+      :nobody => {}
+      :someone_else => merge_into(admin, peas, beans)
+      :the_writer => {
+        tab.click("Merge…")
+        tab.type("Merge into", "Beans")
+        tab.click(css("[role=option]"))
+        tab.click("Merge topics")
+      }
+    }
+
+    wait(2s)
+    match detour {
+      :post_number => tab.click("#1")
+      :first_unread => tab.click("First unread")
+      :reload => tab.reload()
+      :topic_list => {
+        tab.click("Topics")
+        tab.click(css(".latest[href='/p/2']"))
+      }
+    }
+
+    if tab.value("Your reply") == "" { tab.click("Go back to it") }
+    tab.click("Post reply")
+    expect bodies_in(mo, peas).filter(body => body != "b1") == ["p1", "p2"]
+    expect tab.value("Your reply") == ""
+    tab.visit("/t/{beans}")
+    expect not tab.is_visible("Go back to it")
   })
 }
 
