@@ -1,16 +1,22 @@
 // The form at the foot of a topic.
+import drafts
+import editing { Draft }
 import icons { Icon }
 import router
 import ../../share/ids { TopicId }
-import ../../src/posts
+import ../../src/posts { Body }
 import ../../src/topic_page { ShownPost }
 import ./topic_screen { post_address }
 
 // `topic` is the one in the address, which stays the same through a merge, and so keeps what has
 // been typed.
 pub view ReplyForm(topic: TopicId, edit answering: ShownPost?) {
+  var draft = Draft<Body>.blank()
+
+  <OtherReplies/>
   <form
     class="writing"
+    edits={edit @draft}
     key={Int(topic)}
     on.submit={
       post = await Server.posts.reply(topic, @answering?.id, form)
@@ -36,8 +42,21 @@ pub view ReplyForm(topic: TopicId, edit answering: ShownPost?) {
       </div>
     }
     <div>
-      <label>"Your reply" <textarea id="reply" name="body" rows="4" required></textarea></label>
+      <label>"Your reply" <textarea id="reply" value={edit @draft} rows="4" required></textarea></label>
     </div>
+    <drafts.Autosave name="reply"/>
     <footer><button class="primary">"Post reply"</button></footer>
   </form>
+}
+
+// A draft stays at the address where it was begun, and the list has no link to that after a merge.
+view OtherReplies() {
+  for path in Set.of(drafts.on_other_screens().map(draft => draft.path)) {
+    <p class="alert" role="status">
+      <span>
+        "You began a reply elsewhere, and haven't posted it. "
+        <a href={safe_href(path)}>"Go back to it"</a> "."
+      </span>
+    </p>
+  }
 }
