@@ -156,6 +156,25 @@ test "an author edits a post and removes it, and it keeps its number, link and m
   })
 }
 
+test "a half-made edit outlasts a link or another page, but not Cancel" with test_tabs {
+  play(() => {
+    ann = joined("ann")
+    tab = ann.open_tab("/t/{helpers.write_long_topic(ann, "Beans", 41)}")
+    tab.click("More for #1")
+    tab.click("Edit")
+    tab.type("Your post", "better")
+    tab.click(each("#2", "Next page"))
+    expect tab.screen().contains("better")
+
+    tab.back()
+    tab.click("More for #1")
+    tab.click("Edit")
+    expect tab.value("Your post") == "better"
+    tab.click("Cancel")
+    expect not tab.screen().contains("better")
+  })
+}
+
 test "each person is offered just what the server allows them" {
   play(() => {
     (ann, bo, mo) = (joined("ann"), joined("bo"), moderator("mo"))
