@@ -42,7 +42,7 @@ The brief doesn't settle these. Each says what the board does today.
 - A merge keeps the title of the topic that's merged into. The other topic's address then shows the combined topic, and says why.
 - A split is refused whole if any chosen post has left the topic meanwhile. A merge is refused if either topic has been rearranged meanwhile, but new replies just go along.
 - "Read up to here" and "Mark all read" cover earlier pages too, and can be undone. They're stopped once if the topic has been rearranged since you opened it, even if you've been to other screens in between. A reload starts afresh.
-- A half-written reply stays on your device until you post or clear it, even through a sign-out, and other topics link to it. Which post it answers isn't kept once you leave the screen.
+- A half-written reply or edit stays on your device until you save or discard it, even through a sign-out, and other topics link to it. Which post a reply answers isn't kept once you leave the screen.
 - An edited post says so, and doesn't become unread again. A removed post's words can't be brought back.
 - A post is plain text of up to 10,000 characters, in which web addresses become links. A title has up to 120. A page has 40 posts.
 - Nobody can join or be invited under a name that's in use, even in another case.

@@ -13,7 +13,6 @@ import ./topic_screen { post_address }
 pub view ReplyForm(topic: TopicId, edit answering: ShownPost?) {
   var draft = Draft<Body>.blank()
 
-  <OtherReplies/>
   <form
     class="writing"
     edits={edit @draft}
@@ -47,16 +46,4 @@ pub view ReplyForm(topic: TopicId, edit answering: ShownPost?) {
     <drafts.Autosave name="reply"/>
     <footer><button class="primary">"Post reply"</button></footer>
   </form>
-}
-
-// A draft stays at the address where it was begun, and the list has no link to that after a merge.
-view OtherReplies() {
-  for path in Set.of(drafts.on_other_screens().map(draft => draft.path)) {
-    <p class="alert" role="status">
-      <span>
-        "You began a reply elsewhere, and haven't posted it. "
-        <a href={safe_href(path)}>"Go back to it"</a> "."
-      </span>
-    </p>
-  }
 }

@@ -13,6 +13,7 @@ import ./reading_bar { ReadingBar }
 import ./reply_form { ReplyForm }
 import ./selection_bar { SelectionBar }
 import ./topic_tools { TopicTools }
+import ./unfinished { Unfinished }
 
 // Where a post is for now. Its lasting link, /p/ID, forwards here.
 pub fn post_address(topic: TopicId, post: PostId) -> Href { "/t/{topic}?post={post}#post-{post}" }
@@ -70,6 +71,7 @@ view TopicScreen(id: TopicId, page: Int = 1, post: PostId? = none) at "/t/{id}" 
         on.change={router.push("/t/{id}?page={value}")}
       />
     }
+    <Unfinished/>
     <ReplyForm topic={id} answering={edit @answering}/>
     <SelectionBar topic={@topic} picked={@picked}/>
   </main>
