@@ -167,6 +167,21 @@ test "a member catches up, and Undo brings back just what was unread" with test_
   })
 }
 
+test "an Undo that couldn't reach the server can be tried again" with test_tabs {
+  play(() => {
+    (beans, bo) = (write_long_topic(joined("ann"), "Beans", 3), joined("bo"))
+    mark_read(bo, [2])
+    tab = bo.open_tab("/t/{beans}")
+    tab.click("Mark all read")
+    tab.set_network(:offline)
+    tab.click("Undo")
+    scenarios.wait(2m)
+    tab.set_network(:ok)
+    tab.click("Undo")
+    expect unread_numbers(tab) == ["#1", "#3"] and not tab.is_visible("Undo")
+  })
+}
+
 test "Mark all read covers the pages that aren't showing" with test_tabs {
   play(() => {
     (beans, bo) = (write_long_topic(joined("ann"), "Beans", 42), joined("bo"))
