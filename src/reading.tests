@@ -182,6 +182,21 @@ test "an Undo that couldn't reach the server can be tried again" with test_tabs 
   })
 }
 
+test "Undo either works or is still offered, whatever the network does" with test_tabs {
+  play(() => {
+    (beans, bo) = (write_long_topic(joined("ann"), "Beans", 3), joined("bo"))
+    mark_read(bo, [2])
+    tab = bo.open_tab("/t/{beans}")
+    tab.click(each("Mark all read", "Read up to here, #3"))
+    tab.set_network(each(:lost_request(1), :lost_reply(1), :lost_request(99), :lost_reply(99)))
+    tab.click("Undo")
+    scenarios.wait(5m)
+    tab.set_network(:ok)
+    if tab.is_visible("Undo") { tab.click("Undo") }
+    expect unread_counts(bo) == ["Beans 2"] and not tab.is_visible("Undo")
+  })
+}
+
 test "Mark all read covers the pages that aren't showing" with test_tabs {
   play(() => {
     (beans, bo) = (write_long_topic(joined("ann"), "Beans", 42), joined("bo"))
