@@ -41,7 +41,7 @@ The brief doesn't settle these. Each says what the board does today.
 - "By date" means the order in which the server saved the posts. So two posts from the same instant, or a clock that's put back, can't shuffle a conversation.
 - A merge keeps the title of the topic that's merged into. The other topic's address then shows the combined topic, and says why.
 - A split is refused whole if any chosen post has left the topic meanwhile. A merge is refused if either topic has been rearranged meanwhile, but new replies just go along.
-- "Read up to here" and "Mark all read" cover earlier pages too, and can be undone. They're stopped once if the topic has been rearranged since you opened it, even if you've been to other screens in between. A reload starts afresh.
+- "Read up to here" and "Mark all read" cover earlier pages too, and the latest can be undone for ten seconds. They're stopped once if the topic has been rearranged since you opened it, even if you've been to other screens in between. A reload starts afresh.
 - A half-written reply or edit stays on your device until you save or discard it, even through a sign-out, and other topics link to it. Which post a reply answers isn't kept once you leave the screen.
 - An edited post says so, and doesn't become unread again. A removed post's words can't be brought back.
 - A post is plain text of up to 10,000 characters, in which web addresses become links. A title has up to 120. A page has 40 posts.

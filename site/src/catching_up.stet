@@ -39,10 +39,13 @@ pub helper catch_up(shown: Arrangement) {
 action offer_undo(posts: List<PostId>) {
   restart if running
 
-  if await toasts.show_with_button(
-    "Marked {posts.size.with_noun("post", "posts")} as read.",
-    "Undo",
-  ) {
-    Server.reading.mark(posts, false)
+  how_many = posts.size.with_noun("post", "posts")
+  var is_wanted = await toasts.show_with_button("Marked {how_many} as read.", "Undo")
+  while is_wanted {
+    is_wanted = false
+    await Server.reading.mark(posts, false) catch error {
+      // Nothing else knows which posts these were, so this stays until it's dismissed.
+      is_wanted = await toasts.show_with_button(error.message, "Undo", kind: :warning, duration: 0s)
+    }
   }
 }
