@@ -95,3 +95,20 @@ test "nobody joins or is invited under another member's name" with scenarios {
     expect post_join("bo", code).status() == 200
   })
 }
+
+test "an invisible character or a second space doesn't make a name a new one" with scenarios {
+  play(() => {
+    admin = signed_in("admin")
+    admin.send(Server.people.invite("Ann Lee", "ann@example.com", :member))
+    inviting = Server.people.invite(each("Admin\u{200b}", "Ann  Lee"), "cy@example.com", :member)
+    expect admin.send(inviting) fails e and e.message.contains("already has that name")
+  })
+}
+
+test "an admin whom the settings add gets a name of their own" with scenarios {
+  play(() => {
+    scenarios.kill()
+    scenarios.start(["ADMIN_EMAIL=second@example.com"])
+    expect signed_in("second").send(Server.account.my_name()) == "Admin 2"
+  })
+}
