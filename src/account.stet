@@ -1,7 +1,6 @@
 // Joining, signing in, and a user's own account.
 import calls
 import error
-import unicode
 import server/backend { Password, Session, User }
 import ../share/joining { anyone_may_join }
 import ./access
@@ -15,8 +14,7 @@ pub fn name_of(db: State, user_id: Str) -> Text { db.names.get(user_id) else "" 
 
 // A post shows only its author's name, so nobody may take one that's in use.
 pub fn give_name(edit db: State, user_id: Str, name: UserName) {
-  holders = db.names.all_with_key(it => it.name, unicode.name_key(name)).keys()
-  if holders.any(id => id != user_id) {
+  if db.members_named(name).any(id => id != user_id) {
     fail error.bad_request("Someone here already has that name. Try adding an initial.")
   }
 

@@ -112,3 +112,24 @@ test "an admin whom the settings add gets a name of their own" with scenarios {
     expect signed_in("second").send(Server.account.my_name()) == "Admin 2"
   })
 }
+
+test "no disguise gets past the check of names, and plain names in any script do" with scenarios {
+  play(() => {
+    admin = signed_in("admin")
+
+    // The first four are wide letters, bold ones, a name that's drawn backwards, and no name.
+    var disguises: List<Text> = ["Ａｄｍｉｎ", "𝐀dmin", "\u{202e}nimdA", "\u{200e}"]
+    for unseen in "\u{1}\u{ad}\u{34f}\u{200a}\u{200d}\u{2060}\u{2800}\u{3164}\u{fe0f}".chars {
+      for at in [0, 2, 5] { disguises.push("{"Admin"[..at]}{unseen}{"Admin"[at..]}") }
+    }
+
+    expect disguises.filter(name => invite_as(admin, name) != 400) == []
+    for name in ["Ádmin", "李明", "می\u{200c}نا", "👩\u{200d}🌾"] {
+      expect invite_as(admin, name) == 200
+    }
+  })
+}
+
+fn invite_as(admin: TestClient, name: Str) -> Int {
+  admin.post_call(Server.people.invite(name, "cy@example.com", :member)).status()
+}

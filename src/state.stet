@@ -108,6 +108,11 @@ pub const store_options: saved_state.Options = saved_state.Options {
 
 // ## Looking things up
 
+// The ids of those whose names read like this one.
+pub fn State.members_named(self, name: Str) -> List<Text> {
+  @names.all_with_key(it => it.name, unicode.name_key(name)).keys()
+}
+
 // The topic that an id stands for now, which is the combined topic if it has been merged away.
 pub fn State.leads_to(self, id: TopicId) -> TopicId? {
   if @topics.has(id) { id } else { @forwards.get(id)?.into }

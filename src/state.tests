@@ -60,6 +60,13 @@ test "only staff can set someone else's name" {
   expect is_allowed("bo", Role.moderator.rank(), current => current.names.put("ann", "Ann"))
 }
 
+test "nobody takes a name that's in use" {
+  expect broken_rule("mo", moderator, db => {
+    db.names.put("ann", "Ann")
+    db.names.put("bo", "ANN")
+  }) == "nobody takes a name that's in use"
+}
+
 test "nobody writes in someone else's name" {
   expect is_allowed("ann", db => { _ = db.add_post(post_by("ann", slugs)) })
   expect not is_allowed("bo", db => { _ = db.add_post(post_by("ann", slugs)) })
