@@ -5,6 +5,7 @@ import server/backend { Password, Session, User }
 import ../share/joining { anyone_may_join }
 import ./access
 import ./account_mail
+import ./names
 import ./roles { Role }
 import ./state { database, State }
 
@@ -14,11 +15,26 @@ pub fn name_of(db: State, user_id: Str) -> Text { db.names.get(user_id) else "" 
 
 // A post shows only its author's name, so nobody may take one that's in use.
 pub fn give_name(edit db: State, user_id: Str, name: UserName) {
+  if not names.is_legible(name) {
+    fail error.bad_request("That name has hidden characters. Try typing it afresh.")
+  }
+
   if db.members_named(name).any(id => id != user_id) {
     fail error.bad_request("Someone here already has that name. Try adding an initial.")
   }
 
   db.names.put(user_id, name)
+}
+
+// Gives "Admin", or else "Admin 2" and so on.
+pub fn free_admin_name(db: State) -> UserName {
+  var name: UserName = "Admin", number = 1
+  while not db.members_named(name).is_empty() {
+    number += 1
+    name = "Admin {number}"
+  }
+
+  name
 }
 
 export query my_name(user: User, db: State) -> Text { name_of(db, user.id) }

@@ -3,13 +3,13 @@
 part rules
 part valid
 
-import unicode
 import server/members
 import server/private_rows { Private }
 import server/saved_state
 import server/store
 import ../share/ids { PostId, TopicId }
 import ./marks { bits_fit, only_marks_up_to }
+import ./names { name_key }
 import ./roles { Role }
 
 // A form shows the message that follows each `where`.
@@ -26,7 +26,7 @@ pub type Body = Text
 pub data NameIndexes { name: store.Index<Text> }
 
 pub NameIndexes is store.Indexes<Text, UserName> {
-  fn add_keys(edit self, _id: Text, name: UserName) { @name.add(unicode.name_key(name)) }
+  fn add_keys(edit self, _id: Text, name: UserName) { @name.add(name_key(name)) }
 }
 
 pub data Topic { title: Title }
@@ -110,7 +110,7 @@ pub const store_options: saved_state.Options = saved_state.Options {
 
 // The ids of those whose names read like this one.
 pub fn State.members_named(self, name: Str) -> List<Text> {
-  @names.all_with_key(it => it.name, unicode.name_key(name)).keys()
+  @names.all_with_key(it => it.name, name_key(name)).keys()
 }
 
 // The topic that an id stands for now, which is the combined topic if it has been merged away.
