@@ -243,3 +243,15 @@ test "a moderator moves a stray post to the topic where it belongs" with test_ta
     expect numbered_posts(tab) == ["#1 stray", "#2 s1"] and bodies_in(ann, beans) == ["b1"]
   })
 }
+
+test "an old topic can be merged into, however many newer ones share its words" with test_tabs {
+  play(() => {
+    mo = moderator("mo")
+    _ = write_topic(mo, "Beans", ["b1"])
+    for number in 1..=26 { _ = write_topic(mo, "Beans, question {number}", ["q"]) }
+    tab = mo.open_tab("/t/27")
+    tab.click("Merge…")
+    tab.type("Merge into", "Beans")
+    expect tab.texts(css("[role=option]")).has("Beans (1 post)")
+  })
+}
