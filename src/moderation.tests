@@ -1,3 +1,4 @@
+import random
 import test_tabs { css }
 import server/scenarios { anonymous, kill, start, wait }
 import ./account { joined, signed_in }
@@ -253,5 +254,22 @@ test "an old topic can be merged into, however many newer ones share its words" 
     tab.click("Merge…")
     tab.type("Merge into", "Beans")
     expect tab.texts(css("[role=option]")).has("Beans (1 post)")
+  })
+}
+
+test "typing a topic's whole title puts it first in either picker" with test_tabs {
+  play(() => {
+    mo = moderator("mo")
+    var titles = List.filled_by(30, i => "Beans{"!".repeat(i)}"), dice = random.new(1)
+    dice.shuffle(edit titles)
+    for title in titles { _ = write_topic(mo, title, ["b1"]) }
+    tab = mo.open_tab("/t/{write_topic(mo, "Peas", ["p1", "p2"])}")
+    tab.click("Select #1")
+    (button, field) = each(("Merge…", "Merge into"), ("Move…", "Move to"))
+    tab.click(button)
+    for title in titles {
+      tab.type(field, title)
+      expect tab.texts(css("[role=option]")).first() == "{title} (1 post)"
+    }
   })
 }
