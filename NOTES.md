@@ -40,6 +40,7 @@ The brief doesn't settle these. Each says what the board does today.
 ## Other rules that you'd notice
 - "By date" means the order in which the server saved the posts. So two posts from the same instant, or a clock that's put back, can't shuffle a conversation.
 - A merge keeps the title of the topic that's merged into. The other topic's address then shows the combined topic, and says why.
+- Merge and Move offer up to 25 topics that have the typed words, shortest title first.
 - A split is refused whole if any chosen post has left the topic meanwhile. A merge is refused if either topic has been rearranged meanwhile, but new replies just go along.
 - "Read up to here" and "Mark all read" cover earlier pages too, and the latest can be undone for ten seconds. They're stopped once if the topic has been rearranged since you opened it, even if you've been to other screens in between. A reload starts afresh.
 - A half-written reply or edit stays on your device until you save or discard it, even through a sign-out, and other topics link to it. Which post a reply answers isn't kept once you leave the screen.

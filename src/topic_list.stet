@@ -92,7 +92,12 @@ fn in_order(db: State, ids: [TopicId], field: Str) -> List<TopicId> {
 
   keyed = ids.map(id => {
     title = if field == "title" { text_search.fold(db.topic(id).title) } else { "" }
-    count = if field == "post_count" { db.post_count(id) } else { 0 }
+    count = match field {
+      "post_count" => db.post_count(id)
+      "brevity" => -db.topic(id).title.char_count()
+      else => 0
+    }
+
     (title, count, db.latest_post(id), id)
   })
 

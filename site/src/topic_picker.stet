@@ -8,7 +8,10 @@ import ../../src/topic_list
 // `chosen` is none until one has been picked, and again once the text has been changed.
 pub view TopicPicker(label: Str, except: TopicId, edit chosen: TopicId?) {
   var typed = ""
-  live found = Server.topic_list.list(Query { search: @typed })
+
+  // Only one page is offered. With the shortest titles first, typing all of one brings it up.
+  live sort = if @typed.is_blank() { "" } else { "-brevity" }
+  live found = Server.topic_list.list(Query { search: @typed, sort: @sort })
   live shown = calls.keep_previous(@found)
   live options = (@shown.value?.rows else []).filter(topic => topic.id != except)
 
