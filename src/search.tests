@@ -36,3 +36,30 @@ test "a search of older posts starts where the first one stopped" {
     expect tab.texts(css(".hit p")) == ["p2", "p1"] and not tab.is_visible("Search older posts")
   })
 }
+
+test "searching again for the same words finds a post that has been written since" {
+  play(() => {
+    ann = joined("ann")
+    tab = ann.open_tab("/search?words=kale")
+    _ = write_topic(ann, "Greens", ["kale"])
+    tab.click("Find posts")
+    expect tab.texts(css(".hit a")) == ["#1 in Greens"]
+  })
+}
+
+test "a wide space or a no-break space separates the words of either search" {
+  play(() => {
+    ann = joined("ann")
+    _ = write_topic(ann, "東京の豆", ["東京の豆"])
+    words: Text = "東京{each("\u{3000}", "\u{a0}")}豆"
+    tab = ann.open_tab("/search")
+    tab.type("Words to find", words)
+    tab.click("Find posts")
+    expect tab.texts(css(".hit p")) == ["東京の豆"]
+
+    tab.click("Topics")
+    tab.type("Find a topic", words)
+    scenarios.wait(1s)
+    expect tab.texts(css(".topic-title")) == ["東京の豆"]
+  })
+}
