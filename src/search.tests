@@ -47,6 +47,28 @@ test "searching again for the same words finds a post that has been written sinc
   })
 }
 
+type Since = a_split | a_removal | a_failed_search
+
+test "Find posts always gives what a new tab would" {
+  play(() => {
+    mo = moderator("mo")
+    beans = write_topic(mo, "Beans", ["b1", "kale"])
+    (tab, since) = (mo.open_tab("/search"), each(Since.all))
+    if since is :a_failed_search { tab.set_network(:offline) }
+    tab.type("Words to find", "kale")
+    tab.click("Find posts")
+    scenarios.wait(1m)
+    match since {
+      :a_split => _ = split_off(mo, beans, [2], "Greens")
+      :a_removal => mo.send(Server.posts.remove(Seen.of(PostText { id: PostId(2), body: "kale" })))
+      :a_failed_search => tab.set_network(:ok)
+    }
+
+    tab.click("Find posts")
+    expect tab.texts(css(".hit")) == mo.open_tab("/search?words=kale").texts(css(".hit"))
+  })
+}
+
 test "a wide space or a no-break space separates the words of either search" {
   play(() => {
     ann = joined("ann")
