@@ -1,5 +1,6 @@
 // Finding a post by its words, whichever topic it has ended up in.
 import text_search
+import unicode
 import server/backend { User }
 import ../share/ids { PostId }
 import ./glimpse { Glimpse, excerpt_of, glimpse_of }
@@ -21,7 +22,7 @@ const max_bytes_searched = 4_000_000
 export query find(user: User, db: State, text: SearchText, before: PostId?) -> Hits {
   claim succeeds and every it in result.hits { it.is_right(db, user) }
 
-  words = text.words().list().map(word => text_search.fold(word))
+  words = unicode.words(text).map(word => text_search.fold(word))
   var hits = List<Hit>(), bytes_searched = 0, next = copy before
   for row in db.posts.all().before(before).reversed() {
     if hits.size == max_hits or bytes_searched > max_bytes_searched { return Hits { hits, next } }

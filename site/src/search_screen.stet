@@ -7,16 +7,20 @@ import ./layout { Shell }
 
 view SearchScreen(words: SearchText = "", before: PostId? = none) at "/search" in Shell {
   var found: Hits? = none
+  var presses = 0  // so that the same words can be searched for again
 
   // A live query would search again each time that anyone saved anything.
   task find {
-    restart on words, before
+    restart on words, before, @presses
 
     @found = none
     if not words.is_blank() { @found = await Server.search.find(words, before) }
   }
 
-  fn look_for(text: SearchText) { router.push("/search?words={text}") }
+  fn look_for(text: SearchText) {
+    @presses += 1
+    router.push("/search?words={text}")
+  }
 
   <title>"Search · Skein"</title>
   <main class="flow column">
