@@ -9,6 +9,11 @@ test "an address is found without the punctuation round it" {
   expect addresses_in("httpd, javascript:alert(1) and http").is_empty()
 }
 
+test "a closing quote or bracket isn't part of an address" {
+  expect addresses_in("“https://a.example/p/3”") == ["https://a.example/p/3"]
+  expect addresses_in("(see https://a.example/Bean_(plant))") == ["https://a.example/Bean_(plant)"]
+}
+
 test "finding the addresses loses none of the text" (parts: List<Text>) {
   text = parts.join(each("http", " https://", "http://é"))
   expect pieces_of(text).map(piece => piece.text).join("") == text
