@@ -14,6 +14,25 @@ test "a closing quote or bracket isn't part of an address" {
   expect addresses_in("(see https://a.example/Bean_(plant))") == ["https://a.example/Bean_(plant)"]
 }
 
+test "any address is found whole, in any sentence" {
+  addresses: [Str] = [
+    "https://a.example/p/3",
+    "Https://a.example/",
+    "http://a.example/Bean_(plant)",
+    "https://a.example/?ids[]=1,2&q=it's#top",
+    "https://a.example/豆/Bose–Einstein",
+  ]
+  sentences: [Str] = [
+    "@", "See @.", "(@)", "(see @), then", "[@]", "[this](@)", "<@>", "\"@\"", "'@'", "“@”", "‘@’",
+    "„@“", "«@»", "*@*", "@…", "@—yes", "@\u{a0}!", "@\u{3000}次", "見て@。次", "「@」を", "（@）",
+  ]
+  for address in addresses {
+    for sentence in sentences {
+      expect addresses_in(sentence.replace("@", address)) == [address]
+    }
+  }
+}
+
 test "finding the addresses loses none of the text" (parts: List<Text>) {
   text = parts.join(each("http", " https://", "http://é"))
   expect pieces_of(text).map(piece => piece.text).join("") == text
