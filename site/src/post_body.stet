@@ -16,7 +16,8 @@ data Piece { text: Text, is_address: Bool = false }
 
 fn pieces_of(text: Str) -> List<Piece> {
   var pieces = List<Piece>(), done = 0
-  while text[done..].find_bytes("http") is some(offset) {
+  lower_case = text.lower_ascii()
+  while lower_case[done..].find_bytes("http") is some(offset) {
     start = done + offset
     address = address_at(text[start..])
     pieces.push(Piece { text: text[done..start] })
@@ -27,16 +28,21 @@ fn pieces_of(text: Str) -> List<Piece> {
   pieces + [Piece { text: text[done..] }]
 }
 
-const address_ends = ascii_set(" \t\r\n<>\"")
-const punctuation = ascii_set(".,;:!?')")
+const address_ends = "<>\"“”«»…—。、，！？（）「」"
+const punctuation = ".,;:!?'’*(["  // An address can have these, but not at its end.
 
 // Returns the address that `text` begins with, without the punctuation of the sentence round it.
 fn address_at(text: Str) -> Str? {
-  if not (text.starts_with("http://") or text.starts_with("https://")) { return none }
-  var end = text.find_in(address_ends) else text.size
-  has_own_brackets = text[..end].has('(')
-  while punctuation.has(text[end - 1]) and not (has_own_brackets and text[end - 1] == ')') {
-    end -= 1
+  scheme = text.first_bytes("https://".size).lower_ascii()
+  if not (scheme.starts_with("http://") or scheme.starts_with("https://")) { return none }
+  var scanned = 0, end = 0, open_brackets = 0
+  for letter in text.chars {
+    if letter is '(' | '[' { open_brackets += 1 }
+    if letter is ')' | ']' { open_brackets -= 1 }
+    written: Text = "{letter}"
+    if open_brackets < 0 or letter.is_space() or address_ends.contains(written) { break }
+    scanned += written.size
+    if not punctuation.contains(written) { end = scanned }
   }
 
   text[..end]
