@@ -78,6 +78,15 @@ def search_past_the_longest_posts():
     assert len(timed("search/find", text="needle", before=first["next"])["hits"]) == 1
 
 
+def search_many_long_titles():
+    title = "".join(chr(0x4E00 + i) for i in range(120))
+    with ThreadPoolExecutor(16) as pool:
+        list(pool.map(lambda _: call("topics/start", title=title, body="First"), range(3000)))
+
+    fragments = [title[start:end] for start in range(120) for end in range(start + 1, 121)]
+    timed("topic_list/list", query={"search": " ".join(fragments)})
+
+
 settings = {"ADMIN_EMAIL": LOGIN["email"], "ADMIN_PASSWORD": LOGIN["password"]}
 with open("server.log", "w") as log:
     server = subprocess.Popen([os.environ["PROGRAM"]], env=os.environ | settings, stderr=log)
@@ -85,6 +94,7 @@ with open("server.log", "w") as log:
         sign_in_once_started()
         rearrange_long_topics()
         search_past_the_longest_posts()
+        search_many_long_titles()
     finally:
         server.terminate()
         server.wait()
