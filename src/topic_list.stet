@@ -73,7 +73,12 @@ fn has_unread(db: State, user: User, topic: TopicId) -> Bool {
   not marks.unread_in(db, user, topic).is_empty()
 }
 
+// A title of 120 characters has room for no more words than this.
+const max_words = 60
+
 fn with_words_in_title(db: State, words: [Text]) -> List<TopicId> {
+  require words.size <= max_words  // Each word costs a pass over the titles.
+
   claim if words.is_empty() {
     result.all_distinct(id => id) and every id: TopicId { result.has(id) == db.topics.has(id) }
   }
