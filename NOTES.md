@@ -46,4 +46,5 @@ The brief doesn't settle these. Each says what the board does today.
 - A half-written reply or edit stays on your device until you save or discard it, even through a sign-out, and other topics link to it. Which post a reply answers isn't kept once you leave the screen.
 - An edited post says so, and doesn't become unread again. A removed post's words can't be brought back.
 - A post is plain text of up to 10,000 characters, in which web addresses become links. A title has up to 120. A page has 40 posts.
+- A search of posts has up to 100 characters. A search of titles finds nothing if it has over 60 words, which is more than a title can hold.
 - Nobody can join or be invited under a name that's in use, even with other case, spacing or invisible characters. An admin from the settings is called Admin, or else Admin 2 and so on.

@@ -59,7 +59,9 @@ fn matching(db: State, user: User, query: Query, only_unread: Bool) -> List<Topi
     }
   }
 
-  var found = with_words_in_title(db, query.search_words())
+  words = query.search_words()
+  if words.size > max_words { return [] }
+  var found = with_words_in_title(db, words)
   if only_unread { found.retain(id => has_unread(db, user, id)) }
   order = query.order("-latest_time")
   found = in_order(db, found, order.field)

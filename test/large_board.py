@@ -84,7 +84,8 @@ def search_many_long_titles():
         list(pool.map(lambda _: call("topics/start", title=title, body="First"), range(3000)))
 
     fragments = [title[start:end] for start in range(120) for end in range(start + 1, 121)]
-    timed("topic_list/list", query={"search": " ".join(fragments)})
+    for words, total in [(fragments[:60], 3000), (fragments, 0)]:
+        assert timed("topic_list/list", query={"search": " ".join(words)})["total"] == total
 
 
 settings = {"ADMIN_EMAIL": LOGIN["email"], "ADMIN_PASSWORD": LOGIN["password"]}
