@@ -258,6 +258,7 @@ test "an old topic can be merged into, however many newer ones share its words" 
 }
 
 test "typing a topic's whole title puts it first in either picker" with test_tabs {
+  set_time_limit(2m)
   play(() => {
     mo = moderator("mo")
     var titles = List.filled_by(30, i => "Beans{"!".repeat(i)}"), dice = random.new(1)

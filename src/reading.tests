@@ -265,6 +265,20 @@ test "no first press marks a post that was woven in unseen, and the second alway
   })
 }
 
+test "a rearrangement stops no press in a topic that's first opened after it" with test_tabs {
+  play(() => {
+    (mo, bo) = (moderator("mo"), joined("bo"))
+    beans = write_topic(mo, "Beans", ["b1", "s1"])
+    tab = bo.open_tab("/t/{beans}")
+    _ = split_off(mo, beans, [2], "Slugs")
+    scenarios.wait(2s)
+    tab.click("Rearranged 1 time")
+    tab.click("Slugs")
+    tab.click("Mark all read")
+    expect unread_counts(bo) == ["Beans 1", "Slugs 0"]
+  })
+}
+
 test "the jump scrolls to the first unread post, even on another page" with test_tabs {
   play(() => {
     ann = joined("ann")

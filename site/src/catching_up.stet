@@ -22,6 +22,7 @@ pub helper catch_up(shown: Arrangement) {
   }
 
   pub fn through(last: PostId) {
+    // allow(unchecked-edit): `seen` is a var, which no refresh changes.
     marked = await Server.reading.mark_through(Seen.of(@seen), last) catch error {
       // The refusal can come before the screen has the rearrangement.
       if error.code == "changed_elsewhere" {
