@@ -7,6 +7,10 @@ The brief doesn't settle these. Each says what the board does today.
 - **Where does a reply go if the post that it answers has just been split away?** It stays in the topic that it was written to, with a link to the post that it answers.
 - **Does a removed post count as unread?** Yes, until you mark it. It leaves a placeholder, which is numbered, counted and moved like any other post.
 - **May visitors read the board?** No. Anyone may join, but reading takes an account.
+- **Should there be a defense against spam?** There's none but disabling the account. Anyone may join and post without limit. A topic can't be deleted, posts are removed one at a time, and each stays unread for everyone.
+- **Can an offensive title be erased?** Only by renaming its topic before any split, move or merge. After one, the title stays in the history for good. A title can also be nothing but an invisible character, and a moderator then reaches it by its latest post.
+- **Should a move be stopped if its destination has just been merged away?** It isn't. The posts go to the combined topic, as a reply would.
+- **Should names that merely look alike be refused?** They aren't, so "Admin" with a Cyrillic first letter is a new name, and a post doesn't show its author's role. A member's name can't be changed once they've joined.
 
 ## Rules that always hold
 
@@ -20,7 +24,7 @@ The brief doesn't settle these. Each says what the board does today.
 - Moving a post never changes whether anyone has read it.
 - Every unread count equals the unread posts that are now in that topic.
 - The jump to your first unread post leads to the earliest one, however scattered your reading is.
-- Only you can change what you've read, and nobody else can find it out, not even an admin.
+- Only you can change what you've read, and no other account can find it out, not even an admin's. Whoever has the server's data can.
 - Marking some posts leaves every other post as it was.
 - Only a post that exists can be marked, and the board's unread total equals the posts that you haven't read.
 
@@ -42,6 +46,7 @@ The brief doesn't settle these. Each says what the board does today.
 - A merge keeps the title of the topic that's merged into. The other topic's address then shows the combined topic, and says why.
 - Merge and Move offer up to 25 topics that have the typed words, shortest title first.
 - A split is refused whole if any chosen post has left the topic meanwhile. A merge is refused if either topic has been rearranged meanwhile, but new replies just go along.
+- A topic's page lists its latest 50 rearrangements, and History has them all.
 - "Read up to here" and "Mark all read" cover earlier pages too, and the latest can be undone for ten seconds. They're stopped once if the topic has been rearranged since you opened it, even if you've been to other screens in between. A reload starts afresh.
 - A half-written reply or edit stays on your device until you save or discard it, even through a sign-out, and other topics link to it. Which post a reply answers isn't kept once you leave the screen.
 - An edited post says so, and doesn't become unread again. A removed post's words can't be brought back.

@@ -41,16 +41,17 @@ The admin makes people moderators on the People screen. Moderators can invite me
 
 **Proved of the calls that change things:**
 - Marking is accepted exactly when all of the posts exist, and changes just their marks.
-- "Read up to here" is accepted exactly when the topic is still there, with no new entry in its history. It marks just the topic's unread posts up to that one, and returns them for Undo.
+- "Read up to here" is accepted exactly when the topic is still there, and hasn't been rearranged since the version that the browser names. It marks just the topic's unread posts up to that one, and returns them for Undo.
 - A split is accepted exactly when some posts are chosen, all are still in the topic, and one is left behind. A move also needs another topic to go to. Each takes just those posts, and changes only their topic.
-- A merge is accepted exactly when two different topics are still there, with no new entry in either's history. It takes all of the first one's posts, and whatever led to that topic then leads to the combined one.
+- A merge is accepted exactly when two different topics are still there, and neither has been rearranged since the version that the browser names. It takes all of the first one's posts, and whatever led to that topic then leads to the combined one.
 - A merge never gets a reply refused, and the reply lands in the topic that its address now leads to. A reply or a new topic adds one post, which its author has read.
 - An edit or a removal changes one post, leaves it in its topic and changes no marks. Renaming changes one title.
 
-**Where the proofs stop.** They're about the server's functions, and calls that don't panic. They take Stet's store on trust, and that sign-in supplies the right user. "Accepted" means that the mutation doesn't refuse the call. That the checks of a valid board then let every fair change through is only tested.
+**Where the proofs stop.** They're about the server's functions, and calls that don't panic. They take Stet's store on trust, and that sign-in supplies the right user. That the browser names the version that you really saw is only tested. "Accepted" means that the mutation doesn't refuse the call. That the checks of a valid board then let every fair change through is only tested.
 
-**Only tested:** everything in the browser, including the new numbers in a preview; the list's order; which posts and topics a search finds, and which posts a preview has; the names, titles and counts in the history; when an edit, a removal or a renaming is accepted; accounts, and who may read what.
+**Only tested:** everything in the browser, including the new numbers in a preview; the list's order; which posts and topics a search finds, and which posts a preview has; the names, titles and counts in the history; when an edit, a removal or a renaming is accepted, and that an edit or a renaming saves the words that were typed; the author's name beside a post; which names count as the same; accounts, and who may read what.
 - Read marks are private rows, which only their owner's calls and one check of the rules can open. For the routes that aren't proved to keep them secret, a test compares what others are sent with and without your marks. Nothing checks how long a reply takes.
+- That nobody takes a name that's in use is checked on every change.
 - A plain model is compared with the server through random posts, edits, removals, marks and rearrangements, with topics of several pages, stale screens and refused requests.
 - Other tests race, crash and restart the server.
 
