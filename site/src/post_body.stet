@@ -21,8 +21,8 @@ fn pieces_of(text: Str) -> List<Piece> {
     start = done + offset
     address = address_at(text[start..])
     pieces.push(Piece { text: text[done..start] })
-    pieces.push(Piece { text: address else "http", is_address: address is not none })
     done = start + (address else "http").size
+    pieces.push(Piece { text: text[start..done], is_address: address is not none })
   }
 
   pieces + [Piece { text: text[done..] }]

@@ -34,6 +34,6 @@ test "any address is found whole, in any sentence" {
 }
 
 test "finding the addresses loses none of the text" (parts: List<Text>) {
-  text = parts.join(each("http", " https://", "http://é"))
+  text = parts.join(each("http", "HTTP", " https://", "http://é"))
   expect pieces_of(text).map(piece => piece.text).join("") == text
 }
