@@ -47,7 +47,7 @@ The brief doesn't settle these. Each says what the board does today.
 - Merge and Move offer up to 25 topics that have the typed words, shortest title first.
 - A split is refused whole if any chosen post has left the topic meanwhile. A merge is refused if either topic has been rearranged meanwhile, but new replies just go along.
 - A topic's page lists its latest 50 rearrangements, and History has them all.
-- "Read up to here" and "Mark all read" cover earlier pages too, and the latest can be undone for ten seconds. They're stopped once if the topic has been rearranged since you opened it, even if you've been to other screens in between. A reload starts afresh.
+- "Read up to here" and "Mark all read" cover earlier pages too, and the latest can be undone for ten seconds. They're stopped once if the topic has been rearranged since you opened it, even if you've been to other screens in between. A reload starts afresh, as does returning to a topic that was merged away while you were elsewhere.
 - A half-written reply or edit stays on your device until you save or discard it, even through a sign-out, and other topics link to it. Which post a reply answers isn't kept once you leave the screen.
 - An edited post says so, and doesn't become unread again. A removed post's words can't be brought back.
 - A post is plain text of up to 10,000 characters, in which web addresses become links. A title has up to 120. A page has 40 posts.

@@ -16,11 +16,8 @@ pub State is saved_state.Stored {
     own_name = names.all_changes(before.names, (member_id, _, _) => member_id == tx.user_id)
     tx.guard_rule("only staff can set someone else's name", own_name or is_moderator)
 
-    is_unique = names.all_new_values(
-      before.names,
-      name => name,
-      name => { after.members_named(name).size == 1 },
-    )
+    is_unique =
+      names.all_new_values(before.names, name => name, name => after.members_named(name).size == 1)
     tx.guard_rule("nobody takes a name that's in use", is_unique)
 
     is_author = posts.all_new_values(before.posts, post => post.author_id, id => id == tx.user_id)

@@ -19,7 +19,16 @@ pub view PostEditor(id: PostId, body: Body, on.close) {
     <div><textarea aria-label="Your post" value={edit @draft} required autofocus></textarea></div>
     <drafts.Autosave name="post {id}"/>
     <footer>
-      <button type="button" class="ghost" on.click={form.reset(); on.close()}>"Cancel"</button>
+      <button
+        type="button"
+        class="ghost"
+        on.click={
+          form.reset()
+          on.close()
+        }
+      >
+        "Cancel"
+      </button>
       <button class="primary">"Save"</button>
     </footer>
   </form>

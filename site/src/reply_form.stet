@@ -41,7 +41,9 @@ pub view ReplyForm(topic: TopicId, edit answering: ShownPost?) {
       </div>
     }
     <div>
-      <label>"Your reply" <textarea id="reply" value={edit @draft} rows="4" required></textarea></label>
+      <label>
+        "Your reply" <textarea id="reply" value={edit @draft} rows="4" required></textarea>
+      </label>
     </div>
     <drafts.Autosave name="reply"/>
     <footer><button class="primary">"Post reply"</button></footer>
