@@ -3,19 +3,13 @@
 ## Open questions
 The brief doesn't settle these. Each says what the board does today.
 
-- **Does looking at a post count as reading it?** No. The brief has members mark what they've read, so nothing is marked by scrolling. Your own post starts out read.
-- **Where does a reply go if the post that it answers has just been split away?** It stays in the topic that it was written to, with a link to the post that it answers.
-- **Does a removed post count as unread?** Yes, until you mark it. It leaves a placeholder, which is numbered, counted and moved like any other post.
-- **May visitors read the board?** No. Anyone may join, but reading takes an account.
-- **Should there be a defense against spam?** There's none but disabling the account. Anyone may join and post without limit. A topic can't be deleted, posts are removed one at a time, and each stays unread for everyone.
 - **Can an offensive title be erased?** Only by renaming its topic before any split, move or merge. After one, the title stays in the history for good. A title can also be nothing but an invisible character, and a moderator then reaches it by its latest post.
-- **Should a move be stopped if its destination has just been merged away?** It isn't. The posts go to the combined topic, as a reply would.
 - **Should names that merely look alike be refused?** They aren't, so "Admin" with a Cyrillic first letter is a new name, and a post doesn't show its author's role. A member's name can't be changed once they've joined.
 
 ## Rules that always hold
 
 ### Who may do what
-- A **visitor** sees nothing but the forms to join and sign in.
+- A **visitor** sees nothing but the forms to join and sign in. Anyone may join, but reading takes an account.
 - A **member** reads every topic, starts topics, replies, marks posts as read or unread, and edits or removes their own posts.
 - A **moderator** also splits, merges and renames topics, moves posts between them, and removes anyone's post. They see members' email addresses, and invite and disable members.
 - An **admin** also gives out roles.
@@ -42,6 +36,11 @@ The brief doesn't settle these. Each says what the board does today.
 - No post moves without an entry in the history, and the history is never rewritten.
 
 ## Other rules that you'd notice
+- Scrolling marks nothing. Your own post starts out read.
+- A removed post is unread until it's marked. It leaves a placeholder, which is numbered, counted and moved like any other post.
+- An answer to a post that has just been split away stays in the topic that it was written to, with a link to that post.
+- A move follows its destination through a merge, so the posts go to the combined topic, as a reply would.
+- There's no limit on posting, and no deleting a topic.
 - "By date" means the order in which the server saved the posts. So two posts from the same instant, or a clock that's put back, can't shuffle a conversation.
 - A merge keeps the title of the topic that's merged into. The other topic's address then shows the combined topic, and says why.
 - Merge and Move offer up to 25 topics that have the typed words, shortest title first.

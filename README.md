@@ -5,6 +5,8 @@ A discussion board that remembers exactly which posts each member has read, whil
 - **Members** write posts and mark the stretches that they've read: one post, a selection, or everything up to a post. The topic list shows their own unread counts, a strip of where those posts are, and a jump to the first. Every post has a link that follows it, and a search finds it wherever it has gone.
 - **Moderators** select posts and split them into a new topic or move them to another, and merge whole topics by date. A split or a merge shows the new numbering first, and everyone can read the history.
 
+There's no limit on posting, and no deleting a topic. So the only defense against spam is to disable the account, and remove its posts one at a time.
+
 NOTES.md has the rules, and the questions that the brief left open.
 
 ## Starting it
