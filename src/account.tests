@@ -15,6 +15,15 @@ pub fn joined(name: Str) -> TestClient {
   as_user(name).with_login(post_join(name, mailed_code(name, since)))
 }
 
+// For a name that wouldn't do in an email address.
+pub fn joined_as(login: Str, name: Str) -> TestClient {
+  since = checkpoint()
+  _ = post_join(login, none)
+  code = mailed_code(login, since)
+  joining = Server.account.join(name, "{login}@example.com", "a-password", code)
+  as_user(login).with_login(anonymous().post_call(joining))
+}
+
 fn post_join(name: Str, code: Text?) -> Reply {
   anonymous().post_call(Server.account.join(name, "{name}@example.com", "a-password", code))
 }
