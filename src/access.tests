@@ -67,6 +67,25 @@ test "nobody else can tell what a member has read, not even an admin" with scena
   })
 }
 
+test "a member can't tell that a post's author has been disabled" with scenarios {
+  set_time_limit(5m)
+
+  // Every account here has the same password, so an outsider would just sign in as that author.
+  two_worlds.run(play, except: ["POST /_calls/account/sign_in"], worlds => {
+    (admin, bo, (mo, mo_id)) = (signed_in("admin"), joined("bo"), invited("mo", :moderator))
+    beans = write_topic(bo, "Beans", ["b1"])
+    _ = reply(mo, beans, "b2")
+    _ = worlds.secretly(
+      owner: admin,
+      outsiders: [bo, anonymous()],
+      () => admin.post_call(Server.people.set_disabled(mo_id, true)),
+    )
+
+    expect rename_and_remove(anonymous(), beans, 1) == (401, 401)
+    expect rename_and_remove(bo, beans, 1) == (403, 200)
+  })
+}
+
 // two_worlds can't make up these calls by itself, since their arguments have to agree.
 fn rename_and_remove(client: TestClient, topic: TopicId, post: Int) -> (Int, Int) {
   renaming = Server.moderation.rename(topic, Edit.of("Beans", "Pods"))
