@@ -4,7 +4,6 @@
 The brief doesn't settle these. Each says what the board does today.
 
 - **Can an offensive title be erased?** Only by renaming its topic before any split, move or merge. After one, the title stays in the history for good. A title can also be nothing but an invisible character, and a moderator then reaches it by its latest post.
-- **Should names that merely look alike be refused?** They aren't, so "Admin" with a Cyrillic first letter is a new name, and a post doesn't show its author's role. A member's name can't be changed once they've joined.
 
 ## Rules that always hold
 
@@ -27,6 +26,7 @@ The brief doesn't settle these. Each says what the board does today.
 - A topic's posts are numbered from 1, with no gaps, in the order that they were written.
 - Nobody writes in someone else's name, and a post keeps its author and its date.
 - Only its author can change a post's words. A moderator can only remove them.
+- A post's badge is its author's present role, and nothing that a member types can produce one. Members learn nothing else about the account, so a disabled moderator keeps theirs.
 
 ### Rearranging
 - Only a moderator moves posts, or renames or merges a topic.
@@ -51,4 +51,5 @@ The brief doesn't settle these. Each says what the board does today.
 - An edited post says so, and doesn't become unread again. A removed post's words can't be brought back.
 - A post is plain text of up to 10,000 characters, in which web addresses become links. A title has up to 120. A page has 40 posts.
 - A search of posts has up to 100 characters. A search of titles finds nothing if it has over 60 words, which is more than a title can hold.
-- Nobody can join or be invited under a name that's in use, even with other case, spacing or invisible characters. An admin from the settings is called Admin, or else Admin 2 and so on.
+- A badge is beside a post's own author, on a topic's page and in search results. It comes just after the post does, and an open page follows a change of role within a few seconds. A quote has none, so a member can't get one into their post by answering the admin.
+- Nobody can join or be invited under a name that's in use, even with other case, spacing or invisible characters. An admin from the settings is called Admin, or else Admin 2 and so on. A member's name can't be changed once they've joined.

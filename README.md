@@ -5,6 +5,8 @@ A discussion board that remembers exactly which posts each member has read, whil
 - **Members** write posts and mark the stretches that they've read: one post, a selection, or everything up to a post. The topic list shows their own unread counts, a strip of where those posts are, and a jump to the first. Every post has a link that follows it, and a search finds it wherever it has gone.
 - **Moderators** select posts and split them into a new topic or move them to another, and merge whole topics by date. A split or a merge shows the new numbering first, and everyone can read the history.
 
+Names that only look alike are still accepted, such as "Admin" with a Cyrillic first letter. So trust the badge, "Admin" or "Moderator", that's beside a post's author on a topic's page and in search results, and not the name.
+
 There's no limit on posting, and no deleting a topic. So the only defense against spam is to disable the account, and remove its posts one at a time.
 
 NOTES.md has the rules, and the questions that the brief left open.
@@ -39,6 +41,7 @@ The admin makes people moderators on the People screen. Moderators can invite me
 - A topic's pages have all of its posts between them, in order, each with its words, its date and your mark. A merged topic's address gives the combined topic.
 - A post's number is its place in its topic, from 1 and with no gaps (src/numbering.stet). A quote, a preview and a search result give that same number, and the topic that it's in now.
 - A post's link gives the topic that it's in now. Asking a topic for a post gives the page that has it, or says where it has gone.
+- The badge that's sent for a post is the role that its author's account has, and a member's post gets none (src/badges.stet). That the page puts it on the right post is only tested.
 - Nobody else's marks make any difference to a topic's page or its refusal, to a topic's counts, jump and strip, or to your total (src/privacy.stet).
 
 **Proved of the calls that change things:**

@@ -19,6 +19,7 @@ test "each route keeps users apart" with scenarios {
   access_test.run(play, set_up_users, [
     :shared("/_calls/account/join"),
     :shared("/_calls/reset/*"),
+    :shared("/_calls/badges/of_posts"),
     :shared("/_calls/history/*"),
     :shared("/_calls/links/topic_of"),
     :shared("/_calls/posts/reply"),

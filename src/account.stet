@@ -13,7 +13,7 @@ pub type UserName = state.UserName
 
 pub fn name_of(db: State, user_id: Str) -> Text { db.names.get(user_id) else "" }
 
-// A post shows only its author's name, so nobody may take one that's in use.
+// Members know each other only by name, so nobody may take one that's in use.
 pub fn give_name(edit db: State, user_id: Str, name: UserName) {
   if not names.is_legible(name) {
     fail error.bad_request("That name has hidden characters. Try typing it afresh.")

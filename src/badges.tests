@@ -58,7 +58,7 @@ const posing_names: List<Text> = [
   `<span class="badge role-badge">Admin</span>`,
 ]
 
-table badge_due(role: Role) -> Str {
+table label_due(role: Role) -> Str {
   :member    => ""
   :moderator => "Moderator"
   :admin     => "Admin"
@@ -80,7 +80,7 @@ test "a badge goes by its author's present role, whatever they're called or writ
       roles[changed] = Role.all[dice.below(Role.all.size)]
       admin.send(Server.people.set_role(id_of(admin, "p{changed}"), roles[changed]))
 
-      due = [Text("Admin")] + writers.map(it => Text(badge_due(roles[it])))
+      due = [Text("Admin")] + writers.map(it => Text(label_due(roles[it])))
       tab.visit("/t/{notice}")
       expect badges_shown(tab) == due
       tab.visit("/search?words=hello")

@@ -3,6 +3,7 @@ import server/backend
 import server/http
 import ./account
 import ./account_mail
+import ./badges
 import ./history
 import ./links
 import ./moderation
@@ -26,6 +27,7 @@ pub fn config() -> http.Config {
 // A file's add_routes serves its queries and mutations.
 pub fn add(edit router: backend.Router) {
   account.add_routes(edit router)
+  badges.add_routes(edit router)
   history.add_routes(edit router)
   links.add_routes(edit router)
   moderation.add_routes(edit router)

@@ -20,7 +20,8 @@ test "a search finds posts where they are now, and not those that were removed" 
     expect tab.is_visible("No posts were found.")
     tab.type("Words to find", "TRAP beer")
     tab.click("Find posts")
-    expect tab.texts(css(".hit a, .list .badge")) == ["#1 in Slugs", "Unread", "#2 in Beans"]
+    expect tab.texts(css(".hit a, .list .badge"))
+      == ["#1 in Slugs", "Moderator", "Unread", "#2 in Beans", "Moderator"]
     tab.click("#1 in Slugs")
     expect linked_post(tab) == "#1 a trap of beer"
   })

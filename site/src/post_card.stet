@@ -3,17 +3,20 @@ import avatar { Avatar }
 import icons { Icon }
 import locale
 import ../../share/ids { TopicId }
+import ../../src/badges { Badge }
 import ../../src/glimpse { Glimpse }
 import ../../src/reading
 import ../../src/topic_page { ShownPost }
 import ./post_body { PostBody }
 import ./post_editor { PostEditor }
 import ./post_menu { PostMenu }
+import ./role_badge { RoleBadge }
 import ./topic_screen { post_address }
 
 // `on.pick` is told whether Shift was held.
 pub view PostCard(
   post: ShownPost,
+  badge: Badge?,
   topic: TopicId,
   is_linked: Bool,
   is_selected: Bool,
@@ -35,6 +38,7 @@ pub view PostCard(
       <Avatar name={post.author}/>
       <div class="byline">
         <strong class="author">{post.author}</strong>
+        <RoleBadge badge={badge}/>
         <small class="muted">
           {locale.date_time(post.written)}
           if post.is_edited { " · edited" }

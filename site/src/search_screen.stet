@@ -2,8 +2,10 @@
 import locale
 import router
 import ../../share/ids { PostId }
+import ../../src/badges { Badge }
 import ../../src/search { Hit, Hits, SearchText }
 import ./layout { Shell }
+import ./role_badge { RoleBadge }
 
 view SearchScreen(words: SearchText = "", before: PostId? = none) at "/search" in Shell {
   var found: Hits? = none
@@ -47,9 +49,7 @@ view SearchScreen(words: SearchText = "", before: PostId? = none) at "/search" i
           if found.next is none { "No posts were found." } else { "No posts were found so far." }
         </p>
       }
-      <ul class="list">
-        for hit in found.hits key hit.post.id { <HitRow hit={hit}/> }
-      </ul>
+      <HitList hits={found.hits}/>
       if found.next is some(next) {
         <a href="/search?words={words}&before={next}">"Search older posts"</a>
       }
@@ -57,14 +57,25 @@ view SearchScreen(words: SearchText = "", before: PostId? = none) at "/search" i
   </main>
 }
 
-view HitRow(hit: Hit) {
+view HitList(hits: [Hit]) {
+  live badges = Server.badges.of_posts(hits.map(hit => hit.post.id))
+
+  <ul class="list">
+    for hit in hits key hit.post.id { <HitRow hit={hit} badge={@badges?.get(hit.post.id)}/> }
+  </ul>
+}
+
+view HitRow(hit: Hit, badge: Badge?) {
   live post = hit.post
 
   <li>
     <div class="hit">
       <a href="/p/{@post.id}">"#{@post.number} in {@post.topic_title}"</a>
       <p>{@post.excerpt}</p>
-      <small>"{@post.author} · {locale.date_time(@post.written)}"</small>
+      <small>
+        <bdi>{@post.author}</bdi> " " <RoleBadge badge={badge}/>
+        " · {locale.date_time(@post.written)}"
+      </small>
     </div>
     if not hit.is_read { <span class="badge primary">"Unread"</span> }
   </li>

@@ -1,7 +1,9 @@
 // A topic's posts, a page at a time.
+import calls
 import router
 import extra/data_table/pagination { Pagination }
 import ../../share/ids { PostId, TopicId }
+import ../../src/badges
 import ../../src/history
 import ../../src/topic_page { ShownPost, TopicPage }
 import ./catching_up { catch_up }
@@ -22,6 +24,8 @@ pub fn post_address(topic: TopicId, post: PostId) -> Href { "/t/{topic}?post={po
 view TopicScreen(id: TopicId, page: Int = 1, post: PostId? = none) at "/t/{id}" in Shell {
   live topic = await Server.topic_page.show(id, page: page, post: post)
   live moves = await Server.history.of_topic(id)
+  live latest_badges = Server.badges.of_posts(@topic.posts.map(shown => shown.id))
+  live badges = calls.keep_previous(@latest_badges)
   live picked = picking(@topic.post_ids)
   live reader = catch_up(@topic.arrangement)
   var answering: ShownPost? = none
@@ -51,6 +55,7 @@ view TopicScreen(id: TopicId, page: Int = 1, post: PostId? = none) at "/t/{id}" 
       for shown in @topic.posts {
         <PostCard
           post={shown}
+          badge={@badges.value?.get(shown.id)}
           topic={@topic.id}
           is_linked={post == shown.id}
           is_selected={@picked.posts.has(shown.id)}

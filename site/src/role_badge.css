@@ -1,0 +1,1 @@
+.role-badge { flex: none; align-self: center; background: var(--foreground); color: var(--background) }
