@@ -1,11 +1,17 @@
-import test_tabs { css }
-import server/scenarios
-import ./account { joined }
-import ./helpers { merge_into, moderator, post_ids, split_off, write_topic }
+import calls { Edit }
+import test_tabs { BrowserTab, css }
+import server/scenarios { kill, start, wait }
+import ./account { joined, signed_in }
+import ./helpers {
+  bodies_in, mark_read, merge_into, moderator, post_ids, reply, split_off, unread_counts,
+  write_topic,
+}
 import ./main { play }
 import ./moderation
 
-test "a member sees the board's history, and each topic's own" with scenarios, test_tabs {
+with scenarios, test_tabs
+
+test "a member sees the board's history, and each topic's own" {
   play(() => {
     (mo, tab) = (moderator("mo"), joined("bo").open_tab("/history"))
     expect tab.is_visible("Nothing has been rearranged yet.")
@@ -25,5 +31,101 @@ test "a member sees the board's history, and each topic's own" with scenarios, t
     tab.visit("/t/{slugs}")
     tab.click("Rearranged 2 times")
     expect tab.texts(css(".move")) == newest_first[1..]
+  })
+}
+
+// Entries count from 1, oldest first.
+fn hide_by_menu(tab: BrowserTab, entry: Int, item: Str, answer: Str = "Hide it") {
+  tab.click("Hide a title in entry {entry}")
+  tab.click(item)
+  tab.click(answer)
+}
+
+test "a title that's hidden after a merge is never sent again, and its address still works" {
+  play(() => {
+    (admin, ann, bo, mo) = (signed_in("admin"), joined("ann"), joined("bo"), moderator("mo"))
+    beans = write_topic(ann, "Beans", ["b1"])
+    abusive = write_topic(ann, "Call bo on 555 0100", ["c1", "c2", "s1"])
+    mark_read(bo, [3])
+    slugs = split_off(mo, abusive, [4], "Slugs")
+    merge_into(mo, abusive, beans)
+    hide_by_menu(mo.open_tab("/history"), 2, "Hide “Call bo on 555 0100” (source)")
+    if each(false, true) {
+      kill()
+      start([])
+    }
+
+    merged = "mo merged the 2 posts of (title hidden) into Beans"
+    split = "mo split 1 post from (title hidden) into Slugs"
+    for reader in [copy bo, admin] {
+      tab = reader.open_tab("/history")
+      expect tab.texts(css(".move")) == [merged, split]
+      tab.click(css("li:first-child .move a", text: "(title hidden)"))
+      expect tab.address() == "/t/{abusive}" and tab.texts(css("h1")) == ["Beans"]
+      expect tab.is_visible(
+        "“(title hidden)” has been merged into this topic. Replies to it land here."
+      )
+      tab.click("Rearranged 1 time")
+      expect tab.texts(css(".move")) == [merged]
+      for address in ["/t/{slugs}", "/", "/search?words=1"] { tab.visit(address) }
+      expect tab.received_text().contains("Slugs") and not tab.received_text().contains("555 0100")
+    }
+
+    expect bo.open_tab("/t/{abusive}").has_text(css(".reading-bar"), "2 unread of 3")
+    _ = reply(bo, abusive, "b2")
+    expect bodies_in(bo, beans) == ["b1", "c1", "c2", "b2"]
+  })
+}
+
+test "a title is hidden only once it's renamed, and only as that topic's" {
+  play(() => {
+    mo = moderator("mo")
+    merge_into(mo, write_topic(mo, "Rude", ["other"]), write_topic(mo, "Beans", ["b1"]))
+    rude = write_topic(mo, "Rude", ["r1", "r2", "r3"])
+    slugs = split_off(mo, rude, [5], "Slugs")
+    tab = mo.open_tab("/history")
+    hide_by_menu(tab, 2, "Hide “Rude” (source)")
+    expect tab.has_text(css("body"), "Rename the topic first")
+
+    _ = mo.send(Server.moderation.rename(rude, Edit.of("Rude", "Peas")))
+    mo.send(Server.moderation.move(rude, post_ids([4]), slugs))
+    wait(2s)
+    hide_by_menu(tab, 2, "Hide “Rude” (source)", answer: "Cancel")
+    expect tab.texts(css(".move"))[1] == "mo split 1 post from Rude into Slugs"
+
+    // This tab goes offline, so it still offers the title once it has been hidden.
+    stale = signed_in("admin").open_tab("/history")
+    stale.click("Hide a title in entry 2")
+    stale.click("Hide “Rude” (source)")
+    stale.set_network(:offline)
+    hide_by_menu(tab, 2, "Hide “Rude” (source)")
+    newest_first: List<Text> = [
+      "mo moved 1 post from Peas into Slugs",
+      "mo split 1 post from (title hidden) into Slugs",
+      "mo merged the 1 post of Rude into Beans",
+    ]
+
+    expect tab.texts(css(".move")) == newest_first
+    stale.set_network(:ok)
+    stale.click("Hide it")
+    wait(5s)
+    expect stale.texts(css(".move")) == newest_first
+  })
+}
+
+test "hiding isn't a rearrangement, and isn't offered to a member" {
+  play(() => {
+    (bo, mo) = (joined("bo"), moderator("mo"))
+    (beans, peas) = (write_topic(mo, "Beans", ["b1"]), write_topic(mo, "Peas", ["p1"]))
+    merge_into(mo, write_topic(mo, "Rude", ["r1"]), beans)
+    (tab, plan) = (bo.open_tab("/t/{beans}"), helpers.merge_plan(mo, peas, beans))
+    hide_by_menu(mo.open_tab("/history"), 1, "Hide “Rude” (source)")
+    wait(2s)
+    tab.click("Mark all read")
+    expect unread_counts(bo) == ["Beans 0", "Peas 1"] and tab.is_visible("Rearranged 1 time")
+    mo.send(Server.moderation.merge(plan))
+
+    tab.visit("/history")
+    expect tab.count(css(".move")) == 2 and tab.count(css("main button")) == 0
   })
 }
