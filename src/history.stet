@@ -25,6 +25,8 @@ pub data MovePage { moves: List<ShownMove>, next: Text? }
 const page_size = 50
 
 export query of_board(_user: User, db: State, before: Text?) -> MovePage {
+  claim if succeeds { every it in result.moves { it.is_right(db) } }
+
   page =
     db.moves.all().reversed().page(before else "", page_size, (id, move) => shown(db, id, move))
   MovePage { moves: page.items, next: page.next }
@@ -32,8 +34,19 @@ export query of_board(_user: User, db: State, before: Text?) -> MovePage {
 
 // Gives the latest moves into or out of a topic, newest first.
 export query of_topic(user: User, db: State, id: TopicId) -> List<ShownMove> {
+  claim if succeeds { every it in result { it.is_right(db) } }
+
   moves = db.moves.all_with_key(it => it.topic, access.topic(db, user, id))
   moves.reversed().limit(page_size).map(row => shown(db, row.key(), row.value()))
+}
+
+// It says what was saved in the entry, apart from any title that has been hidden.
+spec fn ShownMove.is_right(self, db: State) -> Bool {
+  db.moves.row(@id) is some(saved)
+    and (@kind, @time, @post_count, @source.id, @target.id)
+      == (saved.kind, saved.time, saved.post_count, saved.source, saved.target)
+    and db.may_send(saved.source, saved.source_title, @source.title)
+    and db.may_send(saved.target, saved.target_title, @target.title)
 }
 
 fn shown(db: State, id: Int, move: Move) -> ShownMove {

@@ -10,7 +10,7 @@ pub State is saved_state.Stored {
 
   fn rules(before: State, after: State, edit tx: saved_state.Tx) {
     // A new table won't compile until it's listed here, as a reminder to give it a rule.
-    State { names, topics: _, forwards: _, posts, moves, marks } = after
+    State { names, topics: _, forwards: _, posts, moves, hidden_titles, marks } = after
     is_moderator = tx.role >= Role.moderator.rank()
 
     own_name = names.all_changes(before.names, (member_id, _, _) => member_id == tx.user_id)
@@ -55,6 +55,17 @@ pub State is saved_state.Stored {
     only_added = moves.all_old_rows(before.moves, _ => false)
     kept_history = tx.keeps_rule("the history is never rewritten", only_added)
     proved require kept_history
+
+    stays_hidden = hidden_titles.all_old_rows(before.hidden_titles, _ => false)
+    kept_hidden = tx.keeps_rule("a hidden title stays hidden", stays_hidden)
+    proved require kept_hidden
+
+    none_hidden = hidden_titles.all_changes(before.hidden_titles, (_, _, _) => false)
+    kept_hiding = tx.keeps_rule(
+      "only a moderator hides a title, and that changes nothing else",
+      none_hidden or (is_moderator and board_stays_put(before, after)),
+    )
+    proved require kept_hiding
 
     kept_record = tx.keeps_rule(
       "a post only moves with an entry in the history",
@@ -131,6 +142,16 @@ fn posts_stay_put(before: State, after: State) -> Bool {
 fn topics_stay_put(before: State, after: State) -> Bool {
   after.topics.all_old_rows(before.topics, _ => false)
     and after.forwards.all_changes(before.forwards, (_, _, _) => false)
+}
+
+// No name, topic, address, post, entry or mark has been added, changed or removed.
+fn board_stays_put(before: State, after: State) -> Bool {
+  after.names.all_changes(before.names, (_, _, _) => false)
+    and after.topics.all_changes(before.topics, (_, _, _) => false)
+    and after.forwards.all_changes(before.forwards, (_, _, _) => false)
+    and after.posts.all_changes(before.posts, (_, _, _) => false)
+    and after.moves.all_changes(before.moves, (_, _, _) => false)
+    and after.marks.all_changes(before.marks, (_, _, _) => false)
 }
 
 fn addresses_last(before: State, after: State) -> Bool {

@@ -87,6 +87,9 @@ pub type State {
   pub posts: store.Table<PostId, Post, store.InMemory, PostIndexes> = store.Table(),
   pub moves: store.Table<Int, Move, store.InMemory, MoveIndexes> = store.Table(),  // from 1
 
+  // The past titles that moderators have hidden. `moves` and `forwards` still have their words.
+  pub hidden_titles: store.Table<(TopicId, Text), ()> = store.Table(),
+
   // By user id and block of posts, with a bit for each post that they've read (marks.stet).
   pub marks: store.Table<(Text, Int), Private<u64>> = store.Table(),
 }
@@ -116,6 +119,13 @@ pub fn State.members_named(self, name: Str) -> List<Text> {
 // The topic that an id stands for now, which is the combined topic if it has been merged away.
 pub fn State.leads_to(self, id: TopicId) -> TopicId? {
   if @topics.has(id) { id } else { @forwards.get(id)?.into }
+}
+
+pub const hidden_title = "(title hidden)"
+
+// Whether `shown` is what may be sent for a title that this topic once had.
+pub spec fn State.may_send(self, topic: TopicId, title: Text, shown: Text) -> Bool {
+  if @hidden_titles.has((topic, title)) { shown == hidden_title } else { shown == title }
 }
 
 // These two are for ids that are known to exist. For one from a browser, use access.stet.

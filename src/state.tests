@@ -19,6 +19,7 @@ fn sample_state() -> State {
   }
 
   record(edit db, beans, slugs)
+  db.hidden_titles.put((slugs, "To"), ())
   db
 }
 
@@ -143,6 +144,31 @@ test "only a moderator rearranges topics" {
 
 test "the history is never rewritten" {
   expect not is_allowed("mo", Role.admin.rank(), db => db.moves.remove(1))
+  expect broken_rule("mo", Role.admin.rank(), db => {
+    _ = db.moves.update(1, move => { move.source_title = hidden_title })
+  }) == "the history is never rewritten"
+}
+
+test "a hidden title stays hidden" {
+  expect broken_rule("mo", Role.admin.rank(), db => db.hidden_titles.remove((slugs, "To")))
+    == "a hidden title stays hidden"
+}
+
+test "only a moderator hides a title, and that changes nothing else" {
+  rule = "only a moderator hides a title, and that changes nothing else"
+  expect is_allowed("mo", moderator, db => db.hidden_titles.put((beans, "From"), ()))
+  expect broken_rule("ann", db => db.hidden_titles.put((beans, "From"), ())) == rule
+  expect broken_rule("mo", moderator, db => {
+    db.hidden_titles.put((beans, "From"), ())
+    match each(0..6) {
+      0 => db.names.put("mo", "Mo")
+      1 => db.topics.put(beans, Topic { title: "Peas" })
+      2 => point(edit db, peas, beans)
+      3 => set_body(edit db, none)
+      4 => record(edit db, beans, slugs)
+      else => db.marks.put(("mo", 0), Private("mo", u64(2)))
+    }
+  }) == rule
 }
 
 test "a post only moves with an entry in the history" {

@@ -56,6 +56,10 @@ export query show(
     result.arrangement.topic == result.id and arrangement.is_current(db, result.arrangement)
   }
 
+  claim if succeeds and result.merged_title is some(title) {
+    db.forwards.row(id) is some(merged) and db.may_send(id, merged.title, title)
+  }
+
   claim if succeeds { result.lists_every_post(db) and result.has_its_share() }
   claim if succeeds {
     every it in result.posts { it.is_right(db, user, result.id) }
