@@ -3,14 +3,14 @@
 ## Open questions
 The brief doesn't settle these. Each says what the board does today.
 
-- **Can an offensive title be erased?** Only by renaming its topic before any split, move or merge. After one, the title stays in the history for good. A title can also be nothing but an invisible character, and a moderator then reaches it by its latest post.
+- **May a title show nothing?** It can be nothing but an invisible character, and a moderator then reaches it by its latest post.
 
 ## Rules that always hold
 
 ### Who may do what
 - A **visitor** sees nothing but the forms to join and sign in. Anyone may join, but reading takes an account.
 - A **member** reads every topic, starts topics, replies, marks posts as read or unread, and edits or removes their own posts.
-- A **moderator** also splits, merges and renames topics, moves posts between them, and removes anyone's post. They see members' email addresses, and invite and disable members.
+- A **moderator** also splits, merges and renames topics, moves posts between them, hides past titles, and removes anyone's post. They see members' email addresses, and invite and disable members.
 - An **admin** also gives out roles.
 
 ### Reading
@@ -33,7 +33,9 @@ The brief doesn't settle these. Each says what the board does today.
 - No topic is ever left empty.
 - A reply written to a topic that has been merged away lands in the combined topic, however many merges have followed.
 - A merged topic's address only changes where it leads by following a later merge.
-- No post moves without an entry in the history, and the history is never rewritten.
+- No post moves without an entry in the history, and the history is never rewritten, except that a moderator can hide a past title.
+- A hidden title is never again sent as that topic's past title, to anyone, even an admin. Whoever has the server's data can still read it.
+- Hiding a title changes nothing else: no entry's kind, moderator, time, count, topics or place, and no post, address or read mark.
 
 ## Other rules that you'd notice
 - Scrolling marks nothing. Your own post starts out read.
@@ -46,6 +48,9 @@ The brief doesn't settle these. Each says what the board does today.
 - Merge and Move offer up to 25 topics that have the typed words, shortest title first.
 - A split is refused whole if any chosen post has left the topic meanwhile. A merge is refused if either topic has been rearranged meanwhile, but new replies just go along.
 - A topic's page lists its latest 50 rearrangements, and History has them all.
+- A moderator hides a title from its entry in History, after confirming. It then reads "(title hidden)", and links where it did, in every entry that has it for that topic, in a topic's own list, and in the notice at a merged topic's address. The topic's other titles, and another topic's with the same words, are untouched.
+- A title that its topic still has in the topic list can't be hidden until the topic is renamed. If the topic is later given a hidden title again, that shows in the list, but stays hidden in the history, even in later entries.
+- Hiding can't be undone, and hiding twice is harmless. It adds no entry, and stops nobody's "Read up to here" or merge.
 - "Read up to here" and "Mark all read" cover earlier pages too, and the latest can be undone for ten seconds. They're stopped once if the topic has been rearranged since you opened it, even if you've been to other screens in between. A reload starts afresh, as does returning to a topic that was merged away while you were elsewhere.
 - A half-written reply or edit stays on your device until you save or discard it, even through a sign-out, and other topics link to it. Which post a reply answers isn't kept once you leave the screen.
 - An edited post says so, and doesn't become unread again. A removed post's words can't be brought back.

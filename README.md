@@ -3,7 +3,7 @@
 A discussion board that remembers exactly which posts each member has read, while moderators split and merge the topics around them.
 
 - **Members** write posts and mark the stretches that they've read: one post, a selection, or everything up to a post. The topic list shows their own unread counts, a strip of where those posts are, and a jump to the first. Every post has a link that follows it, and a search finds it wherever it has gone.
-- **Moderators** select posts and split them into a new topic or move them to another, and merge whole topics by date. A split or a merge shows the new numbering first, and everyone can read the history.
+- **Moderators** select posts and split them into a new topic or move them to another, and merge whole topics by date. A split or a merge shows the new numbering first, and everyone can read the history. They can hide a past title from it, such as an abusive one.
 
 Names that only look alike are still accepted, such as "Admin" with a Cyrillic first letter. So trust the badge, "Admin" or "Moderator", that's beside a post's author on a topic's page and in search results, and not the name.
 
@@ -27,6 +27,7 @@ The admin makes people moderators on the People screen. Moderators can invite me
 - A post is never lost, and keeps its id, author and date. Nobody posts as another account. Only its author changes its words, though a moderator can remove them.
 - Only a moderator or an admin moves posts, or renames or merges a topic.
 - A post only moves along with a new entry in the history, which names the moderator and both topics. Each topic's count of entries then goes up, which is how a stale screen is told. No entry is changed or removed.
+- Only a moderator or an admin hides a title, and it then stays hidden. A change that hides one changes no entry, topic, address, post, name or read mark.
 - When a topic is merged away, its address leads to where its posts went. After that, it only changes by following a later merge.
 
 **The board is always valid** (src/valid.stet). It's proved that a new board is, that every mutation keeps it so, and that saved rows which pass a start's checks are. Some of the proofs below rest on this.
@@ -41,6 +42,7 @@ The admin makes people moderators on the People screen. Moderators can invite me
 - A topic's pages have all of its posts between them, in order, each with its words, its date and your mark. A merged topic's address gives the combined topic.
 - A post's number is its place in its topic, from 1 and with no gaps (src/numbering.stet). A quote, a preview and a search result give that same number, and the topic that it's in now.
 - A post's link gives the topic that it's in now. Asking a topic for a post gives the page that has it, or says where it has gone.
+- Each entry that's sent in History or a topic's own list has the kind, time, count, topics and titles that were saved, except that a hidden title is "(title hidden)". The notice at a merged topic's address hides it too. That no other call sends it is only tested.
 - The badge that's sent for a post is the role that its author's account has, and a member's post gets none (src/badges.stet). That the page puts it on the right post is only tested.
 - Nobody else's marks make any difference to a topic's page or its refusal, to a topic's counts, jump and strip, or to your total (src/privacy.stet).
 
@@ -51,10 +53,11 @@ The admin makes people moderators on the People screen. Moderators can invite me
 - A merge is accepted exactly when two different topics are still there, and neither has been rearranged since the version that the browser names. It takes all of the first one's posts, and whatever led to that topic then leads to the combined one.
 - A merge never gets a reply refused, and the reply lands in the topic that its address now leads to. A reply or a new topic adds one post, which its author has read.
 - An edit or a removal changes one post, leaves it in its topic and changes no marks. Renaming changes one title.
+- Hiding is accepted exactly when the entry exists and its topic doesn't have that title now. It hides just that title of that topic.
 
 **Where the proofs stop.** They're about the server's functions, and calls that don't panic. They take Stet's store on trust, and that sign-in supplies the right user. That the browser names the version that you really saw is only tested. "Accepted" means that the mutation doesn't refuse the call. That the checks of a valid board then let every fair change through is only tested.
 
-**Only tested:** everything in the browser, including the new numbers in a preview; the list's order; which posts and topics a search finds, and which posts a preview has; the names, titles and counts in the history; when an edit, a removal or a renaming is accepted, and that an edit or a renaming saves the words that were typed; the author's name beside a post; which names count as the same; accounts, and who may read what.
+**Only tested:** everything in the browser, including the new numbers in a preview; the list's order; which posts and topics a search finds, and which posts a preview has; the moderator's name in the history, the titles and counts that are saved there, and which entries a list has; when an edit, a removal or a renaming is accepted, and that an edit or a renaming saves the words that were typed; the author's name beside a post; which names count as the same; accounts, and who may read what.
 - Read marks are private rows, which only their owner's calls and one check of the rules can open. For the routes that aren't proved to keep them secret, a test compares what others are sent with and without your marks. Nothing checks how long a reply takes.
 - That nobody takes a name that's in use is checked on every change.
 - A plain model is compared with the server through random posts, edits, removals, marks and rearrangements, with topics of several pages, stale screens and refused requests.

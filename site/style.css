@@ -31,6 +31,9 @@ form.writing { max-width: none; grid-template-columns: minmax(0, 1fr) }
 form.writing textarea { min-height: 8rem; font-size: 1rem }
 form.writing > footer { margin: 0; padding: 0; border: 0 }
 
+/* These can quote a title, which may be one long word. */
+dialog h2, [role=menuitem] { white-space: normal; overflow-wrap: anywhere }
+
 dialog.roomy { width: 38rem }
 dialog.roomy form { max-width: none; grid-template-columns: minmax(0, 1fr) }
 

@@ -5,6 +5,7 @@ import server/two_worlds
 import ../share/ids { PostId, TopicId }
 import ./account { joined, mailed_code, signed_in }
 import ./helpers { merge_into, post_ids, reply, write_topic }
+import ./history
 import ./main { play }
 import ./people { invited }
 import ./posts { PostText }
@@ -137,4 +138,6 @@ fn use_the_board(user: TestClient, moderator: TestClient, name: Str) {
   user.send(Server.posts.remove(Seen.of(PostText { id: post, body: name })))
   _ = moderator.send(Server.moderation.preview_merge(source, target))
   merge_into(moderator, write_topic(user, "Spare {name}", [name]), target)
+  merging = moderator.send(Server.history.of_topic(target))[0].id
+  moderator.send(Server.moderation.hide_title(merging, :source))
 }

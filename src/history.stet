@@ -7,7 +7,7 @@ import ./state { Move, State }
 
 pub type MoveKind = state.MoveKind
 
-pub data NamedTopic { id: TopicId, title: Text }
+pub data NamedTopic { id: TopicId, title: Text, is_hidden: Bool }
 
 pub data ShownMove {
   key id: Int,
@@ -25,7 +25,9 @@ pub data MovePage { moves: List<ShownMove>, next: Text? }
 const page_size = 50
 
 export query of_board(_user: User, db: State, before: Text?) -> MovePage {
-  claim if succeeds { every it in result.moves { it.is_right(db) } }
+  claim if succeeds {
+    every it in result.moves { it.is_right(db) }
+  }
 
   page =
     db.moves.all().reversed().page(before else "", page_size, (id, move) => shown(db, id, move))
@@ -34,7 +36,9 @@ export query of_board(_user: User, db: State, before: Text?) -> MovePage {
 
 // Gives the latest moves into or out of a topic, newest first.
 export query of_topic(user: User, db: State, id: TopicId) -> List<ShownMove> {
-  claim if succeeds { every it in result { it.is_right(db) } }
+  claim if succeeds {
+    every it in result { it.is_right(db) }
+  }
 
   moves = db.moves.all_with_key(it => it.topic, access.topic(db, user, id))
   moves.reversed().limit(page_size).map(row => shown(db, row.key(), row.value()))
@@ -55,8 +59,12 @@ fn shown(db: State, id: Int, move: Move) -> ShownMove {
     kind: move.kind,
     moderator: account.name_of(db, move.moderator_id),
     time: move.time,
-    source: NamedTopic { id: move.source, title: move.source_title },
-    target: NamedTopic { id: move.target, title: move.target_title },
+    source: named(db, move.source, move.source_title),
+    target: named(db, move.target, move.target_title),
     post_count: move.post_count,
   }
+}
+
+fn named(db: State, id: TopicId, title: Text) -> NamedTopic {
+  NamedTopic { id, title: db.past_title(id, title), is_hidden: db.is_hidden(id, title) }
 }

@@ -1,10 +1,10 @@
 import calls { Edit }
 import test_tabs { BrowserTab, css }
-import server/scenarios { kill, start, wait }
+import server/scenarios { anonymous, kill, start, wait }
 import ./account { joined, signed_in }
 import ./helpers {
-  bodies_in, mark_read, merge_into, moderator, post_ids, reply, split_off, unread_counts,
-  write_topic,
+  bodies_in, mark_read, merge_into, merge_plan, moderator, post_ids, reply, split_off,
+  unread_counts, write_topic,
 }
 import ./main { play }
 import ./moderation
@@ -113,12 +113,12 @@ test "a title is hidden only once it's renamed, and only as that topic's" {
   })
 }
 
-test "hiding isn't a rearrangement, and isn't offered to a member" {
+test "hiding isn't a rearrangement, and a member can't do it" {
   play(() => {
     (bo, mo) = (joined("bo"), moderator("mo"))
     (beans, peas) = (write_topic(mo, "Beans", ["b1"]), write_topic(mo, "Peas", ["p1"]))
     merge_into(mo, write_topic(mo, "Rude", ["r1"]), beans)
-    (tab, plan) = (bo.open_tab("/t/{beans}"), helpers.merge_plan(mo, peas, beans))
+    (tab, plan) = (bo.open_tab("/t/{beans}"), merge_plan(mo, peas, beans))
     hide_by_menu(mo.open_tab("/history"), 1, "Hide “Rude” (source)")
     wait(2s)
     tab.click("Mark all read")
@@ -127,5 +127,40 @@ test "hiding isn't a rearrangement, and isn't offered to a member" {
 
     tab.visit("/history")
     expect tab.count(css(".move")) == 2 and tab.count(css("main button")) == 0
+    hiding = Server.moderation.hide_title(2, :source)
+    expect bo.send(hiding) fails e and e.kind is :forbidden
+    expect anonymous().send(hiding) fails e and e.kind is :signed_out
+  })
+}
+
+test "the longest title fits on a phone while it's being hidden" {
+  play(() => {
+    (mo, word) = (moderator("mo"), "w".repeat(120))
+    merge_into(mo, write_topic(mo, word, ["w1"]), write_topic(mo, "Beans", ["b1"]))
+    tab = mo.open_tab("/history")
+    tab.resize(390, 800)
+    tab.click("Hide a title in entry 1")
+    expect not tab.overflows_horizontally(css("[role=menu]"))
+    tab.click("Hide “{word}” (source)")
+    expect not tab.overflows_horizontally(css("dialog[open]"))
+  })
+}
+
+test "a hidden title stays so if its topic takes it again, and is then rearranged" {
+  play(() => {
+    mo = moderator("mo")
+    beans = write_topic(mo, "Beans", ["b1", "r1"])
+    rude = split_off(mo, beans, [2], "Rude")
+    _ = mo.send(Server.moderation.rename(rude, Edit.of("Rude", "Peas")))
+    tab = mo.open_tab("/history")
+    hide_by_menu(tab, 1, "Hide “Rude” (destination)")
+    _ = mo.send(Server.moderation.rename(rude, Edit.of("Peas", "Rude")))
+    expect unread_counts(mo) == ["Beans 0", "Rude 0"]
+
+    merge_into(mo, rude, beans)
+    tab.visit("/t/{rude}")
+    tab.click("Rearranged 2 times")
+    expect tab.count(css(".move a", text: "(title hidden)")) == 2
+    expect not tab.screen().contains("Rude")
   })
 }

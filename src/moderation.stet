@@ -157,6 +157,37 @@ export mutation rename(_: Staff, edit db: State, id: TopicId, change: Edit<Title
   title
 }
 
+// Which of the two topics in an entry of the history.
+pub type Side = source | target
+
+// The browser names the entry and not the words, which it no longer has once they're hidden.
+export mutation hide_title(_: Staff, edit db: State, entry: Int, side: Side) {
+  spec chosen = title_in(old db, entry, side)
+  claim succeeds == (chosen is some((topic, title)) and (old db).topics.row(topic)?.title != title)
+  claim if succeeds and chosen is some(key) {
+    db.hidden_titles.has(key) and db.hidden_titles.differs_only_at(old db.hidden_titles, key)
+  }
+
+  claim identical(db, State { ..old db, hidden_titles: db.hidden_titles })
+
+  saved = db.moves.get(entry) else fail calls.not_found("There's no such entry in the history.")
+  (id, words) = match side {
+    :source => (saved.source, saved.source_title)
+    :target => (saved.target, saved.target_title)
+  }
+
+  if db.topics.get(id)?.title == words {
+    fail calls.invalid("That title is still in the topic list. Rename the topic first.")
+  }
+
+  if not db.is_hidden(id, words) { db.hidden_titles.insert((id, words), ()) }
+}
+
+spec fn title_in(db: State, entry: Int, side: Side) -> (TopicId, Text)? {
+  saved = try db.moves.row(entry)
+  if side is :source { (saved.source, saved.source_title) } else { (saved.target, saved.target_title) }
+}
+
 // Some posts were chosen, all of them are in the topic, and at least one would be left there.
 spec fn can_lift(db: State, source: TopicId, posts: [PostId]) -> Bool {
   posts.size > 0

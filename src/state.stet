@@ -121,7 +121,16 @@ pub fn State.leads_to(self, id: TopicId) -> TopicId? {
   if @topics.has(id) { id } else { @forwards.get(id)?.into }
 }
 
-pub const hidden_title = "(title hidden)"
+const hidden_title = "(title hidden)"
+
+// What to send for a title that this topic once had, from an entry in the history or a `Forward`.
+pub fn State.past_title(self, topic: TopicId, title: Text) -> Text {
+  claim @may_send(topic, title, result)
+
+  if @is_hidden(topic, title) { hidden_title } else { title }
+}
+
+pub fn State.is_hidden(self, topic: TopicId, title: Text) -> Bool { @hidden_titles.has((topic, title)) }
 
 // Whether `shown` is what may be sent for a title that this topic once had.
 pub spec fn State.may_send(self, topic: TopicId, title: Text, shown: Text) -> Bool {

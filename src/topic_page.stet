@@ -89,7 +89,7 @@ export query show(
   TopicPage {
     id: topic,
     title: db.topic(topic).title,
-    merged_title: db.forwards.get(id)?.title,
+    merged_title: db.forwards.get(id).map(merged => db.past_title(id, merged.title)),
     arrangement: arrangement_of(db, topic),
     post_ids,
     progress: progress_in(db, user, topic),

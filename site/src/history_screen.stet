@@ -1,11 +1,14 @@
 // The history of splits, moves and merges.
 import icons { Icon }
 import locale
+import ../../src/account
 import ../../src/history { NamedTopic, ShownMove }
+import ./hide_title_menu { HideTitleMenu }
 import ./layout { Shell }
 
 view HistoryScreen(before: Text? = none) at "/history" in Shell {
   live page = await Server.history.of_board(before)
+  live is_moderator = await Server.account.is_moderator()
 
   <title>"History · Skein"</title>
   <main class="flow column">
@@ -16,7 +19,7 @@ view HistoryScreen(before: Text? = none) at "/history" in Shell {
     if @page.moves.is_empty() {
       <p class="empty">"Nothing has been rearranged yet."</p>
     } else {
-      <MoveList moves={@page.moves}/>
+      <MoveList moves={@page.moves} may_hide={@is_moderator}/>
     }
     <nav class="row" aria-label="Pages">
       if before is not none { <a href="/history">"Newest"</a> }
@@ -25,7 +28,7 @@ view HistoryScreen(before: Text? = none) at "/history" in Shell {
   </main>
 }
 
-pub view MoveList(moves: [ShownMove]) {
+pub view MoveList(moves: [ShownMove], may_hide: Bool = false) {
   <ul class="list">
     for move in moves {
       <li>
@@ -35,6 +38,7 @@ pub view MoveList(moves: [ShownMove]) {
           :merge => <Icon name={icons.merge}/>
         }
         <div><Sentence move={move}/><small>{locale.date_time(move.time)}</small></div>
+        if may_hide and not (move.source.is_hidden and move.target.is_hidden) { <HideTitleMenu move={move}/> }
       </li>
     }
   </ul>
