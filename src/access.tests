@@ -1,16 +1,16 @@
 import calls { Edit, Seen }
 import server/access_test { Customer }
-import server/scenarios { TestClient, anonymous, checkpoint }
+import server/scenarios { Reply, TestClient, anonymous, checkpoint }
 import server/two_worlds
 import ../share/ids { PostId, TopicId }
 import ./account { joined, mailed_code, signed_in }
-import ./helpers { merge_into, post_ids, reply, write_topic }
+import ./helpers { merge_into, post_ids, reply, split_off, write_topic }
 import ./history
 import ./main { play }
 import ./people { invited }
 import ./posts { PostText }
 import ./reading
-import ./moderation
+import ./moderation { Side }
 import ./reset
 
 // This fails if a user can see or change what's another's, or use what's only for staff. It finds
@@ -47,6 +47,7 @@ test "only staff can tell what a member's email address is" with scenarios {
     beans = write_topic(bo, "Beans", ["b1", "b2"])
     expect rename_and_remove(anonymous(), beans, 1) == (401, 401)
     expect rename_and_remove(bo, beans, 1) == (403, 200)
+    expect [bo, anonymous()].map(hide_first_title) == [403, 401]
   })
 }
 
@@ -65,6 +66,8 @@ test "nobody else can tell what a member has read, not even an admin" with scena
     expect rename_and_remove(anonymous(), beans, 1) == (401, 401)
     expect rename_and_remove(bo, beans, 1) == (403, 200)
     expect rename_and_remove(admin, beans, 3) == (200, 200)
+    merge_into(admin, write_topic(bo, "Peas", ["p1"]), beans)
+    expect [admin, bo, anonymous()].map(hide_first_title) == [200, 403, 401]
     for i, outsider in [admin, bo, anonymous()] { reset_password(outsider, "cy{i}") }
   })
 }
@@ -85,7 +88,44 @@ test "a member can't tell that a post's author has been disabled" with scenarios
 
     expect rename_and_remove(anonymous(), beans, 1) == (401, 401)
     expect rename_and_remove(bo, beans, 1) == (403, 200)
+    expect [bo, anonymous()].map(hide_first_title) == [403, 401]
   })
+}
+
+test "nobody can tell what a hidden title was, not even an admin" with scenarios {
+  set_time_limit(5m)
+  two_worlds.run(play, worlds => {
+    (admin, bo, mo) = (signed_in("admin"), joined("bo"), invited("mo", :moderator).0)
+    beans = write_topic(bo, "Beans", ["b1", "b2"])
+    _ = worlds.secretly_either(
+      owner: mo,
+      outsiders: [admin, bo, anonymous()],
+      () => split_merge_and_hide(mo, "Rude", beans),
+      () => split_merge_and_hide(mo, "Vile", beans),
+    )
+
+    expect rename_and_remove(anonymous(), beans, 1) == (401, 401)
+    expect rename_and_remove(bo, beans, 1) == (403, 200)
+    expect rename_and_remove(admin, beans, 2) == (200, 200)
+    expect [admin, bo, anonymous()].map(hide_first_title) == [200, 403, 401]
+    for i, outsider in [admin, bo, anonymous()] { reset_password(outsider, "cy{i}") }
+  })
+}
+
+// The title ends up at both ends of entries, and at a merged topic's address.
+fn split_merge_and_hide(mo: TestClient, title: Str, into: TopicId) -> Reply {
+  topic = write_topic(mo, title, ["r1", "r2"])
+  merge_into(mo, write_topic(mo, "Peas", ["p1"]), topic)
+  _ = split_off(mo, topic, [4], "Slugs")
+  merge_into(mo, topic, into)
+  mo.send(Server.moderation.hide_title(3, :source))
+
+  // two_worlds needs an owner who can tell the worlds apart, so Mo leaves a private mark in one.
+  mo.post_call(Server.reading.mark(post_ids([1]), title == "Rude"))
+}
+
+fn hide_first_title(client: TestClient) -> Int {
+  client.post_call(Server.moderation.hide_title(1, :source)).status()
 }
 
 // two_worlds can't make up these calls by itself, since their arguments have to agree.
@@ -138,6 +178,7 @@ fn use_the_board(user: TestClient, moderator: TestClient, name: Str) {
   user.send(Server.posts.remove(Seen.of(PostText { id: post, body: name })))
   _ = moderator.send(Server.moderation.preview_merge(source, target))
   merge_into(moderator, write_topic(user, "Spare {name}", [name]), target)
+  _ = moderator.send(Server.moderation.rename(target, Edit.of("More {name}", "Most {name}")))
   merging = moderator.send(Server.history.of_topic(target))[0].id
-  moderator.send(Server.moderation.hide_title(merging, :source))
+  for side in Side.all { moderator.send(Server.moderation.hide_title(merging, side)) }
 }

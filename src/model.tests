@@ -12,9 +12,10 @@ import ./account { joined, signed_in }
 import ./arrangement { Arrangement }
 import ./glimpse { Glimpse }
 import ./helpers { write_topic }
+import ./history { MoveKind, ShownMove }
 import ./links
 import ./main { play }
-import ./moderation { MergePlan }
+import ./moderation { MergePlan, Side }
 import ./posts { PostText }
 import ./reading
 import ./search
@@ -33,7 +34,12 @@ data ModelPost {
 
 // `addresses` has its own id, and then those of the topics that were merged into it. `rearranged`
 // is the date when posts last moved in or out.
-data ModelTopic { addresses: List<TopicId>, posts: List<ModelPost>, rearranged: Int = 0 }
+data ModelTopic {
+  addresses: List<TopicId>,
+  title: Text,
+  posts: List<ModelPost>,
+  rearranged: Int = 0,
+}
 
 fn ModelTopic.id(self) -> TopicId { @addresses[0] }
 
@@ -43,6 +49,13 @@ fn ModelTopic.weave(edit self, arriving: [ModelPost], date: Int) {
   @rearranged = date
 }
 
+// A title as some topic had it.
+data Naming { topic: TopicId, title: Text }
+
+fn ModelTopic.naming(self) -> Naming { Naming { topic: @id(), title: @title } }
+
+data ModelEntry { kind: MoveKind, source: Naming, target: Naming, post_count: Int }
+
 // A topic as someone's screen showed it.
 data Look { topic: TopicId, date: Int, arrangement: Arrangement }
 
@@ -51,13 +64,26 @@ const page_size = 40
 const no_such_post = PostId(9999)
 const no_such_topic = TopicId(9999)
 
-type Step = start | reply | update | remove | mark | mark_through | split | move | merge
+type Step =
+  | start
+  | reply
+  | update
+  | remove
+  | mark
+  | mark_through
+  | split
+  | move
+  | merge
+  | rename
+  | hide
 
 type Model {
   people: List<TestClient>,
   dice: random.Rng,
   topics: List<ModelTopic> = [],
   looks: List<Look> = [],
+  entries: List<ModelEntry> = [],
+  hidden: List<Naming> = [],
   date: Int = 0,
   outcomes: Set<(Step, Bool)> = Set(),  // each kind of step so far, and whether it was allowed
 }
@@ -80,6 +106,8 @@ fn Model.step(edit self, step: Step) {
     :split => @split(rearranger)
     :move => @move(rearranger)
     :merge => @merge(rearranger)
+    :rename => @rename(rearranger)
+    :hide => @hide(rearranger)
   }
 
   _ = @outcomes.add((step, is_allowed))
@@ -106,14 +134,18 @@ fn attempt<T>(is_allowed: Bool, call: fn() -> T fails CallError) -> T? {
 
 fn Model.words(self) -> Text { "on day {@date}" }
 
+// There are so few that topics share them, and are given the same one again.
+fn Model.a_title(edit self) -> Text { "Topic {@dice.below(3)}" }
+
 fn Model.new_post(self, id: PostId, author: Int, answers: PostId? = none) -> ModelPost {
   ModelPost { id, date: @date, author, body: @words(), readers: Set.of([author]), answers }
 }
 
 fn Model.start_topic(edit self, who: Int) -> Bool {
-  topic = write_topic(@people[who], "Topic", [@words()])
+  title = @a_title()
+  topic = write_topic(@people[who], title, [@words()])
   id = @people[who].send(Server.topic_page.show(topic)).post_ids[0]
-  @topics.push(ModelTopic { addresses: [topic], posts: [@new_post(id, who)] })
+  @topics.push(ModelTopic { addresses: [topic], title, posts: [@new_post(id, who)] })
   true
 }
 
@@ -234,12 +266,18 @@ fn Model.lift(edit self, chosen: [PostId]) -> List<ModelPost> {
   lifted
 }
 
+fn Model.record(edit self, kind: MoveKind, to: Int, post_count: Int) {
+  (source, target) = (@topics[0].naming(), @topics[to].naming())
+  @entries.push(ModelEntry { kind, source, target, post_count })
+}
+
 fn Model.split(edit self, who: Int) -> Bool {
-  chosen = @some_posts()
-  splitting = Server.moderation.split(@topics[0].id(), chosen, "Split")
+  (chosen, title) = (@some_posts(), @a_title())
+  splitting = Server.moderation.split(@topics[0].id(), chosen, title)
   topic = attempt(@may_lift(who, chosen), () => @people[who].send(splitting)) else return false
   lifted = @lift(chosen)
-  @topics.push(ModelTopic { addresses: [topic], posts: lifted })
+  @topics.push(ModelTopic { addresses: [topic], title, posts: lifted })
+  @record(:split, @topics.size - 1, lifted.size)
   true
 }
 
@@ -251,6 +289,7 @@ fn Model.move(edit self, who: Int) -> Bool {
   attempt(is_allowed, () => @people[who].send(moving)) else return false
   lifted = @lift(chosen)
   @topics[target].weave(lifted, @date)
+  @record(:move, target, lifted.size)
   true
 }
 
@@ -261,9 +300,31 @@ fn Model.merge(edit self, who: Int) -> Bool {
   is_allowed =
     who == moderator and target != 0 and from.is_current(@topics[0]) and into.is_current(@topics[1])
   attempt(is_allowed, () => @people[who].send(Server.moderation.merge(plan))) else return false
+  @record(:merge, target, @topics[0].posts.size)
   source = @topics.remove(0)
   @topics[0].addresses.extend(source.addresses)
   @topics[0].weave(source.posts, @date)
+  true
+}
+
+fn Model.rename(edit self, who: Int) -> Bool {
+  title = @a_title()
+  renaming = Server.moderation.rename(@topics[0].id(), Edit.of(@topics[0].title, title))
+  _ = attempt(who == moderator, () => @people[who].send(renaming)) else return false
+  @topics[0].title = title
+  true
+}
+
+// Picks any entry, or the one that doesn't exist yet.
+fn Model.hide(edit self, who: Int) -> Bool {
+  (at, side) = (@dice.below(@entries.size + 1), Side.all[@dice.below(2)])
+  chosen = @entries.get(at)
+    .map(entry => if side is :source { copy entry.source } else { copy entry.target })
+  is_allowed =
+    who == moderator and chosen is not none and @topics.all(topic => topic.naming() != chosen)
+  attempt(is_allowed, () => @people[who].send(Server.moderation.hide_title(at + 1, side)))
+    else return false
+  @hidden.push(chosen else panic("that was allowed"))
   true
 }
 
@@ -279,6 +340,7 @@ fn Model.check_everything(edit self) {
   who = @dice.below(@people.size)
   for topic in @topics { @check_links(who, topic) }
   @check_search(who)
+  @check_history(who)
 }
 
 fn Model.check_list(self, who: Int) {
@@ -288,6 +350,7 @@ fn Model.check_list(self, who: Int) {
     wanted = latest_first.filter(topic => not only_unread or unread(topic.posts, who).size > 0)
     expect rows.map(row => row.id) == wanted.map(topic => topic.id())
     for i, topic in wanted {
+      expect rows[i].title == topic.title
       expect rows[i].progress.post_count == topic.posts.size
       expect rows[i].progress.unread_count == unread(topic.posts, who).size
       expect rows[i].progress.first_unread == unread(topic.posts, who).first()
@@ -320,7 +383,9 @@ fn Model.check_glimpse(self, shown: Glimpse) {
 
 fn Model.check_links(self, who: Int, topic: ModelTopic) {
   for address in topic.addresses[1..] {
-    expect @people[who].send(Server.topic_page.show(address)).id == topic.id()
+    page = @people[who].send(Server.topic_page.show(address))
+    merge = @entries.first_where(entry => entry.kind is :merge and entry.source.topic == address)
+    expect page.id == topic.id() and page.merged_title == merge.map(it => @masked(it.source).title)
   }
 
   for i, post in topic.posts {
@@ -341,6 +406,34 @@ fn Model.check_search(self, who: Int) {
   for hit in hits { @check_glimpse(hit.post) }
 }
 
+fn Model.masked(self, naming: Naming) -> Naming {
+  if @hidden.has(naming) { Naming { ..naming, title: "(title hidden)" } } else { naming }
+}
+
+fn as_entry(shown: ShownMove) -> ModelEntry {
+  ModelEntry {
+    kind: shown.kind,
+    source: Naming { topic: shown.source.id, title: shown.source.title },
+    target: Naming { topic: shown.target.id, title: shown.target.title },
+    post_count: shown.post_count,
+  }
+}
+
+fn Model.check_history(self, who: Int) {
+  newest_first = @entries.reversed().map(entry => {
+    ModelEntry { ..entry, source: @masked(entry.source), target: @masked(entry.target) }
+  })
+
+  shown = @people[who].send(Server.history.of_board(none)).moves
+  expect shown.map(as_entry) == newest_first[..min(newest_first.size, 50)]
+  for topic in @topics {
+    own = newest_first.filter(
+      entry => topic.id() == entry.source.topic or topic.id() == entry.target.topic
+    )
+    expect @people[who].send(Server.history.of_topic(topic.id())).map(as_entry) == own
+  }
+}
+
 test "the server agrees with the model, whatever is written, read and moved" with scenarios {
   set_time_limit(5m)
   play(() => {
@@ -353,7 +446,7 @@ test "the server agrees with the model, whatever is written, read and moved" wit
     model.check_everything()
 
     for round in 0..12 {
-      for _ in 0..25 { model.random_step() }
+      for _ in 0..40 { model.random_step() }
       if round == 6 {
         kill()
         start([])

@@ -5,10 +5,12 @@ import ./account { joined, signed_in }
 import ./helpers {
   bodies_in, mark_read, merge_plan, moderator, post_ids, unread_counts, write_topic,
 }
+import ./history
 import ./main { play }
 import ./moderation
 import ./posts
 import ./reading
+import ./topic_page
 
 with scenarios
 
@@ -46,6 +48,31 @@ test "two splits at once can't empty a topic between them" {
 
     expect statuses.sorted() == [200, 400]
     expect unread_counts(moderators[0]) == ["Beans 1", "Slugs 1"]
+  })
+}
+
+test "two moderators hide a title while its topic is merged away" {
+  set_time_limit(5m)
+  play(() => {
+    (admin, mo, bo) = (signed_in("admin"), moderator("mo"), joined("bo"))
+    (beans, rude) = (write_topic(bo, "Beans", ["b1"]), write_topic(bo, "Rude", ["r1", "r2"]))
+    mo.send(Server.moderation.move(rude, post_ids([3]), beans))
+    plan = merge_plan(mo, rude, beans)
+    statuses = simulate(only: [], () => tasks.map_index(3, i => {
+      reply = match i {
+        0 => mo.post_call(Server.moderation.merge(plan))
+        1 => mo.post_call(Server.moderation.hide_title(1, :source))
+        else => admin.post_call(Server.moderation.hide_title(1, :source))
+      }
+
+      reply.status()
+    }))
+
+    // A hiding that comes before the merge is refused, since the title is still in the list.
+    expect statuses[0] == 200 and statuses.all(status => status is 200 | 400)
+    title = if statuses[1..].has(200) { "(title hidden)" } else { "Rude" }
+    expect bo.send(Server.history.of_topic(beans)).map(it => it.source.title) == [title, title]
+    expect bo.send(Server.topic_page.show(rude)).merged_title == title
   })
 }
 
