@@ -1,0 +1,1 @@
+// Which titles a topic may be given.

@@ -1,0 +1,106 @@
+import calls { Edit }
+import test_tabs { css }
+import server/scenarios { TestClient }
+import ../share/ids { TopicId }
+import ./helpers { bodies_in, merge_into, moderator, post_ids, unread_counts, write_topic }
+import ./history
+import ./main { play, play_on }
+import ./moderation
+import ./topic_page
+import ./topics
+
+with scenarios
+
+type Way = start | split | rename
+
+// Tries to give a topic this title, on a board whose first topic is Beans and has two posts.
+fn give_title(mo: TestClient, way: Way, title: Str) -> TopicId {
+  beans = TopicId(1)
+  match way {
+    :start => mo.send(Server.topics.start(title, "t1"))
+    :split => mo.send(Server.moderation.split(beans, post_ids([2]), title))
+    :rename => {
+      _ = mo.send(Server.moderation.rename(beans, Edit.of("Beans", title)))
+      beans
+    }
+  }
+}
+
+const refusal = "Enter a title of up to 120 characters."
+
+test "a title of which nothing shows is refused, and nothing changes" {
+  play(() => {
+    mo = moderator("mo")
+    beans = write_topic(mo, "Beans", ["b1", "b2"])
+    for title in ["\u{3164}", "\u{2800}", "\u{ad}", "\u{fe0f}", "\u{200e} "] {
+      for way in Way.all {
+        expect give_title(mo, way, title) fails e and e.kind is :invalid and e.message == refusal
+      }
+    }
+
+    expect unread_counts(mo) == ["Beans 0"] and bodies_in(mo, beans) == ["b1", "b2"]
+    expect mo.send(Server.history.of_board(none)).moves.is_empty()
+  })
+}
+
+test "a title that shows is saved as it was typed" {
+  play(() => {
+    mo = moderator("mo")
+    _ = write_topic(mo, "Beans", ["b1", "b2"])
+    title = each("🌱", "???", "👩\u{200d}🌾", "豆")
+    topic = give_title(mo, each(Way.all), title)
+    expect mo.send(Server.topic_page.show(topic)).title == title
+  })
+}
+
+test "each form answers an invisible title just as it does a blank one" with test_tabs {
+  play(() => {
+    mo = moderator("mo")
+    tab = mo.open_tab("/t/{write_topic(mo, "Beans", ["b1", "b2"])}")
+    (field, button) = match each(Way.all) {
+      :start => {
+        tab.visit("/new")
+        tab.type("First post", "t1")
+        ("Title", "Start topic")
+      }
+      :split => {
+        tab.click("Select #2")
+        tab.click("Split…")
+        ("New topic's title", "Split off 1 post")
+      }
+      :rename => {
+        tab.click("Rename…")
+        ("Title", "Save")
+      }
+    }
+
+    tab.type(field, each(" ", "\u{3164}"))
+    tab.click(button)
+    expect tab.texts(css(".field-error")) == [refusal]
+    expect tab.attribute(field, "aria-invalid") == "true"
+  })
+}
+
+// The last release that accepted such titles saved this. Its first topic is titled U+3164 and has
+// the posts p1 and p2, and its admin split a third into Slugs.
+const old_journal: [u8] = embed "../test/data/blank_title.journal"
+
+test "a board that has an invisible title starts, and that topic can be renamed or merged"
+    with test_tabs {
+  play_on([("data/state.1", old_journal)], () => {
+    mo = moderator("mo")
+    tab = mo.open_tab("/history")
+    expect tab.texts(css(".move")) == ["Admin split 1 post from \u{3164} into Slugs"]
+    (unseen, slugs) = (TopicId(1), TopicId(2))
+    if each(true, false) {
+      tab.visit("/t/{unseen}")
+      tab.click("Rename…")
+      tab.type("Title", "Peas")
+      tab.click("Save")
+      expect unread_counts(mo) == ["Peas 2", "Slugs 1"]
+    } else {
+      merge_into(mo, unseen, slugs)
+      expect unread_counts(mo) == ["Slugs 3"]
+    }
+  })
+}
