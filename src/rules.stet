@@ -10,7 +10,7 @@ pub State is saved_state.Stored {
 
   fn rules(before: State, after: State, edit tx: saved_state.Tx) {
     // A new table won't compile until it's listed here, as a reminder to give it a rule.
-    State { names, topics: _, forwards: _, posts, moves, hidden_titles, marks } = after
+    State { names, topics, forwards: _, posts, moves, hidden_titles, marks } = after
     is_moderator = tx.role >= Role.moderator.rank()
 
     own_name = names.all_changes(before.names, (member_id, _, _) => member_id == tx.user_id)
@@ -19,6 +19,10 @@ pub State is saved_state.Stored {
     is_unique =
       names.all_new_values(before.names, name => name, name => after.members_named(name).size == 1)
     tx.guard_rule("nobody takes a name that's in use", is_unique)
+
+    titles_show = topics.all_new_values(before.topics, it => it.title, it => titles.is_visible(it))
+    kept_titles = tx.keeps_rule("no topic is given a title of which nothing shows", titles_show)
+    proved require kept_titles
 
     is_author = posts.all_new_values(before.posts, post => post.author_id, id => id == tx.user_id)
     kept_authors = tx.keeps_rule("nobody writes in someone else's name", is_author)

@@ -11,6 +11,7 @@ import ../share/ids { PostId, TopicId }
 import ./marks { bits_fit, only_marks_up_to }
 import ./names { name_key }
 import ./roles { Role }
+import ./titles
 
 // A form shows the message that follows each `where`.
 pub type UserName = Text

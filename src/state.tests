@@ -68,6 +68,11 @@ test "nobody takes a name that's in use" {
   }) == "nobody takes a name that's in use"
 }
 
+test "no topic is given a title of which nothing shows" {
+  expect broken_rule("mo", moderator, db => db.topics.put(beans, Topic { title: "\u{3164}" }))
+    == "no topic is given a title of which nothing shows"
+}
+
 test "nobody writes in someone else's name" {
   expect is_allowed("ann", db => { _ = db.add_post(post_by("ann", slugs)) })
   expect not is_allowed("bo", db => { _ = db.add_post(post_by("ann", slugs)) })

@@ -1,11 +1,12 @@
 import calls { Edit }
+import random
 import test_tabs { css }
 import server/scenarios { TestClient }
 import ../share/ids { TopicId }
-import ./helpers { bodies_in, merge_into, moderator, post_ids, unread_counts, write_topic }
+import ./helpers { bodies_in, merge_into, moderator, unread_counts, write_topic }
 import ./history
 import ./main { play, play_on }
-import ./moderation
+import ./moderation { Title }
 import ./topic_page
 import ./topics
 
@@ -13,12 +14,14 @@ with scenarios
 
 type Way = start | split | rename
 
-// Tries to give a topic this title, on a board whose first topic is Beans and has two posts.
-fn give_title(mo: TestClient, way: Way, title: Str) -> TopicId {
-  beans = TopicId(1)
+// Tries to give some topic this title. `beans` has to be called Beans, and have two posts.
+fn give_title(mo: TestClient, beans: TopicId, way: Way, title: Str) -> TopicId {
   match way {
     :start => mo.send(Server.topics.start(title, "t1"))
-    :split => mo.send(Server.moderation.split(beans, post_ids([2]), title))
+    :split => {
+      second = mo.send(Server.topic_page.show(beans)).post_ids[1]
+      mo.send(Server.moderation.split(beans, [second], title))
+    }
     :rename => {
       _ = mo.send(Server.moderation.rename(beans, Edit.of("Beans", title)))
       beans
@@ -34,7 +37,9 @@ test "a title of which nothing shows is refused, and nothing changes" {
     beans = write_topic(mo, "Beans", ["b1", "b2"])
     for title in ["\u{3164}", "\u{2800}", "\u{ad}", "\u{fe0f}", "\u{200e} "] {
       for way in Way.all {
-        expect give_title(mo, way, title) fails e and e.kind is :invalid and e.message == refusal
+        expect give_title(mo, beans, way, title) fails e
+          and e.kind is :invalid
+          and e.message == refusal
       }
     }
 
@@ -46,10 +51,40 @@ test "a title of which nothing shows is refused, and nothing changes" {
 test "a title that shows is saved as it was typed" {
   play(() => {
     mo = moderator("mo")
-    _ = write_topic(mo, "Beans", ["b1", "b2"])
+    beans = write_topic(mo, "Beans", ["b1", "b2"])
     title = each("🌱", "???", "👩\u{200d}🌾", "豆")
-    topic = give_title(mo, each(Way.all), title)
+    topic = give_title(mo, beans, each(Way.all), title)
     expect mo.send(Server.topic_page.show(topic)).title == title
+  })
+}
+
+// Spaces, controls, joiners, marks of direction, fillers, selectors, tags and empty glyphs.
+const unseen_letters = " \t\n\u{1}\u{7f}\u{85}\u{a0}\u{ad}\u{34f}\u{61c}\u{115f}\u{1160}\u{17b4}\u{180e}\u{2003}\u{200b}\u{200d}\u{200f}\u{2028}\u{202e}\u{2060}\u{2800}\u{3000}\u{3164}\u{fe0f}\u{feff}\u{ffa0}\u{fff9}\u{fffc}\u{1d159}\u{e0041}\u{e0100}"
+
+// The last three are the end of a verse in Arabic, a private logo and an emoji that's yet to come.
+const seen_letters = "a.豆ж🌱\u{2801}\u{6dd}\u{f8ff}\u{1faf9}"
+
+test "any mix of unseen characters is refused, and is saved as typed if one that shows is added" {
+  set_time_limit(2m)
+  play(() => {
+    (mo, unseen) = (moderator("mo"), unseen_letters.chars.list())
+    seen = seen_letters.chars.list()
+    var dice = random.new(1)
+    for i, letter in unseen {
+      (other, shown) = (unseen[dice.below(unseen.size)], seen[i % seen.size])
+      for way in Way.all {
+        beans = write_topic(mo, "Beans", ["b1", "b2"])
+        for title in ["{letter}", "{other}{letter}{other}"] {
+          // The type refuses plain spaces, before any call.
+          if Title.of(title) is none { continue }
+          expect give_title(mo, beans, way, title) fails e and e.kind is :invalid
+        }
+
+        typed: Text = "{letter}{shown}{other}"
+        topic = give_title(mo, beans, way, typed)
+        expect mo.send(Server.topic_page.show(topic)).title == typed
+      }
+    }
   })
 }
 
