@@ -1,9 +1,7 @@
 # Notes
 
 ## Open questions
-The brief doesn't settle these. Each says what the board does today.
-
-- **May a title show nothing?** It can be nothing but an invisible character, and a moderator then reaches it by its latest post.
+None.
 
 ## Rules that always hold
 
@@ -31,6 +29,7 @@ The brief doesn't settle these. Each says what the board does today.
 ### Rearranging
 - Only a moderator moves posts, or renames or merges a topic.
 - No topic is ever left empty.
+- No topic is started, split off or renamed with a title of which nothing shows.
 - A reply written to a topic that has been merged away lands in the combined topic, however many merges have followed.
 - A merged topic's address only changes where it leads by following a later merge.
 - No post moves without an entry in the history, and the history is never rewritten, except that a moderator can hide a past title.
@@ -55,6 +54,7 @@ The brief doesn't settle these. Each says what the board does today.
 - A half-written reply or edit stays on your device until you save or discard it, even through a sign-out, and other topics link to it. Which post a reply answers isn't kept once you leave the screen.
 - An edited post says so, and doesn't become unread again. A removed post's words can't be brought back.
 - A post is plain text of up to 10,000 characters, in which web addresses become links. A title has up to 120. A page has 40 posts.
+- A title of nothing but spaces and invisible characters is refused as a blank one is, and any other is saved as typed. A topic that already has such a title keeps it until it's renamed or merged, and a moderator reaches it by its latest post.
 - A search of posts has up to 100 characters. A search of titles finds nothing if it has over 60 words, which is more than a title can hold.
 - A badge is beside a post's own author, on a topic's page and in search results. It comes just after the post does, and an open page follows a change of role within a few seconds. A quote has none, so a member can't get one into their post by answering the admin.
 - Nobody can join or be invited under a name that's in use, even with other case, spacing or invisible characters. An admin from the settings is called Admin, or else Admin 2 and so on. A member's name can't be changed once they've joined.

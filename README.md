@@ -26,6 +26,7 @@ The admin makes people moderators on the People screen. Moderators can invite me
 - A change that moves a post changes nobody's read marks, and only you can change yours.
 - A post is never lost, and keeps its id, author and date. Nobody posts as another account. Only its author changes its words, though a moderator can remove them.
 - Only a moderator or an admin moves posts, or renames or merges a topic.
+- No topic is given a title that has only spaces and invisible characters. Which characters those are is only tested (src/titles.stet).
 - A post only moves along with a new entry in the history, which names the moderator and both topics. Each topic's count of entries then goes up, which is how a stale screen is told. No entry is changed or removed.
 - Only a moderator or an admin hides a title, and it then stays hidden. A change that hides one changes no entry, topic, address, post, name or read mark.
 - When a topic is merged away, its address leads to where its posts went. After that, it only changes by following a later merge.
@@ -49,7 +50,8 @@ The admin makes people moderators on the People screen. Moderators can invite me
 **Proved of the calls that change things:**
 - Marking is accepted exactly when all of the posts exist, and changes just their marks.
 - "Read up to here" is accepted exactly when the topic is still there, and hasn't been rearranged since the version that the browser names. It marks just the topic's unread posts up to that one, and returns them for Undo.
-- A split is accepted exactly when some posts are chosen, all are still in the topic, and one is left behind. A move also needs another topic to go to. Each takes just those posts, and changes only their topic.
+- A new topic is accepted exactly when its title shows.
+- A split or a move is accepted exactly when some posts are chosen, all are still in the topic, one is left behind, and there's a title that shows or another topic to go to. Each takes just those posts, and changes only their topic.
 - A merge is accepted exactly when two different topics are still there, and neither has been rearranged since the version that the browser names. It takes all of the first one's posts, and whatever led to that topic then leads to the combined one.
 - A merge never gets a reply refused, and the reply lands in the topic that its address now leads to. A reply or a new topic adds one post, which its author has read.
 - An edit or a removal changes one post, leaves it in its topic and changes no marks. Renaming changes one title.

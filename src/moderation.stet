@@ -7,6 +7,7 @@ import ./arrangement { Arrangement, arrangement_of }
 import ./glimpse { Glimpse, glimpse_of }
 import ./rearrange
 import ./state { Move, MoveKind, State, Topic }
+import ./titles
 
 pub type Title = state.Title
 
@@ -31,7 +32,7 @@ export mutation split(
   posts: List<PostId>,
   title: Title,
 ) -> TopicId {
-  claim succeeds == can_lift(old db, source, posts)
+  claim succeeds == (titles.is_visible(title) and can_lift(old db, source, posts))
   claim if succeeds {
     rearrange.only_moved(old db, db, posts, result)
       and not (old db).topics.has(result)
@@ -43,6 +44,7 @@ export mutation split(
   claim identical(db, State { ..old db, topics: db.topics, posts: db.posts, moves: db.moves })
   claim if succeeds and (old db).is_valid() { db.is_valid() }
 
+  titles.check_visible(title)
   chosen = posts_to_lift(db, source, posts)
   target = rearrange.split(edit db, chosen, title)
   prove db.is_in(posts[0], target) and any id: PostId { db.is_in(id, source) }  // Neither is empty.
@@ -153,6 +155,7 @@ export mutation rename(_: Staff, edit db: State, id: TopicId, change: Edit<Title
   saved = db.topics.get(id)
     else fail calls.not_found("That topic has gone. It may just have been merged into another.")
   title = change.over(saved.title)
+  titles.check_visible(title)
   db.topics.put(id, Topic { title })
   title
 }

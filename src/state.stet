@@ -131,7 +131,9 @@ pub fn State.past_title(self, topic: TopicId, title: Text) -> Text {
   if @is_hidden(topic, title) { hidden_title } else { title }
 }
 
-pub fn State.is_hidden(self, topic: TopicId, title: Text) -> Bool { @hidden_titles.has((topic, title)) }
+pub fn State.is_hidden(self, topic: TopicId, title: Text) -> Bool {
+  @hidden_titles.has((topic, title))
+}
 
 // Whether `shown` is what may be sent for a title that this topic once had.
 pub spec fn State.may_send(self, topic: TopicId, title: Text, shown: Text) -> Bool {

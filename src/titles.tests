@@ -88,11 +88,12 @@ test "any mix of unseen characters is refused, and is saved as typed if one that
   })
 }
 
-test "each form answers an invisible title just as it does a blank one" with test_tabs {
+test "each form refuses an invisible title in the same words as a blank one" with test_tabs {
   play(() => {
     mo = moderator("mo")
     tab = mo.open_tab("/t/{write_topic(mo, "Beans", ["b1", "b2"])}")
-    (field, button) = match each(Way.all) {
+    (way, typed) = (each(Way.all), each(" ", "\u{3164}"))
+    (field, button) = match way {
       :start => {
         tab.visit("/new")
         tab.type("First post", "t1")
@@ -109,10 +110,15 @@ test "each form answers an invisible title just as it does a blank one" with tes
       }
     }
 
-    tab.type(field, each(" ", "\u{3164}"))
+    tab.type(field, typed)
     tab.click(button)
-    expect tab.texts(css(".field-error")) == [refusal]
-    expect tab.attribute(field, "aria-invalid") == "true"
+    if way is :rename and typed != " " {
+      // A draft of one text has no field for the server to name, so this is at the dialog's foot.
+      expect tab.texts(css("dialog .form-error")) == ["Title: {refusal}"]
+    } else {
+      expect tab.texts(css(".field-error")) == [refusal]
+      expect tab.attribute(field, "aria-invalid") == "true"
+    }
   })
 }
 
