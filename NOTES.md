@@ -24,6 +24,7 @@ None.
 - A topic's posts are numbered from 1, with no gaps, in the order that they were written.
 - Nobody writes in someone else's name, and a post keeps its author and its date.
 - Only its author can change a post's words. A moderator can only remove them.
+- An edit or a renaming saves the words that were typed.
 - A post's badge is its author's present role, and nothing that a member types can produce one. Members learn nothing else about the account, so a disabled moderator keeps theirs.
 
 ### Rearranging

@@ -40,7 +40,7 @@ The admin makes people moderators on the People screen. Moderators can invite me
 - In the list and on a topic's page, the unread count is the number of posts now in the topic that you haven't read. The jump is to the earliest of them, and the strip covers those posts and none that you've read (src/progress.stet).
 - With no search, the list's pages are cut from a list that has every topic once, or on the Unread tab, just those with a post that you haven't read. The cutting is only tested.
 - The board's unread total is the number of posts that you haven't read.
-- A topic's pages have all of its posts between them, in order, each with its words, its date and your mark. A merged topic's address gives the combined topic.
+- A topic's pages have its title, and all of its posts between them, in order, each with its words, its date and your mark. A merged topic's address gives the combined topic.
 - A post's number is its place in its topic, from 1 and with no gaps (src/numbering.stet). A quote, a preview and a search result give that same number, and the topic that it's in now.
 - A post's link gives the topic that it's in now. Asking a topic for a post gives the page that has it, or says where it has gone.
 - Each entry that's sent in History or a topic's own list has the kind, time, count, topics and titles that were saved, except that a hidden title is "(title hidden)". The notice at a merged topic's address hides it too. That no other call sends it is only tested.
@@ -54,12 +54,12 @@ The admin makes people moderators on the People screen. Moderators can invite me
 - A split or a move is accepted exactly when some posts are chosen, all are still in the topic, one is left behind, and there's a title that shows or another topic to go to. Each takes just those posts, and changes only their topic.
 - A merge is accepted exactly when two different topics are still there, and neither has been rearranged since the version that the browser names. It takes all of the first one's posts, and whatever led to that topic then leads to the combined one.
 - A merge never gets a reply refused, and the reply lands in the topic that its address now leads to. A reply or a new topic adds one post, which its author has read.
-- An edit or a removal changes one post, leaves it in its topic and changes no marks. Renaming changes one title.
+- An edit or a removal changes one post, leaves it in its topic and changes no marks. Renaming changes one title. An edit or a renaming saves exactly the words that the browser sent.
 - Hiding is accepted exactly when the entry exists and its topic doesn't have that title now. It hides just that title of that topic.
 
 **Where the proofs stop.** They're about the server's functions, and calls that don't panic. They take Stet's store on trust, and that sign-in supplies the right user. That the browser names the version that you really saw is only tested. "Accepted" means that the mutation doesn't refuse the call. That the checks of a valid board then let every fair change through is only tested.
 
-**Only tested:** everything in the browser, including the new numbers in a preview; the list's order; which posts and topics a search finds, and which posts a preview has; the moderator's name in the history, the titles and counts that are saved there, and which entries a list has; when an edit, a removal or a renaming is accepted, and that an edit or a renaming saves the words that were typed; the author's name beside a post; which names count as the same; accounts, and who may read what.
+**Only tested:** everything in the browser, including the new numbers in a preview; the list's order; which posts and topics a search finds, and which posts a preview has; the moderator's name in the history, the titles and counts that are saved there, and which entries a list has; when an edit, a removal or a renaming is accepted; the author's name beside a post; which names count as the same; accounts, and who may read what.
 - Read marks are private rows, which only their owner's calls and one check of the rules can open. For the routes that aren't proved to keep them secret, a test compares what others are sent with and without your marks. Nothing checks how long a reply takes.
 - That nobody takes a name that's in use is checked on every change.
 - A plain model is compared with the server through random posts, edits, removals, marks and rearrangements, with topics of several pages, stale screens and refused requests.

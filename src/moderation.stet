@@ -146,6 +146,7 @@ export mutation merge(staff: Staff, edit db: State, edit tx: Tx, seen: Seen<Merg
 }
 
 export mutation rename(_: Staff, edit db: State, id: TopicId, change: Edit<Title>) -> Title {
+  claim if succeeds { result == change.stand_in().now }
   claim if succeeds {
     db.topics.row(id)?.title == result and db.topics.differs_only_at(old db.topics, id)
   }

@@ -55,7 +55,9 @@ pub spec fn only_added(before: State, after: State, user: User, id: PostId) -> B
 }
 
 export mutation update(user: User, edit db: State, id: PostId, change: Edit<Body>) -> Body {
-  claim if succeeds { only_reworded(old db, db, id, result) }
+  claim if succeeds {
+    result == change.stand_in().now and only_reworded(old db, db, id, result)
+  }
 
   saved = access.post(db, user, id, :update)
   body = change.over(saved.body else panic("a removed post can't be edited"))

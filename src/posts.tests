@@ -6,6 +6,7 @@ import ./helpers {
   unread_counts, write_topic,
 }
 import ./main { play }
+import ./moderation
 import ./topic_page
 
 with scenarios
@@ -153,6 +154,46 @@ test "an author edits a post and removes it, and it keeps its number, link and m
     expect unread_counts(bo) == ["Beans 1"]
     expect ann.send(Server.posts.update(PostId(1), Edit.of("better", "back"))) fails e
       and e.message == "That post has been removed."
+  })
+}
+
+test "an edit and a renaming are sent to others just as they were typed" with test_tabs {
+  play(() => {
+    (ann, words) = (joined("ann"), "Sow in May.\n\nSlugs & snails  <beware>")
+    beans = write_topic(ann, "Beans", ["b1"])
+    author = ann.open_tab("/t/{beans}")
+    author.click("More for #1")
+    author.click("Edit")
+    author.type("Your post", words)
+    author.click("Save")
+
+    tab = moderator("mo").open_tab("/t/{beans}")
+    tab.click("Rename…")
+    tab.type("Title", "Peas & beans")
+    tab.click("Save")
+    page = joined("bo").send(Server.topic_page.show(beans))
+    expect page.posts[0].body == words and page.title == "Peas & beans"
+  })
+}
+
+// Each is something that code might tidy, escape, fold or normalize.
+const awkward_pieces: List<Text> = [
+  " ", "  ", "\n", "\r\n", "\t", "&", "&amp;", "<b>", "\"", "'", "\\", "%20", "É", "e\u{301}", "ﬁ",
+  "\u{a0}", "\u{200d}", "\u{0}", "🌱",
+]
+
+test "no words are changed by an edit or a renaming, wherever in them something awkward is" {
+  play(() => {
+    (mo, bo) = (moderator("mo"), joined("bo"))
+    for piece in awkward_pieces {
+      typed: Text = "{piece}Sow{piece}{piece}May{piece}"
+      topic = write_topic(mo, "Beans", ["b1"])
+      post = mo.send(Server.topic_page.show(topic)).post_ids[0]
+      expect mo.send(Server.posts.update(post, Edit.of("b1", typed))) == typed
+      expect mo.send(Server.moderation.rename(topic, Edit.of("Beans", typed))) == typed
+      page = bo.send(Server.topic_page.show(topic))
+      expect page.posts[0].body == typed and page.title == typed
+    }
   })
 }
 

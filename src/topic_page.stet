@@ -56,6 +56,7 @@ export query show(
     result.arrangement.topic == result.id and arrangement.is_current(db, result.arrangement)
   }
 
+  claim if succeeds { db.topics.row(result.id)?.title == result.title }
   claim if succeeds and result.merged_title is some(title) {
     db.forwards.row(id) is some(merged) and db.may_send(id, merged.title, title)
   }
