@@ -41,6 +41,7 @@ export mutation split(
       and is_recorded(old db, db, :split, tx.user_id, source, result)
   }
 
+  claim if succeeds { state.moves_are_recorded(old db, db, tx.user_id) }
   claim identical(db, State { ..old db, topics: db.topics, posts: db.posts, moves: db.moves })
   claim if succeeds and (old db).is_valid() { db.is_valid() }
 
@@ -49,6 +50,10 @@ export mutation split(
   target = rearrange.split(edit db, chosen, title)
   prove db.is_in(posts[0], target) and any id: PostId { db.is_in(id, source) }  // Neither is empty.
   db.add_move(describe_move(db, tx, :split, chosen, source, target))
+
+  // The history's count has gone up at both ends.
+  prove state.has_more_moves(old db, db, source)
+  prove state.has_more_moves(old db, db, target)
   target
 }
 
@@ -189,7 +194,11 @@ export mutation hide_title(_: Staff, edit db: State, entry: Int, side: Side) {
 
 spec fn title_in(db: State, entry: Int, side: Side) -> (TopicId, Text)? {
   saved = try db.moves.row(entry)
-  if side is :source { (saved.source, saved.source_title) } else { (saved.target, saved.target_title) }
+  if side is :source {
+    (saved.source, saved.source_title)
+  } else {
+    (saved.target, saved.target_title)
+  }
 }
 
 // Some posts were chosen, all of them are in the topic, and at least one would be left there.

@@ -114,6 +114,14 @@ pub State is saved_state.Stored {
     checks.guard_rule("ids count up from 1, and none is used twice", ids_count_up(before, after))
     checks.guard_rule("only a post that exists is marked", marks_have_posts(before, after))
 
+    // The proof of the last line is too long a search unless it's given the parts one at a time.
+    spec has_passed = before.is_valid() and checks.have_passed()
+    prove if has_passed { after.posts_are_in_topics() }
+    prove if has_passed { after.no_topic_is_empty() }
+    prove if has_passed { after.forwards_are_real() }
+    prove if has_passed { after.ids_are_counted() }
+    prove if has_passed { after.marks_are_on_posts() }
+
     // So a server only ever starts on a valid board.
     proved require if before.is_valid() and checks.have_passed() { after.is_valid() }
   }
@@ -180,7 +188,7 @@ fn forwards_follow_merges(before: State, after: State) -> Bool {
 
 // A stale "Read up to here" or merge is told by a topic's count of entries (arrangement.stet), so
 // this also tests that the count has gone up at both ends.
-fn moves_are_recorded(before: State, after: State, user_id: Str) -> Bool {
+pub fn moves_are_recorded(before: State, after: State, user_id: Str) -> Bool {
   next = before.moves.size() + 1
   entry = after.moves.get(next) else return posts_stay_put(before, after)
   if before.moves.has(next) { return posts_stay_put(before, after) }
@@ -196,6 +204,6 @@ fn moves_are_recorded(before: State, after: State, user_id: Str) -> Bool {
 // The store's counts stop here, far beyond what would fit in memory.
 pub const max_count = 1 << 50
 
-fn has_more_moves(before: State, after: State, topic: TopicId) -> Bool {
+pub fn has_more_moves(before: State, after: State, topic: TopicId) -> Bool {
   after.move_count(topic) >= min(before.move_count(topic) + 1, max_count)
 }

@@ -13,7 +13,10 @@ export mutation start(
   body: Body,
 ) -> TopicId {
   claim succeeds == titles.is_visible(title)
-  claim if succeeds { not (old db).topics.has(result) and db.topics.row(result)?.title == title }
+  claim if succeeds {
+    not (old db).topics.has(result) and db.topics.row(result)?.title == title
+  }
+
   claim if succeeds {
     any id: PostId {
       posts.only_added(old db, db, user, id)

@@ -38,7 +38,9 @@ pub view MoveList(moves: [ShownMove], may_hide: Bool = false) {
           :merge => <Icon name={icons.merge}/>
         }
         <div><Sentence move={move}/><small>{locale.date_time(move.time)}</small></div>
-        if may_hide and not (move.source.is_hidden and move.target.is_hidden) { <HideTitleMenu move={move}/> }
+        if may_hide and not (move.source.is_hidden and move.target.is_hidden) {
+          <HideTitleMenu move={move}/>
+        }
       </li>
     }
   </ul>
