@@ -63,6 +63,7 @@ def rearrange_long_topics():
     assert show(slugs)["progress"]["unread_count"] == len(set(unread) & set(lifted))
     assert show(beans)["progress"]["unread_count"] == len(set(unread) - set(lifted))
     assert timed("topic_list/unread_total") == len(unread)
+    assert len(timed("badges/of_posts", posts=list(range(1, POSTS + 1)))) == POSTS
 
 
 def search_past_the_longest_posts():
@@ -76,6 +77,20 @@ def search_past_the_longest_posts():
     first = timed("search/find", text="needle")
     assert first["hits"] == []
     assert len(timed("search/find", text="needle", before=first["next"])["hits"]) == 1
+
+
+def hide_the_longest_title():
+    title, unseen = "🧶" * 120, "\u3164" * 119 + "a"
+    topic = call("topics/start", title=title, body="First")
+    for _ in range(200):
+        post = call("posts/reply", id=topic, body="🧶" * 10_000)
+        call("moderation/split", source=topic, posts=[post], title=unseen)
+    assert len(timed("badges/of_posts", posts=[post] * 200_000)) == 1
+
+    timed("moderation/rename", id=topic, change={"was": title, "now": unseen})
+    timed("moderation/hide_title", entry=call("history/of_topic", id=topic)[0]["id"], side="source")
+    moves = timed("history/of_board")["moves"]
+    assert [move["source"]["title"] for move in moves] == ["(title hidden)"] * 50
 
 
 def search_many_long_titles():
@@ -95,6 +110,7 @@ with open("server.log", "w") as log:
         sign_in_once_started()
         rearrange_long_topics()
         search_past_the_longest_posts()
+        hide_the_longest_title()
         search_many_long_titles()
     finally:
         server.terminate()
