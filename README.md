@@ -9,7 +9,7 @@ Names that only look alike are still accepted, such as "Admin" with a Cyrillic f
 
 There's no limit on posting, and no deleting a topic. So the only defense against spam is to disable the account, and remove its posts one at a time.
 
-NOTES.md has the rules, and the questions that the brief left open.
+NOTES.md has the rules.
 
 ## Starting it
 
@@ -62,8 +62,9 @@ The admin makes people moderators on the People screen. Moderators can invite me
 **Only tested:** everything in the browser, including the new numbers in a preview; the list's order; which posts and topics a search finds, and which posts a preview has; the moderator's name in the history, the titles and counts that are saved there, and which entries a list has; when an edit, a removal or a renaming is accepted; the author's name beside a post; which names count as the same; accounts, and who may read what.
 - Read marks are private rows, which only their owner's calls and one check of the rules can open. For the routes that aren't proved to keep them secret, a test compares what others are sent with and without your marks. Nothing checks how long a reply takes.
 - That nobody takes a name that's in use is checked on every change.
-- A plain model is compared with the server through random posts, edits, removals, marks and rearrangements, with topics of several pages, stale screens and refused requests.
-- Other tests race, crash and restart the server.
+- A plain model is compared with the server through random posts, edits, removals, marks, rearrangements, renamings and hidings, with topics of several pages, stale screens and refused requests.
+- Two more tests compare every route's replies, to see that nobody can tell what a hidden title was, and that a member can't tell who is disabled.
+- Other tests race, crash and restart the server, and start it on data from an earlier release (test/data/).
 
 ## Finding your way
 src/ is the server, site/ is the page, and both use share/. Start with src/state.stet and src/marks.stet. A mark goes by a post's id, and neither counts nor numbers are saved, so moving a post changes just that post's row. The price is that showing a topic reads the ids of all its posts, and the list's Unread tab reads those of the whole board. A topic of 20,000 posts took 30 ms in test/large_board.py.
@@ -72,6 +73,8 @@ The page uses Stet's look, data table, pagination, selection, tabs, dialogs, men
 
 ## Putting it online
 Stet's pages are experimental, and `stet doc KNOWN.pages` lists their known bugs.
+
+Once a title has been hidden, a release from before that feature refuses the data. Don't force it to start, since it would show those titles again.
 
 If you've changed a saved type, run `stet accept` first. For a hosting service, run `stet release --verify --target x86_64-linux-gnu` and then `stet deploy docker`, which adds a Dockerfile and out/backup. Ship everything in out/, and give it these settings. `stet doc DEPLOY BACKUPS` has the rest.
 - HOST=0.0.0.0 serves other machines, and PORT is 8080 by default. HOSTS lists the names that people call it by, separated by commas, such as notes.example.com or a router's nas.lan or nas.fritz.box. The server refuses any other, apart from an address or a local name such as localhost.
