@@ -1,14 +1,15 @@
 # Notes
 
 ## Open questions
-None.
+- **Should an undo bring back a title of which nothing shows?** A board may still have one from before those were refused. The ticket gives a merged topic its last title back, but the rule that no topic is given such a title outranks it. So the moderator has to type one, as for a hidden title.
+- **May the title that's typed in an undo be one of that topic's hidden titles?** Renaming allows that, but an undo never brings back a hidden title, so it's refused. That tells a moderator who has guessed the exact words that they were right, as renaming and then rearranging already does.
 
 ## Rules that always hold
 
 ### Who may do what
 - A **visitor** sees nothing but the forms to join and sign in. Anyone may join, but reading takes an account.
 - A **member** reads every topic, starts topics, replies, marks posts as read or unread, and edits or removes their own posts.
-- A **moderator** also splits, merges and renames topics, moves posts between them, hides past titles, and removes anyone's post. They see members' email addresses, and invite and disable members.
+- A **moderator** also splits, merges and renames topics, moves posts between them, undoes a split, move or merge, hides past titles, and removes anyone's post. They see members' email addresses, and invite and disable members.
 - An **admin** also gives out roles.
 
 ### Reading
@@ -28,14 +29,20 @@ None.
 - A post's badge is its author's present role, and nothing that a member types can produce one. Members learn nothing else about the account, so a disabled moderator keeps theirs.
 
 ### Rearranging
-- Only a moderator moves posts, or renames or merges a topic.
+- Only a moderator moves posts, renames or merges a topic, or undoes a rearrangement.
 - No topic is ever left empty.
-- No topic is started, split off or renamed with a title of which nothing shows.
+- No topic is started, split off, renamed or brought back with a title of which nothing shows.
 - A reply written to a topic that has been merged away lands in the combined topic, however many merges have followed.
-- A merged topic's address only changes where it leads by following a later merge.
+- A merged topic's address only changes where it leads by following a later merge, or when a merge is undone. Then every address that led to the returning topic just before that merge leads to it again, and no other changes. Undoing a split counts as merging its new topic into the source.
 - No post moves without an entry in the history, and the history is never rewritten, except that a moderator can hide a past title.
 - A hidden title is never again sent as that topic's past title, to anyone, even an admin. Whoever has the server's data can still read it.
 - Hiding a title changes nothing else: no entry's kind, moderator, time, count, topics or place, and no post, address or read mark.
+
+### Undoing
+- Undoing the latest split, move or merge, with nothing done in between, puts every post back in its topic with its number, and every earlier address leads where it did.
+- Undoing a move or a merge takes back its posts, and each post written since that's in the destination and answers one that's going. Undoing a split takes back everything that's in the new topic. No other post moves.
+- An undo never changes what anyone has read, brings back a hidden title, or rewrites an entry.
+- An entry is undone at most once, and an undo can't be undone. An entry whose posts weren't recorded is never guessed at.
 
 ## Other rules that you'd notice
 - Scrolling marks nothing. Your own post starts out read.
@@ -48,6 +55,17 @@ None.
 - Merge and Move offer up to 25 topics that have the typed words, shortest title first.
 - A split is refused whole if any chosen post has left the topic meanwhile. A merge is refused if either topic has been rearranged meanwhile, but new replies just go along.
 - A topic's page lists its latest 50 rearrangements, and History has them all.
+- Any member can open an entry to see the first 100 posts that it moved, and where each is now.
+- A moderator undoes an entry from History, however old it is, after a preview of the first 100 posts that will go back and their total. New replies don't stop it, and go or stay like any other post.
+- An undo is refused, and says why, if:
+  - either topic has been rearranged since the preview;
+  - a post that the entry moved isn't in its destination now, as when that has been merged away;
+  - it's of a split or a move whose source has left the list, by a merge or by the undoing of its own split, and isn't back;
+  - it's of a split whose new topic has received a move or a merge that hasn't been undone, though posts that an undo brought back don't count;
+  - it's of a move or a merge, and would leave the destination empty.
+- Undoing a merge puts the merged topic back in the list, at its old address and with its last title. If that's hidden, even since the preview, the moderator types a title. Otherwise a title that's sent is ignored.
+- Undoing a split takes the new topic out of the list for good. Its address then behaves as a merged topic's does, and says that the split was undone.
+- An undo is a rearrangement of both topics, with an entry of its own, whose titles can be hidden. The entry that it undid is labeled "Undone".
 - A moderator hides a title from its entry in History, after confirming. It then reads "(title hidden)", and links where it did, in every entry that has it for that topic, in a topic's own list, and in the notice at a merged topic's address. The topic's other titles, and another topic's with the same words, are untouched.
 - A title that its topic still has in the topic list can't be hidden until the topic is renamed. If the topic is later given a hidden title again, that shows in the list, but stays hidden in the history, even in later entries.
 - Hiding can't be undone, and hiding twice is harmless. It adds no entry, and stops nobody's "Read up to here" or merge.
