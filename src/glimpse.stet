@@ -29,6 +29,16 @@ pub fn glimpse_of(db: State, id: PostId) -> Glimpse {
   }
 }
 
+const max_glimpses = 100
+
+// The first few of these posts, in the order that they'd have in one topic.
+pub fn first_glimpses(db: State, posts: [PostId]) -> List<Glimpse> {
+  claim every it in result { it.is_placed_right(db) }
+  claim result.map(it => it.id) == posts.sorted()[..min(posts.size, max_glimpses)]
+
+  posts.sorted()[..min(posts.size, max_glimpses)].map(id => glimpse_of(db, id))
+}
+
 // It names the topic that the post is in now, and its number there.
 pub spec fn Glimpse.is_placed_right(self, db: State) -> Bool {
   db.is_in(@id, @topic)

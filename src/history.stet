@@ -1,8 +1,10 @@
 // Who rearranged what, and when. Every member may read this.
+import calls
 import server/backend { User }
 import ../share/ids { TopicId }
 import ./access
 import ./account
+import ./glimpse { Glimpse, first_glimpses }
 import ./state { Move, State }
 
 pub type MoveKind = state.MoveKind
@@ -17,6 +19,7 @@ pub data ShownMove {
   source: NamedTopic,
   target: NamedTopic,
   post_count: Int,
+  has_posts: Bool,  // This is false if they weren't recorded.
 }
 
 // `next` is what to pass as `before` for the following page, if there is one.
@@ -44,11 +47,33 @@ export query of_topic(user: User, db: State, id: TopicId) -> List<ShownMove> {
   moves.reversed().limit(page_size).map(row => shown(db, row.key(), row.value()))
 }
 
+// `posts` are the first few that it moved, each with where it is now.
+pub data OpenedMove { move: ShownMove, posts: List<Glimpse> }
+
+export query open(_user: User, db: State, id: Int) -> OpenedMove {
+  claim succeeds == db.moves.has(id)
+  claim if succeeds {
+    result.move.id == id
+      and result.move.is_right(db)
+      and every it in result.posts { it.is_placed_right(db) }
+  }
+
+  claim if succeeds {
+    moved = db.manifests.row(id)?.posts else []
+    result.posts.map(it => it.id) == moved.sorted()[..min(moved.size, 100)]
+  }
+
+  saved = db.moves.get(id) else fail calls.not_found("There's no such entry in the history.")
+  posts = db.manifests.get(id)?.posts else []
+  OpenedMove { move: shown(db, id, saved), posts: first_glimpses(db, posts) }
+}
+
 // It says what was saved in the entry, apart from any title that has been hidden.
 spec fn ShownMove.is_right(self, db: State) -> Bool {
   db.moves.row(@id) is some(saved)
     and (@kind, @time, @post_count, @source.id, @target.id)
       == (saved.kind, saved.time, saved.post_count, saved.source, saved.target)
+    and @has_posts == db.manifests.has(@id)
     and db.may_send(saved.source, saved.source_title, @source.title)
     and db.may_send(saved.target, saved.target_title, @target.title)
 }
@@ -62,6 +87,7 @@ fn shown(db: State, id: Int, move: Move) -> ShownMove {
     source: named(db, move.source, move.source_title),
     target: named(db, move.target, move.target_title),
     post_count: move.post_count,
+    has_posts: db.manifests.has(id),
   }
 }
 

@@ -4,9 +4,9 @@ import server/scenarios { anonymous, kill, start, wait }
 import ./account { joined, signed_in }
 import ./helpers {
   bodies_in, mark_read, merge_into, merge_plan, moderator, post_ids, reply, split_off,
-  unread_counts, write_topic,
+  unread_counts, write_long_topic, write_topic, linked_post,
 }
-import ./main { play }
+import ./main { play, play_on }
 import ./moderation
 
 with scenarios, test_tabs
@@ -31,6 +31,51 @@ test "a member sees the board's history, and each topic's own" {
     tab.visit("/t/{slugs}")
     tab.click("Rearranged 2 times")
     expect tab.texts(css(".move")) == newest_first[1..]
+  })
+}
+
+test "a member opens an entry, and sees where its posts are now" {
+  play(() => {
+    mo = moderator("mo")
+    beans = write_topic(mo, "Beans", ["b1", "s1", "b2", "s2"])
+    slugs = split_off(mo, beans, [4, 2], "Slugs")
+    mo.send(Server.moderation.move(slugs, post_ids([4]), beans))
+    _ = reply(mo, slugs, "s3")
+    tab = joined("bo").open_tab("/history")
+    tab.click("Entry 1")
+    expect tab.texts(css(".move")) == ["mo split 2 posts from Beans into Slugs"]
+    expect tab.texts(css(".moved-post :is(a, p)")) == ["#1 in Slugs", "s1", "#3 in Beans", "s2"]
+    tab.click("#3 in Beans")
+    expect linked_post(tab) == "#3 s2"
+
+    tab.visit("/history/3")
+    expect tab.is_visible("There's no such entry in the history.")
+    expect anonymous().send(Server.history.open(1)) fails e and e.kind is :signed_out
+  })
+}
+
+test "an entry shows its first 100 posts" {
+  play(() => {
+    mo = moderator("mo")
+    peas = write_long_topic(mo, "Peas", 102)
+    merge_into(mo, peas, write_topic(mo, "Beans", ["b1"]))
+    tab = mo.open_tab("/history/1")
+    expect tab.texts(css(".moved-post p")) == List.filled_by(100, i => "p{i + 1}")
+    expect tab.is_visible("and 2 more")
+  })
+}
+
+// The last release with no Undo saved this. Its admin merged Mangetout (p1) into Peas (p2), and
+// Beans has p3.
+const old_journal: [u8] = embed "../test/data/unrecorded_merge.journal"
+
+test "an entry from an earlier release says that its posts weren't recorded" {
+  play_on([("data/state.1", old_journal)], () => {
+    tab = moderator("mo").open_tab("/history")
+    expect tab.texts(css(".move")) == ["Admin merged the 1 post of Mangetout into Peas"]
+    expect tab.has_text(css(".entry-details"), "Its posts weren't recorded.")
+    tab.click("Entry 1")
+    expect tab.count(css(".moved-post")) == 0 and tab.has_text(css("main"), "can't be undone")
   })
 }
 

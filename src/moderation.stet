@@ -4,24 +4,15 @@ import server/backend { Staff, Tx, User }
 import ../share/ids { PostId, TopicId }
 import ./access
 import ./arrangement { Arrangement, arrangement_of }
-import ./glimpse { Glimpse, glimpse_of }
+import ./glimpse { Glimpse, first_glimpses }
 import ./rearrange
 import ./state { Move, MoveKind, State, Topic }
 import ./titles
 
 pub type Title = state.Title
 
-const preview_size = 100
-
 export query preview_split(_: Staff, db: State, posts: List<PostId>) -> List<Glimpse> {
-  preview(db, posts.filter(id => db.posts.has(id)))
-}
-
-// The first few of these posts, in the order that they'd have in one topic.
-fn preview(db: State, posts: [PostId]) -> List<Glimpse> {
-  claim every it in result { it.is_placed_right(db) }
-
-  posts.sorted()[..min(posts.size, preview_size)].map(id => glimpse_of(db, id))
+  first_glimpses(db, posts.filter(id => db.posts.has(id)))
 }
 
 export mutation split(
@@ -39,17 +30,18 @@ export mutation split(
       and db.topics.row(result)?.title == title
       and db.topics.differs_only_at(old db.topics, result)
       and is_recorded(old db, db, :split, tx.user_id, source, result)
+      and has_manifest(db, posts)
   }
 
   claim if succeeds { state.moves_are_recorded(old db, db, tx.user_id) }
-  claim identical(db, State { ..old db, topics: db.topics, posts: db.posts, moves: db.moves })
+  claim identical(db, State { ..old db, topics: db.topics, posts: db.posts, moves: db.moves, manifests: db.manifests })
   claim if succeeds and (old db).is_valid() { db.is_valid() }
 
   titles.check_visible(title)
   chosen = posts_to_lift(db, source, posts)
   target = rearrange.split(edit db, chosen, title)
   prove db.is_in(posts[0], target) and any id: PostId { db.is_in(id, source) }  // Neither is empty.
-  db.add_move(describe_move(db, tx, :split, chosen, source, target))
+  record(edit db, tx, :split, chosen, source, target)
 
   // The history's count has gone up at both ends.
   prove state.has_more_moves(old db, db, source)
@@ -73,16 +65,17 @@ export mutation move(
   claim if succeeds and (old db).leads_to(target_id) is some(into) {
     rearrange.only_moved(old db, db, posts, into)
       and is_recorded(old db, db, :move, tx.user_id, source, into)
+      and has_manifest(db, posts)
   }
 
-  claim identical(db, State { ..old db, posts: db.posts, moves: db.moves })
+  claim identical(db, State { ..old db, posts: db.posts, moves: db.moves, manifests: db.manifests })
   claim if succeeds and (old db).is_valid() { db.is_valid() }
 
   target = access.topic(db, User.of_staff(staff), target_id)
   chosen = posts_to_lift(db, source, posts)
   if source == target { fail calls.invalid("Those posts are already in that topic.") }
   rearrange.move_posts(edit db, chosen, target)
-  db.add_move(describe_move(db, tx, :move, chosen, source, target))
+  record(edit db, tx, :move, chosen, source, target)
 }
 
 // The two topics as the moderator saw them.
@@ -114,7 +107,7 @@ export query preview_merge(
     plan: plan_for(db, source, target),
     source_title: db.topic(source).title,
     target_title: db.topic(target).title,
-    posts: preview(db, posts),
+    posts: first_glimpses(db, posts),
     total: posts.size,
   }
 }
@@ -133,6 +126,8 @@ export mutation merge(staff: Staff, edit db: State, edit tx: Tx, seen: Seen<Merg
   claim if succeeds and (old db).is_valid() {
     rearrange.only_merged(old db, db, merged, into)
       and is_recorded(old db, db, :merge, tx.user_id, merged, into)
+      and has_manifest(db, (old db).posts_in(merged))
+      and db.manifests.row(db.moves.size())?.addresses == (old db).merged_into(merged)
   }
 
   claim identical(db.marks, old db.marks)
@@ -146,7 +141,7 @@ export mutation merge(staff: Staff, edit db: State, edit tx: Tx, seen: Seen<Merg
   )
   if source == target { fail calls.invalid("A topic can't be merged with itself.") }
 
-  db.add_move(describe_move(db, tx, :merge, db.posts_in(source), source, target))
+  record(edit db, tx, :merge, db.posts_in(source), source, target)
   rearrange.merge(edit db, source, target)
 }
 
@@ -223,6 +218,13 @@ spec fn is_recorded(
     and entry.moderator_id == moderator_id
 }
 
+// The latest entry lists just these posts, and takes no post that there is now for a later one.
+pub spec fn has_manifest(db: State, posts: [PostId]) -> Bool {
+  db.manifests.row(db.moves.size()) is some(manifest)
+    and Int(manifest.newest_post) == db.posts.size()
+    and every id: PostId { manifest.posts.has(id) == posts.has(id) }
+}
+
 // Returns the chosen posts, each once and in order. The moderator's screen may be out of date, and
 // it would be a surprise to pull a post out of a topic that someone else has just put it in.
 fn posts_to_lift(db: State, source: TopicId, posts: [PostId]) -> List<PostId> {
@@ -249,15 +251,16 @@ fn posts_to_lift(db: State, source: TopicId, posts: [PostId]) -> List<PostId> {
   in_topic.filter(id => wanted.has(id))
 }
 
-fn describe_move(
-  db: State,
+// Adds an entry to the history. Both topics have to be in the list.
+pub fn record(
+  edit db: State,
   tx: Tx,
   kind: MoveKind,
   posts: [PostId],
   source: TopicId,
   target: TopicId,
-) -> Move {
-  Move {
+) {
+  entry = Move {
     kind,
     moderator_id: tx.user_id,
     time: tx.now,
@@ -267,4 +270,6 @@ fn describe_move(
     target_title: db.topic(target).title,
     post_count: posts.size,
   }
+
+  db.add_move(entry, posts)
 }

@@ -80,7 +80,7 @@ fn redirect(edit db: State, source: TopicId, target: TopicId) {
   claim identical(db, State { ..old db, forwards: db.forwards })
   claim db.forwards.size() == old db.forwards.size()
 
-  earlier = db.forwards.all_with_key(it => it.into, source).keys()
+  earlier = db.merged_into(source)
   for done, topic in earlier {
     invariant db.forwards.size() == old db.forwards.size()
     invariant every id: TopicId {

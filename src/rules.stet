@@ -10,7 +10,7 @@ pub State is saved_state.Stored {
 
   fn rules(before: State, after: State, edit tx: saved_state.Tx) {
     // A new table won't compile until it's listed here, as a reminder to give it a rule.
-    State { names, topics, forwards: _, posts, moves, hidden_titles, marks } = after
+    State { names, topics, forwards: _, posts, moves, manifests, hidden_titles, marks } = after
     is_moderator = tx.role >= Role.moderator.rank()
 
     own_name = names.all_changes(before.names, (member_id, _, _) => member_id == tx.user_id)
@@ -57,8 +57,15 @@ pub State is saved_state.Stored {
     proved require kept_arrangement
 
     only_added = moves.all_old_rows(before.moves, _ => false)
+      and manifests.all_old_rows(before.manifests, _ => false)
     kept_history = tx.keeps_rule("the history is never rewritten", only_added)
     proved require kept_history
+
+    kept_manifests = tx.keeps_rule(
+      "a manifest comes with its entry, and has only addresses that led to the source",
+      manifests_fit_entries(before, after),
+    )
+    proved require kept_manifests
 
     stays_hidden = hidden_titles.all_old_rows(before.hidden_titles, _ => false)
     kept_hidden = tx.keeps_rule("a hidden title stays hidden", stays_hidden)
@@ -163,7 +170,17 @@ fn board_stays_put(before: State, after: State) -> Bool {
     and after.forwards.all_changes(before.forwards, (_, _, _) => false)
     and after.posts.all_changes(before.posts, (_, _, _) => false)
     and after.moves.all_changes(before.moves, (_, _, _) => false)
+    and after.manifests.all_changes(before.manifests, (_, _, _) => false)
     and after.marks.all_changes(before.marks, (_, _, _) => false)
+}
+
+fn manifests_fit_entries(before: State, after: State) -> Bool {
+  after.manifests.all_changes(before.manifests, (id, _, row) => {
+    not before.moves.has(id)
+      and after.moves.get(id) is some(entry)
+      and row is some(manifest)
+      and manifest.addresses.all(address => before.forwards.get(address)?.into == entry.source)
+  })
 }
 
 fn addresses_last(before: State, after: State) -> Bool {

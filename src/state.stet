@@ -80,6 +80,14 @@ pub MoveIndexes is store.Indexes<Int, Move> {
   }
 }
 
+// Just what an entry in the history moved, which is what it takes to undo it. This is kept apart
+// from the entry, so that listing the history doesn't read thousands of ids.
+pub data Manifest {
+  posts: List<PostId>,       // oldest first
+  newest_post: PostId,       // on the whole board, so any with a higher id has been written since
+  addresses: List<TopicId>,  // for a merge, the merged topics that led to its source until then
+}
+
 pub type State {
   // By user id. Show these to others, and not email addresses.
   pub names: store.Table<Text, UserName, store.InMemory, NameIndexes> = store.Table(),
@@ -87,6 +95,9 @@ pub type State {
   pub forwards: store.Table<TopicId, Forward, store.InMemory, ForwardIndexes> = store.Table(),
   pub posts: store.Table<PostId, Post, store.InMemory, PostIndexes> = store.Table(),
   pub moves: store.Table<Int, Move, store.InMemory, MoveIndexes> = store.Table(),  // from 1
+
+  // By entry. Those that were saved before there was an Undo have none.
+  pub manifests: store.Table<Int, Manifest> = store.Table(),
 
   // The past titles that moderators have hidden. `moves` and `forwards` still have their words.
   pub hidden_titles: store.Table<(TopicId, Text), ()> = store.Table(),
@@ -171,6 +182,13 @@ pub fn State.latest_post(self, topic: TopicId) -> PostId {
   newest.first() else panic("no topic is empty")
 }
 
+// The merged topics whose addresses lead to this one.
+pub fn State.merged_into(self, topic: TopicId) -> List<TopicId> {
+  claim every id: TopicId { result.has(id) == (@forwards.row(id)?.into == topic) }
+
+  @forwards.all_with_key(it => it.into, topic).keys()
+}
+
 // How many topics there have ever been.
 pub fn State.address_count(self) -> Int { @topics.size() + @forwards.size() }
 
@@ -188,4 +206,10 @@ pub fn State.add_post(edit self, take post: Post) -> PostId {
   id
 }
 
-pub fn State.add_move(edit self, take move: Move) { @moves.insert(@moves.size() + 1, move) }
+// For a merge, call this while the source is still there.
+pub fn State.add_move(edit self, take move: Move, take posts: List<PostId>) {
+  id = @moves.size() + 1
+  addresses = if move.kind is :merge { @merged_into(move.source) } else { [] }
+  @manifests.insert(id, Manifest { posts, newest_post: PostId(@posts.size()), addresses })
+  @moves.insert(id, move)
+}

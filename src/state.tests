@@ -24,7 +24,7 @@ fn sample_state() -> State {
 }
 
 fn record(edit db: State, source: TopicId, target: TopicId, moderator_id: Str = "mo") {
-  db.add_move(Move {
+  entry = Move {
     kind: :move,
     moderator_id,
     time: Moment.epoch(),
@@ -33,7 +33,9 @@ fn record(edit db: State, source: TopicId, target: TopicId, moderator_id: Str = 
     target,
     target_title: "To",
     post_count: 1,
-  })
+  }
+
+  db.add_move(entry, [])
 }
 
 fn change_post(edit db: State, id: Int, change: fn(edit Post)) {
@@ -152,6 +154,30 @@ test "the history is never rewritten" {
   expect broken_rule("mo", Role.admin.rank(), db => {
     _ = db.moves.update(1, move => { move.source_title = hidden_title })
   }) == "the history is never rewritten"
+
+  expect broken_rule("mo", Role.admin.rank(), db => {
+    if each(true, false) { db.manifests.remove(1) } else { db.manifests.put(1, manifest([peas])) }
+  }) == "the history is never rewritten"
+}
+
+fn manifest(addresses: [TopicId]) -> Manifest {
+  Manifest { posts: [PostId(2)], newest_post: PostId(3), addresses }
+}
+
+test "a manifest comes with its entry, and has only addresses that led to the source" {
+  rule = "a manifest comes with its entry, and has only addresses that led to the source"
+  expect broken_rule("mo", moderator, db => db.manifests.put(2, manifest([]))) == rule
+  for source in [beans, slugs] {
+    expect broken_rule("mo", moderator, db => {
+      record(edit db, source, if source == beans { slugs } else { beans })
+      db.manifests.put(2, manifest([peas]))
+    }) == if source == beans { none } else { some(rule) }
+  }
+
+  // An entry that was saved without one can't be given one later.
+  var earlier = sample_state()
+  earlier.manifests.remove(1)
+  expect not manifests_fit_entries(earlier, sample_state())
 }
 
 test "a hidden title stays hidden" {

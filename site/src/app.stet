@@ -4,6 +4,7 @@ import calls { CallError }
 import site
 import ./layout { Layout }
 import ./account_screen
+import ./entry_screen
 import ./history_screen
 import ./new_topic_screen
 import ./people_screen

@@ -37,7 +37,14 @@ pub view MoveList(moves: [ShownMove], may_hide: Bool = false) {
           :move => <Icon name={icons.corner_up_right}/>
           :merge => <Icon name={icons.merge}/>
         }
-        <div><Sentence move={move}/><small>{locale.date_time(move.time)}</small></div>
+        <div>
+          <Sentence move={move}/>
+          <small class="entry-details">
+            <a href="/history/{move.id}">"Entry {move.id}"</a>
+            " · {locale.date_time(move.time)}"
+            if not move.has_posts { " · Its posts weren't recorded." }
+          </small>
+        </div>
         if may_hide and not (move.source.is_hidden and move.target.is_hidden) {
           <HideTitleMenu move={move}/>
         }

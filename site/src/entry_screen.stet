@@ -1,0 +1,37 @@
+// One entry in the history, with the posts that it moved.
+import locale
+import ../../src/account
+import ../../src/history
+import ./history_screen { MoveList }
+import ./layout { Shell }
+
+view EntryScreen(id: Int) at "/history/{id}" in Shell {
+  live entry = await Server.history.open(id)
+  live is_moderator = await Server.account.is_moderator()
+  live left_out = @entry.move.post_count - @entry.posts.size
+
+  <title>"Entry {id} · Skein"</title>
+  <main class="flow column">
+    <h1>"Entry {id}"</h1>
+    <MoveList moves={[@entry.move]} may_hide={@is_moderator}/>
+    if @entry.move.has_posts {
+      <h2>"Where its posts are now"</h2>
+      <ul class="list">
+        for post in @entry.posts {
+          <li>
+            <div class="moved-post">
+              <a href="/p/{post.id}">"#{post.number} in {post.topic_title}"</a>
+              <p>{post.excerpt}</p>
+              <small><bdi>{post.author}</bdi> " · {locale.date_time(post.written)}"</small>
+            </div>
+          </li>
+        }
+        if @left_out > 0 { <li class="muted">"and {@left_out.with_commas()} more"</li> }
+      </ul>
+    } else {
+      <p class="empty">
+        "This entry is from before the history recorded which posts were moved, so it can't be undone."
+      </p>
+    }
+  </main>
+}

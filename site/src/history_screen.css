@@ -1,0 +1,1 @@
+.entry-details { white-space: normal }
