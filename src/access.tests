@@ -164,7 +164,7 @@ fn set_up_users(name: Str) -> Customer {
   Customer {
     people: [user],
     staff: [copy admin, copy clerk],  // They may see every user's data.
-    staff_only: ["/_calls/moderation/*", "/_calls/people/*"],
+    staff_only: ["/_calls/moderation/*", "/_calls/people/*", "/_calls/undoing/*"],
     refused: [(signed_out, only_for_members), (clerk, only_for_admins)],
     leavers: [(leaver, admin.new_call(Server.people.set_disabled(leaver_id, true)))],
   }

@@ -11,6 +11,7 @@ import ./reading
 import ./topic_list
 import ./topic_page
 import ./topics
+import ./undoing
 
 pub fn moderator(name: Str) -> TestClient { invited(name, :moderator).0 }
 
@@ -52,6 +53,19 @@ pub fn merge_plan(client: TestClient, source: TopicId, target: TopicId) -> Seen<
 
 pub fn merge_into(client: TestClient, source: TopicId, target: TopicId) {
   client.send(Server.moderation.merge(merge_plan(client, source, target)))
+}
+
+pub fn move_to(client: TestClient, source: TopicId, ids: [Int], target: TopicId) {
+  client.send(Server.moderation.move(source, post_ids(ids), target))
+}
+
+pub fn answer(author: TestClient, topic: TopicId, earlier: Int, body: Str) {
+  _ = author.send(Server.posts.reply(topic, PostId(earlier), body))
+}
+
+// Previews the undo, and confirms it. Entries count from 1, oldest first.
+pub fn undo_entry(client: TestClient, entry: Int) {
+  client.send(Server.undoing.undo(Seen.of(client.send(Server.undoing.preview(entry)))))
 }
 
 // Each topic's title and unread count, as in "Beans 2", in the order of the titles.

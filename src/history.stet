@@ -20,6 +20,7 @@ pub data ShownMove {
   target: NamedTopic,
   post_count: Int,
   has_posts: Bool,  // This is false if they weren't recorded.
+  is_undone: Bool,
 }
 
 // `next` is what to pass as `before` for the following page, if there is one.
@@ -73,7 +74,7 @@ spec fn ShownMove.is_right(self, db: State) -> Bool {
   db.moves.row(@id) is some(saved)
     and (@kind, @time, @post_count, @source.id, @target.id)
       == (saved.kind, saved.time, saved.post_count, saved.source, saved.target)
-    and @has_posts == db.manifests.has(@id)
+    and (@has_posts, @is_undone) == (db.manifests.has(@id), db.is_undone(@id))
     and db.may_send(saved.source, saved.source_title, @source.title)
     and db.may_send(saved.target, saved.target_title, @target.title)
 }
@@ -88,6 +89,7 @@ fn shown(db: State, id: Int, move: Move) -> ShownMove {
     target: named(db, move.target, move.target_title),
     post_count: move.post_count,
     has_posts: db.manifests.has(id),
+    is_undone: db.is_undone(id),
   }
 }
 

@@ -16,6 +16,7 @@ import ./state { database }
 import ./topic_list
 import ./topic_page
 import ./topics
+import ./undoing
 
 // To keep one user from filling the server, add `calls_per_tenant` (`stet doc OVERLOAD`).
 pub fn config() -> http.Config {
@@ -39,6 +40,7 @@ pub fn add(edit router: backend.Router) {
   topic_list.add_routes(edit router)
   topic_page.add_routes(edit router)
   topics.add_routes(edit router)
+  undoing.add_routes(edit router)
   backend.add_sign_out(edit router, database)
   router.background(() => account_mail.send_codes(database))
   router.background(() => account_mail.send_links(database))

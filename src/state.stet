@@ -57,7 +57,8 @@ pub PostIndexes is store.Indexes<PostId, Post> {
   fn add_keys(edit self, _id: PostId, post: Post) { @topic.add(post.topic) }
 }
 
-pub type MoveKind = split | move | merge
+// An undo names the entry that it undid, and has that one's topics the other way round.
+pub type MoveKind = split | move | merge | undo(entry: Int)
 
 // One rearrangement, with the titles that the topics had at the time.
 pub data Move {
@@ -71,12 +72,13 @@ pub data Move {
   post_count: Int,
 }
 
-pub data MoveIndexes { topic: store.Index<TopicId> }
+pub data MoveIndexes { topic: store.Index<TopicId>, undone: store.Index<Int> }
 
 pub MoveIndexes is store.Indexes<Int, Move> {
   fn add_keys(edit self, _id: Int, move: Move) {
     @topic.add(move.source)
     @topic.add(move.target)
+    if move.kind is :undo(entry) { @undone.add(entry) }
   }
 }
 
@@ -171,6 +173,18 @@ pub fn State.post_count(self, topic: TopicId) -> Int { @posts.count_by(it => it.
 
 // How many entries in the history name this topic, at either end.
 pub fn State.move_count(self, topic: TopicId) -> Int { @moves.count_by(it => it.topic, topic) }
+
+pub fn State.is_undone(self, entry: Int) -> Bool {
+  claim result == any id: Int { @moves.row(id)?.kind == MoveKind.undo(entry) }
+
+  not @moves.all_with_key(it => it.undone, entry).keys().is_empty()
+}
+
+// Whether the latest entry that names this topic is an undo.
+pub fn State.was_last_undone(self, topic: TopicId) -> Bool {
+  latest = @moves.all_with_key(it => it.topic, topic).reversed().limit(1).keys()
+  @moves.get(latest.first() else return false)?.kind is some(:undo(_))
+}
 
 pub fn State.first_post(self, topic: TopicId) -> PostId {
   oldest = @posts.all_with_key(it => it.topic, topic).limit(1).keys()

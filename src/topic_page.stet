@@ -29,6 +29,7 @@ pub data TopicPage {
   id: TopicId,
   title: Title,
   merged_title: Text?,  // of the topic that was asked for, if it has been merged into this one
+  is_unsplit: Bool,  // The topic that was asked for has gone because its split was undone.
   arrangement: Arrangement,
   post_ids: List<PostId>,  // of the whole topic, in order
   progress: Progress,
@@ -91,6 +92,7 @@ export query show(
     id: topic,
     title: db.topic(topic).title,
     merged_title: db.forwards.get(id).map(merged => db.past_title(id, merged.title)),
+    is_unsplit: id != topic and db.was_last_undone(id),
     arrangement: arrangement_of(db, topic),
     post_ids,
     progress: progress_in(db, user, topic),

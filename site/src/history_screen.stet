@@ -14,7 +14,7 @@ view HistoryScreen(before: Text? = none) at "/history" in Shell {
   <main class="flow column">
     <hgroup>
       <h1>"History"</h1>
-      <p>"Every split, move and merge. None of them changes what you've read."</p>
+      <p>"Every split, move, merge and undo. None of them changes what you've read."</p>
     </hgroup>
     if @page.moves.is_empty() {
       <p class="empty">"Nothing has been rearranged yet."</p>
@@ -36,10 +36,12 @@ pub view MoveList(moves: [ShownMove], may_hide: Bool = false) {
           :split => <Icon name={icons.split}/>
           :move => <Icon name={icons.corner_up_right}/>
           :merge => <Icon name={icons.merge}/>
+          :undo(_) => <Icon name={icons.undo_2}/>
         }
         <div>
           <Sentence move={move}/>
           <small class="entry-details">
+            if move.is_undone { <span class="badge warning">"Undone"</span> " " }
             <a href="/history/{move.id}">"Entry {move.id}"</a>
             " · {locale.date_time(move.time)}"
             if not move.has_posts { " · Its posts weren't recorded." }
@@ -61,9 +63,14 @@ view Sentence(move: ShownMove) {
       :split => "{move.moderator} split {@posts} from "
       :move => "{move.moderator} moved {@posts} from "
       :merge => "{move.moderator} merged the {@posts} of "
+      :undo(entry) => {
+        "{move.moderator} undid "
+        <a href="/history/{entry}">"entry {entry}"</a>
+        ", returning {@posts} from "
+      }
     }
     <TopicLink topic={move.source}/>
-    " into "
+    if move.kind is :undo(_) { " to " } else { " into " }
     <TopicLink topic={move.target}/>
   </p>
 }

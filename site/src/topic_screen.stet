@@ -85,8 +85,9 @@ view TopicScreen(id: TopicId, page: Int = 1, post: PostId? = none) at "/t/{id}" 
 // Says why this isn't quite what the address asked for.
 view MoveNotices(topic: TopicPage) {
   if topic.merged_title is some(title) {
+    reason = if topic.is_unsplit { ", since its split was undone" } else { "" }
     <p class="alert warning" role="status">
-      "“{title}” has been merged into this topic. Replies to it land here."
+      "“{title}” has been merged into this topic{reason}. Replies to it land here."
     </p>
   }
   if topic.moved_away is some(moved) {

@@ -1,0 +1,107 @@
+// Undoing a split, a move or a merge. Each export takes `Staff`, so the server refuses anyone else.
+import calls { Seen }
+import server/backend { Staff, Tx }
+import ../share/ids { PostId, TopicId }
+import ./moderation
+import ./rearrange
+import ./state { Manifest, Move, State }
+
+// An entry, and how often each of its topics had been rearranged when the moderator looked.
+pub data UndoPlan { entry: Int, source_moves: Int, target_moves: Int }
+
+pub fn plan_for(db: State, id: Int, entry: Move) -> UndoPlan {
+  UndoPlan {
+    entry: id,
+    source_moves: db.move_count(entry.source),
+    target_moves: db.move_count(entry.target),
+  }
+}
+
+// Replies that have come in since the moderator looked go or stay like any other post.
+export mutation undo(_: Staff, edit db: State, edit tx: Tx, seen: Seen<UndoPlan>) {
+  id = seen.value.entry
+  Undoable { entry, posts } = undoable(db, id)
+  seen.check_unchanged(
+    plan_for(db, id, entry),
+    message: "One of these topics has just been rearranged, so nothing was undone. Look again.",
+  )
+
+  moderation.record(edit db, tx, :undo(id), posts, entry.target, entry.source)
+  if entry.kind is :split {
+    rearrange.merge(edit db, entry.target, entry.source)
+  } else {
+    rearrange.move_posts(edit db, posts, entry.source)
+  }
+}
+
+export query preview(_: Staff, db: State, id: Int) -> UndoPlan {
+  plan_for(db, id, undoable(db, id).entry)
+}
+
+// `posts` are those that would go back, oldest first.
+data Undoable { entry: Move, posts: List<PostId> }
+
+// Fails with the reason, if the entry can't be undone as things are.
+fn undoable(db: State, id: Int) -> Undoable {
+  entry = db.moves.get(id) else fail calls.not_found("There's no such entry in the history.")
+  if entry.kind is :undo(_) { fail calls.invalid("An undo can't itself be undone.") }
+  if db.is_undone(id) { fail calls.invalid("That entry has already been undone.") }
+  manifest = db.manifests.get(id)
+    else fail calls.invalid("That entry can't be undone, since its posts weren't recorded.")
+
+  in_target = db.posts_in(entry.target)
+  present = Set.of(in_target)
+  if not manifest.posts.all(post => present.has(post)) {
+    fail calls.invalid(
+      "That entry can't be undone, since a post that it moved is now in another topic."
+    )
+  }
+
+  if not db.topics.has(entry.source) {
+    fail calls.invalid(
+      "That entry can't be undone, since the topic that its posts came from has been merged away."
+    )
+  }
+
+  if entry.kind is :split {
+    if has_received_posts(db, entry.target) {
+      fail calls.invalid(
+        "That split can't be undone, since its new topic has received a move or a merge. Undo that first."
+      )
+    }
+
+    return Undoable { entry, posts: in_target }
+  }
+
+  posts = with_later_answers(db, manifest, in_target)
+  if in_target.size == posts.size {
+    fail calls.invalid(
+      "That entry can't be undone, since the topic that its posts went to would be left empty."
+    )
+  }
+
+  Undoable { entry, posts }
+}
+
+// Whether a move or a merge into this topic still stands.
+fn has_received_posts(db: State, topic: TopicId) -> Bool {
+  db.moves.all_with_key(it => it.topic, topic).keys().any(id => {
+    db.moves.get(id) is some(entry)
+      and entry.target == topic
+      and entry.kind is :move | :merge
+      and not db.is_undone(id)
+  })
+}
+
+// The posts that were moved, and those written since that answer one that's going. An answer is
+// newer than what it answers, so one pass from the oldest finds a whole chain.
+fn with_later_answers(db: State, manifest: Manifest, in_target: [PostId]) -> List<PostId> {
+  var going = Set.of(manifest.posts)
+  for id in in_target {
+    if id > manifest.newest_post and db.post(id).answers is some(earlier) and going.has(earlier) {
+      _ = going.add(id)
+    }
+  }
+
+  in_target.filter(id => going.has(id))
+}

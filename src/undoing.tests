@@ -1,0 +1,132 @@
+import test_tabs { css }
+import server/scenarios { TestClient, anonymous, kill, start, wait }
+import ./account { joined, signed_in }
+import ./helpers {
+  answer, bodies_in, mark_read, merge_into, moderator, move_to, numbered_posts, reply, split_off,
+  undo_entry, unread_counts, write_topic,
+}
+import ./history
+import ./main { play }
+import ./topic_page
+
+with scenarios, test_tabs
+
+// The preview and the undo itself are both refused, in the same words, and no entry is added.
+fn expect_refusal(mo: TestClient, entry: Int, reason: Str) {
+  listed = mo.send(Server.history.of_board(none)).moves
+  shown = mo.send(Server.history.open(entry)).move
+  (source_moves, target_moves) = (
+    listed.count(it => shown.source.id == it.source.id or shown.source.id == it.target.id),
+    listed.count(it => shown.target.id == it.source.id or shown.target.id == it.target.id),
+  )
+  undoing = Server.undoing.undo(Seen.of(UndoPlan { entry, source_moves, target_moves }))
+  expect mo.send(Server.undoing.preview(entry)) fails e and e.message.contains(reason)
+  expect mo.send(undoing) fails e and e.kind is :invalid and e.message.contains(reason)
+  expect mo.send(Server.history.of_board(none)).moves == listed
+}
+
+fn leads_to(reader: TestClient, address: TopicId) -> TopicId {
+  reader.send(Server.topic_page.show(address)).id
+}
+
+test "undoing a split takes back its later replies too, and its address leads to the source" {
+  play(() => {
+    (ann, mo) = (joined("ann"), moderator("mo"))
+    beans = write_topic(ann, "Beans", ["p1", "p2", "p3", "p4"])
+    slugs = split_off(mo, beans, [2, 3], "Slugs")
+    _ = reply(ann, slugs, "p5")
+    undo_entry(mo, 1)
+    expect bodies_in(ann, beans) == ["p1", "p2", "p3", "p4", "p5"]
+    expect unread_counts(ann) == ["Beans 0"]
+
+    tab = ann.open_tab("/t/{slugs}")
+    expect tab.texts(css("h1")) == ["Beans"]
+    expect tab.is_visible(
+      "“Slugs” has been merged into this topic, since its split was undone. Replies to it land here."
+    )
+    tab.type("Your reply", "p6")
+    tab.click("Post reply")
+    expect numbered_posts(tab).last() == "#6 p6" and bodies_in(ann, beans).size == 6
+    expect_refusal(mo, 1, "already been undone")
+    expect_refusal(mo, 2, "can't itself be undone")
+
+    tab.visit("/history")
+    expect tab.texts(css(".move, .badge")) == [
+      "mo undid entry 1, returning 3 posts from Slugs to Beans",
+      "mo split 2 posts from Beans into Slugs",
+      "Undone",
+    ]
+  })
+}
+
+test "a later rearrangement stops an undo only while it's in the way" {
+  play(() => {
+    (ann, mo) = (joined("ann"), moderator("mo"))
+    (beans, peas) =
+      (write_topic(ann, "Beans", ["p1", "p2", "p3"]), write_topic(ann, "Peas", ["p4"]))
+    move_to(mo, beans, [2, 3], peas)
+    slugs = split_off(mo, peas, [3], "Slugs")
+    expect_refusal(mo, 1, "now in another topic")
+    undo_entry(mo, 2)
+    pods = split_off(mo, peas, [4], "Pods")
+    expect_refusal(mo, 1, "left empty")
+    _ = reply(ann, peas, "p5")
+    undo_entry(mo, 1)
+    expect bodies_in(ann, beans) == ["p1", "p2", "p3"] and bodies_in(ann, peas) == ["p5"]
+
+    move_to(mo, beans, [1], pods)
+    expect_refusal(mo, 4, "has received a move or a merge")
+    undo_entry(mo, 6)
+    undo_entry(mo, 4)
+    expect bodies_in(ann, peas) == ["p4", "p5"]
+    expect leads_to(ann, slugs) == peas and leads_to(ann, pods) == peas
+  })
+}
+
+test "an answer goes back only if it was written since, and its whole chain is going" {
+  play(() => {
+    (ann, mo) = (joined("ann"), moderator("mo"))
+    beans = write_topic(ann, "Beans", ["b1", "moved"])
+    (peas, kale) = (write_topic(ann, "Peas", ["p1"]), write_topic(ann, "Kale", ["k1"]))
+    answer(ann, peas, 2, "earlier")
+    move_to(mo, beans, [2], peas)
+    answer(ann, peas, 2, "first link")
+    answer(ann, peas, 5, "answers the earlier")
+    answer(ann, kale, 6, "elsewhere")
+    answer(ann, peas, 8, "past a gap")
+    answer(ann, kale, 6, "moved in")
+    answer(ann, peas, 10, "last link")
+    answer(ann, peas, 1, "answers the source")
+    move_to(mo, kale, [10], peas)
+    undo_entry(mo, 1)
+    expect bodies_in(ann, beans) == ["b1", "moved", "first link", "moved in", "last link"]
+    expect bodies_in(ann, peas)
+      == ["p1", "earlier", "answers the earlier", "past a gap", "answers the source"]
+    expect bodies_in(ann, kale) == ["k1", "elsewhere"]
+  })
+}
+
+test "an undo is refused if its answers would take the last of the destination's posts" {
+  play(() => {
+    mo = moderator("mo")
+    (beans, peas) = (write_topic(mo, "Beans", ["p1", "p2"]), write_topic(mo, "Peas", ["p3"]))
+    move_to(mo, beans, [2], peas)
+    answer(mo, peas, 2, "p4")
+    _ = split_off(mo, peas, [3], "Pods")
+    expect_refusal(mo, 1, "left empty")
+  })
+}
+
+test "addresses follow when a split of a split is undone, and then the first one" {
+  play(() => {
+    mo = moderator("mo")
+    beans = write_topic(mo, "Beans", ["p1", "p2"])
+    slugs = split_off(mo, beans, [2], "Slugs")
+    _ = (reply(mo, slugs, "p3"), reply(mo, slugs, "p4"))
+    (snails, _) = (split_off(mo, slugs, [3], "Snails"), split_off(mo, slugs, [4], "Frogs"))
+    undo_entry(mo, 2)
+    undo_entry(mo, 1)
+    expect bodies_in(mo, snails) == ["p1", "p2", "p3"]
+    expect_refusal(mo, 3, "has been merged away")
+  })
+}
