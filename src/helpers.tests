@@ -64,8 +64,8 @@ pub fn answer(author: TestClient, topic: TopicId, earlier: Int, body: Str) {
 }
 
 // Previews the undo, and confirms it. Entries count from 1, oldest first.
-pub fn undo_entry(client: TestClient, entry: Int) {
-  client.send(Server.undoing.undo(Seen.of(client.send(Server.undoing.preview(entry)))))
+pub fn undo_entry(client: TestClient, entry: Int, title: Text? = none) {
+  client.send(Server.undoing.undo(Seen.of(client.send(Server.undoing.preview(entry))), title))
 }
 
 // Each topic's title and unread count, as in "Beans 2", in the order of the titles.

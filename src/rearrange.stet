@@ -1,6 +1,7 @@
-// What splitting and merging do to the saved data. moderation.stet decides whether they may.
+// What splitting, merging and undoing do to the saved data. moderation.stet and undoing.stet decide
+// whether they may.
 import ../share/ids { PostId, TopicId }
-import ./state { Forward, Post, State, Title }
+import ./state { Forward, Post, State, Title, Topic }
 
 pub fn move_posts(edit db: State, posts: [PostId], target: TopicId) {
   claim only_moved(old db, db, posts, target) and db.posts.size() == old db.posts.size()
@@ -69,6 +70,19 @@ pub spec fn only_merged(before: State, after: State, source: TopicId, target: To
   }
 
   posts_moved and source_gone and addresses_follow
+}
+
+// Puts a merged topic back in the list, with no posts yet, and has `addresses` lead to it again.
+pub fn bring_back(edit db: State, topic: TopicId, title: Title, addresses: [TopicId]) {
+  require db.forwards.has(topic)
+
+  db.forwards.remove(topic)
+  db.topics.insert(topic, Topic { title })
+  for address in addresses {
+    // Its own merge can't be undone yet, since the topic that its posts went to has been away too.
+    merged = db.forwards.get(address) else panic("an earlier merge has been undone first")
+    db.forwards.put(address, Forward { ..merged, into: topic })
+  }
 }
 
 // Has the topics that were merged into `source` lead to `target` instead.

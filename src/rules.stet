@@ -78,6 +78,16 @@ pub State is saved_state.Stored {
     )
     proved require kept_hiding
 
+    none_return = topics.all_changes(before.topics, (id, _, row) => {
+      topic = row else return true
+      not (before.forwards.has(id)
+        and not before.topics.has(id)
+        and before.is_hidden(id, topic.title))
+    })
+
+    kept_gone = tx.keeps_rule("an undo never brings back a hidden title", none_return)
+    proved require kept_gone
+
     kept_record = tx.keeps_rule(
       "a post only moves with an entry in the history",
       moves_are_recorded(before, after, tx.user_id),
@@ -96,7 +106,7 @@ pub State is saved_state.Stored {
 
     forwards_follow = forwards_follow_merges(before, after)
     tx.guard_rule(
-      "a merged topic's address only changes by following a later merge",
+      "a merged topic's address only changes by following a later merge, or undoing one",
       forwards_follow,
     )
 
@@ -184,8 +194,12 @@ fn manifests_fit_entries(before: State, after: State) -> Bool {
 }
 
 fn addresses_last(before: State, after: State) -> Bool {
+  returning = undone_merge(before, after)?.topic
   after.topics.all_changes(before.topics, (id, _, _) => after.leads_to(id) is not none)
-    and after.forwards.all_changes(before.forwards, (_, _, forward) => forward is not none)
+    and after.forwards.all_changes(
+      before.forwards,
+      (id, _, forward) => forward is not none or id == returning,
+    )
 }
 
 fn forwards_follow_posts(before: State, after: State) -> Bool {
@@ -197,10 +211,33 @@ fn forwards_follow_posts(before: State, after: State) -> Bool {
 }
 
 fn forwards_follow_merges(before: State, after: State) -> Bool {
+  undone = undone_merge(before, after)
   after.forwards.all_changes(before.forwards, (id, old_forward, new_forward) => {
     was = old_forward else return before.topics.has(id)
-    new_forward?.into == after.leads_to(was.into)
+    match undone {
+      some(merge) if id == merge.topic => new_forward is none
+      some(merge) if merge.addresses.has(id) => new_forward?.into == merge.topic
+      else => new_forward?.into == after.leads_to(was.into)
+    }
   })
+}
+
+// A topic that's back in the list, and the other addresses that led to it just before its merge.
+data UndoneMerge { topic: TopicId, addresses: List<TopicId> }
+
+// This is none unless the change adds an entry that undoes a merge, for the first time, and puts
+// that merge's source back in the list.
+fn undone_merge(before: State, after: State) -> UndoneMerge? {
+  next = before.moves.size() + 1
+  undo = try after.moves.get(next)
+  :undo(id) = undo.kind else return none
+  merge = try before.moves.get(id)
+  is_its_undo = merge.kind is :merge
+    and (undo.source, undo.target) == (merge.target, merge.source)
+    and not (before.moves.has(next) or before.is_undone(id))
+    and after.topics.has(merge.source)
+  if not is_its_undo { return none }
+  UndoneMerge { topic: merge.source, addresses: (try before.manifests.get(id)).addresses }
 }
 
 // A stale "Read up to here" or merge is told by a topic's count of entries (arrangement.stet), so

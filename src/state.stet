@@ -32,8 +32,8 @@ pub NameIndexes is store.Indexes<Text, UserName> {
 
 pub data Topic { title: Title }
 
-// What's left of a topic that has been merged away. `into` is updated by each later merge, so
-// there's never a chain to follow.
+// What's left of a topic that has been merged away. `into` is updated by each later merge or undo,
+// so there's never a chain to follow.
 pub data Forward { title: Text, into: TopicId }
 
 pub data ForwardIndexes { into: store.Index<TopicId> }

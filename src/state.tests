@@ -23,9 +23,15 @@ fn sample_state() -> State {
   db
 }
 
-fn record(edit db: State, source: TopicId, target: TopicId, moderator_id: Str = "mo") {
+fn record(
+  edit db: State,
+  source: TopicId,
+  target: TopicId,
+  moderator_id: Str = "mo",
+  kind: MoveKind = :move,
+) {
   entry = Move {
-    kind: :move,
+    kind,
     moderator_id,
     time: Moment.epoch(),
     source,
@@ -46,7 +52,10 @@ fn change_post(edit db: State, id: Int, change: fn(edit Post)) {
 
 // Returns the name of the first rule that stops `user_id` from making this edit to the sample.
 fn broken_rule(user_id: Str, role: Int = 0, make_edit: fn(edit State)) -> Text? {
-  before = sample_state()
+  broken_from(sample_state(), user_id, role, make_edit)
+}
+
+fn broken_from(before: State, user_id: Str, role: Int, make_edit: fn(edit State)) -> Text? {
   var after = copy before, tx = saved_state.fake_tx(user_id, Moment.epoch(), role)
   make_edit(edit after)
   saved_state.run_rules(before, after, edit tx)
@@ -242,8 +251,8 @@ test "a topic's address never stops working" {
     == "a topic's address never stops working"
 }
 
-test "a merged topic's address only changes by following a later merge" {
-  rule = "a merged topic's address only changes by following a later merge"
+test "a merged topic's address only changes by following a later merge, or undoing one" {
+  rule = "a merged topic's address only changes by following a later merge, or undoing one"
   expect broken_rule("mo", moderator, db => point(edit db, each(peas, TopicId(4)), slugs)) == rule
   expect is_allowed("mo", moderator, db => {
     for id in [1, 2] { move_post(edit db, id, slugs) }
@@ -254,6 +263,70 @@ test "a merged topic's address only changes by following a later merge" {
 
 fn point(edit db: State, address: TopicId, into: TopicId) {
   db.forwards.put(address, Forward { title: "Merged", into })
+}
+
+const cress = TopicId(4)
+const leeks = TopicId(5)
+const chard = TopicId(6)
+
+// Entry 2 merged Beans, to which Peas led, into Slugs. Cress leads to Slugs too, and Leeks to
+// Chard.
+fn merged_state() -> State {
+  var db = sample_state()
+  point(edit db, cress, slugs)
+  point(edit db, leeks, chard)
+  _ = db.add_post(post_by("bo", db.add_topic("Chard")))
+  record(edit db, beans, slugs, kind: :merge)
+  for id in [1, 2] { move_unrecorded(edit db, id, slugs) }
+  db.topics.remove(beans)
+  for address in [beans, peas] { point(edit db, address, slugs) }
+  db.hidden_titles.put((beans, "Rude"), ())
+  db
+}
+
+fn unmerge(edit db: State, kind: MoveKind = :undo(2), title: Title = "Beans") {
+  record(edit db, slugs, beans, kind: kind)
+  for id in [1, 2] { move_unrecorded(edit db, id, beans) }
+  db.forwards.remove(beans)
+  db.topics.put(beans, Topic { title })
+  point(edit db, peas, beans)
+}
+
+test "undoing a merge changes just the addresses that led to its source, and only back to that" {
+  expect broken_from(merged_state(), "mo", moderator, db => unmerge(edit db)) is none
+  expect broken_from(merged_state(), "mo", moderator, db => {
+    unmerge(edit db)
+    (address, into) = each((cress, beans), (leeks, beans), (leeks, slugs), (peas, chard))
+    point(edit db, address, into)
+  }) == "a merged topic's address only changes by following a later merge, or undoing one"
+}
+
+test "a merged topic only comes back by the first undo of its own merge" {
+  rule = "a topic's address never stops working"
+  expect broken_from(merged_state(), "mo", moderator, db => {
+    unmerge(edit db, each(MoveKind.move, :split, :merge, :undo(1), :undo(3)))
+  }) == rule
+
+  expect broken_from(merged_state(), "mo", moderator, db => {
+    unmerge(edit db)
+    db.forwards.remove(each(peas, cress))
+  }) == rule
+
+  var again = merged_state()
+  record(edit again, slugs, beans, kind: :undo(2))
+  expect broken_from(again, "mo", moderator, db => unmerge(edit db)) == rule
+}
+
+test "an undo's entry alone lets no address change" {
+  expect broken_from(merged_state(), "mo", moderator, db => {
+    record(edit db, slugs, beans, kind: :undo(2))
+    point(edit db, peas, each(beans, chard))
+  }) == "a merged topic's address only changes by following a later merge, or undoing one"
+}
+
+test "an undo never brings back a hidden title" {
+  expect broken_from(merged_state(), "mo", moderator, db => unmerge(edit db, title: "Rude"))
+    == "an undo never brings back a hidden title"
 }
 
 test "a merged topic leads to a real one" {

@@ -5,6 +5,9 @@ import ../share/ids { PostId, TopicId }
 import ./moderation
 import ./rearrange
 import ./state { Manifest, Move, State }
+import ./titles
+
+pub type Title = state.Title
 
 // An entry, and how often each of its topics had been rearranged when the moderator looked.
 pub data UndoPlan { entry: Int, source_moves: Int, target_moves: Int }
@@ -17,14 +20,20 @@ pub fn plan_for(db: State, id: Int, entry: Move) -> UndoPlan {
   }
 }
 
-// Replies that have come in since the moderator looked go or stay like any other post.
-export mutation undo(_: Staff, edit db: State, edit tx: Tx, seen: Seen<UndoPlan>) {
+// Replies that have come in since the moderator looked go or stay like any other post. `title` is
+// only used for a merged topic that can't have its last one back.
+export mutation undo(_: Staff, edit db: State, edit tx: Tx, seen: Seen<UndoPlan>, title: Title?) {
   id = seen.value.entry
-  Undoable { entry, posts } = undoable(db, id)
+  Undoable { entry, posts, addresses } = undoable(db, id)
   seen.check_unchanged(
     plan_for(db, id, entry),
     message: "One of these topics has just been rearranged, so nothing was undone. Look again.",
   )
+
+  if entry.kind is :merge {
+    returning = last_title(db, entry.source) else new_title(db, entry.source, title)
+    rearrange.bring_back(edit db, entry.source, returning, addresses)
+  }
 
   moderation.record(edit db, tx, :undo(id), posts, entry.target, entry.source)
   if entry.kind is :split {
@@ -38,8 +47,27 @@ export query preview(_: Staff, db: State, id: Int) -> UndoPlan {
   plan_for(db, id, undoable(db, id).entry)
 }
 
-// `posts` are those that would go back, oldest first.
-data Undoable { entry: Move, posts: List<PostId> }
+// A merged topic's last title, unless that's hidden, or is an old one of which nothing shows.
+fn last_title(db: State, topic: TopicId) -> Title? {
+  title = (try db.forwards.get(topic)).title
+  if db.is_hidden(topic, title) or not titles.is_visible(title) { none } else { Title.of(title) }
+}
+
+fn new_title(db: State, topic: TopicId, typed: Title?) -> Title {
+  title = typed else fail calls.invalid(
+    "This topic can't have its last title back. Enter a new one.",
+    field: "title",
+  )
+  titles.check_visible(title)
+  if db.is_hidden(topic, title) {
+    fail calls.invalid("That title has been hidden. Enter another.", field: "title")
+  }
+
+  title
+}
+
+// `posts` are those that would go back, oldest first, and `addresses` would lead back too.
+data Undoable { entry: Move, posts: List<PostId>, addresses: List<TopicId> = [] }
 
 // Fails with the reason, if the entry can't be undone as things are.
 fn undoable(db: State, id: Int) -> Undoable {
@@ -57,7 +85,7 @@ fn undoable(db: State, id: Int) -> Undoable {
     )
   }
 
-  if not db.topics.has(entry.source) {
+  if entry.kind is not :merge and not db.topics.has(entry.source) {
     fail calls.invalid(
       "That entry can't be undone, since the topic that its posts came from has been merged away."
     )
@@ -80,7 +108,7 @@ fn undoable(db: State, id: Int) -> Undoable {
     )
   }
 
-  Undoable { entry, posts }
+  Undoable { entry, posts, addresses: manifest.addresses }
 }
 
 // Whether a move or a merge into this topic still stands.

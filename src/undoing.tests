@@ -1,3 +1,4 @@
+import calls { Edit }
 import test_tabs { css }
 import server/scenarios { TestClient, anonymous, kill, start, wait }
 import ./account { joined, signed_in }
@@ -6,7 +7,8 @@ import ./helpers {
   undo_entry, unread_counts, write_topic,
 }
 import ./history
-import ./main { play }
+import ./main { play, play_on }
+import ./moderation
 import ./topic_page
 
 with scenarios, test_tabs
@@ -19,7 +21,7 @@ fn expect_refusal(mo: TestClient, entry: Int, reason: Str) {
     listed.count(it => shown.source.id == it.source.id or shown.source.id == it.target.id),
     listed.count(it => shown.target.id == it.source.id or shown.target.id == it.target.id),
   )
-  undoing = Server.undoing.undo(Seen.of(UndoPlan { entry, source_moves, target_moves }))
+  undoing = Server.undoing.undo(Seen.of(UndoPlan { entry, source_moves, target_moves }), none)
   expect mo.send(Server.undoing.preview(entry)) fails e and e.message.contains(reason)
   expect mo.send(undoing) fails e and e.kind is :invalid and e.message.contains(reason)
   expect mo.send(Server.history.of_board(none)).moves == listed
@@ -128,5 +130,108 @@ test "addresses follow when a split of a split is undone, and then the first one
     undo_entry(mo, 1)
     expect bodies_in(mo, snails) == ["p1", "p2", "p3"]
     expect_refusal(mo, 3, "has been merged away")
+  })
+}
+
+test "merges are undone from the outside in, and each takes back its own addresses" {
+  play(() => {
+    (ann, mo) = (joined("ann"), moderator("mo"))
+    (mangetout, peas) = (write_topic(ann, "Mangetout", ["p1"]), write_topic(ann, "Peas", ["p2"]))
+    (beans, kale) = (write_topic(ann, "Beans", ["p3"]), write_topic(ann, "Kale", ["p4"]))
+    for (source, target) in [(mangetout, peas), (peas, beans), (kale, beans)] {
+      merge_into(mo, source, target)
+    }
+
+    expect_refusal(mo, 1, "now in another topic")
+    undo_entry(mo, 2)
+    expect bodies_in(ann, peas) == ["p1", "p2"] and bodies_in(ann, beans) == ["p3", "p4"]
+    expect [mangetout, peas, kale].map(id => leads_to(ann, id)) == [peas, peas, beans]
+
+    kill()
+    start([])
+    undo_entry(mo, 1)
+    expect bodies_in(ann, mangetout) == ["p1"] and bodies_in(ann, peas) == ["p2"]
+    expect unread_counts(mo) == ["Beans 2", "Mangetout 1", "Peas 1"]
+  })
+}
+
+test "a split or a move can't be undone while its source is merged away, but can once that's back" {
+  play(() => {
+    mo = moderator("mo")
+    (beans, peas) = (write_topic(mo, "Beans", ["p1", "p2"]), write_topic(mo, "Peas", ["p3"]))
+    if each(true, false) {
+      move_to(mo, beans, [2], peas)
+    } else {
+      _ = split_off(mo, beans, [2], "Slugs")
+    }
+
+    merge_into(mo, beans, write_topic(mo, "Kale", ["p4"]))
+    expect_refusal(mo, 1, "has been merged away")
+    undo_entry(mo, 2)
+    undo_entry(mo, 1)
+    expect bodies_in(mo, beans) == ["p1", "p2"]
+  })
+}
+
+test "a merge stops the undoing of its destination's split, and can't leave that topic empty" {
+  play(() => {
+    mo = moderator("mo")
+    beans = write_topic(mo, "Beans", ["p1", "p2"])
+    slugs = split_off(mo, beans, [2], "Slugs")
+    merge_into(mo, write_topic(mo, "Peas", ["p3"]), slugs)
+    expect_refusal(mo, 1, "has received a move or a merge")
+    move_to(mo, slugs, [2], beans)
+    expect_refusal(mo, 2, "left empty")
+  })
+}
+
+test "a topic returns with its last title, unless that's hidden, and never with a hidden one" {
+  play(() => {
+    mo = moderator("mo")
+    (beans, peas) = (write_topic(mo, "Beans", ["p1"]), write_topic(mo, "Rude", ["p2"]))
+    merge_into(mo, peas, beans)
+    undo_entry(mo, 1, "Not needed")
+    expect unread_counts(mo) == ["Beans 0", "Rude 0"]
+
+    _ = mo.send(Server.moderation.rename(peas, Edit.of("Rude", "Vile")))
+    merge_into(mo, peas, beans)
+    mo.send(Server.moderation.hide_title(2, :target))
+    mo.send(Server.moderation.hide_title(3, :source))
+    expect undo_entry(mo, 3) fails e and e.message.contains("Enter a new one")
+    for title in ["Rude", "Vile"] {
+      expect undo_entry(mo, 3, title) fails e and e.message.contains("has been hidden")
+    }
+
+    undo_entry(mo, 3, "Peas")
+    expect unread_counts(mo) == ["Beans 0", "Peas 0"]
+    expect mo.send(Server.history.of_topic(peas)).map(it => (it.source.title, it.target.title)) == [
+      ("Beans", "Peas"), ("(title hidden)", "Beans"), ("Beans", "(title hidden)"),
+      ("(title hidden)", "Beans"),
+    ]
+  })
+}
+
+// history.tests and titles.tests say what these hold.
+const unrecorded_merge: [u8] = embed "../test/data/unrecorded_merge.journal"
+const blank_title: [u8] = embed "../test/data/blank_title.journal"
+
+test "a merge from an earlier release can't be undone, but its address follows a later undo" {
+  play_on([("data/state.1", unrecorded_merge)], () => {
+    (mo, mangetout, peas, beans) = (moderator("mo"), TopicId(1), TopicId(2), TopicId(3))
+    expect_refusal(mo, 1, "weren't recorded")
+    merge_into(mo, peas, beans)
+    undo_entry(mo, 2)
+    expect bodies_in(mo, peas) == ["p1", "p2"] and leads_to(mo, mangetout) == peas
+    expect_refusal(mo, 1, "weren't recorded")
+  })
+}
+
+test "a topic whose old title doesn't show needs a new one to return" {
+  play_on([("data/state.1", blank_title)], () => {
+    mo = moderator("mo")
+    merge_into(mo, TopicId(1), TopicId(2))
+    expect undo_entry(mo, 2) fails e and e.message.contains("Enter a new one")
+    undo_entry(mo, 2, "Peas")
+    expect unread_counts(mo) == ["Peas 2", "Slugs 1"]
   })
 }
