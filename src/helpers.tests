@@ -11,7 +11,7 @@ import ./reading
 import ./topic_list
 import ./topic_page
 import ./topics
-import ./undoing
+import ./undoing { UndoPlan }
 
 pub fn moderator(name: Str) -> TestClient { invited(name, :moderator).0 }
 
@@ -63,9 +63,16 @@ pub fn answer(author: TestClient, topic: TopicId, earlier: Int, body: Str) {
   _ = author.send(Server.posts.reply(topic, PostId(earlier), body))
 }
 
-// Previews the undo, and confirms it. Entries count from 1, oldest first.
+// What this client's preview would confirm. Entries count from 1, oldest first.
+pub fn undo_plan(client: TestClient, entry: Int) -> Seen<UndoPlan> {
+  match client.send(Server.undoing.preview(entry)) {
+    :ready(preview) => Seen.of(preview.plan)
+    :refused(reason) => fail calls.invalid(reason)
+  }
+}
+
 pub fn undo_entry(client: TestClient, entry: Int, title: Text? = none) {
-  client.send(Server.undoing.undo(Seen.of(client.send(Server.undoing.preview(entry))), title))
+  client.send(Server.undoing.undo(undo_plan(client, entry), title))
 }
 
 // Each topic's title and unread count, as in "Beans 2", in the order of the titles.

@@ -74,6 +74,7 @@ test "an entry from an earlier release says that its posts weren't recorded" {
     tab = moderator("mo").open_tab("/history")
     expect tab.texts(css(".move")) == ["Admin merged the 1 post of Mangetout into Peas"]
     expect tab.has_text(css(".entry-details"), "Its posts weren't recorded.")
+    expect not tab.is_visible("Undo entry 1")
     tab.click("Entry 1")
     expect tab.count(css(".moved-post")) == 0 and tab.has_text(css("main"), "can't be undone")
   })

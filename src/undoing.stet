@@ -2,9 +2,10 @@
 import calls { Seen }
 import server/backend { Staff, Tx }
 import ../share/ids { PostId, TopicId }
+import ./glimpse { Glimpse, first_glimpses }
 import ./moderation
 import ./rearrange
-import ./state { Manifest, Move, State }
+import ./state { Manifest, Move, MoveKind, State }
 import ./titles
 
 pub type Title = state.Title
@@ -12,7 +13,7 @@ pub type Title = state.Title
 // An entry, and how often each of its topics had been rearranged when the moderator looked.
 pub data UndoPlan { entry: Int, source_moves: Int, target_moves: Int }
 
-pub fn plan_for(db: State, id: Int, entry: Move) -> UndoPlan {
+fn plan_for(db: State, id: Int, entry: Move) -> UndoPlan {
   UndoPlan {
     entry: id,
     source_moves: db.move_count(entry.source),
@@ -43,8 +44,41 @@ export mutation undo(_: Staff, edit db: State, edit tx: Tx, seen: Seen<UndoPlan>
   }
 }
 
-export query preview(_: Staff, db: State, id: Int) -> UndoPlan {
-  plan_for(db, id, undoable(db, id).entry)
+// The posts go from the entry's target back to its source.
+pub data UndoPreview {
+  plan: UndoPlan,
+  kind: MoveKind,
+  source_title: Text?,  // This is none if the moderator has to type one.
+  target_title: Text,
+  posts: List<Glimpse>,  // the first few of `total`
+  numbers: List<Int>,    // what those will have in the source
+  total: Int,
+}
+
+// A refusal is a result too, since an open page keeps a query's last result if it later fails.
+pub type Outlook = ready(UndoPreview) | refused(reason: Text)
+
+export query preview(_: Staff, db: State, id: Int) -> Outlook {
+  Undoable { entry, posts, addresses: _ } = undoable(db, id) catch e { return :refused(e.message) }
+  (first, in_source) = (first_glimpses(db, posts), db.posts_in(entry.source))
+  source_title = if entry.kind is :merge {
+    last_title(db, entry.source)
+  } else {
+    db.topic(entry.source).title
+  }
+
+  :ready(UndoPreview {
+    plan: plan_for(db, id, entry),
+    kind: entry.kind,
+    source_title,
+    target_title: db.topic(entry.target).title,
+    numbers: List.filled_by(
+      first.size,
+      i => in_source.partition_point(it => it < first[i].id) + i + 1,
+    ),
+    posts: first,
+    total: posts.size,
+  })
 }
 
 // A merged topic's last title, unless that's hidden, or is an old one of which nothing shows.

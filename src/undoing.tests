@@ -1,14 +1,16 @@
 import calls { Edit }
-import test_tabs { css }
+import test_tabs { BrowserTab, css }
 import server/scenarios { TestClient, anonymous, kill, start, wait }
 import ./account { joined, signed_in }
 import ./helpers {
-  answer, bodies_in, mark_read, merge_into, moderator, move_to, numbered_posts, reply, split_off,
-  undo_entry, unread_counts, write_topic,
+  answer, bodies_in, linked_post, post_ids, unread_numbers, mark_read, merge_into, moderator,
+  move_to, numbered_posts, reply, split_off, undo_entry, undo_plan, unread_counts, write_long_topic,
+  write_topic,
 }
 import ./history
 import ./main { play, play_on }
 import ./moderation
+import ./reading
 import ./topic_page
 
 with scenarios, test_tabs
@@ -22,7 +24,7 @@ fn expect_refusal(mo: TestClient, entry: Int, reason: Str) {
     listed.count(it => shown.target.id == it.source.id or shown.target.id == it.target.id),
   )
   undoing = Server.undoing.undo(Seen.of(UndoPlan { entry, source_moves, target_moves }), none)
-  expect mo.send(Server.undoing.preview(entry)) fails e and e.message.contains(reason)
+  expect undo_plan(mo, entry) fails e and e.message.contains(reason)
   expect mo.send(undoing) fails e and e.kind is :invalid and e.message.contains(reason)
   expect mo.send(Server.history.of_board(none)).moves == listed
 }
@@ -233,5 +235,195 @@ test "a topic whose old title doesn't show needs a new one to return" {
     expect undo_entry(mo, 2) fails e and e.message.contains("Enter a new one")
     undo_entry(mo, 2, "Peas")
     expect unread_counts(mo) == ["Peas 2", "Slugs 1"]
+  })
+}
+
+// ## Through the page
+
+fn open_preview(mo: TestClient, entry: Int) -> BrowserTab {
+  tab = mo.open_tab("/history")
+  tab.click("Undo entry {entry}")
+  tab
+}
+
+test "a moderator previews a merge's undo, and its later answers go back with it" {
+  play(() => {
+    (ann, bo, mo) = (joined("ann"), joined("bo"), moderator("mo"))
+    (beans, peas) = (write_topic(ann, "Beans", ["p1"]), write_topic(ann, "Peas", ["p2"]))
+    _ = (reply(ann, beans, "p3"), reply(ann, peas, "p4"), reply(ann, beans, "p5"))
+    mark_read(bo, [1, 4])
+    merge_into(mo, peas, beans)
+    mark_read(bo, [2])
+    bo.send(Server.reading.mark(post_ids([4]), false))
+    for (earlier, body) in [(4, "p6"), (6, "p7"), (3, "p8")] { answer(ann, beans, earlier, body) }
+    _ = reply(ann, peas, "p9")
+
+    tab = open_preview(mo, 1)
+    expect tab.is_visible("4 posts will go from “Beans” back to “Peas”.")
+    expect tab.texts(css(".preview .excerpt")) == ["p2", "p4", "p6", "p7"]
+    expect tab.texts(css(".renumbering")) == ["#1 was #2", "#2 was #4", "#3 was #6", "#4 was #7"]
+    expect tab.count(css("dialog input")) == 0
+    tab.click("Send posts back")
+    expect tab.is_visible("Entry 1 has been undone.") and tab.count(css("dialog[open]")) == 0
+    expect not tab.is_visible("Undo entry 1") and not tab.is_visible("Undo entry 2")
+
+    reader = bo.open_tab("/t/{peas}")
+    expect reader.texts(css("h1")) == ["Peas"] and reader.count(css("main .alert")) == 0
+    expect numbered_posts(reader) == ["#1 p2", "#2 p4", "#3 p6", "#4 p7"]
+    expect reader.is_visible("Rearranged 2 times")
+    reader.visit("/t/{beans}")
+    expect numbered_posts(reader) == ["#1 p1", "#2 p3", "#3 p5", "#4 p8", "#5 p9"]
+    expect reader.is_visible("Rearranged 2 times")
+    expect unread_counts(bo) == ["Beans 4", "Peas 3"]
+    reader.visit("/")
+    reader.click("3 unread in Peas")
+    expect linked_post(reader) == "#2 p4"
+    reader.visit("/p/6")
+    expect reader.texts(css("h1")) == ["Peas"] and linked_post(reader) == "#3 p6"
+
+    reader.visit("/history")
+    expect reader.texts(css(".move, .badge")) == [
+      "mo undid entry 1, returning 4 posts from Beans to Peas",
+      "mo merged the 2 posts of Peas into Beans",
+      "Undone",
+    ]
+    reader.click("entry 1")
+    expect reader.texts(css(".moved-post :is(a, p)")) == ["#1 in Peas", "p2", "#2 in Peas", "p4"]
+  })
+}
+
+test "a preview has the numbers that posts will have in the source, or says why they can't go" {
+  play(() => {
+    mo = moderator("mo")
+    beans = write_topic(mo, "Beans", ["b1", "s1", "b2", "b3", "s2"])
+    slugs = split_off(mo, beans, [2, 5], "Slugs")
+    move_to(mo, beans, [3], slugs)
+    tab = open_preview(mo, 1)
+    expect tab.has_text(css("dialog"), "has received a move or a merge")
+    tab.click("Close")
+    tab.click("Undo entry 2")
+    expect tab.texts(css(".renumbering")) == ["#2 was #2"]
+    tab.click("Send posts back")
+
+    tab.click("Entry 1")
+    tab.click("Undo entry 1")
+    expect tab.texts(css(".renumbering")) == ["#2 was #1", "#5 was #2"]
+    expect tab.has_text(css("dialog"), "new topic will leave the list")
+    tab.click("Cancel")
+    expect bodies_in(mo, slugs) == ["s1", "s2"]
+  })
+}
+
+test "a title that's hidden while the preview is open has to be replaced" {
+  play(() => {
+    (admin, bo, mo) = (signed_in("admin"), joined("bo"), moderator("mo"))
+    (beans, peas) =
+      (write_topic(bo, "Beans", ["p1"]), write_topic(bo, "Call bo on 555 0100", ["p2"]))
+    merge_into(mo, peas, beans)
+    (tab, is_hasty) = (open_preview(mo, 1), each(true, false))
+    if is_hasty {
+      tab.set_network(:late_request(3s))
+      tab.click("Send posts back")
+    }
+
+    admin.send(Server.moderation.hide_title(1, :source))
+    heard = tab.received_text().size
+    tab.set_network(:ok)
+    wait(10s)
+    if not is_hasty { tab.click("Send posts back") }
+    expect unread_counts(bo) == ["Beans 0"]
+
+    tab.type("New title for the returning topic", "\u{3164}")
+    tab.click("Send posts back")
+    expect tab.texts(css(".field-error")) == ["Enter a title of up to 120 characters."]
+    tab.type("New title for the returning topic", "Peas")
+    tab.click("Send posts back")
+    expect tab.texts(css(".move")) == [
+      "mo undid entry 1, returning 1 post from Beans to Peas",
+      "mo merged the 1 post of (title hidden) into Beans",
+    ]
+    expect not tab.received_text()[heard..].contains("555 0100")
+
+    for reader in [bo, admin] {
+      other = reader.open_tab("/t/{peas}")
+      expect other.texts(css("h1")) == ["Peas"]
+      for address in ["/", "/history", "/history/1", "/history/2", "/t/{beans}"] {
+        other.visit(address)
+      }
+
+      expect not other.received_text().contains("555 0100")
+    }
+  })
+}
+
+test "an undo is stopped once if either topic is rearranged, but not by a reply or another topic" {
+  play(() => {
+    (admin, mo) = (signed_in("admin"), moderator("mo"))
+    beans = write_topic(mo, "Beans", ["b1", "b2", "moved"])
+    (peas, kale) = (write_topic(mo, "Peas", ["p1", "p2"]), write_topic(mo, "Kale", ["k1", "k2"]))
+    move_to(mo, beans, [3], peas)
+    (tab, plan) = (open_preview(mo, 1), undo_plan(mo, 1))
+    (topic, post) = each((beans, 2), (peas, 5), (kale, 7))
+    _ = split_off(admin, topic, [post], "Slugs")
+    answer(admin, peas, 3, "late")
+    wait(2s)
+    tab.click("Send posts back")
+    if topic != kale {
+      expect tab.has_text(css("body"), "has changed since")
+      expect mo.send(Server.undoing.undo(plan, none)) fails e
+        and e.message.contains("just been rearranged")
+      expect not bodies_in(mo, beans).has("moved")
+      tab.click("Send posts back")
+    }
+
+    expect bodies_in(mo, beans).reversed()[..2] == ["late", "moved"]
+  })
+}
+
+test "an open preview says so when someone else has made the undo" {
+  play(() => {
+    mo = moderator("mo")
+    merge_into(mo, write_topic(mo, "Peas", ["p1"]), write_topic(mo, "Beans", ["p2"]))
+    tab = open_preview(mo, 1)
+    undo_entry(signed_in("admin"), 1)
+    wait(2s)
+    expect tab.has_text(css("dialog"), "already been undone")
+      and not tab.is_visible("Send posts back")
+  })
+}
+
+test "a long preview with the longest title can be read and confirmed on a phone" {
+  set_time_limit(2m)
+  play(() => {
+    (mo, word) = (moderator("mo"), "w".repeat(120))
+    peas = write_long_topic(mo, word, 103)
+    merge_into(mo, peas, write_topic(mo, "Beans", ["b1"]))
+    tab = mo.open_tab("/history")
+    tab.resize(390, 700)
+    expect not tab.overflows_horizontally(css("main"))
+    tab.click("Undo entry 1")
+    expect tab.has_text(css(".outcome"), "103 posts will go")
+      and tab.has_text(css(".preview"), "and 3 more")
+    expect not tab.overflows_horizontally(css("dialog[open]"))
+    button = tab.bounding_box(css("dialog button.primary"))
+    expect button.y + button.height < 700.0
+    tab.click("Send posts back")
+    expect leads_to(mo, peas) == peas
+  })
+}
+
+test "a member is offered no Undo, and neither they nor a visitor can make one" {
+  play(() => {
+    (bo, mo) = (joined("bo"), moderator("mo"))
+    merge_into(mo, write_topic(bo, "Peas", ["p1"]), write_topic(bo, "Beans", ["p2"]))
+    for address in ["/history", "/history/1"] {
+      expect bo.open_tab(address).count(css("main button")) == 0
+    }
+
+    undoing = Server.undoing.undo(undo_plan(mo, 1), none)
+    expect bo.send(undoing) fails e and e.kind is :forbidden
+    expect bo.send(Server.undoing.preview(1)) fails e and e.kind is :forbidden
+    expect anonymous().send(undoing) fails e and e.kind is :signed_out
+    expect unread_counts(bo) == ["Beans 0"]
   })
 }

@@ -13,7 +13,7 @@ view EntryScreen(id: Int) at "/history/{id}" in Shell {
   <title>"Entry {id} · Skein"</title>
   <main class="flow column">
     <h1>"Entry {id}"</h1>
-    <MoveList moves={[@entry.move]} may_hide={@is_moderator}/>
+    <MoveList moves={[@entry.move]} may_moderate={@is_moderator}/>
     if @entry.move.has_posts {
       <h2>"Where its posts are now"</h2>
       <ul class="list">

@@ -5,6 +5,7 @@ import ../../src/account
 import ../../src/history { NamedTopic, ShownMove }
 import ./hide_title_menu { HideTitleMenu }
 import ./layout { Shell }
+import ./undo_dialog { UndoDialog }
 
 view HistoryScreen(before: Text? = none) at "/history" in Shell {
   live page = await Server.history.of_board(before)
@@ -19,7 +20,7 @@ view HistoryScreen(before: Text? = none) at "/history" in Shell {
     if @page.moves.is_empty() {
       <p class="empty">"Nothing has been rearranged yet."</p>
     } else {
-      <MoveList moves={@page.moves} may_hide={@is_moderator}/>
+      <MoveList moves={@page.moves} may_moderate={@is_moderator}/>
     }
     <nav class="row" aria-label="Pages">
       if before is not none { <a href="/history">"Newest"</a> }
@@ -28,7 +29,9 @@ view HistoryScreen(before: Text? = none) at "/history" in Shell {
   </main>
 }
 
-pub view MoveList(moves: [ShownMove], may_hide: Bool = false) {
+pub view MoveList(moves: [ShownMove], may_moderate: Bool = false) {
+  var undoing: Int? = none
+
   <ul class="list">
     for move in moves {
       <li>
@@ -47,12 +50,16 @@ pub view MoveList(moves: [ShownMove], may_hide: Bool = false) {
             if not move.has_posts { " · Its posts weren't recorded." }
           </small>
         </div>
-        if may_hide and not (move.source.is_hidden and move.target.is_hidden) {
+        if may_moderate and move.has_posts and not move.is_undone and move.kind is not :undo(_) {
+          <button class="small end" aria-label="Undo entry {move.id}" on.click={@undoing = move.id}>"Undo…"</button>
+        }
+        if may_moderate and not (move.source.is_hidden and move.target.is_hidden) {
           <HideTitleMenu move={move}/>
         }
       </li>
     }
   </ul>
+  if @undoing is some(entry) { <UndoDialog entry={entry} on.close={@undoing = none}/> }
 }
 
 view Sentence(move: ShownMove) {

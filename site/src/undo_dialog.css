@@ -1,0 +1,1 @@
+.outcome { overflow-wrap: anywhere }
