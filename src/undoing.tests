@@ -427,3 +427,69 @@ test "a member is offered no Undo, and neither they nor a visitor can make one" 
     expect unread_counts(bo) == ["Beans 0"]
   })
 }
+
+test "two moderators confirm at once, while members are reading and writing" {
+  set_time_limit(2m)
+  play(() => {
+    (admin, ann, bo, mo) = (signed_in("admin"), joined("ann"), joined("bo"), moderator("mo"))
+    (peas, beans) = (write_topic(ann, "Peas", ["p1"]), write_topic(ann, "Beans", ["p2", "p3"]))
+    merge_into(mo, peas, beans)
+    first = open_preview(mo, 1)
+    _ = split_off(admin, beans, [3], "Slugs")
+    wait(2s)
+    first.click("Send posts back")
+    expect first.has_text(css("body"), "has changed since") and leads_to(bo, peas) == beans
+    first.click("Cancel")
+
+    (reader, writer) = (bo.open_tab("/t/{beans}"), ann.open_tab("/t/{peas}"))
+    writer.type("Your reply", "Half written")
+    first.click("Undo entry 1")
+    tabs = [first, open_preview(admin, 1)]
+    answer(ann, beans, 1, "p4")
+    for tab in tabs {
+      tab.set_network(:late_request(3s))
+      tab.click("Send posts back")
+    }
+
+    wait(20s)
+    expect tabs.count(tab => tab.screen().contains("already been undone")) == 1
+    expect bo.send(Server.history.of_board(none)).moves.size == 3
+    expect bodies_in(bo, peas) == ["p1", "p4"]
+
+    reader.click("Mark all read")
+    expect unread_counts(bo) == ["Beans 1", "Peas 2", "Slugs 1"]
+    reader.click("Mark all read")
+    expect unread_counts(bo) == ["Beans 0", "Peas 2", "Slugs 1"]
+    expect writer.value("Your reply") == "Half written"
+    writer.click("Post reply")
+    expect bodies_in(bo, peas) == ["p1", "p4", "Half written"]
+  })
+}
+
+test "a catch-up that races an undo never goes on to mark the other topic" {
+  play(() => {
+    (bo, mo) = (joined("bo"), moderator("mo"))
+    (beans, peas) = (write_topic(mo, "Beans", ["b1"]), write_topic(mo, "Peas", ["p1"]))
+    _ = reply(mo, beans, "b2")
+    merge_into(mo, peas, beans)
+    (tab, is_leaving) = (bo.open_tab("/t/{peas}"), each(false, true))
+    tab.set_network(each(:ok, :late_request(3s)))
+    undo_entry(mo, 1)
+    tab.click("Mark all read")
+    tab.set_network(:ok)
+    wait(10s)
+    expect unread_counts(bo) == ["Beans 2", "Peas 1"]
+
+    if is_leaving {
+      tab.click("Topics")
+      tab.click("Beans")
+      tab.click("Mark all read")
+      expect unread_counts(bo) == ["Beans 2", "Peas 1"]
+      tab.click("Mark all read")
+      expect unread_counts(bo) == ["Beans 0", "Peas 1"]
+    } else {
+      tab.click("Mark all read")
+      expect unread_counts(bo) == ["Beans 2", "Peas 0"]
+    }
+  })
+}

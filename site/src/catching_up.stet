@@ -11,7 +11,7 @@ var seen_before = Map<TopicId, Arrangement>()
 
 // calls.deciding_on won't do here. It lets a press through if the rearrangement has relabeled the
 // button, or has come with the answer to one of the member's own saves.
-pub helper catch_up(shown: Arrangement) {
+pub helper catch_up(address: TopicId, shown: Arrangement) {
   // The topic as the member opened it, or as it was when they were last told to look again.
   var seen = @seen_before.get(shown.topic) else shown
 
@@ -22,11 +22,15 @@ pub helper catch_up(shown: Arrangement) {
   }
 
   pub fn through(last: PostId) {
+    // After an undo, the address leads away from a topic that's still there, so `seen` can be up to
+    // date for the wrong topic. No topic has this count, so that press is stopped too.
+    version = if @seen.topic == shown.topic { @seen } else { Arrangement { ..shown, move_count: -1 } }
+
     // allow(unchecked-edit): `seen` is a var, which no refresh changes.
-    marked = await Server.reading.mark_through(Seen.of(@seen), last) catch error {
+    marked = await Server.reading.mark_through(Seen.of(version), last) catch error {
       // The refusal can come before the screen has the rearrangement.
       if error.code == "changed_elsewhere" {
-        @seen = (await Server.topic_page.show(shown.topic)).arrangement
+        @seen = (await Server.topic_page.show(address)).arrangement
       }
 
       fail error

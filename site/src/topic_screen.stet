@@ -27,7 +27,7 @@ view TopicScreen(id: TopicId, page: Int = 1, post: PostId? = none) at "/t/{id}" 
   live latest_badges = Server.badges.of_posts(@topic.posts.map(shown => shown.id))
   live badges = calls.keep_previous(@latest_badges)
   live picked = picking(@topic.post_ids)
-  live reader = catch_up(@topic.arrangement)
+  live reader = catch_up(id, @topic.arrangement)
   var answering: ShownPost? = none
 
   <title>"{@topic.title} · Skein"</title>
