@@ -11,7 +11,7 @@ import ../share/ids { PostId, TopicId }
 import ./account { joined, signed_in }
 import ./arrangement { Arrangement }
 import ./glimpse { Glimpse }
-import ./helpers { write_topic }
+import ./helpers { undo_entry, write_topic }
 import ./history { MoveKind, ShownMove }
 import ./links
 import ./main { play }
@@ -21,6 +21,7 @@ import ./reading
 import ./search
 import ./topic_list
 import ./topic_page
+import ./undoing { UndoPlan }
 
 data ModelPost {
   id: PostId,
@@ -54,7 +55,30 @@ data Naming { topic: TopicId, title: Text }
 
 fn ModelTopic.naming(self) -> Naming { Naming { topic: @id(), title: @title } }
 
-data ModelEntry { kind: MoveKind, source: Naming, target: Naming, post_count: Int }
+data ModelEntry {
+  kind: MoveKind,
+  source: Naming,
+  target: Naming,
+  post_count: Int,
+  is_undone: Bool = false,
+}
+
+fn ModelEntry.names(self, topic: TopicId) -> Bool {
+  topic == @source.topic or topic == @target.topic
+}
+
+// What an entry moved, and the addresses that its source had until then.
+data Memory { date: Int, posts: List<PostId>, addresses: List<TopicId> }
+
+// The ticket's reasons for refusing an undo, each with some of the server's words for it.
+table Obstacle | words: Str {
+  is_an_undo   | "can't itself be undone"
+  undone       | "already been undone"
+  post_left    | "now in another topic"
+  source_gone  | "has been merged away"
+  has_received | "has received a move or a merge"
+  would_empty  | "left empty"
+}
 
 // A topic as someone's screen showed it.
 data Look { topic: TopicId, date: Int, arrangement: Arrangement }
@@ -76,6 +100,7 @@ type Step =
   | merge
   | rename
   | hide
+  | undo
 
 type Model {
   people: List<TestClient>,
@@ -83,6 +108,9 @@ type Model {
   topics: List<ModelTopic> = [],
   looks: List<Look> = [],
   entries: List<ModelEntry> = [],
+  memories: List<Memory> = [],           // one for each entry
+  previews: List<(Int, UndoPlan)> = [],  // each with its date
+  obstacles: Set<Obstacle> = Set(),      // those met so far
   hidden: List<Naming> = [],
   date: Int = 0,
   outcomes: Set<(Step, Bool)> = Set(),  // each kind of step so far, and whether it was allowed
@@ -103,11 +131,12 @@ fn Model.step(edit self, step: Step) {
     :remove => @remove(who)
     :mark => @mark(who)
     :mark_through => @mark_through(who)
-    :split => @split(rearranger)
+    :split => @split_off(rearranger, @some_posts())
     :move => @move(rearranger)
     :merge => @merge(rearranger)
     :rename => @rename(rearranger)
     :hide => @hide(rearranger)
+    :undo => @undo(rearranger, @an_entry())
   }
 
   _ = @outcomes.add((step, is_allowed))
@@ -266,18 +295,23 @@ fn Model.lift(edit self, chosen: [PostId]) -> List<ModelPost> {
   lifted
 }
 
-fn Model.record(edit self, kind: MoveKind, to: Int, post_count: Int) {
+fn Model.record(edit self, kind: MoveKind, to: Int, moved: [ModelPost]) {
   (source, target) = (@topics[0].naming(), @topics[to].naming())
-  @entries.push(ModelEntry { kind, source, target, post_count })
+  @entries.push(ModelEntry { kind, source, target, post_count: moved.size })
+  @memories.push(Memory {
+    date: @date,
+    posts: moved.map(post => post.id),
+    addresses: @topics[0].addresses,
+  })
 }
 
-fn Model.split(edit self, who: Int) -> Bool {
-  (chosen, title) = (@some_posts(), @a_title())
+fn Model.split_off(edit self, who: Int, chosen: [PostId]) -> Bool {
+  title = @a_title()
   splitting = Server.moderation.split(@topics[0].id(), chosen, title)
   topic = attempt(@may_lift(who, chosen), () => @people[who].send(splitting)) else return false
   lifted = @lift(chosen)
   @topics.push(ModelTopic { addresses: [topic], title, posts: lifted })
-  @record(:split, @topics.size - 1, lifted.size)
+  @record(:split, @topics.size - 1, lifted)
   true
 }
 
@@ -289,7 +323,7 @@ fn Model.move(edit self, who: Int) -> Bool {
   attempt(is_allowed, () => @people[who].send(moving)) else return false
   lifted = @lift(chosen)
   @topics[target].weave(lifted, @date)
-  @record(:move, target, lifted.size)
+  @record(:move, target, lifted)
   true
 }
 
@@ -300,7 +334,7 @@ fn Model.merge(edit self, who: Int) -> Bool {
   is_allowed =
     who == moderator and target != 0 and from.is_current(@topics[0]) and into.is_current(@topics[1])
   attempt(is_allowed, () => @people[who].send(Server.moderation.merge(plan))) else return false
-  @record(:merge, target, @topics[0].posts.size)
+  @record(:merge, target, copy @topics[0].posts)
   source = @topics.remove(0)
   @topics[0].addresses.extend(source.addresses)
   @topics[0].weave(source.posts, @date)
@@ -326,6 +360,129 @@ fn Model.hide(edit self, who: Int) -> Bool {
     else return false
   @hidden.push(chosen else panic("that was allowed"))
   true
+}
+
+// Usually a recent entry, and sometimes the one that doesn't exist yet. This counts from 0.
+fn Model.an_entry(edit self) -> Int {
+  @entries.size
+    - @dice.below(if @one_in(3) { @entries.size + 1 } else { min(@entries.size + 1, 6) })
+}
+
+fn Model.place_of(self, id: TopicId) -> Int? { @topics.find_where(topic => topic.id() == id) }
+
+fn Model.posts_of(self, id: TopicId) -> List<ModelPost> {
+  @topics.first_where(topic => topic.id() == id)?.posts else []
+}
+
+// This follows each post's chain of answers backward, where the server works forward.
+fn goes_back(post: ModelPost, beside: [ModelPost], memory: Memory) -> Bool {
+  if memory.posts.has(post.id) { return true }
+  answered = beside.first_where(other => other.id == post.answers) else return false
+  post.date > memory.date and goes_back(answered, beside, memory)
+}
+
+fn Model.going_back(self, at: Int) -> List<PostId> {
+  there = @posts_of(@entries[at].target.topic)
+  there
+    .filter(post => @entries[at].kind is :split or goes_back(post, there, @memories[at]))
+    .map(post => post.id)
+}
+
+fn Model.obstacle(self, at: Int) -> Obstacle? {
+  entry = @entries[at]
+  there = @posts_of(entry.target.topic).map(post => post.id)
+  has_received = @entries[at + 1..].any(later => {
+    later.kind is :move | :merge
+      and later.target.topic == entry.target.topic
+      and not later.is_undone
+  })
+
+  match entry.kind {
+    :undo(_) => :is_an_undo
+    _ if entry.is_undone => :undone
+    _ if not @memories[at].posts.all(id => there.has(id)) => :post_left
+    :split | :move if @place_of(entry.source.topic) is none => :source_gone
+    :split if has_received => :has_received
+    :move | :merge if @going_back(at) == there => :would_empty
+    else => none
+  }
+}
+
+fn Model.needs_title(self, at: Int) -> Bool {
+  @entries[at].kind is :merge and @hidden.has(@entries[at].source)
+}
+
+// Checks the preview, and returns a plan that's up to date even if that was refused.
+fn Model.preview_undo(edit self, at: Int) -> UndoPlan {
+  (entry, going) = (copy @entries[at], @going_back(at))
+  plan = UndoPlan {
+    entry: at + 1,
+    source_moves: @entries.count(it => it.names(entry.source.topic)),
+    target_moves: @entries.count(it => it.names(entry.target.topic)),
+  }
+
+  outlook = @people[moderator].send(Server.undoing.preview(at + 1))
+  if @obstacle(at) is some(obstacle) {
+    expect outlook is :refused(reason) and reason.contains(obstacle.words)
+    _ = @obstacles.add(obstacle)
+  } else {
+    :ready(preview) = outlook else panic("nothing is in the way")
+    woven = (@posts_of(entry.source.topic).map(post => post.id) + going).sorted()
+    expect preview.plan == plan and preview.total == going.size
+    expect preview.posts.map(post => post.id) == going[..min(going.size, 100)]
+    expect preview.numbers.map(number => woven[number - 1]) == going[..min(going.size, 100)]
+    expect (preview.source_title is none) == @needs_title(at)
+  }
+
+  plan
+}
+
+fn Model.undo(edit self, who: Int, at: Int) -> Bool {
+  if at == @entries.size {
+    nothing = Seen.of(UndoPlan { entry: at + 1, source_moves: 0, target_moves: 0 })
+    return attempt(false, () => @people[who].send(Server.undoing.undo(nothing, none))) is not none
+  }
+
+  fresh = @preview_undo(at)
+  @previews.push((@date, fresh))
+  previews = @previews.filter(it => it.1.entry == at + 1)
+  (seen_on, plan) = previews[@dice.below(previews.size)]
+  title = if @one_in(3) { none } else { some(@a_title()) }
+  entry = copy @entries[at]
+  since = @entries[@memories.count(memory => memory.date < seen_on)..]
+  is_stale = since.any(later => later.names(entry.source.topic) or later.names(entry.target.topic))
+  has_title = title is some(typed) and not @hidden.has(Naming { ..entry.source, title: typed })
+  is_allowed = who == moderator
+    and @obstacle(at) is none
+    and not is_stale
+    and (has_title or not @needs_title(at))
+  attempt(is_allowed, () => @people[who].send(Server.undoing.undo(Seen.of(plan), title)))
+    else return false
+  @take_back(at, if @needs_title(at) { title } else { none })
+  true
+}
+
+fn Model.take_back(edit self, at: Int, title: Text?) {
+  (entry, going) = (copy @entries[at], @going_back(at))
+  if entry.kind is :merge {
+    addresses = copy @memories[at].addresses
+    for edit topic in @topics {
+      topic.addresses.retain(address => not addresses.has(address))
+    }
+
+    @topics.push(ModelTopic { addresses, title: title else entry.source.title, posts: [] })
+  }
+
+  @topics.swap(0, @place_of(entry.target.topic) else panic("its posts are there"))
+  source = @place_of(entry.source.topic) else panic("it's in the list")
+  lifted = @lift(going)
+  @topics[source].weave(lifted, @date)
+  @record(:undo(at + 1), source, lifted)
+  @entries[at].is_undone = true
+  if entry.kind is :split {
+    gone = @topics.remove(0)
+    @topics[source - 1].addresses.extend(gone.addresses)
+  }
 }
 
 // ## What each person should then see
@@ -384,7 +541,8 @@ fn Model.check_glimpse(self, shown: Glimpse) {
 fn Model.check_links(self, who: Int, topic: ModelTopic) {
   for address in topic.addresses[1..] {
     page = @people[who].send(Server.topic_page.show(address))
-    merge = @entries.first_where(entry => entry.kind is :merge and entry.source.topic == address)
+    merge = @entries.last_where(entry => entry.source.topic == address)
+    expect page.is_unsplit == (merge?.kind != MoveKind.merge)
     expect page.id == topic.id() and page.merged_title == merge.map(it => @masked(it.source).title)
   }
 
@@ -416,6 +574,7 @@ fn as_entry(shown: ShownMove) -> ModelEntry {
     source: Naming { topic: shown.source.id, title: shown.source.title },
     target: Naming { topic: shown.target.id, title: shown.target.title },
     post_count: shown.post_count,
+    is_undone: shown.is_undone,
   }
 }
 
@@ -427,10 +586,15 @@ fn Model.check_history(self, who: Int) {
   shown = @people[who].send(Server.history.of_board(none)).moves
   expect shown.map(as_entry) == newest_first[..min(newest_first.size, 50)]
   for topic in @topics {
-    own = newest_first.filter(
-      entry => topic.id() == entry.source.topic or topic.id() == entry.target.topic
-    )
-    expect @people[who].send(Server.history.of_topic(topic.id())).map(as_entry) == own
+    own = newest_first.filter(entry => entry.names(topic.id()))
+    expect @people[who].send(Server.history.of_topic(topic.id())).map(as_entry)
+      == own[..min(own.size, 50)]
+  }
+
+  for at in max(@entries.size - 10, 0)..@entries.size {
+    (opened, moved) = (@people[who].send(Server.history.open(at + 1)).posts, @memories[at].posts)
+    expect opened.map(post => post.id) == moved[..min(moved.size, 100)]
+    for post in opened { @check_glimpse(post) }
   }
 }
 
@@ -458,5 +622,81 @@ test "the server agrees with the model, whatever is written, read and moved" wit
     // Every kind of step was allowed at some point, and all but a new topic were also refused.
     expect Step.all.filter(step => not model.outcomes.has((step, true))) == []
     expect Step.all.filter(step => not model.outcomes.has((step, false))) == [Step.start]
+  })
+}
+
+// These are drawn far more often than above, so that undos get in each other's way.
+const tangling_steps: List<Step> = [
+  :reply, :reply, :reply, :mark, :hide, :split, :split, :move, :move, :move, :merge, :merge, :merge,
+  :merge, :undo, :undo, :undo, :undo,
+]
+
+// Makes a few topics, and then takes `count` of those steps.
+fn Model.tangle(edit self, count: Int) {
+  for _ in 0..count {
+    @dice.shuffle(edit @topics)
+    @step(
+      if @topics.size < 3 { Step.start } else { tangling_steps[@dice.below(tangling_steps.size)] }
+    )
+  }
+}
+
+// Splits off all but the posts that the latest entry brought, which chance alone seldom does.
+fn Model.crowd_out(edit self) {
+  at = @entries.size - 1
+  @topics.swap(0, @place_of(@entries.get(at)?.target.topic else return) else return)
+  others = @topics[0].posts.map(post => post.id).filter(id => not @memories[at].posts.has(id))
+  @date += 1
+  _ = @split_off(moderator, others)
+}
+
+test "the server agrees with the model through a tangle of undos" with scenarios {
+  set_time_limit(5m)
+  play(() => {
+    people: List<TestClient> = [signed_in("admin"), joined("ann")]
+    var model = Model { people, dice: random.new(each(1, 2, 3)) }
+    for round in 0..160 {
+      model.tangle(5)
+      if round % 8 == 0 { model.crowd_out() }
+      for at in max(model.entries.size - 15, 0)..model.entries.size { _ = model.preview_undo(at) }
+      if round % 10 == 9 { model.check_everything() }
+    }
+
+    expect Obstacle.all.filter(obstacle => not model.obstacles.has(obstacle)) == []
+    for kind in [MoveKind.split, :move, :merge] {
+      expect model.entries.any(entry => entry.kind == kind and entry.is_undone)
+    }
+  })
+}
+
+// For each address, the topic that it leads to, that topic's posts in order, and the unread count.
+fn layout(reader: TestClient, addresses: [TopicId]) -> List<(TopicId, List<PostId>, Int)> {
+  addresses.map(address => {
+    page = reader.send(Server.topic_page.show(address))
+    (page.id, page.post_ids, page.progress.unread_count)
+  })
+}
+
+// This compares the server with itself, so it doesn't rest on the model's idea of an undo.
+test "undoing the latest rearrangement puts everything back, whatever came before" with scenarios {
+  set_time_limit(5m)
+  play(() => {
+    (admin, ann) = (signed_in("admin"), joined("ann"))
+    var model = Model { people: [copy admin, copy ann], dice: random.new(each(1, 2)) }
+    for _ in 0..40 {
+      model.tangle(8)
+      while model.topics.size < 2 { model.step(:start) }
+      (addresses, at) = (model.topics.flat_map(topic => topic.addresses), model.entries.size)
+      before = layout(ann, addresses)
+      model.step([Step.split, :move, :merge][model.dice.below(3)])
+      if model.entries.size == at { continue }
+
+      undo_entry(admin, at + 1, "Typed")
+      expect layout(ann, addresses) == before
+      model.date += 1
+      model.take_back(at, if model.needs_title(at) { some("Typed") } else { none })
+    }
+
+    model.check_everything()
   })
 }
