@@ -4,7 +4,7 @@ import server/scenarios { Reply, TestClient, anonymous, checkpoint }
 import server/two_worlds
 import ../share/ids { PostId, TopicId }
 import ./account { joined, mailed_code, signed_in }
-import ./helpers { merge_into, post_ids, reply, split_off, write_topic }
+import ./helpers { merge_into, post_ids, reply, split_off, undo_entry, undo_plan, write_topic }
 import ./history
 import ./main { play }
 import ./people { invited }
@@ -12,6 +12,7 @@ import ./posts { PostText }
 import ./reading
 import ./moderation { Side }
 import ./reset
+import ./undoing { UndoPlan }
 
 // This fails if a user can see or change what's another's, or use what's only for staff. It finds
 // each export by itself. The board is meant to be shared, so its routes are listed here.
@@ -68,6 +69,7 @@ test "nobody else can tell what a member has read, not even an admin" with scena
     expect rename_and_remove(admin, beans, 3) == (200, 200)
     merge_into(admin, write_topic(bo, "Peas", ["p1"]), beans)
     expect [admin, bo, anonymous()].map(hide_first_title) == [200, 403, 401]
+    expect try_undo([anonymous(), copy bo, copy admin], undo_plan(admin, 1)) == [401, 403, 200]
     for i, outsider in [admin, bo, anonymous()] { reset_password(outsider, "cy{i}") }
   })
 }
@@ -108,6 +110,7 @@ test "nobody can tell what a hidden title was, not even an admin" with scenarios
     expect rename_and_remove(bo, beans, 1) == (403, 200)
     expect rename_and_remove(admin, beans, 2) == (200, 200)
     expect [admin, bo, anonymous()].map(hide_first_title) == [200, 403, 401]
+    expect try_undo([anonymous(), copy bo, copy admin], undo_plan(admin, 3)) == [401, 403, 200]
     for i, outsider in [admin, bo, anonymous()] { reset_password(outsider, "cy{i}") }
   })
 }
@@ -126,6 +129,10 @@ fn split_merge_and_hide(mo: TestClient, title: Str, into: TopicId) -> Reply {
 
 fn hide_first_title(client: TestClient) -> Int {
   client.post_call(Server.moderation.hide_title(1, :source)).status()
+}
+
+fn try_undo(clients: [TestClient], plan: Seen<UndoPlan>) -> List<Int> {
+  clients.map(client => client.post_call(Server.undoing.undo(plan, "Typed")).status())
 }
 
 // two_worlds can't make up these calls by itself, since their arguments have to agree.
@@ -181,4 +188,5 @@ fn use_the_board(user: TestClient, moderator: TestClient, name: Str) {
   _ = moderator.send(Server.moderation.rename(target, Edit.of("More {name}", "Most {name}")))
   merging = moderator.send(Server.history.of_topic(target))[0].id
   for side in Side.all { moderator.send(Server.moderation.hide_title(merging, side)) }
+  undo_entry(moderator, merging, "Back {name}")
 }

@@ -3,7 +3,8 @@ import tasks
 import server/scenarios
 import ./account { joined, signed_in }
 import ./helpers {
-  bodies_in, mark_read, merge_plan, moderator, post_ids, unread_counts, write_topic,
+  bodies_in, mark_read, merge_plan, moderator, post_ids, unread_counts, write_topic, merge_into,
+  undo_plan,
 }
 import ./history
 import ./main { play }
@@ -11,6 +12,7 @@ import ./moderation
 import ./posts
 import ./reading
 import ./topic_page
+import ./undoing
 
 with scenarios
 
@@ -88,5 +90,46 @@ test "a split is made whole and once, even if the server crashes or its disk fai
     slugs = same_call.send(splitting)
     expect bodies_in(bo, slugs) == ["s1", "s2", "s3"]
     expect unread_counts(bo) == ["Beans 1", "Slugs 2"]
+  })
+}
+
+test "two moderators undo one merge while a member answers one of its posts" {
+  set_time_limit(5m)
+  play(() => {
+    (admin, mo, ann) = (signed_in("admin"), moderator("mo"), joined("ann"))
+    (peas, beans) = (write_topic(ann, "Peas", ["p1"]), write_topic(ann, "Beans", ["p2"]))
+    merge_into(mo, peas, beans)
+    undoing = Server.undoing.undo(undo_plan(mo, 1), none)
+    statuses = simulate(only: [], () => tasks.map_index(3, i => {
+      reply = match i {
+        0 => mo.post_call(undoing)
+        1 => admin.post_call(undoing)
+        else => ann.post_call(Server.posts.reply(peas, post_ids([1])[0], "p3"))
+      }
+
+      reply.status()
+    }))
+
+    // The answer either goes back with its post, or finds Peas already there.
+    expect statuses[..2].sorted() == [200, 400] and statuses[2] == 200
+    expect bodies_in(ann, peas) == ["p1", "p3"] and bodies_in(ann, beans) == ["p2"]
+    expect ann.send(Server.history.of_board(none)).moves.size == 2
+  })
+}
+
+test "an undo is made whole and once, even if the server crashes or its disk fails" {
+  set_time_limit(5m)
+  play(() => {
+    (admin, bo) = (signed_in("admin"), joined("bo"))
+    topics = ["Mangetout", "Peas", "Beans"].map(title => write_topic(admin, title, [title]))
+    mark_read(bo, [1])
+    for i in 0..2 { merge_into(admin, topics[i], topics[i + 1]) }
+    same_call = admin.with_header("idempotency-key", "the-undo")
+    undoing = Server.undoing.undo(undo_plan(admin, 2), none)
+    _ = simulate(() => same_call.post_call(undoing))
+    same_call.send(undoing)
+    expect bodies_in(bo, topics[0]) == ["Mangetout", "Peas"]
+    expect unread_counts(bo) == ["Beans 1", "Peas 1"]
+    expect bo.send(Server.history.of_board(none)).moves.size == 3
   })
 }
