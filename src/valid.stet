@@ -66,14 +66,17 @@ fn posts_have_topics(before: State, after: State) -> Bool {
 }
 
 fn topics_have_posts(before: State, after: State) -> Bool {
+  // Counting a topic again for each post that left it would double the time of a long undo.
+  var touched = Set<TopicId>()
+  _ = after.posts.all_old_rows(before.posts, post => {
+    _ = touched.add(post.topic)
+    true
+  })
+
   after.topics.all_changes(
     before.topics,
     (id, old_topic, _) => old_topic is not none or after.post_count(id) > 0,
-  )
-    and after.posts.all_old_rows(
-      before.posts,
-      post => not after.topics.has(post.topic) or after.post_count(post.topic) > 0,
-    )
+  ) and touched.all(id => not after.topics.has(id) or after.post_count(id) > 0)
 }
 
 fn forwards_have_topics(before: State, after: State) -> Bool {

@@ -66,6 +66,41 @@ def rearrange_long_topics():
     assert len(timed("badges/of_posts", posts=list(range(1, POSTS + 1)))) == POSTS
 
 
+def undo_latest(topic, total):
+    entry = call("history/of_topic", id=topic)[0]["id"]
+    assert len(timed("history/open", id=entry)["posts"]) == 100
+    preview = timed("undoing/preview", id=entry)["ready"]
+    assert (preview["total"], len(preview["posts"])) == (total, 100)
+    timed("undoing/undo", seen=preview["plan"], title=None)
+
+
+def undo_long_rearrangements():
+    """Two topics have 20,000 posts each, written turn about, and every third post is read."""
+    beans, peas = (call("topics/start", title=title, body="First") for title in ["Beans", "Peas"])
+    with ThreadPoolExecutor(16) as pool:
+        list(pool.map(lambda topic: call("posts/reply", id=topic, body="More"), [beans, peas] * 19_999))
+
+    def pages():
+        return [(page["id"], page["post_ids"], page["progress"]) for page in map(show, [beans, peas])]
+
+    posts = sorted(show(beans)["post_ids"] + show(peas)["post_ids"])
+    call("reading/mark", posts=posts, is_read=False)
+    call("reading/mark", posts=posts[2::3], is_read=True)
+    before = pages()
+    plan = {"source": show(peas)["arrangement"], "target": show(beans)["arrangement"]}
+    timed("moderation/merge", seen=plan)
+    undo_latest(beans, 20_000)
+    assert pages() == before
+
+    lifted = before[0][1][1:]
+    timed("moderation/split", source=beans, posts=lifted, title="Slugs")
+    undo_latest(beans, len(lifted))
+    timed("moderation/move", source=beans, posts=lifted, target_id=peas)
+    undo_latest(beans, len(lifted))
+    assert pages() == before
+    timed("history/of_board")
+
+
 def search_past_the_longest_posts():
     longest = "🧶" * 10_000
     topic = call("topics/start", title="🧶" * 120, body="needle")
@@ -112,6 +147,7 @@ with open("server.log", "w") as log:
         search_past_the_longest_posts()
         hide_the_longest_title()
         search_many_long_titles()
+        undo_long_rearrangements()
     finally:
         server.terminate()
         server.wait()
