@@ -33,9 +33,8 @@ export query of_board(_user: User, db: State, before: Text?) -> MovePage {
     every it in result.moves { it.is_right(db) }
   }
 
-  page =
-    db.moves.all().reversed().page(before else "", page_size, (id, move) => shown(db, id, move))
-  MovePage { moves: page.items, next: page.next }
+  page = db.moves.all().reversed().page(before else "", page_size, (id, move) => (id, copy move))
+  MovePage { moves: page.items.map(((id, move)) => shown(db, id, move)), next: page.next }
 }
 
 // Gives the latest moves into or out of a topic, newest first.
@@ -74,12 +73,14 @@ spec fn ShownMove.is_right(self, db: State) -> Bool {
   db.moves.row(@id) is some(saved)
     and (@kind, @time, @post_count, @source.id, @target.id)
       == (saved.kind, saved.time, saved.post_count, saved.source, saved.target)
-    and (@has_posts, @is_undone) == (db.manifests.has(@id), db.is_undone(@id))
+    and (@has_posts, @is_undone) == (db.manifests.has(@id), db.has_undo_of(@id))
     and db.may_send(saved.source, saved.source_title, @source.title)
     and db.may_send(saved.target, saved.target_title, @target.title)
 }
 
 fn shown(db: State, id: Int, move: Move) -> ShownMove {
+  claim result.id == id and if db.moves.row(id) == move { result.is_right(db) }
+
   ShownMove {
     id,
     kind: move.kind,

@@ -34,7 +34,14 @@ export mutation split(
   }
 
   claim if succeeds { state.moves_are_recorded(old db, db, tx.user_id) }
-  claim identical(db, State { ..old db, topics: db.topics, posts: db.posts, moves: db.moves, manifests: db.manifests })
+  claim identical(db, State {
+    ..old db,
+    topics: db.topics,
+    posts: db.posts,
+    moves: db.moves,
+    manifests: db.manifests,
+  })
+
   claim if succeeds and (old db).is_valid() { db.is_valid() }
 
   titles.check_visible(title)
@@ -126,8 +133,12 @@ export mutation merge(staff: Staff, edit db: State, edit tx: Tx, seen: Seen<Merg
   claim if succeeds and (old db).is_valid() {
     rearrange.only_merged(old db, db, merged, into)
       and is_recorded(old db, db, :merge, tx.user_id, merged, into)
-      and has_manifest(db, (old db).posts_in(merged))
-      and db.manifests.row(db.moves.size())?.addresses == (old db).merged_into(merged)
+      and db.manifests.row(db.moves.size()) is some(manifest)
+      and Int(manifest.newest_post) == db.posts.size()
+      and (every id: PostId { manifest.posts.has(id) == (old db).is_in(id, merged) })
+      and (every id: TopicId {
+        manifest.addresses.has(id) == ((old db).forwards.row(id)?.into == merged)
+      })
   }
 
   claim identical(db.marks, old db.marks)
@@ -204,7 +215,7 @@ spec fn can_lift(db: State, source: TopicId, posts: [PostId]) -> Bool {
 }
 
 // The history has one more entry, which says who did what to which topics.
-spec fn is_recorded(
+pub spec fn is_recorded(
   before: State,
   after: State,
   kind: MoveKind,
@@ -219,7 +230,7 @@ spec fn is_recorded(
 }
 
 // The latest entry lists just these posts, and takes no post that there is now for a later one.
-pub spec fn has_manifest(db: State, posts: [PostId]) -> Bool {
+spec fn has_manifest(db: State, posts: [PostId]) -> Bool {
   db.manifests.row(db.moves.size()) is some(manifest)
     and Int(manifest.newest_post) == db.posts.size()
     and every id: PostId { manifest.posts.has(id) == posts.has(id) }
@@ -260,6 +271,12 @@ pub fn record(
   source: TopicId,
   target: TopicId,
 ) {
+  claim identical(db, State { ..old db, moves: db.moves, manifests: db.manifests })
+  claim is_recorded(old db, db, kind, tx.user_id, source, target) and has_manifest(db, posts)
+  claim not (old db).moves.has(db.moves.size())
+    and db.moves.differs_only_at(old db.moves, db.moves.size())
+  claim state.has_more_moves(old db, db, source) and state.has_more_moves(old db, db, target)
+
   entry = Move {
     kind,
     moderator_id: tx.user_id,

@@ -42,7 +42,7 @@ pub fn merge(edit db: State, source: TopicId, target: TopicId) {
 
   claim only_merged(old db, db, source, target)
   claim if (old db).is_valid() { db.is_valid() }
-  claim identical(db.marks, old db.marks)
+  claim identical(db, State { ..old db, topics: db.topics, forwards: db.forwards, posts: db.posts })
 
   move_posts(edit db, db.posts_in(source), target)
   redirect(edit db, source, target)
@@ -72,9 +72,46 @@ pub spec fn only_merged(before: State, after: State, source: TopicId, target: To
   posts_moved and source_gone and addresses_follow
 }
 
-// Puts a merged topic back in the list, with no posts yet, and has `addresses` lead to it again.
-pub fn bring_back(edit db: State, topic: TopicId, title: Title, addresses: [TopicId]) {
+// Puts a merged topic back in the list with these posts, and has `addresses` lead to it again.
+pub fn unmerge(
+  edit db: State,
+  topic: TopicId,
+  title: Title,
+  posts: [PostId],
+  addresses: [TopicId],
+) {
+  require posts.size > 0
+
+  claim only_moved(old db, db, posts, topic) and db.posts.size() == old db.posts.size()
+  claim identical(db, State { ..old db, topics: db.topics, forwards: db.forwards, posts: db.posts })
+  claim if (old db).is_valid() and leaves_one_behind(old db, posts) { db.is_valid() }
+
+  bring_back(edit db, topic, title, addresses)
+  move_posts(edit db, posts, topic)
+  prove db.is_in(posts[0], topic)
+}
+
+// The posts are all from one topic, which has another.
+pub spec fn leaves_one_behind(db: State, posts: [PostId]) -> Bool {
+  any other: PostId {
+    db.posts.row(other) is some(staying)
+      and not posts.has(other)
+      and every id in posts { db.is_in(id, staying.topic) }
+  }
+}
+
+fn bring_back(edit db: State, topic: TopicId, title: Title, addresses: [TopicId]) {
   require db.forwards.has(topic)
+
+  claim db.topics.row(topic)?.title == title and db.topics.differs_only_at(old db.topics, topic)
+  claim every id: TopicId {
+    into(db, id)
+      == if id == topic { none } else if addresses.has(id) { topic } else { into(old db, id) }
+  }
+
+  claim every id in addresses { (old db).forwards.has(id) }
+  claim db.address_count() == (old db).address_count()
+  claim identical(db, State { ..old db, topics: db.topics, forwards: db.forwards })
 
   db.forwards.remove(topic)
   db.topics.insert(topic, Topic { title })

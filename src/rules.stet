@@ -78,11 +78,9 @@ pub State is saved_state.Stored {
     )
     proved require kept_hiding
 
-    none_return = topics.all_changes(before.topics, (id, _, row) => {
-      topic = row else return true
-      not (before.forwards.has(id)
-        and not before.topics.has(id)
-        and before.is_hidden(id, topic.title))
+    none_return = after.forwards.all_changes(before.forwards, (id, _, forward) => {
+      forward is not none
+        or (topics.get(id) is some(topic) and not before.is_hidden(id, topic.title))
     })
 
     kept_gone = tx.keeps_rule("an undo never brings back a hidden title", none_return)

@@ -88,7 +88,7 @@ pub data Manifest {
   posts: List<PostId>,       // oldest first
   newest_post: PostId,       // on the whole board, so any with a higher id has been written since
   addresses: List<TopicId>,  // for a merge, the merged topics that led to its source until then
-}
+} where posts.size > 0
 
 pub type State {
   // By user id. Show these to others, and not email addresses.
@@ -175,9 +175,13 @@ pub fn State.post_count(self, topic: TopicId) -> Int { @posts.count_by(it => it.
 pub fn State.move_count(self, topic: TopicId) -> Int { @moves.count_by(it => it.topic, topic) }
 
 pub fn State.is_undone(self, entry: Int) -> Bool {
-  claim result == any id: Int { @moves.row(id)?.kind == MoveKind.undo(entry) }
+  claim result == @has_undo_of(entry)
 
   not @moves.all_with_key(it => it.undone, entry).keys().is_empty()
+}
+
+pub spec fn State.has_undo_of(self, entry: Int) -> Bool {
+  any id: Int { @moves.row(id)?.kind == MoveKind.undo(entry) }
 }
 
 // Whether the latest entry that names this topic is an undo.

@@ -41,7 +41,7 @@ fn record(
     post_count: 1,
   }
 
-  db.add_move(entry, [])
+  db.add_move(entry, [PostId(2)])
 }
 
 fn change_post(edit db: State, id: Int, change: fn(edit Post)) {

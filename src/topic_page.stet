@@ -29,7 +29,7 @@ pub data TopicPage {
   id: TopicId,
   title: Title,
   merged_title: Text?,  // of the topic that was asked for, if it has been merged into this one
-  is_unsplit: Bool,  // The topic that was asked for has gone because its split was undone.
+  is_unsplit: Bool,     // The topic that was asked for has gone because its split was undone.
   arrangement: Arrangement,
   post_ids: List<PostId>,  // of the whole topic, in order
   progress: Progress,

@@ -1,4 +1,6 @@
 // Undoing a split, a move or a merge. Each export takes `Staff`, so the server refuses anyone else.
+part undo_specs
+
 import calls { Seen }
 import server/backend { Staff, Tx }
 import ../share/ids { PostId, TopicId }
@@ -24,6 +26,23 @@ fn plan_for(db: State, id: Int, entry: Move) -> UndoPlan {
 // Replies that have come in since the moderator looked go or stay like any other post. `title` is
 // only used for a merged topic that can't have its last one back.
 export mutation undo(_: Staff, edit db: State, edit tx: Tx, seen: Seen<UndoPlan>, title: Title?) {
+  spec undone = seen.value.entry
+  claim succeeds
+    == (can_undo(old db, undone)
+      and is_current(old db, seen.value)
+      and has_title(old db, undone, title))
+  claim if succeeds and (old db).moves.row(undone) is some(saved) {
+    db.manifests.row(db.moves.size()) is some(went)
+      and are_going_back(old db, undone, went.posts)
+      and rearrange.only_moved(old db, db, went.posts, saved.source)
+      and moderation.is_recorded(old db, db, :undo(undone), tx.user_id, saved.target, saved.source)
+  }
+
+  claim if succeeds and (old db).is_valid() { only_readdressed(old db, db, undone) }
+  claim if succeeds { only_relisted(old db, db, undone, title) }
+  claim identical(db.marks, old db.marks) and identical(db.hidden_titles, old db.hidden_titles)
+  claim if succeeds and (old db).is_valid() { db.is_valid() }
+
   id = seen.value.entry
   Undoable { entry, posts, addresses } = undoable(db, id)
   seen.check_unchanged(
@@ -31,16 +50,22 @@ export mutation undo(_: Staff, edit db: State, edit tx: Tx, seen: Seen<UndoPlan>
     message: "One of these topics has just been rearranged, so nothing was undone. Look again.",
   )
 
-  if entry.kind is :merge {
-    returning = last_title(db, entry.source) else new_title(db, entry.source, title)
-    rearrange.bring_back(edit db, entry.source, returning, addresses)
-  }
-
-  moderation.record(edit db, tx, :undo(id), posts, entry.target, entry.source)
-  if entry.kind is :split {
-    rearrange.merge(edit db, entry.target, entry.source)
-  } else {
-    rearrange.move_posts(edit db, posts, entry.source)
+  // An entry is added while both of its topics are in the list.
+  (from, to) = (entry.target, entry.source)
+  match entry.kind {
+    :split => {
+      moderation.record(edit db, tx, :undo(id), posts, from, to)
+      rearrange.merge(edit db, from, to)
+    }
+    :merge => {
+      returning = last_title(db, to) else new_title(db, to, title)
+      rearrange.unmerge(edit db, to, returning, posts, addresses)
+      moderation.record(edit db, tx, :undo(id), posts, from, to)
+    }
+    else => {
+      rearrange.move_posts(edit db, posts, to)
+      moderation.record(edit db, tx, :undo(id), posts, from, to)
+    }
   }
 }
 
@@ -59,6 +84,20 @@ pub data UndoPreview {
 pub type Outlook = ready(UndoPreview) | refused(reason: Text)
 
 export query preview(_: Staff, db: State, id: Int) -> Outlook {
+  claim succeeds and (result is :ready(_)) == can_undo(db, id)
+  claim if succeeds and result is :ready(shown) {
+    shown.plan.entry == id
+      and is_current(db, shown.plan)
+      and every it in shown.posts { goes_back(db, id, it.id) and it.is_placed_right(db) }
+  }
+
+  claim if succeeds
+      and result is :ready(shown)
+      and shown.kind is :merge
+      and shown.source_title is some(title) {
+    db.moves.row(id) is some(saved) and not db.is_hidden(saved.source, title)
+  }
+
   Undoable { entry, posts, addresses: _ } = undoable(db, id) catch e { return :refused(e.message) }
   (first, in_source) = (first_glimpses(db, posts), db.posts_in(entry.source))
   source_title = if entry.kind is :merge {
@@ -105,6 +144,21 @@ data Undoable { entry: Move, posts: List<PostId>, addresses: List<TopicId> = [] 
 
 // Fails with the reason, if the entry can't be undone as things are.
 fn undoable(db: State, id: Int) -> Undoable {
+  claim succeeds == can_undo(db, id)
+  claim if succeeds {
+    db.moves.row(id) == result.entry
+      and result.posts.size > 0
+      and are_going_back(db, id, result.posts)
+  }
+
+  claim if succeeds and result.entry.kind is not :split {
+    rearrange.leaves_one_behind(db, result.posts)
+  }
+
+  claim if succeeds and result.entry.kind is :merge {
+    db.manifests.row(id)?.addresses == result.addresses
+  }
+
   entry = db.moves.get(id) else fail calls.not_found("There's no such entry in the history.")
   if entry.kind is :undo(_) { fail calls.invalid("An undo can't itself be undone.") }
   if db.is_undone(id) { fail calls.invalid("That entry has already been undone.") }
@@ -118,6 +172,12 @@ fn undoable(db: State, id: Int) -> Undoable {
       "That entry can't be undone, since a post that it moved is now in another topic."
     )
   }
+
+  // At least one post goes back, so a returning topic isn't empty.
+  prove manifest.posts.size > 0
+  spec first = manifest.posts[0]
+  prove manifest.posts.has(first)
+  prove in_target.has(first)
 
   if entry.kind is not :merge and not db.topics.has(entry.source) {
     fail calls.invalid(
@@ -135,18 +195,23 @@ fn undoable(db: State, id: Int) -> Undoable {
     return Undoable { entry, posts: in_target }
   }
 
-  posts = with_later_answers(db, manifest, in_target)
-  if in_target.size == posts.size {
+  going = with_later_answers(db, manifest, entry.target)
+  if in_target.all(post => going.has(post)) {
     fail calls.invalid(
       "That entry can't be undone, since the topic that its posts went to would be left empty."
     )
   }
 
+  posts = in_target.filter(post => going.has(post))
+  prove going.has(first)
+  prove posts.has(first)
   Undoable { entry, posts, addresses: manifest.addresses }
 }
 
 // Whether a move or a merge into this topic still stands.
 fn has_received_posts(db: State, topic: TopicId) -> Bool {
+  claim result == any id: Int { still_brings_posts(db, id, topic) }
+
   db.moves.all_with_key(it => it.topic, topic).keys().any(id => {
     db.moves.get(id) is some(entry)
       and entry.target == topic
@@ -157,13 +222,25 @@ fn has_received_posts(db: State, topic: TopicId) -> Bool {
 
 // The posts that were moved, and those written since that answer one that's going. An answer is
 // newer than what it answers, so one pass from the oldest finds a whole chain.
-fn with_later_answers(db: State, manifest: Manifest, in_target: [PostId]) -> List<PostId> {
+fn with_later_answers(db: State, manifest: Manifest, target: TopicId) -> Set<PostId> {
+  claim every id: PostId { result.has(id) == is_in_chain(db, manifest, target, id) }
+
   var going = Set.of(manifest.posts)
-  for id in in_target {
-    if id > manifest.newest_post and db.post(id).answers is some(earlier) and going.has(earlier) {
+  in_target = db.posts_in(target)
+  for done, id in in_target {
+    invariant every post: PostId {
+      going.has(post)
+        == (manifest.posts.has(post)
+          or (in_target[..done].has(post) and is_in_chain(db, manifest, target, post)))
+    }
+
+    if id > manifest.newest_post
+        and db.post(id).answers is some(earlier)
+        and earlier < id
+        and going.has(earlier) {
       _ = going.add(id)
     }
   }
 
-  in_target.filter(id => going.has(id))
+  going
 }

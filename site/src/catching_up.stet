@@ -24,7 +24,11 @@ pub helper catch_up(address: TopicId, shown: Arrangement) {
   pub fn through(last: PostId) {
     // After an undo, the address leads away from a topic that's still there, so `seen` can be up to
     // date for the wrong topic. No topic has this count, so that press is stopped too.
-    version = if @seen.topic == shown.topic { @seen } else { Arrangement { ..shown, move_count: -1 } }
+    version = if @seen.topic == shown.topic {
+      @seen
+    } else {
+      Arrangement { ..shown, move_count: -1 }
+    }
 
     // allow(unchecked-edit): `seen` is a var, which no refresh changes.
     marked = await Server.reading.mark_through(Seen.of(version), last) catch error {

@@ -51,7 +51,9 @@ pub view MoveList(moves: [ShownMove], may_moderate: Bool = false) {
           </small>
         </div>
         if may_moderate and move.has_posts and not move.is_undone and move.kind is not :undo(_) {
-          <button class="small end" aria-label="Undo entry {move.id}" on.click={@undoing = move.id}>"Undo…"</button>
+          <button class="small end" aria-label="Undo entry {move.id}" on.click={@undoing = move.id}>
+            "Undo…"
+          </button>
         }
         if may_moderate and not (move.source.is_hidden and move.target.is_hidden) {
           <HideTitleMenu move={move}/>

@@ -5,12 +5,18 @@ import ../../src/glimpse { Glimpse }
 
 // `posts` are the first few of `total`. Those that come from `arriving` stand out. They'll be
 // numbered from 1, unless `numbers` says otherwise.
-pub view PostPreview(posts: [Glimpse], total: Int, arriving: TopicId? = none, numbers: [Int]? = none) {
+pub view PostPreview(
+  posts: [Glimpse],
+  total: Int,
+  arriving: TopicId? = none,
+  numbers: [Int]? = none,
+) {
   <ol class="preview" tabindex="0" aria-label="Preview">
     for i, post in posts {
       <li class.arriving={arriving == post.topic}>
         <span class="renumbering">
-          <strong>"#{numbers?.get(i) else (i + 1)}"</strong><small class="muted">" was #{post.number}"</small>
+          <strong>"#{numbers?.get(i) else (i + 1)}"</strong>
+          <small class="muted">" was #{post.number}"</small>
         </span>
         <div>
           <small class="muted">"{post.author} · {locale.date_time(post.written)}"</small>
