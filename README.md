@@ -3,7 +3,11 @@
 A discussion board that remembers exactly which posts each member has read, while moderators split and merge the topics around them.
 
 - **Members** write posts and mark the stretches that they've read: one post, a selection, or everything up to a post. The topic list shows their own unread counts, a strip of where those posts are, and a jump to the first. Every post has a link that follows it, and a search finds it wherever it has gone.
-- **Moderators** select posts and split them into a new topic or move them to another, and merge whole topics by date. A split or a merge shows the new numbering first, and everyone can read the history. They can hide a past title from it, such as an abusive one.
+- **Moderators** select posts and split them into a new topic or move them to another, and merge whole topics by date. A split or a merge shows the new numbering first, and everyone can read the history, and open an entry to see where its posts are now. Moderators can undo an entry there, after a preview, and can hide a past title, such as an abusive one.
+
+**An entry that was saved before there was an Undo can't be undone,** since its posts weren't recorded. It says so in History. Nor can an undo itself be undone.
+
+The store saves at most 64 MiB in one change. So a split, move, merge or undo is refused if its posts have more text than that, which takes some 1,700 posts of the greatest size.
 
 Names that only look alike are still accepted, such as "Admin" with a Cyrillic first letter. So trust the badge, "Admin" or "Moderator", that's beside a post's author on a topic's page and in search results, and not the name.
 
@@ -25,11 +29,12 @@ The admin makes people moderators on the People screen. Moderators can invite me
 **Proved for every mutation,** and also checked on each change (src/rules.stet):
 - A change that moves a post changes nobody's read marks, and only you can change yours.
 - A post is never lost, and keeps its id, author and date. Nobody posts as another account. Only its author changes its words, though a moderator can remove them.
-- Only a moderator or an admin moves posts, or renames or merges a topic.
+- Only a moderator or an admin moves posts, renames or merges a topic, or brings one back.
 - No topic is given a title that has only spaces and invisible characters. Which characters those are is only tested (src/titles.stet).
-- A post only moves along with a new entry in the history, which names the moderator and both topics. Each topic's count of entries then goes up, which is how a stale screen is told. No entry is changed or removed.
+- A post only moves along with a new entry in the history, which names the moderator and both topics. Each topic's count of entries then goes up, which is how a stale screen is told. No entry is changed or removed, and nor is its record of what it moved. An older entry can't be given such a record.
 - Only a moderator or an admin hides a title, and it then stays hidden. A change that hides one changes no entry, topic, address, post, name or read mark.
-- When a topic is merged away, its address leads to where its posts went. After that, it only changes by following a later merge.
+- When a topic is merged away, its address leads to where its posts went. After that, it only changes by following a later merge, or by an undo. Undoing a split counts as a merge. The first undo of a merge may bring back that merge's topic, and turn back to it the addresses that led to it just before, and no others.
+- A topic never comes back with one of its hidden titles.
 
 **The board is always valid** (src/valid.stet). It's proved that a new board is, that every mutation keeps it so, and that saved rows which pass a start's checks are. Some of the proofs below rest on this.
 - Every post is in a topic that exists, no topic is empty, and a merged topic leads to one that exists.
@@ -43,7 +48,8 @@ The admin makes people moderators on the People screen. Moderators can invite me
 - A topic's pages have its title, and all of its posts between them, in order, each with its words, its date and your mark. A merged topic's address gives the combined topic.
 - A post's number is its place in its topic, from 1 and with no gaps (src/numbering.stet). A quote, a preview and a search result give that same number, and the topic that it's in now.
 - A post's link gives the topic that it's in now. Asking a topic for a post gives the page that has it, or says where it has gone.
-- Each entry that's sent in History or a topic's own list has the kind, time, count, topics and titles that were saved, except that a hidden title is "(title hidden)". The notice at a merged topic's address hides it too. That no other call sends it is only tested.
+- Each entry that's sent in History or a topic's own list has the kind, time, count, topics and titles that were saved, except that a hidden title is "(title hidden)". The notice at a merged topic's address hides it too, and an undo's preview doesn't offer it. That no other call sends it is only tested.
+- An entry is sent as undone exactly when an undo names it. Opening one gives the first 100 posts that it recorded, each with its present topic and number.
 - The badge that's sent for a post is the role that its author's account has, and a member's post gets none (src/badges.stet). That the page puts it on the right post is only tested.
 - Nobody else's marks make any difference to a topic's page or its refusal, to a topic's counts, jump and strip, or to your total (src/privacy.stet).
 
@@ -53,28 +59,31 @@ The admin makes people moderators on the People screen. Moderators can invite me
 - A new topic is accepted exactly when its title shows.
 - A split or a move is accepted exactly when some posts are chosen, all are still in the topic, one is left behind, and there's a title that shows or another topic to go to. Each takes just those posts, and changes only their topic.
 - A merge is accepted exactly when two different topics are still there, and neither has been rearranged since the version that the browser names. It takes all of the first one's posts, and whatever led to that topic then leads to the combined one.
+- A split, a move, a merge or an undo records just the posts that it moved, and a merge records the addresses that led to its source.
+- An undo is accepted exactly when none of the reasons in NOTES.md applies, its posts were recorded, neither topic has been rearranged since the version that the browser names, and a returning topic has a title that it may use. It moves just the posts that NOTES.md describes, changes just the addresses and topics that it describes, and changes no marks (src/undo_specs.stet). A preview is refused for the same reasons, and shows only posts that would go back.
+- If the latest split, move or merge is undone with nothing in between, every post is as it was, every earlier address leads where it did, and no mark has changed (src/round_trips.stet). That such an undo is always accepted is only tested.
 - A merge never gets a reply refused, and the reply lands in the topic that its address now leads to. A reply or a new topic adds one post, which its author has read.
 - An edit or a removal changes one post, leaves it in its topic and changes no marks. Renaming changes one title. An edit or a renaming saves exactly the words that the browser sent.
 - Hiding is accepted exactly when the entry exists and its topic doesn't have that title now. It hides just that title of that topic.
 
 **Where the proofs stop.** They're about the server's functions, and calls that don't panic. They take Stet's store on trust, and that sign-in supplies the right user. That the browser names the version that you really saw is only tested. "Accepted" means that the mutation doesn't refuse the call. That the checks of a valid board then let every fair change through is only tested.
 
-**Only tested:** everything in the browser, including the new numbers in a preview; the list's order; which posts and topics a search finds, and which posts a preview has; the moderator's name in the history, the titles and counts that are saved there, and which entries a list has; when an edit, a removal or a renaming is accepted; the author's name beside a post; which names count as the same; accounts, and who may read what.
+**Only tested:** everything in the browser, including the new numbers in a preview; the list's order; which posts and topics a search finds, and which posts a preview has, with an undo's total; which reason a refusal gives, and the notice that a split was undone; the moderator's name in the history, the titles and counts that are saved there, and which entries a list has; when an edit, a removal or a renaming is accepted; the author's name beside a post; which names count as the same; accounts, and who may read what.
 - Read marks are private rows, which only their owner's calls and one check of the rules can open. For the routes that aren't proved to keep them secret, a test compares what others are sent with and without your marks. Nothing checks how long a reply takes.
-- That nobody takes a name that's in use is checked on every change.
-- A plain model is compared with the server through random posts, edits, removals, marks, rearrangements, renamings and hidings, with topics of several pages, stale screens and refused requests.
+- That nobody takes a name that's in use is checked on every change. That the addresses which a merge recorded are all still merged away is checked on every undo of one.
+- A plain model is compared with the server through random posts, edits, removals, marks, rearrangements, undos, renamings and hidings, with topics of several pages, stale screens and refused requests.
 - Two more tests compare every route's replies, to see that nobody can tell what a hidden title was, and that a member can't tell who is disabled.
 - Other tests race, crash and restart the server, and start it on data from an earlier release (test/data/).
 
 ## Finding your way
-src/ is the server, site/ is the page, and both use share/. Start with src/state.stet and src/marks.stet. A mark goes by a post's id, and neither counts nor numbers are saved, so moving a post changes just that post's row. The price is that showing a topic reads the ids of all its posts, and the list's Unread tab reads those of the whole board. A topic of 20,000 posts took 30 ms in test/large_board.py.
+src/ is the server, site/ is the page, and both use share/. Start with src/state.stet and src/marks.stet. A mark goes by a post's id, and neither counts nor numbers are saved, so moving a post changes just that post's row. The price is that showing a topic reads the ids of all its posts, and the list's Unread tab reads those of the whole board. A topic of 20,000 posts took 30 ms in test/large_board.py. Merging it took about 250 ms, and so did undoing that. Each entry also saves the ids of the posts that it moved, for src/undoing.stet.
 
-The page uses Stet's look, data table, pagination, selection, tabs, dialogs, menus, combobox, toasts and tooltips. It leaves out the shortcuts widget, since it has no keys of its own, and MultiSelect, since posts are selected where they're read. The history and search results are sentences with nothing to sort by, so they're plain lists and not data tables. People is the starter's screen.
+The page uses Stet's look, data table, pagination, selection, tabs, dialogs, menus, combobox, toasts and tooltips. It leaves out the shortcuts widget, since it has no keys of its own, and MultiSelect, since posts are selected where they're read. The history, an entry's posts and search results are sentences with nothing to sort by, so they're plain lists and not data tables. People is the starter's screen.
 
 ## Putting it online
 Stet's pages are experimental, and `stet doc KNOWN.pages` lists their known bugs.
 
-Once a title has been hidden, a release from before that feature refuses the data. Don't force it to start, since it would show those titles again.
+Once a title has been hidden, a release from before that feature refuses the data. Don't force it to start, since it would show those titles again. Likewise, once anything has been rearranged, a release from before Undo refuses the data. Forcing it would lose the record of what each entry moved, and it can't read an undo's entry at all.
 
 If you've changed a saved type, run `stet accept` first. For a hosting service, run `stet release --verify --target x86_64-linux-gnu` and then `stet deploy docker`, which adds a Dockerfile and out/backup. Ship everything in out/, and give it these settings. `stet doc DEPLOY BACKUPS` has the rest.
 - HOST=0.0.0.0 serves other machines, and PORT is 8080 by default. HOSTS lists the names that people call it by, separated by commas, such as notes.example.com or a router's nas.lan or nas.fritz.box. The server refuses any other, apart from an address or a local name such as localhost.
