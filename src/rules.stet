@@ -79,8 +79,8 @@ pub State is saved_state.Stored {
     proved require kept_hiding
 
     none_return = after.forwards.all_changes(before.forwards, (id, _, forward) => {
-      forward is not none
-        or (topics.get(id) is some(topic) and not before.is_hidden(id, topic.title))
+      topic = topics.get(id) else return true
+      forward is not none or not before.is_hidden(id, topic.title)
     })
 
     kept_gone = tx.keeps_rule("an undo never brings back a hidden title", none_return)
