@@ -1,8 +1,7 @@
 # Notes
 
 ## Open questions
-- **Should an undo bring back a title of which nothing shows?** A board may still have one from before those were refused. The ticket gives a merged topic its last title back, but the rule that no topic is given such a title outranks it. So the moderator has to type one, as for a hidden title.
-- **May the title that's typed in an undo be one of that topic's hidden titles?** Renaming allows that, but an undo never brings back a hidden title, so it's refused. That tells a moderator who has guessed the exact words that they were right, as renaming and then rearranging already does.
+- **Should "Find a topic" search a merged topic's title once it's hidden?** The ticket makes no exception, but the rule that a hidden title is never sent again outranks it. Even a row that said Includes “(title hidden)” would let a member spell the title out by searching. So a hidden title finds nothing, and the row names the next merged topic that matches, if there is one.
 
 ## Rules that always hold
 
@@ -44,6 +43,11 @@
 - An undo never changes what anyone has read, brings back a hidden title, or rewrites an entry.
 - An entry is undone at most once, and an undo can't be undone. An entry whose posts weren't recorded is never guessed at.
 
+### Finding a topic
+- A search lists a topic at most once, and never lists one that has been merged away.
+- A topic is found by another's title only while that one's address leads to it, and never by one that's hidden.
+- A topic is always found by its own title, whatever has been merged into it.
+
 ## Other rules that you'd notice
 - Scrolling marks nothing. Your own post starts out read.
 - A removed post is unread until it's marked. It leaves a placeholder, which is numbered, counted and moved like any other post.
@@ -52,7 +56,9 @@
 - There's no limit on posting, and no deleting a topic.
 - "By date" means the order in which the server saved the posts. So two posts from the same instant, or a clock that's put back, can't shuffle a conversation.
 - A merge keeps the title of the topic that's merged into. The other topic's address then shows the combined topic, and says why.
-- Merge and Move offer up to 25 topics that have the typed words, shortest title first.
+- "Find a topic", on either tab, also finds a topic by the titles of those that have been merged into it, including the new topic of a split that was undone. Only the title that each had when it left the list counts, and the words must all be in one title.
+- A topic that's found that way has its usual row and place, and says why under its title: Includes “Peas”. If several match, it names the one that was started first, and a split's new topic was started when it was split off. There's no such line if the topic's own title matches.
+- Merge and Move offer up to 25 topics that have the typed words in their own titles, shortest title first.
 - A split is refused whole if any chosen post has left the topic meanwhile. A merge is refused if either topic has been rearranged meanwhile, but new replies just go along.
 - A topic's page lists its latest 50 rearrangements, and History has them all.
 - Any member can open an entry to see the first 100 posts that it moved, and where each is now.
@@ -63,7 +69,7 @@
   - it's of a split or a move whose source has left the list, by a merge or by the undoing of its own split, and isn't back;
   - it's of a split whose new topic has received a move or a merge that hasn't been undone, though posts that an undo brought back don't count;
   - it's of a move or a merge, and would leave the destination empty.
-- Undoing a merge puts the merged topic back in the list, at its old address and with its last title. If that's hidden, even since the preview, the moderator types a title. Otherwise a title that's sent is ignored.
+- Undoing a merge puts the merged topic back in the list, at its old address and with its last title. If that's hidden, even since the preview, or is an old one of which nothing shows, the moderator types a title, which can't be one of that topic's hidden titles. Otherwise a title that's sent is ignored.
 - Undoing a split takes the new topic out of the list for good. Its address then behaves as a merged topic's does, and says that the split was undone.
 - An undo is a rearrangement of both topics, with an entry of its own, whose titles can be hidden. The entry that it undid is labeled "Undone".
 - A moderator hides a title from its entry in History, after confirming. It then reads "(title hidden)", and links where it did, in every entry that has it for that topic, in a topic's own list, and in the notice at a merged topic's address. The topic's other titles, and another topic's with the same words, are untouched.
