@@ -200,7 +200,7 @@ pub fn State.latest_post(self, topic: TopicId) -> PostId {
   newest.first() else panic("no topic is empty")
 }
 
-// The merged topics whose addresses lead to this one.
+// The merged topics whose addresses lead to this one, in the order that they were started.
 pub fn State.merged_into(self, topic: TopicId) -> List<TopicId> {
   claim every id: TopicId { result.has(id) == (@forwards.row(id)?.into == topic) }
 

@@ -12,6 +12,7 @@ import ./state { State }
 pub data ListedTopic {
   id: TopicId,
   title: Text,
+  includes: Text?,  // the title of a merged topic, if that's why a search found this one
   starter: Text,
   progress: Progress,
   latest_post: PostId,
@@ -21,20 +22,23 @@ pub data ListedTopic {
 
 pub ListedTopic is fields.Fields
 
+// With `by_merged_titles`, a search also finds a topic by those that have been merged into it.
 export query list(
   user: User,
   db: State,
   query: Query,
   only_unread: Bool = false,
+  by_merged_titles: Bool = false,
 ) -> ServerPage<ListedTopic> {
+  spec all_pages = matching(db, user, query, only_unread, by_merged_titles)
   claim succeeds and every row in result.rows { row.is_right(db, user) }
-  claim succeeds and result.total == matching(db, user, query, only_unread).size
-  claim succeeds
-    and result.rows.map(row => row.id) == query.page_of(matching(db, user, query, only_unread)).rows
+  claim succeeds and result.total == all_pages.size
+  claim succeeds and result.rows.map(row => row.id) == query.page_of(all_pages).rows
 
-  page = query.page_of(matching(db, user, query, only_unread))
+  page = query.page_of(matching(db, user, query, only_unread, by_merged_titles))
+  words = query.search_words()
   ServerPage {
-    rows: page.rows.map(id => listed(db, user, id)),
+    rows: page.rows.map(id => listed(db, user, id, words)),
     total: page.total,
     query: page.query,
   }
@@ -51,7 +55,13 @@ export query unread_total(user: User, db: State) -> Int {
 }
 
 // The topics on all of the list's pages, in order.
-fn matching(db: State, user: User, query: Query, only_unread: Bool) -> List<TopicId> {
+fn matching(
+  db: State,
+  user: User,
+  query: Query,
+  only_unread: Bool,
+  by_merged_titles: Bool,
+) -> List<TopicId> {
   // Only a search leaves a topic out, or the Unread tab if you've read all of it.
   claim if query.search_words().is_empty() {
     result.all_distinct(id => id) and every id: TopicId {
@@ -61,7 +71,7 @@ fn matching(db: State, user: User, query: Query, only_unread: Bool) -> List<Topi
 
   words = query.search_words()
   if words.size > max_words { return [] }
-  var found = with_words_in_title(db, words)
+  var found = found_by(db, words, by_merged_titles)
   if only_unread { found.retain(id => has_unread(db, user, id)) }
   order = query.order("-latest_time")
   found = in_order(db, found, order.field)
@@ -78,7 +88,7 @@ fn has_unread(db: State, user: User, topic: TopicId) -> Bool {
 // A title of 120 characters has room for no more words than this.
 const max_words = 60
 
-fn with_words_in_title(db: State, words: [Text]) -> List<TopicId> {
+fn found_by(db: State, words: [Text], by_merged_titles: Bool) -> List<TopicId> {
   require words.size <= max_words  // Each word costs a pass over the titles.
 
   claim if words.is_empty() {
@@ -86,11 +96,29 @@ fn with_words_in_title(db: State, words: [Text]) -> List<TopicId> {
   }
 
   var found = db.topics.all().keys()
-  for word in Set.of(words) {
-    found.retain(id => text_search.fold(db.topic(id).title).contains(word))
-  }
+  if words.is_empty() { return found }
+  found.retain(id => {
+    has_words(db.topic(id).title, words)
+      or (by_merged_titles and merged_title_with(db, id, words) is not none)
+  })
 
   found
+}
+
+fn has_words(title: Str, words: [Text]) -> Bool {
+  folded = text_search.fold(title)
+  words.all(word => folded.contains(word))
+}
+
+// Of the topics that have been merged into this one, the title of the first that has the words.
+// A hidden title is passed over, or a member could spell it out from what each search finds.
+fn merged_title_with(db: State, topic: TopicId, words: [Text]) -> Text? {
+  for id in db.merged_into(topic) {
+    title = db.forwards.get(id)?.title else panic("it has been merged")
+    if not db.is_hidden(id, title) and has_words(title, words) { return title }
+  }
+
+  none
 }
 
 // Topics that tie go by their latest posts, so that no topic is on two pages.
@@ -111,14 +139,17 @@ fn in_order(db: State, ids: [TopicId], field: Str) -> List<TopicId> {
   keyed.sorted().map(key => key.3)
 }
 
-fn listed(db: State, user: User, id: TopicId) -> ListedTopic {
+fn listed(db: State, user: User, id: TopicId, words: [Text]) -> ListedTopic {
   claim result.id == id and result.is_right(db, user)
 
+  title = db.topic(id).title
+  includes = if has_words(title, words) { none } else { merged_title_with(db, id, words) }
   latest_post = db.latest_post(id)
   latest = db.post(latest_post)
   ListedTopic {
     id,
-    title: db.topic(id).title,
+    title,
+    includes,
     starter: account.name_of(db, db.post(db.first_post(id)).author_id),
     progress: progress_in(db, user, id),
     latest_post,

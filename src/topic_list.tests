@@ -1,8 +1,14 @@
+import calls { Edit }
 import test_tabs { BrowserTab, css, open_tab }
-import server/scenarios { anonymous }
-import ./account { join_by_form, joined }
-import ./helpers { linked_post, reply, write_long_topic, write_topic }
-import ./main { play }
+import server/scenarios { TestClient, anonymous, kill, start }
+import ../share/ids { TopicId }
+import ./account { join_by_form, joined, signed_in }
+import ./helpers {
+  linked_post, mark_read, merge_into, moderator, reply, split_off, undo_entry, write_long_topic,
+  write_topic,
+}
+import ./main { play, play_on }
+import ./moderation
 import ./topics
 
 with scenarios
@@ -81,5 +87,178 @@ test "a visitor can't see the list or start a topic" {
   play(() => {
     expect anonymous().send(Server.topic_list.list(Query {})) fails e and e.kind is :signed_out
     expect anonymous().send(Server.topics.start("Beans", "Hi")) fails e and e.kind is :signed_out
+  })
+}
+
+// ## Finding a merged topic by its old title
+
+// Searches, and gives each row's title, followed by any line that says why it was found.
+fn find(tab: BrowserTab, words: Str) -> List<Text> {
+  tab.type("Find a topic", words)
+  scenarios.wait(1s)
+  tab.texts(css(".topic-title, .includes"))
+}
+
+fn rename(mo: TestClient, topic: TopicId, from: Str, to: Str) {
+  _ = mo.send(Server.moderation.rename(topic, Edit.of(from, to)))
+}
+
+test "a merged topic's title finds the combined topic's usual row, on both tabs" with test_tabs {
+  play(() => {
+    (ann, bo, mo) = (joined("ann"), joined("bo"), moderator("mo"))
+    (beans, peas) = (write_topic(ann, "Beans", ["p1"]), write_topic(ann, "Peas", ["p2"]))
+    _ = reply(ann, beans, "p3")
+    mark_read(bo, [1])
+    merge_into(mo, peas, beans)
+    tab = bo.open_tab("/")
+    expect find(tab, "beans") == ["Beans"] and find(tab, "") == ["Beans"]
+    expect find(tab, "PEA") == ["Beans", "Includes “Peas”"]
+    expect tab.texts(css(".post-count")) == ["3"]
+    tab.click("Unread (2)")
+    expect find(tab, "pea") == ["Beans", "Includes “Peas”"]
+    tab.click("2 unread in Beans")
+    expect linked_post(tab) == "#2 p2"
+
+    tab.click("Mark all read")
+    tab.visit("/")
+    expect find(tab, "pea") == ["Beans", "Includes “Peas”"]
+    tab.click("Unread (0)")
+    expect find(tab, "pea") == []
+  })
+}
+
+test "an old title follows its address through merges, a restart and an undo" with test_tabs {
+  play(() => {
+    (ann, bo, mo) = (joined("ann"), joined("bo"), moderator("mo"))
+    (mangetout, peas) = (write_topic(ann, "Mangetout", ["p1"]), write_topic(ann, "Peas", ["p2"]))
+    beans = write_topic(ann, "Beans", ["p3"])
+    merge_into(mo, mangetout, peas)
+    merge_into(mo, peas, beans)
+    expect find(bo.open_tab("/"), "mangetout") == ["Beans", "Includes “Mangetout”"]
+    kill()
+    start([])
+    tab = bo.open_tab("/")
+    expect find(tab, "mangetout") == ["Beans", "Includes “Mangetout”"]
+
+    undo_entry(mo, 2)
+    expect find(tab, "peas") == ["Peas"]
+    expect find(tab, "mangetout") == ["Peas", "Includes “Mangetout”"]
+  })
+}
+
+test "the words must be in one title, and a row names the first topic started" with test_tabs {
+  play(() => {
+    (ann, mo) = (joined("ann"), moderator("mo"))
+    (early, late) = (write_topic(ann, "Early peas", ["p1"]), write_topic(ann, "Late peas", ["p2"]))
+    beans = write_topic(ann, "Beans", ["p3"])
+    _ = write_topic(ann, "Pea soup", ["p4"])
+    for source in [late, early] { merge_into(mo, source, beans) }
+    tab = joined("bo").open_tab("/")
+    expect find(tab, "pea") == ["Pea soup", "Beans", "Includes “Early peas”"]
+    tab.click("Topic")
+    expect find(tab, "pea") == ["Beans", "Includes “Early peas”", "Pea soup"]
+    expect find(tab, "peas late") == ["Beans", "Includes “Late peas”"]
+    expect find(tab, "early late") == [] and find(tab, "beans peas") == []
+    expect find(tab, "LÂTE") == ["Beans", "Includes “Late peas”"]
+  })
+}
+
+test "a split's new topic counts as merged once the split is undone" with test_tabs {
+  play(() => {
+    mo = moderator("mo")
+    _ = split_off(mo, write_topic(joined("ann"), "Beans", ["p1", "p2"]), [2], "Slugs")
+    tab = joined("bo").open_tab("/")
+    expect find(tab, "slugs") == ["Slugs"] and find(tab, "beans") == ["Beans"]
+    undo_entry(mo, 1)
+    expect find(tab, "slugs") == ["Beans", "Includes “Slugs”"]
+  })
+}
+
+test "only a merged topic's last title counts, and not in Merge or Move" with test_tabs {
+  play(() => {
+    (ann, mo) = (joined("ann"), moderator("mo"))
+    (beans, peas) = (write_topic(ann, "Beans", ["p1"]), write_topic(ann, "Peas", ["p2"]))
+    kale = write_topic(ann, "Kale", ["p3", "p4"])
+    rename(mo, peas, "Peas", "Pods")
+    merge_into(mo, peas, beans)
+    tab = joined("bo").open_tab("/")
+    expect find(tab, "peas") == [] and find(tab, "pods") == ["Beans", "Includes “Pods”"]
+
+    picker = mo.open_tab("/t/{kale}")
+    picker.click("Select #1")
+    (button, field) = each(("Merge…", "Merge into"), ("Move…", "Move to"))
+    picker.click(button)
+    picker.type(field, "beans")
+    expect picker.texts(css("[role=option]")) == ["Beans (2 posts)"]
+    picker.type(field, "pods")
+    expect picker.texts(css("[role=option]")) == []
+
+    rename(mo, beans, "Beans", "Beans and pods")
+    expect find(tab, "pods") == ["Beans and pods"]
+  })
+}
+
+test "topics that are found by merged titles are paged, and fit on a phone" with test_tabs {
+  set_time_limit(2m)
+  play(() => {
+    (ann, mo) = (joined("ann"), moderator("mo"))
+    beds = List.filled_by(30, i => write_topic(ann, "Bed {i + 1}", ["Dug"]))
+    for bed in beds + beds { merge_into(mo, write_topic(ann, "Weeds", ["Hoed"]), bed) }
+    rows = List.filled_by(30, i => 30 - i).flat_map(n => ["Bed {n}", "Includes “Weeds”"])
+    tab = joined("bo").open_tab("/")
+    expect find(tab, "weeds") == rows[..50]
+    tab.click("Next page")
+    expect tab.texts(css(".topic-title, .includes")) == rows[50..]
+
+    thistle = "thistle{"x".repeat(113)}"
+    merge_into(mo, write_topic(ann, thistle, ["Ouch"]), beds[0])
+    tab.resize(390, 800)
+    expect find(tab, "thistle") == ["Bed 1", "Includes “{thistle}”"]
+    for part in ["html", "main", "table", ":has(> table)"] {
+      expect not tab.overflows_horizontally(css(part))
+    }
+  })
+}
+
+// history.tests says what this holds.
+const unrecorded_merge: [u8] = embed "../test/data/unrecorded_merge.journal"
+
+test "a merge that an earlier release saved counts too" with test_tabs {
+  play_on([("data/state.1", unrecorded_merge)], () => {
+    expect find(joined("bo").open_tab("/"), "mangetout") == ["Peas", "Includes “Mangetout”"]
+  })
+}
+
+test "a hidden title finds nothing, and another topic's with the same words does" with test_tabs {
+  play(() => {
+    mo = moderator("mo")
+    beans = write_topic(mo, "Beans", ["p1"])
+    for title in ["Call bo on 555 0100", "Call for seeds", "Call for seeds"] {
+      merge_into(mo, write_topic(mo, title, ["Hi"]), beans)
+    }
+
+    expect find(mo.open_tab("/"), "call") == ["Beans", "Includes “Call bo on 555 0100”"]
+    for entry in [1, 2] { mo.send(Server.moderation.hide_title(entry, :source)) }
+    tab = each(joined("bo"), signed_in("admin")).open_tab("/")
+    expect find(tab, "555") == [] and find(tab, "hidden") == []
+    expect find(tab, "call") == ["Beans", "Includes “Call for seeds”"]
+    expect not tab.received_text().contains("0100")
+    mo.send(Server.moderation.hide_title(3, :source))
+    scenarios.wait(5s)
+    expect titles(tab) == []
+  })
+}
+
+test "a hidden title that's taken again finds its topic only until that's merged" with test_tabs {
+  play(() => {
+    mo = moderator("mo")
+    beans = write_topic(mo, "Beans", ["p1", "p2"])
+    rude = split_off(mo, beans, [2], "Rude")
+    rename(mo, rude, "Rude", "Peas")
+    mo.send(Server.moderation.hide_title(1, :target))
+    rename(mo, rude, "Peas", "Rude")
+    expect find(mo.open_tab("/"), "rude") == ["Rude"]
+    if each(false, true) { undo_entry(mo, 1) } else { merge_into(mo, rude, beans) }
+    expect find(mo.open_tab("/"), "rude") == []
   })
 }

@@ -20,6 +20,7 @@ view TopicListScreen(
   live found = await Server.topic_list.list(
     Query { search: @search, sort: @sort, page: @page, page_size: @page_size },
     only_unread: @show is :unread,
+    by_merged_titles: true,
   )
   live unread_total = await Server.topic_list.unread_total()
   live query = Query { search: @search, sort: @sort, page: @page, page_size: @page_size }
@@ -109,6 +110,7 @@ view ReadingCell(topic: ListedTopic) {
 view TitleCell(topic: ListedTopic) {
   <div class="two-lines">
     <a class="topic-title" href="/t/{topic.id}">{topic.title}</a>
+    if topic.includes is some(title) { <small class="includes">"Includes “{title}”"</small> }
     <small class="muted starter">"Started by {topic.starter}"</small>
   </div>
 }
