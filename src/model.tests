@@ -490,6 +490,7 @@ fn Model.take_back(edit self, at: Int, title: Text?) {
 fn Model.check_everything(edit self) {
   for who in 0..@people.size {
     @check_list(who)
+    for words in ["topic", "0", "1 topic", "2", "0 1"] { @check_finding(who, words) }
     for topic in @topics { @check_topic(who, topic) }
   }
 
@@ -516,6 +517,40 @@ fn Model.check_list(self, who: Int) {
 
   total = @topics.sum(topic => unread(topic.posts, who).size)
   expect @people[who].send(Server.topic_list.unread_total()) == total
+}
+
+// The titles that a topic's other addresses had when they last left the list, in the order that
+// they were started, apart from hidden ones. These come from the history, unlike the server's.
+fn Model.merged_titles(self, topic: ModelTopic) -> List<Text> {
+  topic.addresses[1..].sorted().filter_map(address => {
+    leaving = @entries.last_where(entry => entry.source.topic == address) else panic("it has left")
+    if @hidden.has(leaving.source) { none } else { some(copy leaving.source.title) }
+  })
+}
+
+fn fits(title: Str, words: Str) -> Bool {
+  words.words().list().all(word => title.lower_ascii().contains(word))
+}
+
+// Each row's topic and the title that it says it includes, in the list and in Merge and Move.
+fn Model.check_finding(self, who: Int, words: Str) {
+  latest_first = @topics.sorted_by(topic => -topic.posts[topic.posts.size - 1].date)
+  for (only_unread, by_merged_titles) in [(false, true), (true, true), (false, false)] {
+    var wanted = List<(TopicId, Text?)>()
+    for topic in latest_first {
+      if only_unread and unread(topic.posts, who).is_empty() { continue }
+      if fits(topic.title, words) {
+        wanted.push((topic.id(), none))
+      } else if by_merged_titles
+          and @merged_titles(topic).first_where(it => fits(it, words)) is some(title) {
+        wanted.push((topic.id(), title))
+      }
+    }
+
+    query = Query { search: words, page_size: 100 }
+    found = @people[who].send(Server.topic_list.list(query, only_unread, by_merged_titles))
+    expect found.rows.map(row => (row.id, row.includes)) == wanted and found.total == wanted.size
+  }
 }
 
 fn Model.check_topic(self, who: Int, topic: ModelTopic) {
