@@ -138,6 +138,24 @@ def search_many_long_titles():
         assert timed("topic_list/list", query={"search": " ".join(words)})["total"] == total
 
 
+def search_many_merged_titles():
+    """One topic has had many merged into it, and only the last has all 60 of the words."""
+    letters = [chr(0x5E00 + i) for i in range(120)]
+    near_miss, title = "".join(letters[:119]), "".join(letters)
+    beans = call("topics/start", title="Beans", body="First")
+    for merged in [near_miss] * (POSTS // 4 - 1) + [title]:
+        source = call("topics/start", title=merged, body="First")
+        plan = {side: call("topic_page/show", id=topic, page=1)["arrangement"]
+                for side, topic in [("source", source), ("target", beans)]}
+        call("moderation/merge", seen=plan)
+
+    query = {"search": " ".join(letters[60:])}
+    rows = timed("topic_list/list", query=query, by_merged_titles=True)["rows"]
+    assert [(row["id"], row["includes"]) for row in rows] == [(beans, title)]
+    assert timed("topic_list/list", query=query)["total"] == 0
+    timed("topic_list/list", query={}, by_merged_titles=True)
+
+
 settings = {"ADMIN_EMAIL": LOGIN["email"], "ADMIN_PASSWORD": LOGIN["password"]}
 with open("server.log", "w") as log:
     server = subprocess.Popen([os.environ["PROGRAM"]], env=os.environ | settings, stderr=log)
@@ -147,6 +165,7 @@ with open("server.log", "w") as log:
         search_past_the_longest_posts()
         hide_the_longest_title()
         search_many_long_titles()
+        search_many_merged_titles()
         undo_long_rearrangements()
     finally:
         server.terminate()
