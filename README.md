@@ -2,7 +2,7 @@
 
 A discussion board that remembers exactly which posts each member has read, while moderators split and merge the topics around them.
 
-- **Members** write posts and mark the stretches that they've read: one post, a selection, or everything up to a post. The topic list shows their own unread counts, a strip of where those posts are, and a jump to the first. Every post has a link that follows it, and a search finds it wherever it has gone.
+- **Members** write posts and mark the stretches that they've read: one post, a selection, or everything up to a post. The topic list shows their own unread counts, a strip of where those posts are, and a jump to the first. Every post has a link that follows it, and a search finds it wherever it has gone. "Find a topic" also goes by the titles of topics that have been merged away, unless they're hidden, and lists the combined topic.
 - **Moderators** select posts and split them into a new topic or move them to another, and merge whole topics by date. A split or a merge shows the new numbering first, and everyone can read the history, and open an entry to see where its posts are now. Moderators can undo an entry there, after a preview, and can hide a past title, such as an abusive one.
 
 **An entry that was saved before there was an Undo can't be undone,** since its posts weren't recorded. It says so in History. Nor can an undo itself be undone.
@@ -44,6 +44,8 @@ The admin makes people moderators on the People screen. Moderators can invite me
 **Proved of what a member is shown:**
 - In the list and on a topic's page, the unread count is the number of posts now in the topic that you haven't read. The jump is to the earliest of them, and the strip covers those posts and none that you've read (src/progress.stet).
 - With no search, the list's pages are cut from a list that has every topic once, or on the Unread tab, just those with a post that you haven't read. The cutting is only tested.
+- With a search of up to 60 words, they're cut from a list that has, once each, just the topics whose own title has all of the words, and those that a merged topic leads to whose saved title has them and isn't hidden. The Unread tab again keeps those with an unread post. No row is of a topic that has been merged away (src/topic_list.stet).
+- A row names a merged topic exactly when its own title doesn't match, and then it's the first started of those that do, and never one whose title is hidden. That the title which a merge saves is the topic's last one is only tested, as are how the words are split and their case and accents ignored, and that "Find a topic" asks for merged titles while Merge and Move don't.
 - The board's unread total is the number of posts that you haven't read.
 - A topic's pages have its title, and all of its posts between them, in order, each with its words, its date and your mark. A merged topic's address gives the combined topic.
 - A post's number is its place in its topic, from 1 and with no gaps (src/numbering.stet). A quote, a preview and a search result give that same number, and the topic that it's in now.
@@ -68,15 +70,15 @@ The admin makes people moderators on the People screen. Moderators can invite me
 
 **Where the proofs stop.** They're about the server's functions, and calls that don't panic. They take Stet's store on trust, and that sign-in supplies the right user. That the browser names the version that you really saw is only tested. "Accepted" means that the mutation doesn't refuse the call. That the checks of a valid board then let every fair change through is only tested.
 
-**Only tested:** everything in the browser, including the new numbers in a preview; the list's order; which posts and topics a search finds, and which posts a preview has, with an undo's total; which reason a refusal gives, and the notice that a split was undone; the moderator's name in the history, the titles and counts that are saved there, and which entries a list has; when an edit, a removal or a renaming is accepted; the author's name beside a post; which names count as the same; accounts, and who may read what.
+**Only tested:** everything in the browser, including the new numbers in a preview; the list's order; which posts a search finds, and which posts a preview has, with an undo's total; which reason a refusal gives, and the notice that a split was undone; the moderator's name in the history, the titles and counts that are saved there, and which entries a list has; when an edit, a removal or a renaming is accepted; the author's name beside a post; which names count as the same; accounts, and who may read what.
 - Read marks are private rows, which only their owner's calls and one check of the rules can open. For the routes that aren't proved to keep them secret, a test compares what others are sent with and without your marks. Nothing checks how long a reply takes.
 - That nobody takes a name that's in use is checked on every change. That the addresses which a merge recorded are all still merged away is checked on every undo of one.
-- A plain model is compared with the server through random posts, edits, removals, marks, rearrangements, undos, renamings and hidings, with topics of several pages, stale screens and refused requests.
+- A plain model is compared with the server through random posts, edits, removals, marks, rearrangements, undos, renamings and hidings, with topics of several pages, stale screens, refused requests and searches of titles.
 - Two more tests compare every route's replies, to see that nobody can tell what a hidden title was, and that a member can't tell who is disabled.
 - Other tests race, crash and restart the server, and start it on data from an earlier release (test/data/).
 
 ## Finding your way
-src/ is the server, site/ is the page, and both use share/. Start with src/state.stet and src/marks.stet. A mark goes by a post's id, and neither counts nor numbers are saved, so moving a post changes just that post's row. The price is that showing a topic reads the ids of all its posts, and the list's Unread tab reads those of the whole board. A topic of 20,000 posts took 30 ms in test/large_board.py. Merging it took about 250 ms, and so did undoing that. Each entry also saves the ids of the posts that it moved, for src/undoing.stet.
+src/ is the server, site/ is the page, and both use share/. Start with src/state.stet and src/marks.stet. A mark goes by a post's id, and neither counts nor numbers are saved, so moving a post changes just that post's row. The price is that showing a topic reads the ids of all its posts, and the list's Unread tab reads those of the whole board. A topic of 20,000 posts took 30 ms in test/large_board.py. Merging it took about 250 ms, and so did undoing that. A search of titles reads every one, including the merged topics', and took 25 ms with 3,000 of each. Each entry also saves the ids of the posts that it moved, for src/undoing.stet.
 
 The page uses Stet's look, data table, pagination, selection, tabs, dialogs, menus, combobox, toasts and tooltips. It leaves out the shortcuts widget, since it has no keys of its own, and MultiSelect, since posts are selected where they're read. The history, an entry's posts and search results are sentences with nothing to sort by, so they're plain lists and not data tables. People is the starter's screen.
 

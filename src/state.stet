@@ -203,6 +203,7 @@ pub fn State.latest_post(self, topic: TopicId) -> PostId {
 // The merged topics whose addresses lead to this one, in the order that they were started.
 pub fn State.merged_into(self, topic: TopicId) -> List<TopicId> {
   claim every id: TopicId { result.has(id) == (@forwards.row(id)?.into == topic) }
+  claim every i in 1..result.size { result[i - 1] < result[i] }
 
   @forwards.all_with_key(it => it.into, topic).keys()
 }

@@ -31,9 +31,20 @@ export query list(
   by_merged_titles: Bool = false,
 ) -> ServerPage<ListedTopic> {
   spec all_pages = matching(db, user, query, only_unread, by_merged_titles)
-  claim succeeds and every row in result.rows { row.is_right(db, user) }
+  claim succeeds and every row in result.rows {
+    row.is_right(db, user) and row.says_why(db, query.search_words())
+  }
+
   claim succeeds and result.total == all_pages.size
   claim succeeds and result.rows.map(row => row.id) == query.page_of(all_pages).rows
+
+  // Whatever is typed, no row is a dead end, or gives away a title that has been hidden.
+  claim succeeds
+    and if db.is_valid() {
+      every row in result.rows {
+        not db.forwards.has(row.id) and row.includes_only_its_own(db)
+      }
+    }
 
   page = query.page_of(matching(db, user, query, only_unread, by_merged_titles))
   words = query.search_words()
@@ -46,6 +57,56 @@ export query list(
 
 spec fn ListedTopic.is_right(self, db: State, user: User) -> Bool {
   db.topics.row(@id)?.title == @title and @progress.is_right(db, user, @id)
+}
+
+// Unless its own title matches, it names the first topic started of those that it's found through.
+spec fn ListedTopic.says_why(self, db: State, words: [Text]) -> Bool {
+  if is_match(@title, words) {
+    @includes is none
+  } else {
+    is_first_match(db, @id, words, @includes)
+  }
+}
+
+spec fn ListedTopic.includes_only_its_own(self, db: State) -> Bool {
+  if @includes is some(title) {
+    any merged: TopicId {
+      db.forwards.row(merged)?.title == title
+        and db.leads_to(merged) == @id
+        and not db.hidden_titles.has((merged, title))
+    }
+  }
+}
+
+spec fn is_match(title: Str, words: [Text]) -> Bool {
+  every word in words { text_search.fold(title).contains(word) }
+}
+
+spec fn is_found_through(db: State, topic: TopicId, words: [Text], merged: TopicId) -> Bool {
+  db.forwards.row(merged) is some(forward)
+    and forward.into == topic
+    and not db.hidden_titles.has((merged, forward.title))
+    and is_match(forward.title, words)
+}
+
+spec fn is_first_match(db: State, topic: TopicId, words: [Text], title: Text?) -> Bool {
+  if title is none {
+    every merged: TopicId { not is_found_through(db, topic, words, merged) }
+  } else {
+    any first: TopicId {
+      is_found_through(db, topic, words, first)
+        and db.forwards.row(first)?.title == title
+        and every other: TopicId {
+          if is_found_through(db, topic, words, other) { first <= other }
+        }
+    }
+  }
+}
+
+spec fn is_found(db: State, id: TopicId, words: [Text], by_merged_titles: Bool) -> Bool {
+  db.topics.row(id) is some(topic)
+    and (is_match(topic.title, words)
+      or (by_merged_titles and any merged: TopicId { is_found_through(db, id, words, merged) }))
 }
 
 export query unread_total(user: User, db: State) -> Int {
@@ -67,6 +128,13 @@ fn matching(
     result.all_distinct(id => id) and every id: TopicId {
       result.has(id) == (db.topics.has(id) and (not only_unread or has_unread(db, user, id)))
     }
+  }
+
+  claim result.all_distinct(id => id) and every id: TopicId {
+    result.has(id)
+      == (query.search_words().size <= max_words
+        and is_found(db, id, query.search_words(), by_merged_titles)
+        and (not only_unread or has_unread(db, user, id)))
   }
 
   words = query.search_words()
@@ -91,21 +159,27 @@ const max_words = 60
 fn found_by(db: State, words: [Text], by_merged_titles: Bool) -> List<TopicId> {
   require words.size <= max_words  // Each word costs a pass over the titles.
 
-  claim if words.is_empty() {
-    result.all_distinct(id => id) and every id: TopicId { result.has(id) == db.topics.has(id) }
+  claim result.all_distinct(id => id)
+  claim every id: TopicId { result.has(id) == is_found(db, id, words, by_merged_titles) }
+
+  topics = db.topics.all().keys()
+  if words.is_empty() {
+    topics
+  } else {
+    topics.filter(id => finds(db, id, words, by_merged_titles))
   }
+}
 
-  var found = db.topics.all().keys()
-  if words.is_empty() { return found }
-  found.retain(id => {
-    has_words(db.topic(id).title, words)
-      or (by_merged_titles and merged_title_with(db, id, words) is not none)
-  })
+fn finds(db: State, id: TopicId, words: [Text], by_merged_titles: Bool) -> Bool {
+  claim result == is_found(db, id, words, by_merged_titles)
 
-  found
+  has_words(db.topic(id).title, words)
+    or (by_merged_titles and merged_title_with(db, id, words) is not none)
 }
 
 fn has_words(title: Str, words: [Text]) -> Bool {
+  claim result == is_match(title, words)
+
   folded = text_search.fold(title)
   words.all(word => folded.contains(word))
 }
@@ -113,6 +187,8 @@ fn has_words(title: Str, words: [Text]) -> Bool {
 // Of the topics that have been merged into this one, the title of the first that has the words.
 // A hidden title is passed over, or a member could spell it out from what each search finds.
 fn merged_title_with(db: State, topic: TopicId, words: [Text]) -> Text? {
+  claim is_first_match(db, topic, words, result)
+
   for id in db.merged_into(topic) {
     title = db.forwards.get(id)?.title else panic("it has been merged")
     if not db.is_hidden(id, title) and has_words(title, words) { return title }
@@ -140,7 +216,7 @@ fn in_order(db: State, ids: [TopicId], field: Str) -> List<TopicId> {
 }
 
 fn listed(db: State, user: User, id: TopicId, words: [Text]) -> ListedTopic {
-  claim result.id == id and result.is_right(db, user)
+  claim result.id == id and result.is_right(db, user) and result.says_why(db, words)
 
   title = db.topic(id).title
   includes = if has_words(title, words) { none } else { merged_title_with(db, id, words) }
