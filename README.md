@@ -26,53 +26,69 @@ The admin makes people moderators on the People screen. Moderators can invite me
 
 ## What's proved and what's tested
 
-**Proved for every mutation,** and also checked on each change (src/rules.stet):
+A topic's *address* is its link, which goes on working after a merge. An *entry* is one split, move, merge or undo in the history.
+
+**Proved of every change,** and also checked before each is saved (src/rules.stet):
 - A change that moves a post changes nobody's read marks, and only you can change yours.
 - A post is never lost, and keeps its id, author and date. Nobody posts as another account. Only its author changes its words, though a moderator can remove them.
 - Only a moderator or an admin moves posts, renames or merges a topic, or brings one back.
 - No topic is given a title that has only spaces and invisible characters. Which characters those are is only tested (src/titles.stet).
-- A post only moves along with a new entry in the history, which names the moderator and both topics. Each topic's count of entries then goes up, which is how a stale screen is told. No entry is changed or removed, and nor is its record of what it moved. An older entry can't be given such a record.
+- A post only moves along with a new entry in the history, which names the moderator and both topics. Both topics' counts of entries then go up, which is how the server spots a screen that's out of date. No entry is changed or removed, and nor is its record of what it moved. An older entry can't be given such a record.
 - Only a moderator or an admin hides a title, and it then stays hidden. A change that hides one changes no entry, topic, address, post, name or read mark.
-- When a topic is merged away, its address leads to where its posts went. After that, it only changes by following a later merge, or by an undo. Undoing a split counts as a merge. The first undo of a merge may bring back that merge's topic, and turn back to it the addresses that led to it just before, and no others.
+- When a topic is merged away, its address leads to where its posts went. After that, it only changes by following a later merge, or by an undo. Undoing a split counts as a merge. A merged topic only comes back by the first undo of its own merge, which only takes back addresses that led to it just before.
 - A topic never comes back with one of its hidden titles.
 
-**The board is always valid** (src/valid.stet). It's proved that a new board is, that every mutation keeps it so, and that saved rows which pass a start's checks are. Some of the proofs below rest on this.
+**The board is always valid** (src/valid.stet). It's proved that a new board is, that every change keeps it so, and that the server only starts on saved data that is. Some of the proofs below rest on this.
 - Every post is in a topic that exists, no topic is empty, and a merged topic leads to one that exists.
 - Ids count up from 1 and none is used twice, so the order of posts' ids is the order in which they were saved.
 - Only a post that exists is marked as read.
 
 **Proved of what a member is shown:**
 - In the list and on a topic's page, the unread count is the number of posts now in the topic that you haven't read. The jump is to the earliest of them, and the strip covers those posts and none that you've read (src/progress.stet).
-- With no search, the list's pages are cut from a list that has every topic once, or on the Unread tab, just those with a post that you haven't read. The cutting is only tested.
-- With a search of up to 60 words, they're cut from a list that has, once each, just the topics whose own title has all of the words, and those that a merged topic leads to whose saved title has them and isn't hidden. The Unread tab again keeps those with an unread post. No row is of a topic that has been merged away (src/topic_list.stet).
-- A row names a merged topic exactly when its own title doesn't match, and then it's the first started of those that do, and never one whose title is hidden. That the title which a merge saves is the topic's last one is only tested, as are how the words are split and their case and accents ignored, and that "Find a topic" asks for merged titles while Merge and Move don't.
+- With no search, the list has every topic once. The Unread tab has just those with a post that you haven't read, with or without a search (src/topic_list.stet).
+- A search of up to 60 words lists just the topics that have them all in one title: their own, or that of a topic which has been merged into them, unless it's hidden. It lists each once, and none that has been merged away.
+- A row says Includes “Peas” exactly when its own title doesn't match. It names the matching topic that was started first, and never a hidden title.
 - The board's unread total is the number of posts that you haven't read.
 - A topic's pages have its title, and all of its posts between them, in order, each with its words, its date and your mark. A merged topic's address gives the combined topic.
-- A post's number is its place in its topic, from 1 and with no gaps (src/numbering.stet). A quote, a preview and a search result give that same number, and the topic that it's in now.
+- A post's number is its place in its topic, from 1 and with no gaps (src/numbering.stet). A quote and a search result give that same number, and the topic that it's in now.
 - A post's link gives the topic that it's in now. Asking a topic for a post gives the page that has it, or says where it has gone.
 - Each entry that's sent in History or a topic's own list has the kind, time, count, topics and titles that were saved, except that a hidden title is "(title hidden)". The notice at a merged topic's address hides it too, and an undo's preview doesn't offer it. That no other call sends it is only tested.
 - An entry is sent as undone exactly when an undo names it. Opening one gives the first 100 posts that it recorded, each with its present topic and number.
-- The badge that's sent for a post is the role that its author's account has, and a member's post gets none (src/badges.stet). That the page puts it on the right post is only tested.
+- A post's badge is its author's present role, and a member's post gets none (src/badges.stet). That the page puts it on the right post is only tested.
 - Nobody else's marks make any difference to a topic's page or its refusal, to a topic's counts, jump and strip, or to your total (src/privacy.stet).
 
 **Proved of the calls that change things:**
 - Marking is accepted exactly when all of the posts exist, and changes just their marks.
-- "Read up to here" is accepted exactly when the topic is still there, and hasn't been rearranged since the version that the browser names. It marks just the topic's unread posts up to that one, and returns them for Undo.
+- "Read up to here" is accepted exactly when the topic is still there, and hasn't been rearranged since you saw it. It marks just the topic's unread posts up to that one, and returns them for Undo.
 - A new topic is accepted exactly when its title shows.
 - A split or a move is accepted exactly when some posts are chosen, all are still in the topic, one is left behind, and there's a title that shows or another topic to go to. Each takes just those posts, and changes only their topic.
-- A merge is accepted exactly when two different topics are still there, and neither has been rearranged since the version that the browser names. It takes all of the first one's posts, and whatever led to that topic then leads to the combined one.
+- A merge is accepted exactly when two different topics are still there, and neither has been rearranged since the moderator saw it. It takes all of the first one's posts, and whatever led to that topic then leads to the combined one.
 - A split, a move, a merge or an undo records just the posts that it moved, and a merge records the addresses that led to its source.
-- An undo is accepted exactly when none of the reasons in NOTES.md applies, its posts were recorded, neither topic has been rearranged since the version that the browser names, and a returning topic has a title that it may use. It moves just the posts that NOTES.md describes, changes just the addresses and topics that it describes, and changes no marks (src/undo_specs.stet). A preview is refused for the same reasons, and shows only posts that would go back.
+- An undo is accepted exactly when none of the reasons in NOTES.md applies, its posts were recorded, neither topic has been rearranged since the preview, and a returning topic has a title that it may use (src/undo_specs.stet). A preview is refused for the same reasons, and shows only posts that would go back.
+- Undoing a move or a merge takes back just its posts, and the later answers to them that are in the same topic. Undoing a split takes back everything in the new topic. An undo changes no marks, and only the addresses and topics that NOTES.md describes.
 - If the latest split, move or merge is undone with nothing in between, every post is as it was, every earlier address leads where it did, and no mark has changed (src/round_trips.stet). That such an undo is always accepted is only tested.
 - A merge never gets a reply refused, and the reply lands in the topic that its address now leads to. A reply or a new topic adds one post, which its author has read.
 - An edit or a removal changes one post, leaves it in its topic and changes no marks. Renaming changes one title. An edit or a renaming saves exactly the words that the browser sent.
 - Hiding is accepted exactly when the entry exists and its topic doesn't have that title now. It hides just that title of that topic.
 
-**Where the proofs stop.** They're about the server's functions, and calls that don't panic. They take Stet's store on trust, and that sign-in supplies the right user. That the browser names the version that you really saw is only tested. "Accepted" means that the mutation doesn't refuse the call. That the checks of a valid board then let every fair change through is only tested.
+**Where the proofs stop.** They're about the server's functions, and calls that don't panic. They take Stet's store on trust, and that sign-in supplies the right user. The rules above also lean on these, which are only tested:
+- **A merged topic keeps its last title,** through later merges and undos, and that's the one in its merge's entry. Finding it by that title, hiding the title and bringing the topic back all depend on this.
+- **A reply remembers which post it answers,** even after an edit or a removal. A quote depends on this, and so does which answers an undo takes back.
+- **The browser says which version of a topic you really saw.**
 
-**Only tested:** everything in the browser, including the new numbers in a preview; the list's order; which posts a search finds, and which posts a preview has, with an undo's total; which reason a refusal gives, and the notice that a split was undone; the moderator's name in the history, the titles and counts that are saved there, and which entries a list has; when an edit, a removal or a renaming is accepted; the author's name beside a post; which names count as the same; accounts, and who may read what.
-- Read marks are private rows, which only their owner's calls and one check of the rules can open. For the routes that aren't proved to keep them secret, a test compares what others are sent with and without your marks. Nothing checks how long a reply takes.
-- That nobody takes a name that's in use is checked on every change. That the addresses which a merge recorded are all still merged away is checked on every undo of one.
+"Accepted" means that the call's own rules don't refuse it. It can still be refused for the caller's role, for a title or a post that's blank or too long, or for being over 64 MiB. That the checks of a valid board let every fair change through is only tested.
+
+**Only tested:**
+- Everything in the browser, accounts, and who may read what.
+- The list's order and its division into pages. How a search's words are split, how case and accents are ignored, and that Merge and Move leave out merged titles. Which posts a search of posts finds.
+- Which posts a preview has, their numbers there, and an undo's total. Which reason a refusal gives, and the notice that a split was undone.
+- The moderator's name in the history, the titles and counts that are saved there, and which entries a list has. The author's name beside a post.
+- When an edit, a removal or a renaming is accepted.
+- Which names count as the same. Every change is checked for a name that's in use, but a few invisible characters get past that check (REVIEWS.md).
+
+**Other checks and tests:**
+- Read marks are private rows, which only their owner's calls and one check of the rules can open. For the routes that aren't proved to keep them secret, a test compares what others are sent with and without your marks. Nothing checks whether a reply's timing gives them away.
+- Every undo of a merge checks that the addresses which it recorded are all still merged away.
 - A plain model is compared with the server through random posts, edits, removals, marks, rearrangements, undos, renamings and hidings, with topics of several pages, stale screens, refused requests and searches of titles.
 - Two more tests compare every route's replies, to see that nobody can tell what a hidden title was, and that a member can't tell who is disabled.
 - Other tests race, crash and restart the server, and start it on data from an earlier release (test/data/).
