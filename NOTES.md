@@ -10,6 +10,7 @@
 - A **member** reads every topic, starts topics, replies, marks posts as read or unread, and edits or removes their own posts.
 - A **moderator** also splits, merges and renames topics, moves posts between them, undoes a split, move or merge, hides past titles, and removes anyone's post. They see members' email addresses, and invite and disable members.
 - An **admin** also gives out roles.
+- An invitation only lets someone in while its sender could still send it. Its sender is whoever last sent it or set its role. One that was saved before senders were recorded has none, until it's sent again or its role is set.
 
 ### Reading
 - Moving a post never changes whether anyone has read it.
@@ -82,4 +83,5 @@
 - A title of nothing but spaces and invisible characters is refused as a blank one is, and any other is saved as typed. A topic that already has such a title keeps it until it's renamed or merged, and a moderator reaches it by its latest post.
 - A search of posts has up to 100 characters. A search of titles finds nothing if it has over 60 words, which is more than a title can hold.
 - A badge is beside a post's own author, on a topic's page and in search results. It comes just after the post does, and an open page follows a change of role within a few seconds. A quote has none, so a member can't get one into their post by answering the admin.
+- An invitation that hasn't been accepted ends, as if it had been deleted, when its sender is disabled or is given a role that couldn't have sent it. It stays ended if they're enabled or promoted again. Whoever has accepted is untouched.
 - Nobody can join or be invited under a name that's in use, even with other case, spacing or invisible characters. An admin from the settings is called Admin, or else Admin 2 and so on. A member's name can't be changed once they've joined.

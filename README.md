@@ -24,6 +24,8 @@ That needs Node 22.15 or later, and one test script needs Python 3. Anyone can j
 
 The admin makes people moderators on the People screen. Moderators can invite members and disable them. Admins can demote or disable each other.
 
+An invitation that hasn't been accepted ends when its sender is disabled, or is given a role that couldn't have sent it. **Invitations that were saved before this rule don't end that way,** since nobody knows who sent them. So after upgrading, look for "invited" on the People screen, and delete any that you don't trust. Sending one again, or setting its role, makes you its sender.
+
 ## What's proved and what's tested
 
 A topic's *address* is its link, which goes on working after a merge. An *entry* is one split, move, merge or undo in the history.
@@ -101,7 +103,7 @@ The page uses Stet's look, data table, pagination, selection, tabs, dialogs, men
 ## Putting it online
 Stet's pages are experimental, and `stet doc KNOWN.pages` lists their known bugs.
 
-Once a title has been hidden, a release from before that feature refuses the data. Don't force it to start, since it would show those titles again. Likewise, once anything has been rearranged, a release from before Undo refuses the data. Forcing it would lose the record of what each entry moved, and it can't read an undo's entry at all.
+Once a title has been hidden, a release from before that feature refuses the data. Don't force it to start, since it would show those titles again. Likewise, once anything has been rearranged, a release from before Undo refuses the data. Forcing it would lose the record of what each entry moved, and it can't read an undo's entry at all. And once anyone has been invited, a release from before senders were recorded refuses the data. Forcing it would forget who sent each invitation.
 
 If you've changed a saved type, run `stet accept` first. For a hosting service, run `stet release --verify --target x86_64-linux-gnu` and then `stet deploy docker`, which adds a Dockerfile and out/backup. Ship everything in out/, and give it these settings. `stet doc DEPLOY BACKUPS` has the rest.
 - HOST=0.0.0.0 serves other machines, and PORT is 8080 by default. HOSTS lists the names that people call it by, separated by commas, such as notes.example.com or a router's nas.lan or nas.fritz.box. The server refuses any other, apart from an address or a local name such as localhost.

@@ -3,6 +3,7 @@ import tasks
 import test_tabs { css }
 import server/scenarios { TestClient, anonymous, checkpoint, kill, start, wait }
 import ./account { mailed_code, signed_in }
+import ./helpers { afresh }
 import ./main { play, play_on }
 import ./people { id_of, invited }
 import ./reset
@@ -81,11 +82,30 @@ test "a demotion ends the invitations that the new role couldn't have sent" {
 const old_journal: [u8] = embed "../test/data/disguised_names.journal"
 const hals_code = "3021df456ecc775f506f2f80938c00cn"
 
+fn disable_eve(admin: TestClient) {
+  afresh(admin).send(Server.people.set_disabled(id_of(admin, "eve"), true))
+  expect admin.send(Server.people.list()).any(it => it.name == "eve" and it.is_disabled)
+}
+
 test "an invitation from an earlier release outlasts its sender" {
   play_on([("data/state.1", old_journal)], () => {
     admin = signed_in("admin")
-    admin.send(Server.people.set_disabled(id_of(admin, "eve"), true))
+    disable_eve(admin)
     expect use_link(hals_code) and role_of(admin, "Hal") == Role.admin
+  })
+}
+
+test "an invitation from an earlier release has a sender once it's sent again or given a role" {
+  play_on([("data/state.1", old_journal)], () => {
+    (admin, eve) = (signed_in("admin"), afresh(signed_in("eve")))
+    if each(true, false) {
+      _ = send_invitation(eve, "hal", :admin)
+    } else {
+      eve.send(Server.people.set_role(id_of(eve, "hal"), :moderator))
+    }
+
+    disable_eve(admin)
+    expect waiting(admin) == []
   })
 }
 

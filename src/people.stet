@@ -63,35 +63,57 @@ data Invitation { name: UserName, email: Text, role: Role }
 
 Invitation is backend.Change {
   fn save(self, staff: Staff, edit db: State, edit tx: Tx) {
-    if @role is not :member { roles.check_at_least(staff.role, :admin) }
+    roles.check_at_least(staff.role, @role.least_inviter())
     member = password_reset.invite(edit tx, @email, members.as_staff(staff), database)
     members.set_role(edit tx, member.id, @role.rank(), members.as_staff(staff), database)
     account.give_name(edit db, member.id, @name)
+    db.senders.put(member.id, staff.id)
   }
 }
 
-// Removes someone who hasn't accepted, which ends their link and frees their address.
 export mutation withdraw(staff: Staff, edit db: State, edit tx: Tx, id: Text) {
-  members.withdraw_invitation(edit tx, id, members.as_staff(staff), database)
-  db.names.remove(id)
+  end_invitation(staff, edit db, edit tx, id)
 }
 
-export mutation set_role(staff: Staff, edit _db: State, edit tx: Tx, id: Text, role: Role) {
+export mutation set_role(staff: Staff, edit db: State, edit tx: Tx, id: Text, role: Role) {
   roles.check_at_least(staff.role, :admin)
   members.set_role(edit tx, id, role.rank(), members.as_staff(staff), database)
+  if tx.members.get(id)?.invited == true { db.senders.put(id, staff.id) }
+  end_lapsed_invitations(staff, edit db, edit tx, id)
 }
 
 // For someone who has left. They're signed out and can't sign in, and their rows stay.
 export mutation set_disabled(
   staff: Staff,
-  edit _db: State,
+  edit db: State,
   edit tx: Tx,
   id: Text,
   is_disabled: Bool,
 ) {
   if is_disabled {
     members.disable(edit tx, id, members.as_staff(staff), database)
+    end_lapsed_invitations(staff, edit db, edit tx, id)
   } else {
     members.enable(edit tx, id, members.as_staff(staff), database)
   }
+}
+
+// Ends those that this sender couldn't send now. Otherwise someone who had invited a second address
+// of their own would have a way back in.
+fn end_lapsed_invitations(staff: Staff, edit db: State, edit tx: Tx, sender_id: Text) {
+  sender = tx.members.get(sender_id) else panic("no such account")
+  for id in db.senders.all_with_key(it => it.sender, sender_id).keys() {
+    invitee = tx.members.get(id) else panic("no such account")
+    least_rank = roles.with_rank(invitee.role).least_inviter().rank()
+    if invitee.invited and (sender.disabled or sender.role < least_rank) {
+      end_invitation(staff, edit db, edit tx, id)
+    }
+  }
+}
+
+// Removes someone who hasn't accepted, which ends their link and frees their name and address.
+fn end_invitation(staff: Staff, edit db: State, edit tx: Tx, id: Text) {
+  members.withdraw_invitation(edit tx, id, members.as_staff(staff), database)
+  db.names.remove(id)
+  db.senders.remove(id)
 }

@@ -10,7 +10,8 @@ pub State is saved_state.Stored {
 
   fn rules(before: State, after: State, edit tx: saved_state.Tx) {
     // A new table won't compile until it's listed here, as a reminder to give it a rule.
-    State { names, topics, forwards: _, posts, moves, manifests, hidden_titles, marks } = after
+    State { names, senders, topics, forwards: _, posts, moves, manifests, hidden_titles, marks } =
+      after
     is_moderator = tx.role >= Role.moderator.rank()
 
     own_name = names.all_changes(before.names, (member_id, _, _) => member_id == tx.user_id)
@@ -19,6 +20,9 @@ pub State is saved_state.Stored {
     is_unique =
       names.all_new_values(before.names, name => name, name => after.members_named(name).size == 1)
     tx.guard_rule("nobody takes a name that's in use", is_unique)
+
+    is_sender = senders.all_new_values(before.senders, id => id, id => id == tx.user_id)
+    tx.guard_rule("nobody invites in someone else's name", is_sender)
 
     titles_show = topics.all_new_values(before.topics, it => it.title, it => titles.is_visible(it))
     kept_titles = tx.keeps_rule("no topic is given a title of which nothing shows", titles_show)

@@ -30,6 +30,12 @@ pub NameIndexes is store.Indexes<Text, UserName> {
   fn add_keys(edit self, _id: Text, name: UserName) { @name.add(name_key(name)) }
 }
 
+pub data SenderIndexes { sender: store.Index<Text> }
+
+pub SenderIndexes is store.Indexes<Text, Text> {
+  fn add_keys(edit self, _invitee: Text, sender: Text) { @sender.add(sender) }
+}
+
 pub data Topic { title: Title }
 
 // What's left of a topic that has been merged away. `into` is updated by each later merge or undo,
@@ -93,6 +99,11 @@ pub data Manifest {
 pub type State {
   // By user id. Show these to others, and not email addresses.
   pub names: store.Table<Text, UserName, store.InMemory, NameIndexes> = store.Table(),
+
+  // By an invitee's id, the id of whoever last sent their invitation or set its role. It counts for
+  // nothing once they've accepted. Invitations that were saved before this table have no row.
+  pub senders: store.Table<Text, Text, store.InMemory, SenderIndexes> = store.Table(),
+
   pub topics: store.Table<TopicId, Topic> = store.Table(),
   pub forwards: store.Table<TopicId, Forward, store.InMemory, ForwardIndexes> = store.Table(),
   pub posts: store.Table<PostId, Post, store.InMemory, PostIndexes> = store.Table(),

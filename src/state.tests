@@ -79,6 +79,12 @@ test "nobody takes a name that's in use" {
   }) == "nobody takes a name that's in use"
 }
 
+test "nobody invites in someone else's name" {
+  expect is_allowed("mo", moderator, db => db.senders.put("kit", "mo"))
+  expect broken_rule("mo", moderator, db => db.senders.put("kit", "eve"))
+    == "nobody invites in someone else's name"
+}
+
 test "no topic is given a title of which nothing shows" {
   expect broken_rule("mo", moderator, db => db.topics.put(beans, Topic { title: "\u{3164}" }))
     == "no topic is given a title of which nothing shows"
