@@ -1,9 +1,11 @@
+import unicode
 import server/scenarios { TestClient, anonymous, checkpoint }
 import ../share/ids { TopicId }
 import ./account { joined, mailed_code, signed_in }
 import ./helpers { afresh, reply }
 import ./main { play, play_on }
 import ./people
+import ./titles
 import ./topic_page
 
 with scenarios
@@ -58,4 +60,50 @@ test "members who already have such names keep them, and go on using the board" 
     expect refusal(:join, "kit", "Kit") is none and refusal(:join, "cy", "ann") == in_use
     expect signed_in("kit").send(Server.account.my_name()) == "Kit"
   })
+}
+
+// ## Every invisible character
+
+fn letters_in(first: Int, last: Int) -> List<Char> {
+  List.filled_by(last - first + 1, i => first + i).filter_map(code => Char.of(code))
+}
+
+fn code_of(letter: Char) -> Text { Int(letter).hex(4) }
+
+test "whatever is invisible in a title is invisible anywhere in a name" {
+  unseen = letters_in(0, 0x10ffff).filter(letter => not titles.is_visible("{letter}"))
+  expect unseen.size > 4000
+  for name in ["ann", "Zoe\u{308}", "שרה", "李明"] {
+    parts: List<Text> = name.chars.list().map(letter => "{letter}")
+    showing = unseen.filter(it => name_key("{it}{parts.join("{it}")}{it}") != name_key(name))
+    expect showing.map(code_of) == []
+  }
+
+  expect unseen.filter(letter => is_legible("{letter}")).map(code_of) == []
+}
+
+test "no name has one of Unicode's controls of direction" {
+  ranges = unicode.property_ranges("Bidi_Control") else panic("no such property")
+
+  // The last is the one other format character that Unicode has as a right-to-left letter.
+  controls = ranges.chunks(2).list().flat_map(range => letters_in(range[0], range[1])) + ['\u{70f}']
+  expect controls.size == 13
+  for name in ["@nna", "n@na", "nna@", "שר@ה"] {
+    expect controls.filter(it => is_legible(name.replace("@", "{it}"))).map(code_of) == []
+  }
+}
+
+// By UnicodeData.txt, these are left-to-right letters, separators, or neutral. So they all break a
+// right-to-left run, and the letters or the digits on either side are drawn in the other order.
+const run_breakers = "\u{115f}\u{1160}\u{2800}\u{3164}\u{ffa0}\u{13430}\u{13441}\u{1d159}\t\n\u{b}\u{1c}\u{1f}\u{85}\u{2029}\u{200a}\u{2028}\u{fff9}\u{fffc}"
+
+test "no invisible character changes the order of a right-to-left name" {
+  for name in ["ה@ר@ש", "ي@ل@ع", "שרה 1@2", "𞤀@𞤁"] {
+    accepted = run_breakers.chars.list().filter(it => is_legible(name.replace("@", "{it}")))
+    expect accepted.map(code_of) == []
+  }
+
+  for name in ["שרה לוי", "علی\u{200c}رضا", "ه\u{200d} 2", "שרה ❤\u{fe0f}", "Kit\u{3164}"] {
+    expect is_legible(name)
+  }
 }
