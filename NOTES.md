@@ -24,6 +24,7 @@
 - Every post is in exactly one topic, and its link always leads to it.
 - A topic's posts are numbered from 1, with no gaps, in the order that they were written.
 - Nobody writes in someone else's name, and a post keeps its author and its date.
+- No invisible character makes a new name read as one that's in use.
 - Only its author can change a post's words. A moderator can only remove them.
 - An edit or a renaming saves the words that were typed.
 - A post's badge is its author's present role, and nothing that a member types can produce one. Members learn nothing else about the account, so a disabled moderator keeps theirs.
@@ -84,4 +85,5 @@
 - A search of posts has up to 100 characters. A search of titles finds nothing if it has over 60 words, which is more than a title can hold.
 - A badge is beside a post's own author, on a topic's page and in search results. It comes just after the post does, and an open page follows a change of role within a few seconds. A quote has none, so a member can't get one into their post by answering the admin.
 - An invitation that hasn't been accepted ends, as if it had been deleted, when its sender is disabled or is given a role that couldn't have sent it. It stays ended if they're enabled or promoted again. Whoever has accepted is untouched.
-- Nobody can join or be invited under a name that's in use, even with other case, spacing or invisible characters. An admin from the settings is called Admin, or else Admin 2 and so on. A member's name can't be changed once they've joined.
+- Nobody can join or be invited under a name that's in use, even with other case, spacing or invisible characters. Whatever is invisible in a title is so in a name. An admin from the settings is called Admin, or else Admin 2 and so on. A member's name can't be changed once they've joined.
+- A name is refused for its hidden characters if nothing of it shows, or if an invisible character sets the direction of writing. In a name with right-to-left letters nearly any would, so the only ones that it can have are plain or no-break spaces, and those with no direction, such as joiners. A member who already has such a name keeps it.

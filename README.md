@@ -9,7 +9,7 @@ A discussion board that remembers exactly which posts each member has read, whil
 
 The store saves at most 64 MiB in one change. So a split, move, merge or undo is refused if its posts have more text than that, which takes some 1,700 posts of the greatest size.
 
-Names that only look alike are still accepted, such as "Admin" with a Cyrillic first letter. So trust the badge, "Admin" or "Moderator", that's beside a post's author on a topic's page and in search results, and not the name.
+Names that only look alike are still accepted, such as "Admin" with a Cyrillic first letter. So trust the badge, "Admin" or "Moderator", that's beside a post's author on a topic's page and in search results, and not the name. Members who joined before the present checks of invisible characters also keep their names, and one of those may read as someone else's.
 
 There's no limit on posting, and no deleting a topic. So the only defense against spam is to disable the account, and remove its posts one at a time.
 
@@ -34,7 +34,7 @@ A topic's *address* is its link, which goes on working after a merge. An *entry*
 - A change that moves a post changes nobody's read marks, and only you can change yours.
 - A post is never lost, and keeps its id, author and date. Nobody posts as another account. Only its author changes its words, though a moderator can remove them.
 - Only a moderator or an admin moves posts, renames or merges a topic, or brings one back.
-- No topic is given a title that has only spaces and invisible characters. Which characters those are is only tested (src/titles.stet).
+- No topic is given a title that has only spaces and invisible characters. Which characters those are is only tested (share/letters.stet).
 - A post only moves along with a new entry in the history, which names the moderator and both topics. Both topics' counts of entries then go up, which is how the server spots a screen that's out of date. No entry is changed or removed, and nor is its record of what it moved. An older entry can't be given such a record.
 - Only a moderator or an admin hides a title, and it then stays hidden. A change that hides one changes no entry, topic, address, post, name or read mark.
 - When a topic is merged away, its address leads to where its posts went. After that, it only changes by following a later merge, or by an undo. Undoing a split counts as a merge. A merged topic only comes back by the first undo of its own merge, which only takes back addresses that led to it just before.
@@ -86,7 +86,7 @@ A topic's *address* is its link, which goes on working after a merge. An *entry*
 - Which posts a preview has, their numbers there, and an undo's total. Which reason a refusal gives, and the notice that a split was undone.
 - The moderator's name in the history, the titles and counts that are saved there, and which entries a list has. The author's name beside a post.
 - When an edit, a removal or a renaming is accepted.
-- Which names count as the same. Every change is checked for a name that's in use, but a few invisible characters get past that check (REVIEWS.md).
+- Which names count as the same, and which have hidden characters. Every change is checked for both, and a test tries each character that's invisible in a title.
 
 **Other checks and tests:**
 - Read marks are private rows, which only their owner's calls and one check of the rules can open. For the routes that aren't proved to keep them secret, a test compares what others are sent with and without your marks. Nothing checks whether a reply's timing gives them away.

@@ -21,6 +21,9 @@ pub State is saved_state.Stored {
       names.all_new_values(before.names, name => name, name => after.members_named(name).size == 1)
     tx.guard_rule("nobody takes a name that's in use", is_unique)
 
+    names_read_true = names.all_new_values(before.names, name => name, name => is_legible(name))
+    tx.guard_rule("nobody takes a name that hidden characters disguise", names_read_true)
+
     is_sender = senders.all_new_values(before.senders, id => id, id => id == tx.user_id)
     tx.guard_rule("nobody invites in someone else's name", is_sender)
 

@@ -9,7 +9,7 @@ import server/saved_state
 import server/store
 import ../share/ids { PostId, TopicId }
 import ./marks { bits_fit, only_marks_up_to }
-import ./names { name_key }
+import ./names { is_legible, name_key }
 import ./roles { Role }
 import ./titles
 

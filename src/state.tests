@@ -79,6 +79,11 @@ test "nobody takes a name that's in use" {
   }) == "nobody takes a name that's in use"
 }
 
+test "nobody takes a name that hidden characters disguise" {
+  expect broken_rule("bo", 0, db => db.names.put("bo", "\u{200f}n\u{200f}n\u{200f}a"))
+    == "nobody takes a name that hidden characters disguise"
+}
+
 test "nobody invites in someone else's name" {
   expect is_allowed("mo", moderator, db => db.senders.put("kit", "mo"))
   expect broken_rule("mo", moderator, db => db.senders.put("kit", "eve"))
