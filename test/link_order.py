@@ -6,6 +6,7 @@ doesn't start.
 """
 import json
 import os
+import random
 import shutil
 import subprocess
 import time
@@ -134,6 +135,38 @@ def read_a_disguised_link_and_an_ordinary_one():
     assert post["reads"] == f"{'בבקשה'[::-1]} {ORDINARY} {'ראו'[::-1]}"
 
 
+MARKS = "\u200e\u200f\u061c\u202a\u202b\u202c\u202d\u202e\u2066\u2067\u2068\u2069"
+UNSEEN = "\u00ad\u034f\u200b\u200d\u2060\u3164\ufe0f\ufeff\ufffc\U000e0041"
+
+# Past 125 levels of direction a browser ignores any more, even those that would set a link apart.
+OPENINGS = ["", "Pay at ", "ראו ", "انظر ", "12 ", *MARKS, "\u202e" * 130, "\u2067" * 61 + "\u202e" * 9]
+
+
+def read_links_among_anything():
+    dice = random.Random(1)
+
+    def some(pieces, most):
+        return "".join(dice.choices(pieces, k=dice.randint(0, most)))
+
+    # Whatever is round an ordinary address, it's a link.
+    addresses = [ORDINARY, "http://10.0.0.1:81/2/?a=(3)", f"http://{DISGUISED}"]
+    cases = [(opening + some(OPENINGS, 1), address)
+             for opening in OPENINGS for address in addresses]
+    bodies = [f"{before}{address}{some(MARKS + '.', 2)} {some(OPENINGS, 2)}" for before, address in cases]
+    for width in [1280, 320]:
+        posts = read_posts(bodies, width)
+        expect_honest(posts)
+        assert [[link["href"] for link in post["links"]] for post in posts] == [[it] for _, it in cases]
+
+    # Whatever is in one, it reads as its address or isn't a link.
+    parts = ["evil", "bank", ".", "/", "12", "3", "#", "אב", "ג", "ب", "٣", "\u200f"]
+    posts = read_posts(
+        [f"{some(OPENINGS, 2)}http://{some(parts, 2)}a.example/{some(parts, 6)}" for _ in range(120)]
+        + [f"{ORDINARY[:at]}{unseen}{ORDINARY[at:]}" for unseen in MARKS + UNSEEN for at in [8, 9, 20]])
+    expect_honest(posts)
+    assert sum(len(post["links"]) for post in posts) > 30
+
+
 try:
     tab = Tab()
 except BrokenPipeError:
@@ -148,6 +181,7 @@ with open("server.log", "w") as log:
         wait_until(is_serving)
         tab.visit("/", "form")
         tab.call("account/sign_in", **LOGIN)
+        read_links_among_anything()
         read_a_disguised_link_and_an_ordinary_one()
     finally:
         for process in [server, tab.process]:
