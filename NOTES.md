@@ -1,7 +1,7 @@
 # Notes
 
 ## Open questions
-- **Should "Find a topic" search a merged topic's title once it's hidden?** The ticket makes no exception, but the rule that a hidden title is never sent again outranks it. Even a row that said Includes “(title hidden)” would let a member spell the title out by searching. So a hidden title finds nothing, and the row names the next merged topic that matches, if there is one.
+- **Should a Hebrew or Arabic word in a link's path be drawn from left to right too?** The ticket says that a link reads that way whatever is in it, so it is, and the word looks backwards. The other choice is for such an address not to be a link. One that's copied from a browser is usually percent-encoded, and isn't affected.
 
 ## Rules that always hold
 
@@ -26,6 +26,7 @@
 - Nobody writes in someone else's name, and a post keeps its author and its date.
 - No invisible character makes a new name read as one that's in use.
 - Only its author can change a post's words. A moderator can only remove them.
+- A link in a post reads from left to right as the address that it leads to, whatever is before it or in it.
 - An edit or a renaming saves the words that were typed.
 - A post's badge is its author's present role, and nothing that a member types can produce one. Members learn nothing else about the account, so a disabled moderator keeps theirs.
 
@@ -81,6 +82,7 @@
 - A half-written reply or edit stays on your device until you save or discard it, even through a sign-out, and other topics link to it. Which post a reply answers isn't kept once you leave the screen.
 - An edited post says so, and doesn't become unread again. A removed post's words can't be brought back.
 - A post is plain text of up to 10,000 characters, in which web addresses become links. A title has up to 120. A page has 40 posts.
+- An address isn't a link if it has an invisible character inside it, even a joiner, or right-to-left letters in its host. Invisible characters at its end are left out of the link, as punctuation is. A link that doesn't fit on its line starts a new one.
 - A title of nothing but spaces and invisible characters is refused as a blank one is, and any other is saved as typed. A topic that already has such a title keeps it until it's renamed or merged, and a moderator reaches it by its latest post.
 - A search of posts has up to 100 characters. A search of titles finds nothing if it has over 60 words, which is more than a title can hold.
 - A badge is beside a post's own author, on a topic's page and in search results. It comes just after the post does, and an open page follows a change of role within a few seconds. A quote has none, so a member can't get one into their post by answering the admin.

@@ -20,7 +20,7 @@ NOTES.md has the rules.
     ADMIN_EMAIL=you@example.com ADMIN_PASSWORD=… stet run --watch    # http://127.0.0.1:8081
     stet prove && stet test --scripts
 
-That needs Node 22.15 or later, and one test script needs Python 3. Anyone can join, with a code that's mailed to them, and `stet run` prints the mail. The board also starts with no settings, but then has no admin.
+That needs Node 22.15 or later, and two test scripts need Python 3. Anyone can join, with a code that's mailed to them, and `stet run` prints the mail. The board also starts with no settings, but then has no admin.
 
 The admin makes people moderators on the People screen. Moderators can invite members and disable them. Admins can demote or disable each other.
 
@@ -93,6 +93,7 @@ A topic's *address* is its link, which goes on working after a merge. An *entry*
 - Every undo of a merge checks that the addresses which it recorded are all still merged away.
 - A plain model is compared with the server through random posts, edits, removals, marks, rearrangements, undos, renamings and hidings, with topics of several pages, stale screens, refused requests and searches of titles.
 - Two more tests compare every route's replies, to see that nobody can tell what a hidden title was, and that a member can't tell who is disabled.
+- A script reads links off the screen in Chromium, letter by letter, with marks of direction round them and in them (test/link_order.py).
 - Other tests race, crash and restart the server, and start it on data from an earlier release (test/data/).
 
 ## Finding your way

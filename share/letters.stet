@@ -6,9 +6,12 @@ import unicode
 pub fn is_unseen(letter: Char) -> Bool {
   letter.is_space()
     or unicode.is_default_ignorable(letter)
-    or unicode.category(letter) is :control
+    or is_control(letter)
     or is_drawn_empty(letter)
 }
+
+// Asking for its category would add that whole table to the page.
+fn is_control(letter: Char) -> Bool { letter is '\u{0}'..='\u{1f}' | '\u{7f}'..='\u{9f}' }
 
 // Unicode doesn't call these spaces or ignorable.
 table is_drawn_empty(letter: Char) -> Bool {

@@ -273,3 +273,16 @@ test "a post's addresses become links, and its HTML is shown as text" with test_
     expect tab.attribute(css(".body a"), "href") == "https://app.example/p/1"
   })
 }
+
+test "a post whose marks of direction could disguise a link is still saved as typed"
+    with test_tabs {
+  play(() => {
+    (ann, typed) = (joined("ann"), "Pay at \u{202e}http://evil.example/#/elpmaxe.knab//:sptth")
+    tab = ann.open_tab("/t/{write_topic(ann, "Beans", ["b1"])}")
+    tab.type("Your reply", typed)
+    tab.click("Post reply")
+    tab.click("More for #2")
+    tab.click("Edit")
+    expect tab.value("Your post") == typed
+  })
+}

@@ -1,4 +1,5 @@
 // A post's words. They're plain text, except that web addresses become links.
+import ../../share/letters { is_right_to_left, is_unseen }
 
 pub view PostBody(text: Str) {
   <p class="body" dir="auto">
@@ -22,7 +23,10 @@ fn pieces_of(text: Str) -> List<Piece> {
     address = address_at(text[start..])
     pieces.push(Piece { text: text[done..start] })
     done = start + (address else "http").size
-    pieces.push(Piece { text: text[start..done], is_address: address is not none })
+    pieces.push(Piece {
+      text: text[start..done],
+      is_address: address is some(it) and reads_true(it),
+    })
   }
 
   pieces + [Piece { text: text[done..] }]
@@ -31,7 +35,8 @@ fn pieces_of(text: Str) -> List<Piece> {
 const address_ends = "<>\"“”«»…—。、，！？（）「」"
 const punctuation = ".,;:!?'’*(["  // An address can have these, but not at its end.
 
-// Returns the address that `text` begins with, without the punctuation of the sentence round it.
+// Returns the address that `text` begins with, without the punctuation or the marks of direction of
+// the sentence round it.
 fn address_at(text: Str) -> Str? {
   scheme = text.first_bytes("https://".size).lower_ascii()
   if not (scheme.starts_with("http://") or scheme.starts_with("https://")) { return none }
@@ -42,8 +47,16 @@ fn address_at(text: Str) -> Str? {
     written: Text = "{letter}"
     if open_brackets < 0 or letter.is_space() or address_ends.contains(written) { break }
     scanned += written.size
-    if not punctuation.contains(written) { end = scanned }
+    if not (punctuation.contains(written) or is_unseen(letter)) { end = scanned }
   }
 
   text[..end]
+}
+
+// A link is drawn strictly from left to right (post_body.css). That can't show an invisible
+// character, and would spell a right-to-left host backwards, so that it read as another site.
+fn reads_true(address: Str) -> Bool {
+  after_scheme = address.cut_text("//").1 else ""
+  host = after_scheme.cut('/').0.cut('?').0.cut('#').0
+  not (address.chars.any(is_unseen) or host.chars.any(is_right_to_left))
 }

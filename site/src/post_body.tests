@@ -33,6 +33,21 @@ test "any address is found whole, in any sentence" {
   }
 }
 
+test "an address isn't a link if it has an invisible character, or a right-to-left host" {
+  for address in [
+    "http://\u{202e}evil.example/",
+    "https://evil.example\u{200b}.bank.example/",
+    "https://a.example/\u{2069}http://b.example/",
+    "https://קנב.example/",
+  ] {
+    expect addresses_in("See {address} now").is_empty()
+  }
+
+  for address in ["https://a.example/שלום", "https://a.example?q=سلام", "https://é.example"] {
+    expect addresses_in("ראו \u{2066}{address}\u{2069}\u{200f}. בבקשה") == [address]
+  }
+}
+
 test "finding the addresses loses none of the text" (parts: List<Text>) {
   text = parts.join(each("http", "HTTP", " https://", "http://é"))
   expect pieces_of(text).map(piece => piece.text).join("") == text
