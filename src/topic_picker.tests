@@ -1,0 +1,44 @@
+// Choosing a topic in Move and Merge, while the matches are slow to come.
+import test_tabs { BrowserTab, css }
+import server/scenarios { TestClient, wait }
+import ../share/ids { TopicId }
+import ./helpers { bodies_in, moderator, write_topic }
+import ./main { play }
+
+with scenarios, test_tabs
+
+table Tool | button: Str | field: Str   | confirm: Str {
+  move     | "Move…"     | "Move to"    | "Move 1 post"
+  merge    | "Merge…"    | "Merge into" | "Merge topics"
+}
+
+// Opens the tool on Beans, with its second post selected. Slugs has the latest post.
+fn open_tool(mo: TestClient, tool: Tool) -> (BrowserTab, TopicId) {
+  (beans, kale) = (write_topic(mo, "Beans", ["b1", "b2"]), write_topic(mo, "Kale", ["k1"]))
+  _ = write_topic(mo, "Slugs", ["s1"])
+  tab = mo.open_tab("/t/{beans}")
+  tab.click("Select #2")
+  tab.click(tool.button)
+  (tab, kale)
+}
+
+fn has_chosen(tab: BrowserTab, tool: Tool) -> Bool {
+  tab.is_visible(tool.confirm) and tab.is_enabled(tool.confirm)
+}
+
+test "Enter chooses nothing until the matches have come, and then the first of them" {
+  play(() => {
+    (mo, tool) = (moderator("mo"), each(Tool.all))
+    (tab, kale) = open_tool(mo, tool)
+    tab.set_network(:late_reply(250ms), only: "Kale")
+    tab.paste(tool.field, "Kale")
+    tab.press("enter")
+    wait(1s)
+    expect tab.value(tool.field) == "Kale" and not has_chosen(tab, tool)
+    expect tab.count(css(".preview")) == 0
+
+    tab.press("enter")
+    tab.click(tool.confirm)
+    expect bodies_in(mo, kale) == if tool is :move { ["b2", "k1"] } else { ["b1", "b2", "k1"] }
+  })
+}
