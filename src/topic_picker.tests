@@ -42,3 +42,39 @@ test "Enter chooses nothing until the matches have come, and then the first of t
     expect bodies_in(mo, kale) == if tool is :move { ["b2", "k1"] } else { ["b1", "b2", "k1"] }
   })
 }
+
+test "Enter only ever chooses a match for what's in the field, whatever was listed before" {
+  set_time_limit(3m)
+  play(() => {
+    tool = each(Tool.all)
+    (tab, _) = open_tool(moderator("mo"), tool)
+    searches: [(Str, Str?)] = [("ale", "Kale"), ("lug", "Slugs"), ("Weeds", none)]
+    for earlier in ["l", "Slugs", "Kale", "zzz"] {
+      for (typed, title) in searches {
+        for keys in [["enter", "enter"], ["down", "enter"]] {
+          tab.type(tool.field, earlier)
+          tab.press("ctrl+a")
+          tab.set_network(:late_reply(2s), only: "topic_list/list")
+          tab.paste(tool.field, typed)
+          for key in keys { tab.press(key) }
+          wait(3s)
+          expect tab.value(tool.field) == typed and not has_chosen(tab, tool)
+
+          tab.press("enter")
+          expect tab.value(tool.field) == (title else typed)
+          expect has_chosen(tab, tool) == (title is not none)
+        }
+      }
+    }
+  })
+}
+
+test "a topic that's still listed can be clicked before the matches have come" {
+  play(() => {
+    (tab, _) = open_tool(moderator("mo"), :move)
+    tab.set_network(:late_reply(2s), only: "topic_list/list")
+    tab.paste("Move to", "Ka")
+    tab.click(css("[role=option]", showing: "Kale"))
+    expect tab.value("Move to") == "Kale" and has_chosen(tab, :move)
+  })
+}
