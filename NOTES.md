@@ -61,7 +61,7 @@
 - A merge keeps the title of the topic that's merged into. The other topic's address then shows the combined topic, and says why.
 - "Find a topic", on either tab, also finds a topic by the titles of those that have been merged into it, including the new topic of a split that was undone. Only the title that each had when it left the list counts, and the words must all be in one title.
 - A topic that's found that way has its usual row and place, and says why under its title: Includes “Peas”. If several match, it names the one that was started first, and a split's new topic was started when it was split off. There's no such line if the topic's own title matches.
-- Merge and Move offer up to 25 topics that have the typed words in their own titles, shortest title first.
+- Merge and Move offer up to 25 topics that have the typed words in their own titles, shortest title first. Until the matches for what's in the field have come, Enter chooses nothing, though a topic that's still listed can be clicked.
 - A split is refused whole if any chosen post has left the topic meanwhile. A merge is refused if either topic has been rearranged meanwhile, but new replies just go along.
 - A topic's page lists its latest 50 rearrangements, and History has them all.
 - Any member can open an entry to see the first 100 posts that it moved, and where each is now.

@@ -60,6 +60,8 @@ test "Enter only ever chooses a match for what's in the field, whatever was list
           wait(3s)
           expect tab.value(tool.field) == typed and not has_chosen(tab, tool)
 
+          // If the arrow chose a topic that has now left the list, none is highlighted.
+          if keys.has("down") { tab.press("down") }
           tab.press("enter")
           expect tab.value(tool.field) == (title else typed)
           expect has_chosen(tab, tool) == (title is not none)
