@@ -1,9 +1,14 @@
 // An edit that's being typed while its post is rearranged.
+import random
 import test_tabs { BrowserTab, css }
 import server/scenarios { TestClient, wait }
-import ../share/ids { TopicId }
+import ../share/ids { PostId, TopicId }
 import ./account { joined }
-import ./helpers { merge_into, moderator, split_off, undo_entry, write_long_topic, write_topic }
+import ./helpers {
+  merge_into, moderator, move_to, split_off, undo_entry, write_long_topic, write_topic,
+}
+import ./history
+import ./links
 import ./main { play }
 import ./topic_page
 
@@ -89,5 +94,98 @@ test "one click leads back to an edit after an undo or a split" {
     wait(1m)
     tab.click(resume)
     expect open_editor(tab) == "{place}: half edited"
+  })
+}
+
+// The editor is in sight with these words, or else a notice is, which opens it with one click.
+fn expect_within_reach(tab: BrowserTab, words: Str, height: Int) {
+  if tab.is_visible(resume) {
+    expect is_in_sight(tab, resume, height)
+    tab.click(resume)
+  }
+
+  expect tab.count(css(".post textarea")) == 1 and not tab.is_visible(resume)
+  expect tab.value("Your post") == words and is_in_sight(tab, "Your post", height)
+  expect tab.is_focused("Your post")
+}
+
+// Makes some split, move, merge or undo that involves the topic where `post` is now.
+fn rearrange_round(mo: TestClient, post: PostId, edit dice: random.Rng) {
+  here = mo.send(Server.topic_page.show(mo.send(Server.links.topic_of(post))))
+  there =
+    mo.send(Server.topic_page.show(mo.send(Server.links.topic_of(PostId(1 + dice.below(45))))))
+  (source, target) = if dice.below(2) == 0 { (here, there) } else { (there, here) }
+  some_posts = source.post_ids.filter(_ => dice.below(3) == 0).map(id => Int(id))
+  _ = match dice.below(4) {
+    0 => { _ = split_off(mo, source.id, some_posts, "Slugs") }
+    1 => move_to(mo, source.id, some_posts, target.id)
+    2 => merge_into(mo, source.id, target.id)
+    else => undo_entry(mo, mo.send(Server.history.of_topic(here.id)).first()?.id else 0)
+  } catch _ {
+    rearrange_round(mo, post, edit dice)
+  }
+}
+
+test "no run of rearrangements loses or hides an edit that's being typed" {
+  set_time_limit(5m)
+  play(() => {
+    (board, (width, height)) = (new_board(45), each((1280, 800), (390, 700)))
+    tab = board.bo.open_tab("/t/{board.peas}")
+    tab.resize(width, height)
+    begin_edit(tab, 1)
+    var dice = random.new(width), notice_count = 0
+    for round in 0..16 {
+      words: Text = "edit {round}"
+      tab.type("Your post", words)
+      for _ in 0..=dice.below(2) {
+        rearrange_round(board.mo, PostId(46), edit dice)
+        wait(3s)
+      }
+
+      if tab.is_visible(resume) { notice_count += 1 }
+      expect_within_reach(tab, words, height)
+    }
+
+    expect 3 <= notice_count <= 13
+    expect board.ann.send(Server.topic_page.show(board.peas, post: PostId(46))).posts
+      .all(post => { post.id != PostId(46) or post.body == "mine" })
+  })
+}
+
+test "an edit stays in sight when a merge puts posts above it on the same page" {
+  play(() => {
+    board = new_board(30)
+    tab = board.bo.open_tab("/t/{board.peas}")
+    begin_edit(tab, 1)
+    merge_into(board.mo, board.peas, board.beans)
+    wait(3s)
+    expect not tab.is_visible(resume)
+    expect_within_reach(tab, "half edited", 800)
+  })
+}
+
+type Tool = split | move | merge
+
+test "a moderator's own rearrangement doesn't hide the edit that they're typing" {
+  set_time_limit(2m)
+  play(() => {
+    mo = moderator("mo")
+    _ = write_topic(mo, "Beans", ["b1"])
+    tab = mo.open_tab("/t/{write_topic(mo, "Peas", ["mine", "p2"])}")
+    begin_edit(tab, 1)
+    tab.click(each("Select #1", "Select #2"))
+    tool = each(Tool.all)
+    (button, field, confirm) = match tool {
+      :split => ("Split…", "New topic's title", "Split off 1 post")
+      :move => ("Move…", "Move to", "Move 1 post")
+      :merge => ("Merge…", "Merge into", "Merge topics")
+    }
+
+    tab.click(button)
+    tab.type(field, "Beans")
+    if tool is not :split { tab.press("enter") }
+    tab.click(confirm)
+    wait(1m)
+    expect_within_reach(tab, "half edited", 800)
   })
 }
