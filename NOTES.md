@@ -33,6 +33,7 @@
 ### Rearranging
 - Only a moderator moves posts, renames or merges a topic, or undoes a rearrangement.
 - No topic is ever left empty.
+- A rearrangement never loses or hides an edit that's being typed.
 - No topic is started, split off, renamed or brought back with a title of which nothing shows.
 - A reply written to a topic that has been merged away lands in the combined topic, however many merges have followed.
 - A merged topic's address only changes where it leads by following a later merge, or when a merge is undone. Then every address that led to the returning topic just before that merge leads to it again, and no other changes. Undoing a split counts as merging its new topic into the source.
@@ -80,6 +81,8 @@
 - Hiding can't be undone, and hiding twice is harmless. It adds no entry, and stops nobody's "Read up to here" or merge.
 - "Read up to here" and "Mark all read" cover earlier pages too, and the latest can be undone for ten seconds. They're stopped once if the topic has been rearranged since you opened it, even if you've been to other screens in between. A reload starts afresh, as does returning to a topic that was merged away while you were elsewhere.
 - A half-written reply or edit stays on your device until you save or discard it, even through a sign-out, and other topics link to it. Which post a reply answers isn't kept once you leave the screen.
+- If a rearrangement takes a post off the page while it's being edited, a notice appears at the top of the window. So it does if a moderator's own split, move or merge takes them away from their editor. It stays in that tab, on every screen and through a reload, until it's clicked or dismissed. A click, or any link to the post, opens the editor with its words, wherever the post is by then. Nothing is saved until Save.
+- If the post stays on the page, so does its editor, which is scrolled back into sight unless a reply is being typed. A half-written edit comes back when its post is next edited, in whichever topic that is.
 - An edited post says so, and doesn't become unread again. A removed post's words can't be brought back.
 - A post is plain text of up to 10,000 characters, in which web addresses become links. A title has up to 120. A page has 40 posts.
 - An address isn't a link if it has an invisible character inside it, even a joiner, or right-to-left letters in its host. Invisible characters at its end are left out of the link, as punctuation is. A link that doesn't fit on its line starts a new one.

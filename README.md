@@ -81,7 +81,7 @@ A topic's *address* is its link, which goes on working after a merge. An *entry*
 "Accepted" means that the call's own rules don't refuse it. It can still be refused for the caller's role, for a title or a post that's blank or too long, or for being over 64 MiB. That the checks of a valid board let every fair change through is only tested.
 
 **Only tested:**
-- Everything in the browser, accounts, and who may read what.
+- Everything in the browser, accounts, when an invitation ends, and who may read what.
 - The list's order and its division into pages. How a search's words are split, how case and accents are ignored, and that Merge and Move leave out merged titles. Which posts a search of posts finds.
 - Which posts a preview has, their numbers there, and an undo's total. Which reason a refusal gives, and the notice that a split was undone.
 - The moderator's name in the history, the titles and counts that are saved there, and which entries a list has. The author's name beside a post.
@@ -92,6 +92,7 @@ A topic's *address* is its link, which goes on working after a merge. An *entry*
 - Read marks are private rows, which only their owner's calls and one check of the rules can open. For the routes that aren't proved to keep them secret, a test compares what others are sent with and without your marks. Nothing checks whether a reply's timing gives them away.
 - Every undo of a merge checks that the addresses which it recorded are all still merged away.
 - A plain model is compared with the server through random posts, edits, removals, marks, rearrangements, undos, renamings and hidings, with topics of several pages, stale screens, refused requests and searches of titles.
+- Another model follows invitations through random changes of role, disablings and acceptances. One test rearranges at random under an open editor, on a desktop and a phone.
 - Two more tests compare every route's replies, to see that nobody can tell what a hidden title was, and that a member can't tell who is disabled.
 - A script reads links off the screen in Chromium, letter by letter, with marks of direction round them and in them (test/link_order.py).
 - Other tests race, crash and restart the server, and start it on data from an earlier release (test/data/).
@@ -99,12 +100,14 @@ A topic's *address* is its link, which goes on working after a merge. An *entry*
 ## Finding your way
 src/ is the server, site/ is the page, and both use share/. Start with src/state.stet and src/marks.stet. A mark goes by a post's id, and neither counts nor numbers are saved, so moving a post changes just that post's row. The price is that showing a topic reads the ids of all its posts, and the list's Unread tab reads those of the whole board. A topic of 20,000 posts took 30 ms in test/large_board.py. Merging it took about 250 ms, and so did undoing that. A search of titles reads every one, including the merged topics', and took 25 ms with 3,000 of each. Each entry also saves the ids of the posts that it moved, for src/undoing.stet.
 
-The page uses Stet's look, data table, pagination, selection, tabs, dialogs, menus, combobox, toasts and tooltips. The field in Move and Merge has the combobox's list under an input of its own, so that it can hold back Enter. The page leaves out the shortcuts widget, since it has no keys of its own, and MultiSelect, since posts are selected where they're read. The history, an entry's posts and search results are sentences with nothing to sort by, so they're plain lists and not data tables. People is the starter's screen.
+The page uses Stet's look, data table, pagination, selection, tabs, dialogs, menus, combobox, toasts and tooltips. The field in Move and Merge has the combobox's list under an input of its own, so that it can hold back Enter. The page leaves out the shortcuts widget, since it has no keys of its own, and MultiSelect, since posts are selected where they're read. The history, an entry's posts and search results are sentences with nothing to sort by, so they're plain lists and not data tables. The notice about an interrupted edit isn't a toast, since on a phone Stet's own quote of the typed words would cover one. People is the starter's screen.
 
 ## Putting it online
 Stet's pages are experimental, and `stet doc KNOWN.pages` lists their known bugs.
 
 Once a title has been hidden, a release from before that feature refuses the data. Don't force it to start, since it would show those titles again. Likewise, once anything has been rearranged, a release from before Undo refuses the data. Forcing it would lose the record of what each entry moved, and it can't read an undo's entry at all. And once anyone has been invited, a release from before senders were recorded refuses the data. Forcing it would forget who sent each invitation.
+
+An edit that was left half written under a release from before edits followed their posts isn't put back in its editor. It's quoted at the foot of its topic, to copy.
 
 If you've changed a saved type, run `stet accept` first. For a hosting service, run `stet release --verify --target x86_64-linux-gnu` and then `stet deploy docker`, which adds a Dockerfile and out/backup. Ship everything in out/, and give it these settings. `stet doc DEPLOY BACKUPS` has the rest.
 - HOST=0.0.0.0 serves other machines, and PORT is 8080 by default. HOSTS lists the names that people call it by, separated by commas, such as notes.example.com or a router's nas.lan or nas.fritz.box. The server refuses any other, apart from an address or a local name such as localhost.

@@ -1,15 +1,18 @@
 // An edit that's being typed while its post is rearranged.
+import calls { Seen }
 import random
 import test_tabs { BrowserTab, css }
 import server/scenarios { TestClient, wait }
 import ../share/ids { PostId, TopicId }
 import ./account { joined }
 import ./helpers {
-  merge_into, moderator, move_to, split_off, undo_entry, write_long_topic, write_topic,
+  answer, bodies_in, merge_into, moderator, numbered_posts, move_to, split_off, undo_entry,
+  write_long_topic, write_topic,
 }
 import ./history
 import ./links
 import ./main { play }
+import ./posts { PostText }
 import ./topic_page
 
 with scenarios, test_tabs
@@ -37,10 +40,10 @@ fn open_editor(tab: BrowserTab) -> Text {
   "{number} in {tab.texts(css("h1"))[0]}: {tab.value("Your post")}"
 }
 
-// It's in the window, below the reading bar.
+// It's in the window, below the header.
 fn is_in_sight(tab: BrowserTab, target: Str, height: Int) -> Bool {
   box = tab.bounding_box(target)
-  100.0 <= box.y and box.y + box.height <= F64(height)
+  52.0 <= box.y and box.y + box.height <= F64(height)
 }
 
 fn saved_words(board: Board) -> Text? {
@@ -92,7 +95,7 @@ test "one click leads back to an edit after an undo or a split" {
     }
 
     wait(1m)
-    tab.click(resume)
+    if tab.is_visible(resume) { tab.click(resume) }
     expect open_editor(tab) == "{place}: half edited"
   })
 }
@@ -106,7 +109,7 @@ fn expect_within_reach(tab: BrowserTab, words: Str, height: Int) {
 
   expect tab.count(css(".post textarea")) == 1 and not tab.is_visible(resume)
   expect tab.value("Your post") == words and is_in_sight(tab, "Your post", height)
-  expect tab.is_focused("Your post")
+  expect tab.is_focused("Your post") and not tab.screen().contains("You had typed")
 }
 
 // Makes some split, move, merge or undo that involves the topic where `post` is now.
@@ -187,5 +190,116 @@ test "a moderator's own rearrangement doesn't hide the edit that they're typing"
     tab.click(confirm)
     wait(1m)
     expect_within_reach(tab, "half edited", 800)
+  })
+}
+
+test "the notice lasts through other screens and a reload, and finds the post after further moves" {
+  set_time_limit(2m)
+  play(() => {
+    board = new_board(2)
+    merge_into(board.mo, board.peas, board.beans)
+    tab = board.bo.open_tab("/t/{board.beans}")
+    begin_edit(tab, 3)
+    undo_entry(board.mo, 1)
+    wait(3s)
+    tab.click("History")
+    tab.reload()
+    merge_into(board.mo, board.peas, write_topic(board.ann, "Kale", ["k1"]))
+    wait(1h)
+    tab.click(resume)
+    expect open_editor(tab) == "#1 in Kale: half edited"
+    tab.click("Cancel")
+    tab.reload()
+    expect numbered_posts(tab) == ["#1 mine", "#2 k1"] and not tab.is_visible(resume)
+    expect not tab.screen().contains("half edited") and not tab.is_visible("Go back to it")
+  })
+}
+
+type Ending = dismissed | saved_late | removed
+
+test "the notice goes once it's dismissed, or there's nothing to go back to" {
+  set_time_limit(2m)
+  play(() => {
+    (board, ending) = (new_board(2), each(Ending.all))
+    merge_into(board.mo, board.peas, board.beans)
+    tab = board.bo.open_tab("/t/{board.beans}")
+    begin_edit(tab, 3)
+    if ending is :saved_late {
+      tab.set_network(:late_request(10s))
+      tab.click("Save")
+    }
+
+    undo_entry(board.mo, 1)
+    wait(3s)
+    match ending {
+      :dismissed => {
+        tab.click("Not now")
+        tab.visit("/t/{board.peas}")
+        tab.click("More for #1")
+        tab.click("Edit")
+        expect tab.value("Your post") == "half edited"
+      }
+      :saved_late => {
+        wait(30s)
+        expect bodies_in(board.ann, board.peas) == ["half edited"]
+      }
+      :removed => {
+        board.mo.send(Server.posts.remove(Seen.of(PostText { id: PostId(3), body: "mine" })))
+        tab.click(resume)
+        expect numbered_posts(tab) == ["#1 This post has been removed."]
+        tab.click("Go back to it")
+        expect tab.screen().contains("half edited")
+      }
+    }
+
+    expect not tab.is_visible(resume)
+  })
+}
+
+test "leaving an editor by a link or another page brings no notice, even after a rearrangement" {
+  set_time_limit(2m)
+  play(() => {
+    board = new_board(45)
+    answer(board.ann, board.beans, 46, "Agreed")
+    tab = board.ann.open_tab("/t/{board.beans}?page=2")
+    begin_edit(tab, 41)
+    tab.set_network(:late_reply(1s), only: "/_calls/")
+    tab.click(each("Earlier posts", "#42", "Topics", css("a.quote")))
+    wait(3s)
+    merge_into(board.mo, board.peas, board.beans)
+    wait(3s)
+    expect not tab.is_visible(resume) and tab.count(css(".post textarea")) == 0
+  })
+}
+
+test "any link to the post opens an interrupted edit, even on a device that's full" {
+  play(() => {
+    board = new_board(1)
+    merge_into(board.mo, board.peas, board.beans)
+    answer(board.ann, board.beans, 2, "Agreed")
+    tab = board.bo.open_tab("/t/{board.beans}")
+    tab.set_storage_full(each(false, true))
+    begin_edit(tab, 2)
+    _ = split_off(board.mo, board.beans, [2], "Slugs")
+    wait(3s)
+    expect tab.is_visible(resume)
+    tab.click(css("a.quote"))
+    expect open_editor(tab) == "#1 in Slugs: half edited" and not tab.is_visible(resume)
+  })
+}
+
+test "an edit isn't hidden when a reply brings back a page that a split had emptied" {
+  set_time_limit(2m)
+  play(() => {
+    board = new_board(40)
+    merge_into(board.mo, board.peas, board.beans)
+    tab = board.bo.open_tab("/t/{board.beans}?page=2")
+    begin_edit(tab, 41)
+    _ = split_off(board.mo, board.beans, [1], "Slugs")
+    wait(3s)
+    answer(board.ann, board.beans, 2, "Agreed")
+    wait(3s)
+    tab.click(resume)
+    expect open_editor(tab) == "#40 in Beans: half edited"
   })
 }

@@ -6,6 +6,7 @@ import widgets/dialog
 import widgets/toasts
 import widgets/tooltips
 import ../../src/account
+import ./editors { InterruptedEdits }
 import ./sign_in { SignInAgain }
 
 // Goes around every screen.
@@ -28,6 +29,7 @@ pub view Shell(children: view()) in Layout {
   // Shows what other people write and move, as they do it.
   task live { await Server.follow_changes() }
 
+  <InterruptedEdits/>
   <div class="shell">
     <header>
       <a class="brand" href="/"><Icon name={icons.spool}/>"Skein"</a>

@@ -4,6 +4,7 @@ import widgets/dialog
 import widgets/toasts
 import ../../share/ids { PostId, TopicId }
 import ../../src/moderation
+import ./editors
 import ./layout { Field }
 import ./post_preview { PostPreview }
 import ./topic_picker { TopicPicker }
@@ -20,6 +21,7 @@ pub view SplitDialog(lift: Lift, on.close) {
       on.submit={
         target = await Server.moderation.split(lift.source, lift.posts, form)
         toasts.show("Split off {lift.posts.size.with_noun("post", "posts")}.", kind: :success)
+        editors.interrupt_all()
         router.push("/t/{target}")
       }
     >
@@ -45,6 +47,7 @@ pub view MoveDialog(lift: Lift, on.close) {
     topic = @target else return
     await Server.moderation.move(lift.source, lift.posts, topic)
     toasts.show("Moved {@how_many}.", kind: :success)
+    editors.interrupt_all()
     router.push("/p/{lift.posts[0]}")
   }
 

@@ -5,6 +5,7 @@ import widgets/dialog
 import widgets/toasts
 import ../../share/ids { TopicId }
 import ../../src/moderation { MergePreview }
+import ./editors
 import ./post_preview { PostPreview }
 import ./topic_picker { TopicPicker }
 
@@ -42,6 +43,7 @@ view Confirmation(preview: MergePreview, on.close) {
     target = preview.plan.target.topic
     await Server.moderation.merge(@decision.seen)
     toasts.show("The topics have been merged.", kind: :success)
+    editors.interrupt_all()
     router.replace("/t/{target}")
   }
 

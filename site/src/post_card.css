@@ -18,6 +18,7 @@ header { display: flex; align-items: center; gap: .625rem }
 .post-number:hover { text-decoration: underline }
 
 .post :global(.body) { max-width: none; font-size: 1rem; line-height: 1.55; white-space: pre-wrap; overflow-wrap: anywhere }
+.post :global(textarea) { scroll-margin-block: 9rem }
 .removed { color: var(--muted-foreground); font-style: italic }
 
 footer { display: flex; flex-wrap: wrap; align-items: center; margin-inline: -.5rem }

@@ -7,6 +7,7 @@ import ../../src/badges { Badge }
 import ../../src/glimpse { Glimpse }
 import ../../src/reading
 import ../../src/topic_page { ShownPost }
+import ./editors
 import ./post_body { PostBody }
 import ./post_editor { PostEditor }
 import ./post_menu { PostMenu }
@@ -25,8 +26,6 @@ pub view PostCard(
   on.answer,
   on.pick: Bool,
 ) {
-  var is_editing = false
-
   <li
     id="post-{post.id}"
     class="post"
@@ -57,10 +56,10 @@ pub view PostCard(
     if post.answers is some(earlier) { <Quote earlier={earlier} topic={topic}/> }
     match post.body {
       none => <p class="body removed">"This post has been removed."</p>
-      some(body) if @is_editing => <PostEditor
+      some(body) if editors.is_open(post.id) => <PostEditor
         id={post.id}
         body={body}
-        on.close={@is_editing = false}
+        on.close={editors.close(post.id)}
       />
       some(body) => <PostBody text={body}/>
     }
@@ -78,7 +77,7 @@ pub view PostCard(
       <button class="ghost small" aria-label="Reply to #{post.number}" on.click={on.answer()}>
         <Icon name={icons.reply}/>"Reply"
       </button>
-      <PostMenu post={post} on.edit={@is_editing = true}/>
+      <PostMenu post={post} on.edit={editors.open(post.id)}/>
     </footer>
   </li>
 }

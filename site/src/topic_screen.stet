@@ -7,6 +7,7 @@ import ../../src/badges
 import ../../src/history
 import ../../src/topic_page { ShownPost, TopicPage }
 import ./catching_up { catch_up }
+import ./editors { EditorWatch }
 import ./history_screen { MoveList }
 import ./layout { Shell }
 import ./post_card { PostCard }
@@ -76,6 +77,7 @@ view TopicScreen(id: TopicId, page: Int = 1, post: PostId? = none) at "/t/{id}" 
         on.change={router.push("/t/{id}?page={value}")}
       />
     }
+    <EditorWatch topic={@topic} page={page} linked={post}/>
     <Unfinished/>
     <ReplyForm topic={id} answering={edit @answering}/>
     <SelectionBar topic={@topic} picked={@picked}/>
