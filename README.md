@@ -26,6 +26,8 @@ The admin makes people moderators on the People screen. Moderators can invite me
 
 An invitation that hasn't been accepted ends when its sender is disabled, or is given a role that couldn't have sent it. **Invitations that were saved before this rule don't end that way,** since nobody knows who sent them. So after upgrading, look for "invited" on the People screen, and delete any that you don't trust. Sending one again, or setting its role, makes you its sender.
 
+One disabling or demotion deletes up to 20,000 invitations. Any more stay on the People screen, but let nobody in, and go before their sender is enabled or promoted. With some hundreds of thousands left, that step is refused for its size. slow/many_invitations.py tests this, and the gate doesn't run it.
+
 ## What's proved and what's tested
 
 A topic's *address* is its link, which goes on working after a merge. An *entry* is one split, move, merge or undo in the history.

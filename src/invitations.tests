@@ -60,6 +60,18 @@ test "disabling someone ends the invitations that they sent, for good" with test
   })
 }
 
+test "someone who has accepted can still reset their password once their sender is disabled" {
+  play(() => {
+    (eve, eve_id) = invited("eve", :admin)
+    expect use_link(send_invitation(eve, "jo", :admin))
+    signed_in("jo").send(Server.people.set_disabled(eve_id, true))
+    wait(1h)
+    since = checkpoint()
+    anonymous().send(Server.reset.send_link("jo@example.com"))
+    expect use_link(mailed_code("jo", since))
+  })
+}
+
 test "a demotion ends the invitations that the new role couldn't have sent" {
   play(() => {
     (admin, (eve, eve_id)) = (signed_in("admin"), invited("eve", :admin))

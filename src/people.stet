@@ -4,8 +4,10 @@
 //
 // Nothing here sets a password or an address, since whoever can do that can sign in as anyone, and
 // read what's private to them. People choose their own passwords, by a link that's mailed to them.
+import error
 import server/backend { After, Staff, Tx }
 import server/members
+import server/members { Members }
 import server/password_reset
 import ./account
 import ./account { UserName }
@@ -77,9 +79,11 @@ export mutation withdraw(staff: Staff, edit db: State, edit tx: Tx, id: Text) {
 
 export mutation set_role(staff: Staff, edit db: State, edit tx: Tx, id: Text, role: Role) {
   roles.check_at_least(staff.role, :admin)
+  is_promotion = tx.members.get(id) is some(member) and member.role < role.rank()
+  if is_promotion { end_lapsed(staff, edit db, edit tx, id) }
   members.set_role(edit tx, id, role.rank(), members.as_staff(staff), database)
   if tx.members.get(id)?.invited == true { db.senders.put(id, staff.id) }
-  end_lapsed_invitations(staff, edit db, edit tx, id)
+  end_lapsed(staff, edit db, edit tx, id, at_most: ended_at_once)
 }
 
 // For someone who has left. They're signed out and can't sign in, and their rows stay.
@@ -92,23 +96,42 @@ export mutation set_disabled(
 ) {
   if is_disabled {
     members.disable(edit tx, id, members.as_staff(staff), database)
-    end_lapsed_invitations(staff, edit db, edit tx, id)
+    end_lapsed(staff, edit db, edit tx, id, at_most: ended_at_once)
   } else {
+    end_lapsed(staff, edit db, edit tx, id)
     members.enable(edit tx, id, members.as_staff(staff), database)
   }
 }
 
-// Ends those that this sender couldn't send now. Otherwise someone who had invited a second address
+// ## Invitations that have lapsed
+// One lapses once its sender couldn't send it. Otherwise someone who had invited a second address
 // of their own would have a way back in.
-fn end_lapsed_invitations(staff: Staff, edit db: State, edit tx: Tx, sender_id: Text) {
-  sender = tx.members.get(sender_id) else panic("no such account")
-  for id in db.senders.all_with_key(it => it.sender, sender_id).keys() {
-    invitee = tx.members.get(id) else panic("no such account")
-    least_rank = roles.with_rank(invitee.role).least_inviter().rank()
-    if invitee.invited and (sender.disabled or sender.role < least_rank) {
-      end_invitation(staff, edit db, edit tx, id)
-    }
+
+fn has_lapsed(db: State, accounts: Members, id: Text) -> Bool {
+  sender = accounts.get(db.senders.get(id) else return false) else panic("no such account")
+  invitee = accounts.get(id) else panic("no such account")
+  sender.disabled or sender.role < roles.with_rank(invitee.role).least_inviter().rank()
+}
+
+// A change has only so much memory. If a disabling or a demotion had to end them all, anyone could
+// prevent theirs by sending enough. So `accept_invitation` refuses any that are left, and they're
+// all ended before their sender gets any powers back.
+const ended_at_once = 20_000
+
+fn end_lapsed(staff: Staff, edit db: State, edit tx: Tx, sender_id: Text, at_most: Int? = none) {
+  var count = 0
+  for id in db.senders.all_with_key(it => it.sender, sender_id).reversed().keys() {
+    if count == at_most { return }
+    if not has_lapsed(db, tx.members, id) { continue }
+    end_invitation(staff, edit db, edit tx, id)
+    count += 1
   }
+}
+
+// Call this whenever someone chooses a password by a link.
+pub fn accept_invitation(edit db: State, accounts: Members, id: Text) {
+  if has_lapsed(db, accounts, id) { fail error.forbidden("That invitation has ended.") }
+  db.senders.remove(id)
 }
 
 // Removes someone who hasn't accepted, which ends their link and frees their name and address.

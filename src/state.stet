@@ -100,8 +100,8 @@ pub type State {
   // By user id. Show these to others, and not email addresses.
   pub names: store.Table<Text, UserName, store.InMemory, NameIndexes> = store.Table(),
 
-  // By an invitee's id, the id of whoever last sent their invitation or set its role. It counts for
-  // nothing once they've accepted. Invitations that were saved before this table have no row.
+  // By an invitee's id, the id of whoever last sent their invitation or set its role, until they
+  // accept. Invitations that were saved before this table have no row.
   pub senders: store.Table<Text, Text, store.InMemory, SenderIndexes> = store.Table(),
 
   pub topics: store.Table<TopicId, Topic> = store.Table(),
