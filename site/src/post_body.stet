@@ -33,7 +33,9 @@ fn pieces_of(text: Str) -> List<Piece> {
 }
 
 const address_ends = "<>\"“”«»…—。、，！？（）「」"
-const punctuation = ".,;:!?'’*(["  // An address can have these, but not at its end.
+
+// An address can have these, but not at its end. The last five are Arabic's and Hebrew's.
+const punctuation = ".,;:!?'’*([\u{60c}\u{61b}\u{61f}\u{6d4}\u{5f4}"
 
 // Returns the address that `text` begins with, without the punctuation or the marks of direction of
 // the sentence round it.

@@ -16,6 +16,7 @@ test "a closing quote or bracket isn't part of an address" {
 
 test "any address is found whole, in any sentence" {
   addresses: [Str] = [
+    "https://a.example",
     "https://a.example/p/3",
     "Https://a.example/",
     "http://a.example/Bean_(plant)",
@@ -25,6 +26,7 @@ test "any address is found whole, in any sentence" {
   sentences: [Str] = [
     "@", "See @.", "(@)", "(see @), then", "[@]", "[this](@)", "<@>", "\"@\"", "'@'", "“@”", "‘@’",
     "„@“", "«@»", "*@*", "@…", "@—yes", "@\u{a0}!", "@\u{3000}次", "見て@。次", "「@」を", "（@）",
+    "انظر @، ثم", "هل @؟", "@؛", "@۔", "ראו \u{05f4}@\u{05f4}",
   ]
   for address in addresses {
     for sentence in sentences {
