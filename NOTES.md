@@ -1,8 +1,5 @@
 # Notes
 
-## Open questions
-- **Should a Hebrew or Arabic word in a link's path be drawn from left to right too?** The ticket says that a link reads that way whatever is in it, so it is, and the word looks backwards. The other choice is for such an address not to be a link. One that's copied from a browser is usually percent-encoded, and isn't affected.
-
 ## Rules that always hold
 
 ### Who may do what
@@ -26,7 +23,7 @@
 - Nobody writes in someone else's name, and a post keeps its author and its date.
 - No invisible character makes a new name read as one that's in use.
 - Only its author can change a post's words. A moderator can only remove them.
-- A link in a post reads from left to right as the address that it leads to, whatever is before it or in it.
+- A link in a post reads from left to right as the address that it leads to, whatever is before it or in it. So a Hebrew or Arabic word in its path is drawn that way too, and the address is still a link.
 - An edit or a renaming saves the words that were typed.
 - A post's badge is its author's present role, and nothing that a member types can produce one. Members learn nothing else about the account, so a disabled moderator keeps theirs.
 
