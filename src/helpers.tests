@@ -15,10 +15,6 @@ import ./undoing { UndoPlan }
 
 pub fn moderator(name: Str) -> TestClient { invited(name, :moderator).0 }
 
-// For one call on a journal that a scene saved. Every scene gives its calls the same keys, so the
-// server could otherwise take it for a repeat of one in the journal, and do nothing.
-pub fn afresh(client: TestClient) -> TestClient { client.with_header("idempotency-key", "afresh") }
-
 // Starts a topic with a post for each of `bodies`.
 pub fn write_topic(author: TestClient, title: Str, bodies: [Str]) -> TopicId {
   topic = author.send(Server.topics.start(title, bodies[0]))

@@ -6,6 +6,7 @@ import ./helpers {
   bodies_in, mark_read, merge_into, merge_plan, moderator, post_ids, reply, split_off,
   unread_counts, write_long_topic, write_topic, linked_post,
 }
+import ./journals
 import ./main { play, play_on }
 import ./moderation
 
@@ -65,12 +66,8 @@ test "an entry shows its first 100 posts" {
   })
 }
 
-// The last release with no Undo saved this. Its admin merged Mangetout (p1) into Peas (p2), and
-// Beans has p3.
-const old_journal: [u8] = embed "../test/data/unrecorded_merge.journal"
-
 test "an entry from an earlier release says that its posts weren't recorded" {
-  play_on([("data/state.1", old_journal)], () => {
+  play_on(journals.unrecorded_merge, () => {
     tab = moderator("mo").open_tab("/history")
     expect tab.texts(css(".move")) == ["Admin merged the 1 post of Mangetout into Peas"]
     expect tab.has_text(css(".entry-details"), "Its posts weren't recorded.")

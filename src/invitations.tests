@@ -3,7 +3,7 @@ import tasks
 import test_tabs { css }
 import server/scenarios { TestClient, anonymous, checkpoint, kill, start, wait }
 import ./account { mailed_code, signed_in }
-import ./helpers { afresh }
+import ./journals { afresh }
 import ./main { play, play_on }
 import ./people { id_of, invited }
 import ./reset
@@ -89,26 +89,21 @@ test "a demotion ends the invitations that the new role couldn't have sent" {
   })
 }
 
-// The last release that didn't record senders saved this. Its admin eve had invited Hal as an
-// admin, and he was mailed `hals_code`.
-const old_journal: [u8] = embed "../test/data/disguised_names.journal"
-const hals_code = "3021df456ecc775f506f2f80938c00cn"
-
 fn disable_eve(admin: TestClient) {
   afresh(admin).send(Server.people.set_disabled(id_of(admin, "eve"), true))
   expect admin.send(Server.people.list()).any(it => it.name == "eve" and it.is_disabled)
 }
 
 test "an invitation from an earlier release outlasts its sender" {
-  play_on([("data/state.1", old_journal)], () => {
+  play_on(journals.disguised_names, () => {
     admin = signed_in("admin")
     disable_eve(admin)
-    expect use_link(hals_code) and role_of(admin, "Hal") == Role.admin
+    expect use_link(journals.code_in_disguised_names) and role_of(admin, "Hal") == Role.admin
   })
 }
 
 test "an invitation from an earlier release has a sender once it's sent again or given a role" {
-  play_on([("data/state.1", old_journal)], () => {
+  play_on(journals.disguised_names, () => {
     (admin, eve) = (signed_in("admin"), afresh(signed_in("eve")))
     if each(true, false) {
       _ = send_invitation(eve, "hal", :admin)

@@ -2,11 +2,13 @@
 import server/scenarios
 import ./account { joined }  // so that stet eval has it
 
-// Starts the server and runs a scene. Put any settings that the server needs here, as in "LIMIT=5".
-pub fn play(scene: fn()) { play_on([], scene) }
+// Starts the server and runs a scene.
+pub fn play(scene: fn()) { play_with_files([], scene) }
 
-// The server's disk starts out with these files.
-pub fn play_on(files: [(Str, [u8])], scene: fn()) {
+// The server starts on one of the boards in journals.tests.
+pub fn play_on(journal: [u8], scene: fn()) { play_with_files([("data/state.1", journal)], scene) }
+
+fn play_with_files(files: [(Str, [u8])], scene: fn()) {
   settings: [Str] = [
     "ADMIN_EMAIL=admin@example.com",
     "ADMIN_PASSWORD=a-password",

@@ -2,7 +2,8 @@ import unicode
 import server/scenarios { TestClient, anonymous, checkpoint }
 import ../share/ids { TopicId }
 import ./account { joined, mailed_code, signed_in }
-import ./helpers { afresh, reply }
+import ./helpers { reply }
+import ./journals { afresh }
 import ./main { play, play_on }
 import ./people
 import ./titles
@@ -48,11 +49,8 @@ test "a name isn't made new by a character that's drawn empty, or by marks of di
   })
 }
 
-// The last release that accepted such names saved this. It has Beans, with one post by ann.
-const old_journal: [u8] = embed "../test/data/disguised_names.journal"
-
 test "members who already have such names keep them, and go on using the board" {
-  play_on([("data/state.1", old_journal)], () => {
+  play_on(journals.disguised_names, () => {
     beans = TopicId(1)
     for login in ["ann", "padded", "backwards"] { _ = reply(afresh(signed_in(login)), beans, "Hi") }
     expect signed_in("ann").send(Server.topic_page.show(beans)).posts.map(post => post.author)

@@ -5,6 +5,7 @@ import server/scenarios { TestClient }
 import ../share/ids { TopicId }
 import ./helpers { bodies_in, merge_into, moderator, unread_counts, write_topic }
 import ./history
+import ./journals
 import ./main { play, play_on }
 import ./moderation { Title }
 import ./topic_page
@@ -122,13 +123,9 @@ test "each form refuses an invisible title in the same words as a blank one" wit
   })
 }
 
-// The last release that accepted such titles saved this. Its first topic is titled U+3164 and has
-// the posts p1 and p2, and its admin split a third into Slugs.
-const old_journal: [u8] = embed "../test/data/blank_title.journal"
-
 test "a board that has an invisible title starts, and that topic can be renamed or merged"
     with test_tabs {
-  play_on([("data/state.1", old_journal)], () => {
+  play_on(journals.blank_title, () => {
     mo = moderator("mo")
     tab = mo.open_tab("/history")
     expect tab.texts(css(".move")) == ["Admin split 1 post from \u{3164} into Slugs"]

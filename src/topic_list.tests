@@ -7,6 +7,7 @@ import ./helpers {
   linked_post, mark_read, merge_into, moderator, reply, split_off, undo_entry, write_long_topic,
   write_topic,
 }
+import ./journals
 import ./main { play, play_on }
 import ./moderation
 import ./topics
@@ -220,11 +221,8 @@ test "topics that are found by merged titles are paged, and fit on a phone" with
   })
 }
 
-// history.tests says what this holds.
-const unrecorded_merge: [u8] = embed "../test/data/unrecorded_merge.journal"
-
 test "a merge that an earlier release saved counts too" with test_tabs {
-  play_on([("data/state.1", unrecorded_merge)], () => {
+  play_on(journals.unrecorded_merge, () => {
     expect find(joined("bo").open_tab("/"), "mangetout") == ["Peas", "Includes “Mangetout”"]
   })
 }

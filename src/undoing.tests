@@ -8,6 +8,7 @@ import ./helpers {
   write_topic,
 }
 import ./history
+import ./journals
 import ./main { play, play_on }
 import ./moderation
 import ./reading
@@ -213,12 +214,8 @@ test "a topic returns with its last title, unless that's hidden, and never with 
   })
 }
 
-// history.tests and titles.tests say what these hold.
-const unrecorded_merge: [u8] = embed "../test/data/unrecorded_merge.journal"
-const blank_title: [u8] = embed "../test/data/blank_title.journal"
-
 test "a merge from an earlier release can't be undone, but its address follows a later undo" {
-  play_on([("data/state.1", unrecorded_merge)], () => {
+  play_on(journals.unrecorded_merge, () => {
     (mo, mangetout, peas, beans) = (moderator("mo"), TopicId(1), TopicId(2), TopicId(3))
     expect_refusal(mo, 1, "weren't recorded")
     merge_into(mo, peas, beans)
@@ -229,7 +226,7 @@ test "a merge from an earlier release can't be undone, but its address follows a
 }
 
 test "a topic whose old title doesn't show needs a new one to return" {
-  play_on([("data/state.1", blank_title)], () => {
+  play_on(journals.blank_title, () => {
     mo = moderator("mo")
     merge_into(mo, TopicId(1), TopicId(2))
     expect undo_entry(mo, 2) fails e and e.message.contains("Enter a new one")
