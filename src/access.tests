@@ -4,7 +4,10 @@ import server/scenarios { Reply, TestClient, anonymous, checkpoint }
 import server/two_worlds
 import ../share/ids { PostId, TopicId }
 import ./account { joined, mailed_code, signed_in }
-import ./helpers { merge_into, post_ids, reply, split_off, undo_entry, undo_plan, write_topic }
+import ./helpers {
+  merge_into, move_to, post_ids, remove_post, rename_topic, reply, split_off, undo_entry, undo_plan,
+  write_topic,
+}
 import ./history
 import ./main { play }
 import ./people { invited }
@@ -180,12 +183,12 @@ fn set_up_users(name: Str) -> Customer {
 // The test can't make up these calls by itself, since their arguments have to agree.
 fn use_the_board(user: TestClient, moderator: TestClient, name: Str) {
   (source, target) = (write_topic(user, name, [name]), write_topic(user, "More {name}", [name]))
-  post = reply(user, source, name)
-  moderator.send(Server.moderation.move(source, [post], target))
-  user.send(Server.posts.remove(Seen.of(PostText { id: post, body: name })))
+  post = Int(reply(user, source, name))
+  move_to(moderator, source, [post], target)
+  remove_post(user, post, name)
   _ = moderator.send(Server.moderation.preview_merge(source, target))
   merge_into(moderator, write_topic(user, "Spare {name}", [name]), target)
-  _ = moderator.send(Server.moderation.rename(target, Edit.of("More {name}", "Most {name}")))
+  rename_topic(moderator, target, "More {name}", "Most {name}")
   merging = moderator.send(Server.history.of_topic(target))[0].id
   for side in Side.all { moderator.send(Server.moderation.hide_title(merging, side)) }
   undo_entry(moderator, merging, "Back {name}")

@@ -1,18 +1,16 @@
 // An edit that's being typed while its post is rearranged.
-import calls { Seen }
 import random
 import test_tabs { BrowserTab, css }
 import server/scenarios { TestClient, wait }
 import ../share/ids { PostId, TopicId }
 import ./account { joined }
 import ./helpers {
-  answer, bodies_in, merge_into, moderator, numbered_posts, move_to, split_off, undo_entry,
-  write_long_topic, write_topic,
+  Tool, answer, begin_edit, bodies_in, merge_into, moderator, move_to, numbered_posts, open_editor,
+  remove_post, split_off, undo_entry, write_long_topic, write_topic,
 }
 import ./history
 import ./links
 import ./main { play }
-import ./posts { PostText }
 import ./topic_page
 
 with scenarios, test_tabs
@@ -28,14 +26,8 @@ fn new_board(count: Int) -> Board {
   Board { ann, bo, mo: moderator("mo"), beans, peas }
 }
 
-fn begin_edit(tab: BrowserTab, number: Int, words: Str = "half edited") {
-  tab.click("More for #{number}")
-  tab.click("Edit")
-  tab.type("Your post", words)
-}
-
 // Such as "#46 in Beans: half edited".
-fn open_editor(tab: BrowserTab) -> Text {
+fn editor_shown(tab: BrowserTab) -> Text {
   number = tab.texts(css(".post:has(textarea) .post-number")).join(", ")
   "{number} in {tab.texts(css("h1"))[0]}: {tab.value("Your post")}"
 }
@@ -63,7 +55,8 @@ test "one click leads back to an edit whose post a merge has put on another page
     expect tab.is_visible(resume) and is_in_sight(tab, resume, height)
 
     tab.click(resume)
-    expect open_editor(tab) == "#46 in Beans: half edited" and is_in_sight(tab, "Your post", height)
+    expect editor_shown(tab) == "#46 in Beans: half edited"
+      and is_in_sight(tab, "Your post", height)
     expect saved_words(board) == "mine" and not tab.is_visible(resume)
     tab.click("Save")
     expect saved_words(board) == "half edited" and not tab.is_visible("Go back to it")
@@ -96,7 +89,7 @@ test "one click leads back to an edit after an undo or a split" {
 
     wait(1m)
     if tab.is_visible(resume) { tab.click(resume) }
-    expect open_editor(tab) == "{place}: half edited"
+    expect editor_shown(tab) == "{place}: half edited"
   })
 }
 
@@ -167,8 +160,6 @@ test "an edit stays in sight when a merge puts posts above it on the same page" 
   })
 }
 
-type Tool = split | move | merge
-
 test "a moderator's own rearrangement doesn't hide the edit that they're typing" {
   set_time_limit(2m)
   play(() => {
@@ -178,16 +169,10 @@ test "a moderator's own rearrangement doesn't hide the edit that they're typing"
     begin_edit(tab, 1)
     tab.click(each("Select #1", "Select #2"))
     tool = each(Tool.all)
-    (button, field, confirm) = match tool {
-      :split => ("Split…", "New topic's title", "Split off 1 post")
-      :move => ("Move…", "Move to", "Move 1 post")
-      :merge => ("Merge…", "Merge into", "Merge topics")
-    }
-
-    tab.click(button)
-    tab.type(field, "Beans")
+    tab.click(tool.button)
+    tab.type(tool.field, "Beans")
     if tool is not :split { tab.press("enter") }
-    tab.click(confirm)
+    tab.click(tool.confirm)
     wait(1m)
     expect_within_reach(tab, "half edited", 800)
   })
@@ -207,7 +192,7 @@ test "the notice lasts through other screens and a reload, and finds the post af
     merge_into(board.mo, board.peas, write_topic(board.ann, "Kale", ["k1"]))
     wait(1h)
     tab.click(resume)
-    expect open_editor(tab) == "#1 in Kale: half edited"
+    expect editor_shown(tab) == "#1 in Kale: half edited"
     tab.click("Cancel")
     tab.reload()
     expect numbered_posts(tab) == ["#1 mine", "#2 k1"] and not tab.is_visible(resume)
@@ -235,8 +220,7 @@ test "the notice goes once it's dismissed, or there's nothing to go back to" {
       :dismissed => {
         tab.click("Not now")
         tab.visit("/t/{board.peas}")
-        tab.click("More for #1")
-        tab.click("Edit")
+        open_editor(tab, 1)
         expect tab.value("Your post") == "half edited"
       }
       :saved_late => {
@@ -244,7 +228,7 @@ test "the notice goes once it's dismissed, or there's nothing to go back to" {
         expect bodies_in(board.ann, board.peas) == ["half edited"]
       }
       :removed => {
-        board.mo.send(Server.posts.remove(Seen.of(PostText { id: PostId(3), body: "mine" })))
+        remove_post(board.mo, 3, "mine")
         tab.click(resume)
         expect numbered_posts(tab) == ["#1 This post has been removed."]
         tab.click("Go back to it")
@@ -284,7 +268,7 @@ test "any link to the post opens an interrupted edit, even on a device that's fu
     wait(3s)
     expect tab.is_visible(resume)
     tab.click(css("a.quote"))
-    expect open_editor(tab) == "#1 in Slugs: half edited" and not tab.is_visible(resume)
+    expect editor_shown(tab) == "#1 in Slugs: half edited" and not tab.is_visible(resume)
   })
 }
 
@@ -300,6 +284,6 @@ test "an edit isn't hidden when a reply brings back a page that a split had empt
     answer(board.ann, board.beans, 2, "Agreed")
     wait(3s)
     tab.click(resume)
-    expect open_editor(tab) == "#40 in Beans: half edited"
+    expect editor_shown(tab) == "#40 in Beans: half edited"
   })
 }

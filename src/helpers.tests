@@ -1,17 +1,19 @@
 // What the scenes share.
-import calls { Seen }
+import calls { Edit, Seen }
 import test_tabs { BrowserTab, css }
 import extra/data_table { Query }
 import server/scenarios { TestClient }
 import ../share/ids { PostId, TopicId }
 import ./moderation { MergePlan }
 import ./people { invited }
-import ./posts
+import ./posts { PostText }
 import ./reading
 import ./topic_list
 import ./topic_page
 import ./topics
 import ./undoing { UndoPlan }
+
+// ## Calls
 
 pub fn moderator(name: Str) -> TestClient { invited(name, :moderator).0 }
 
@@ -31,6 +33,15 @@ pub fn write_long_topic(author: TestClient, title: Str, post_count: Int) -> Topi
 
 pub fn reply(author: TestClient, topic: TopicId, body: Str) -> PostId {
   author.send(Server.posts.reply(topic, none, body))
+}
+
+pub fn answer(author: TestClient, topic: TopicId, earlier: Int, body: Str) {
+  _ = author.send(Server.posts.reply(topic, PostId(earlier), body))
+}
+
+// `body` is what the post says now.
+pub fn remove_post(client: TestClient, id: Int, body: Str) {
+  client.send(Server.posts.remove(Seen.of(PostText { id: PostId(id), body })))
 }
 
 pub fn post_ids(ids: [Int]) -> List<PostId> { ids.map(id => PostId(id)) }
@@ -59,8 +70,8 @@ pub fn move_to(client: TestClient, source: TopicId, ids: [Int], target: TopicId)
   client.send(Server.moderation.move(source, post_ids(ids), target))
 }
 
-pub fn answer(author: TestClient, topic: TopicId, earlier: Int, body: Str) {
-  _ = author.send(Server.posts.reply(topic, PostId(earlier), body))
+pub fn rename_topic(client: TestClient, topic: TopicId, from: Str, to: Str) {
+  _ = client.send(Server.moderation.rename(topic, Edit.of(from, to)))
 }
 
 // What this client's preview would confirm. Entries count from 1, oldest first.
@@ -84,6 +95,28 @@ pub fn unread_counts(reader: TestClient) -> List<Text> {
 // What the posts on a topic's first page say, according to the server.
 pub fn bodies_in(reader: TestClient, topic: TopicId) -> List<Text> {
   reader.send(Server.topic_page.show(topic)).posts.map(post => post.body else "(removed)")
+}
+
+// ## The page
+
+// The labels of a moderator's dialogs, with one post selected.
+pub table Tool | button: Str | field: Str          | confirm: Str {
+  split        | "Split…"    | "New topic's title" | "Split off 1 post"
+  move         | "Move…"     | "Move to"           | "Move 1 post"
+  merge        | "Merge…"    | "Merge into"        | "Merge topics"
+}
+
+// The tools whose field picks another topic.
+pub const pickers: List<Tool> = [:move, :merge]
+
+pub fn open_editor(tab: BrowserTab, number: Int) {
+  tab.click("More for #{number}")
+  tab.click("Edit")
+}
+
+pub fn begin_edit(tab: BrowserTab, number: Int, words: Str = "half edited") {
+  open_editor(tab, number)
+  tab.type("Your post", words)
 }
 
 // The posts on the screen, each as "#1 its words".

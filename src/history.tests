@@ -1,10 +1,9 @@
-import calls { Edit }
 import test_tabs { BrowserTab, css }
 import server/scenarios { anonymous, kill, start, wait }
 import ./account { joined, signed_in }
 import ./helpers {
-  bodies_in, mark_read, merge_into, merge_plan, moderator, post_ids, reply, split_off,
-  unread_counts, write_long_topic, write_topic, linked_post,
+  bodies_in, linked_post, mark_read, merge_into, merge_plan, moderator, move_to, rename_topic,
+  reply, split_off, unread_counts, write_long_topic, write_topic,
 }
 import ./journals
 import ./main { play, play_on }
@@ -18,7 +17,7 @@ test "a member sees the board's history, and each topic's own" {
     expect tab.is_visible("Nothing has been rearranged yet.")
     beans = write_topic(mo, "Beans", ["b1", "s1", "s2", "s3"])
     slugs = split_off(mo, beans, [2, 3, 3], "Slugs")
-    mo.send(Server.moderation.move(beans, post_ids([4]), slugs))
+    move_to(mo, beans, [4], slugs)
     merge_into(mo, write_topic(mo, "Peas", ["p1", "p2", "p3"]), beans)
 
     newest_first: List<Text> = [
@@ -40,7 +39,7 @@ test "a member opens an entry, and sees where its posts are now" {
     mo = moderator("mo")
     beans = write_topic(mo, "Beans", ["b1", "s1", "b2", "s2"])
     slugs = split_off(mo, beans, [4, 2], "Slugs")
-    mo.send(Server.moderation.move(slugs, post_ids([4]), beans))
+    move_to(mo, slugs, [4], beans)
     _ = reply(mo, slugs, "s3")
     tab = joined("bo").open_tab("/history")
     tab.click("Entry 1")
@@ -130,8 +129,8 @@ test "a title is hidden only once it's renamed, and only as that topic's" {
     hide_by_menu(tab, 2, "Hide “Rude” (source)")
     expect tab.has_text(css("body"), "Rename the topic first")
 
-    _ = mo.send(Server.moderation.rename(rude, Edit.of("Rude", "Peas")))
-    mo.send(Server.moderation.move(rude, post_ids([4]), slugs))
+    rename_topic(mo, rude, "Rude", "Peas")
+    move_to(mo, rude, [4], slugs)
     wait(2s)
     hide_by_menu(tab, 2, "Hide “Rude” (source)", answer: "Cancel")
     expect tab.texts(css(".move"))[1] == "mo split 1 post from Rude into Slugs"
@@ -194,10 +193,10 @@ test "a hidden title stays so if its topic takes it again, and is then rearrange
     mo = moderator("mo")
     beans = write_topic(mo, "Beans", ["b1", "r1"])
     rude = split_off(mo, beans, [2], "Rude")
-    _ = mo.send(Server.moderation.rename(rude, Edit.of("Rude", "Peas")))
+    rename_topic(mo, rude, "Rude", "Peas")
     tab = mo.open_tab("/history")
     hide_by_menu(tab, 1, "Hide “Rude” (destination)")
-    _ = mo.send(Server.moderation.rename(rude, Edit.of("Peas", "Rude")))
+    rename_topic(mo, rude, "Peas", "Rude")
     expect unread_counts(mo) == ["Beans 0", "Rude 0"]
 
     merge_into(mo, rude, beans)

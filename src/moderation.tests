@@ -3,8 +3,8 @@ import test_tabs { css }
 import server/scenarios { anonymous, kill, start, wait }
 import ./account { joined, signed_in }
 import ./helpers {
-  bodies_in, linked_post, mark_read, merge_into, merge_plan, moderator, post_ids, reply,
-  numbered_posts, split_off, unread_counts, unread_numbers, write_topic,
+  bodies_in, linked_post, mark_read, merge_into, merge_plan, moderator, move_to, numbered_posts,
+  pickers, rename_topic, reply, split_off, unread_counts, unread_numbers, write_topic,
 }
 import ./links
 import ./main { play }
@@ -119,13 +119,10 @@ test "a move is refused to a member, to the same topic, to no topic, and of ever
   play(() => {
     (ann, mo) = (joined("ann"), moderator("mo"))
     (beans, peas) = (write_topic(ann, "Beans", ["b1", "b2"]), write_topic(ann, "Peas", ["p1"]))
-    (one, both) = (post_ids([2]), post_ids([1, 2]))
-    expect ann.send(Server.moderation.move(beans, one, peas)) fails e and e.kind is :forbidden
-    expect mo.send(Server.moderation.move(beans, one, beans)) fails e
-      and e.message.contains("already in")
-    expect mo.send(Server.moderation.move(beans, one, TopicId(9))) fails e and e.kind is :not_found
-    expect mo.send(Server.moderation.move(beans, both, peas)) fails e
-      and e.message.contains("Leave at least")
+    expect move_to(ann, beans, [2], peas) fails e and e.kind is :forbidden
+    expect move_to(mo, beans, [2], beans) fails e and e.message.contains("already in")
+    expect move_to(mo, beans, [2], TopicId(9)) fails e and e.kind is :not_found
+    expect move_to(mo, beans, [1, 2], peas) fails e and e.message.contains("Leave at least")
   })
 }
 
@@ -133,12 +130,12 @@ test "a rename is refused to a member, over someone else's, and for a topic that
   play(() => {
     (ann, mo) = (joined("ann"), moderator("mo"))
     (beans, peas) = (write_topic(ann, "Beans", ["b1"]), write_topic(ann, "Peas", ["p1"]))
-    renaming = Server.moderation.rename(peas, Edit.of("Peas", "Pods"))
-    expect ann.send(renaming) fails e and e.kind is :forbidden
-    _ = mo.send(Server.moderation.rename(peas, Edit.of("Peas", "Mangetout")))
-    expect mo.send(renaming) fails e and e.code == "changed_elsewhere"
+    expect rename_topic(ann, peas, "Peas", "Pods") fails e and e.kind is :forbidden
+    rename_topic(mo, peas, "Peas", "Mangetout")
+    expect rename_topic(mo, peas, "Peas", "Pods") fails e and e.code == "changed_elsewhere"
     merge_into(mo, peas, beans)
-    expect mo.send(renaming) fails e and e.message.contains("That topic has gone")
+    expect rename_topic(mo, peas, "Peas", "Pods") fails e
+      and e.message.contains("That topic has gone")
   })
 }
 
@@ -266,10 +263,10 @@ test "typing a topic's whole title puts it first in either picker" with test_tab
     for title in titles { _ = write_topic(mo, title, ["b1"]) }
     tab = mo.open_tab("/t/{write_topic(mo, "Peas", ["p1", "p2"])}")
     tab.click("Select #1")
-    (button, field) = each(("Merge…", "Merge into"), ("Move…", "Move to"))
-    tab.click(button)
+    tool = each(pickers)
+    tab.click(tool.button)
     for title in titles {
-      tab.type(field, title)
+      tab.type(tool.field, title)
       expect tab.texts(css("[role=option]")).first() == "{title} (1 post)"
     }
   })

@@ -2,8 +2,8 @@ import test_tabs { css }
 import server/scenarios { becomes_true, kill, start, wait }
 import ./account { joined, signed_in }
 import ./helpers {
-  bodies_in, linked_post, merge_into, moderator, numbered_posts, mark_read, split_off,
-  unread_counts, write_topic,
+  Tool, begin_edit, bodies_in, linked_post, mark_read, merge_into, moderator, numbered_posts,
+  open_editor, remove_post, split_off, unread_counts, write_topic,
 }
 import ./main { play }
 import ./moderation
@@ -93,10 +93,10 @@ test "no way round the board loses a half-written reply, even if its topic is me
       :nobody => {}
       :someone_else => merge_into(admin, peas, beans)
       :the_writer => {
-        tab.click("Merge…")
-        tab.type("Merge into", "Beans")
+        tab.click(Tool.merge.button)
+        tab.type(Tool.merge.field, "Beans")
         tab.click(css("[role=option]"))
-        tab.click("Merge topics")
+        tab.click(Tool.merge.confirm)
       }
     }
 
@@ -141,9 +141,7 @@ test "an author edits a post and removes it, and it keeps its number, link and m
     (ann, bo) = (joined("ann"), joined("bo"))
     tab = ann.open_tab("/t/{write_topic(ann, "Beans", ["b1", "b2"])}")
     mark_read(bo, [1])
-    tab.click("More for #1")
-    tab.click("Edit")
-    tab.type("Your post", "better")
+    begin_edit(tab, 1, "better")
     tab.click("Save")
     expect numbered_posts(tab) == ["#1 better", "#2 b2"] and tab.has_text(css("#post-1"), "edited")
 
@@ -162,9 +160,7 @@ test "an edit and a renaming are sent to others just as they were typed" with te
     (ann, words) = (joined("ann"), "Sow in May.\n\nSlugs & snails  <beware>")
     beans = write_topic(ann, "Beans", ["b1"])
     author = ann.open_tab("/t/{beans}")
-    author.click("More for #1")
-    author.click("Edit")
-    author.type("Your post", words)
+    begin_edit(author, 1, words)
     author.click("Save")
 
     tab = moderator("mo").open_tab("/t/{beans}")
@@ -201,15 +197,12 @@ test "a half-made edit outlasts a link or another page, but not Cancel" with tes
   play(() => {
     ann = joined("ann")
     tab = ann.open_tab("/t/{helpers.write_long_topic(ann, "Beans", 41)}")
-    tab.click("More for #1")
-    tab.click("Edit")
-    tab.type("Your post", "better")
+    begin_edit(tab, 1, "better")
     tab.click(each("#2", "Next page"))
     expect tab.screen().contains("better")
 
     tab.back()
-    tab.click("More for #1")
-    tab.click("Edit")
+    open_editor(tab, 1)
     expect tab.value("Your post") == "better"
     tab.click("Cancel")
     expect not tab.screen().contains("better")
@@ -228,8 +221,7 @@ test "each person is offered just what the server allows them" {
       post = copy person.send(Server.topic_page.show(topic)).posts[0]
       expect (post.may_edit, post.may_remove) == (may_edit, may_remove)
       expect may_edit != (person.send(Server.posts.update(post.id, Edit.of("b1", "b1"))) fails _)
-      seen = Seen.of(PostText { id: post.id, body: "b1" })
-      expect may_remove != (person.send(Server.posts.remove(seen)) fails _)
+      expect may_remove != (remove_post(person, Int(post.id), "b1") fails _)
     }
   })
 }
@@ -239,8 +231,7 @@ test "a post isn't removed if its author has mended it since the moderator looke
     ann = joined("ann")
     _ = write_topic(ann, "Beans", ["rude"])
     _ = ann.send(Server.posts.update(PostId(1), Edit.of("rude", "polite")))
-    seen = Seen.of(PostText { id: PostId(1), body: "rude" })
-    expect moderator("mo").send(Server.posts.remove(seen)) fails e and e.code == "changed_elsewhere"
+    expect remove_post(moderator("mo"), 1, "rude") fails e and e.code == "changed_elsewhere"
   })
 }
 
@@ -281,8 +272,7 @@ test "a post whose marks of direction could disguise a link is still saved as ty
     tab = ann.open_tab("/t/{write_topic(ann, "Beans", ["b1"])}")
     tab.type("Your reply", typed)
     tab.click("Post reply")
-    tab.click("More for #2")
-    tab.click("Edit")
+    open_editor(tab, 2)
     expect tab.value("Your post") == typed
   })
 }

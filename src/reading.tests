@@ -4,11 +4,10 @@ import server/scenarios { anonymous, becomes_true, kill, start }
 import ../share/stretches
 import ./account { joined }
 import ./helpers {
-  linked_post, mark_read, merge_into, moderator, split_off, unread_numbers, post_ids, reply,
-  unread_counts, write_long_topic, write_topic,
+  linked_post, mark_read, merge_into, moderator, move_to, post_ids, reply, split_off, unread_counts,
+  unread_numbers, write_long_topic, write_topic,
 }
 import ./main { play }
-import ./moderation
 import ./topic_list
 import ./topic_page
 
@@ -250,7 +249,7 @@ test "no first press marks a post that was woven in unseen, and the second alway
     match weaving {
       :merge_in => merge_into(mo, peas, beans)
       :merge_away => merge_into(mo, beans, peas)
-      :move_in => mo.send(Server.moderation.move(peas, post_ids([1]), beans))
+      :move_in => move_to(mo, peas, [1], beans)
     }
 
     tab.set_network(:ok)

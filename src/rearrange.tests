@@ -3,8 +3,8 @@ import tasks
 import server/scenarios
 import ./account { joined, signed_in }
 import ./helpers {
-  bodies_in, mark_read, merge_plan, moderator, post_ids, unread_counts, write_topic, merge_into,
-  undo_plan,
+  bodies_in, mark_read, merge_into, merge_plan, moderator, move_to, post_ids, undo_plan,
+  unread_counts, write_topic,
 }
 import ./history
 import ./main { play }
@@ -58,7 +58,7 @@ test "two moderators hide a title while its topic is merged away" {
   play(() => {
     (admin, mo, bo) = (signed_in("admin"), moderator("mo"), joined("bo"))
     (beans, rude) = (write_topic(bo, "Beans", ["b1"]), write_topic(bo, "Rude", ["r1", "r2"]))
-    mo.send(Server.moderation.move(rude, post_ids([3]), beans))
+    move_to(mo, rude, [3], beans)
     plan = merge_plan(mo, rude, beans)
     statuses = simulate(only: [], () => tasks.map_index(3, i => {
       reply = match i {

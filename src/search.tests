@@ -1,10 +1,10 @@
-import calls { Seen }
 import test_tabs { css }
 import server/scenarios
 import ./account { joined }
-import ./helpers { linked_post, mark_read, moderator, split_off, write_long_topic, write_topic }
+import ./helpers {
+  linked_post, mark_read, moderator, remove_post, split_off, write_long_topic, write_topic,
+}
 import ./main { play }
-import ./posts { PostText }
 
 with scenarios, test_tabs
 
@@ -13,7 +13,7 @@ test "a search finds posts where they are now, and not those that were removed" 
     (mo, bo) = (moderator("mo"), joined("bo"))
     beans = write_topic(mo, "Beans", ["beer", "Beer traps", "a trap of beer", "beer trap, rudely"])
     _ = split_off(mo, beans, [3], "Slugs")
-    mo.send(Server.posts.remove(Seen.of(PostText { id: PostId(4), body: "beer trap, rudely" })))
+    remove_post(mo, 4, "beer trap, rudely")
     mark_read(bo, [2])
 
     tab = bo.open_tab("/search?words=kale")
@@ -61,7 +61,7 @@ test "Find posts always gives what a new tab would" {
     scenarios.wait(1m)
     match since {
       :a_split => _ = split_off(mo, beans, [2], "Greens")
-      :a_removal => mo.send(Server.posts.remove(Seen.of(PostText { id: PostId(2), body: "kale" })))
+      :a_removal => remove_post(mo, 2, "kale")
       :a_failed_search => tab.set_network(:ok)
     }
 

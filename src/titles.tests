@@ -1,9 +1,10 @@
-import calls { Edit }
 import random
 import test_tabs { css }
 import server/scenarios { TestClient }
 import ../share/ids { TopicId }
-import ./helpers { bodies_in, merge_into, moderator, unread_counts, write_topic }
+import ./helpers {
+  Tool, bodies_in, merge_into, moderator, rename_topic, unread_counts, write_topic,
+}
 import ./history
 import ./journals
 import ./main { play, play_on }
@@ -24,7 +25,7 @@ fn give_title(mo: TestClient, beans: TopicId, way: Way, title: Str) -> TopicId {
       mo.send(Server.moderation.split(beans, [second], title))
     }
     :rename => {
-      _ = mo.send(Server.moderation.rename(beans, Edit.of("Beans", title)))
+      rename_topic(mo, beans, "Beans", title)
       beans
     }
   }
@@ -102,8 +103,8 @@ test "each form refuses an invisible title in the same words as a blank one" wit
       }
       :split => {
         tab.click("Select #2")
-        tab.click("Split…")
-        ("New topic's title", "Split off 1 post")
+        tab.click(Tool.split.button)
+        (Tool.split.field, Tool.split.confirm)
       }
       :rename => {
         tab.click("Rename…")

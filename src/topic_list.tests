@@ -1,11 +1,9 @@
-import calls { Edit }
 import test_tabs { BrowserTab, css, open_tab }
 import server/scenarios { TestClient, anonymous, kill, start }
-import ../share/ids { TopicId }
 import ./account { join_by_form, joined, signed_in }
 import ./helpers {
-  linked_post, mark_read, merge_into, moderator, reply, split_off, undo_entry, write_long_topic,
-  write_topic,
+  linked_post, mark_read, merge_into, moderator, pickers, rename_topic, reply, split_off,
+  undo_entry, write_long_topic, write_topic,
 }
 import ./journals
 import ./main { play, play_on }
@@ -100,10 +98,6 @@ fn find(tab: BrowserTab, words: Str) -> List<Text> {
   tab.texts(css(".topic-title, .includes"))
 }
 
-fn rename(mo: TestClient, topic: TopicId, from: Str, to: Str) {
-  _ = mo.send(Server.moderation.rename(topic, Edit.of(from, to)))
-}
-
 test "a merged topic's title finds the combined topic's usual row, on both tabs" with test_tabs {
   play(() => {
     (ann, bo, mo) = (joined("ann"), joined("bo"), moderator("mo"))
@@ -180,21 +174,21 @@ test "only a merged topic's last title counts, and not in Merge or Move" with te
     (ann, mo) = (joined("ann"), moderator("mo"))
     (beans, peas) = (write_topic(ann, "Beans", ["p1"]), write_topic(ann, "Peas", ["p2"]))
     kale = write_topic(ann, "Kale", ["p3", "p4"])
-    rename(mo, peas, "Peas", "Pods")
+    rename_topic(mo, peas, "Peas", "Pods")
     merge_into(mo, peas, beans)
     tab = joined("bo").open_tab("/")
     expect find(tab, "peas") == [] and find(tab, "pods") == ["Beans", "Includes “Pods”"]
 
     picker = mo.open_tab("/t/{kale}")
     picker.click("Select #1")
-    (button, field) = each(("Merge…", "Merge into"), ("Move…", "Move to"))
-    picker.click(button)
-    picker.type(field, "beans")
+    tool = each(pickers)
+    picker.click(tool.button)
+    picker.type(tool.field, "beans")
     expect picker.texts(css("[role=option]")) == ["Beans (2 posts)"]
-    picker.type(field, "pods")
+    picker.type(tool.field, "pods")
     expect picker.texts(css("[role=option]")) == []
 
-    rename(mo, beans, "Beans", "Beans and pods")
+    rename_topic(mo, beans, "Beans", "Beans and pods")
     expect find(tab, "pods") == ["Beans and pods"]
   })
 }
@@ -252,9 +246,9 @@ test "a hidden title that's taken again finds its topic only until that's merged
     mo = moderator("mo")
     beans = write_topic(mo, "Beans", ["p1", "p2"])
     rude = split_off(mo, beans, [2], "Rude")
-    rename(mo, rude, "Rude", "Peas")
+    rename_topic(mo, rude, "Rude", "Peas")
     mo.send(Server.moderation.hide_title(1, :target))
-    rename(mo, rude, "Peas", "Rude")
+    rename_topic(mo, rude, "Peas", "Rude")
     expect find(mo.open_tab("/"), "rude") == ["Rude"]
     if each(false, true) { undo_entry(mo, 1) } else { merge_into(mo, rude, beans) }
     expect find(mo.open_tab("/"), "rude") == []

@@ -2,10 +2,9 @@ import test_tabs { css, open_tab }
 import server/scenarios
 import ./account { joined, sign_in_by_form }
 import ./helpers {
-  linked_post, moderator, numbered_posts, reply, split_off, write_long_topic, write_topic,
+  answer, linked_post, moderator, numbered_posts, reply, split_off, write_long_topic, write_topic,
 }
 import ./main { play }
-import ./posts
 
 with scenarios, test_tabs
 
@@ -74,7 +73,7 @@ test "long words don't push any screen wider than a phone" {
   play(() => {
     (mo, word) = (moderator("mo"), "w".repeat(120))
     _ = split_off(mo, write_topic(mo, word, [word, word]), [2], word)
-    _ = mo.send(Server.posts.reply(TopicId(1), PostId(2), word))
+    answer(mo, TopicId(1), 2, word)
     tab = mo.open_tab("/")
     tab.resize(390, 800)
     for address in ["/", "/t/1?post=2", "/history", "/search?words=w"] {

@@ -2,15 +2,10 @@
 import test_tabs { BrowserTab, css }
 import server/scenarios { TestClient, wait }
 import ../share/ids { TopicId }
-import ./helpers { bodies_in, moderator, write_topic }
+import ./helpers { Tool, bodies_in, moderator, pickers, write_topic }
 import ./main { play }
 
 with scenarios, test_tabs
-
-table Tool | button: Str | field: Str   | confirm: Str {
-  move     | "Move…"     | "Move to"    | "Move 1 post"
-  merge    | "Merge…"    | "Merge into" | "Merge topics"
-}
 
 // Opens the tool on Beans, with its second post selected. Slugs has the latest post.
 fn open_tool(mo: TestClient, tool: Tool) -> (BrowserTab, TopicId) {
@@ -28,7 +23,7 @@ fn has_chosen(tab: BrowserTab, tool: Tool) -> Bool {
 
 test "Enter chooses nothing until the matches have come, and then the first of them" {
   play(() => {
-    (mo, tool) = (moderator("mo"), each(Tool.all))
+    (mo, tool) = (moderator("mo"), each(pickers))
     (tab, kale) = open_tool(mo, tool)
     tab.set_network(:late_reply(250ms), only: "Kale")
     tab.paste(tool.field, "Kale")
@@ -46,7 +41,7 @@ test "Enter chooses nothing until the matches have come, and then the first of t
 test "Enter only ever chooses a match for what's in the field, whatever was listed before" {
   set_time_limit(3m)
   play(() => {
-    tool = each(Tool.all)
+    tool = each(pickers)
     (tab, _) = open_tool(moderator("mo"), tool)
     searches: [(Str, Str?)] = [("ale", "Kale"), ("lug", "Slugs"), ("Weeds", none)]
     for earlier in ["l", "Slugs", "Kale", "zzz"] {

@@ -1,11 +1,10 @@
-import calls { Edit }
 import test_tabs { BrowserTab, css }
 import server/scenarios { TestClient, anonymous, kill, start, wait }
 import ./account { joined, signed_in }
 import ./helpers {
-  answer, bodies_in, linked_post, post_ids, unread_numbers, mark_read, merge_into, moderator,
-  move_to, numbered_posts, reply, split_off, undo_entry, undo_plan, unread_counts, write_long_topic,
-  write_topic,
+  answer, bodies_in, linked_post, mark_read, merge_into, moderator, move_to, numbered_posts,
+  post_ids, rename_topic, reply, split_off, undo_entry, undo_plan, unread_counts, unread_numbers,
+  write_long_topic, write_topic,
 }
 import ./history
 import ./journals
@@ -196,7 +195,7 @@ test "a topic returns with its last title, unless that's hidden, and never with 
     undo_entry(mo, 1, "Not needed")
     expect unread_counts(mo) == ["Beans 0", "Rude 0"]
 
-    _ = mo.send(Server.moderation.rename(peas, Edit.of("Rude", "Vile")))
+    rename_topic(mo, peas, "Rude", "Vile")
     merge_into(mo, peas, beans)
     mo.send(Server.moderation.hide_title(2, :target))
     mo.send(Server.moderation.hide_title(3, :source))
