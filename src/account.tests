@@ -9,23 +9,23 @@ import ./people { invited }
 // `Server.FILE.NAME(…)` makes the call that the page would. A client's `send` sends it and returns
 // the result, or fails as it would on the page. `post_call` returns the whole reply.
 pub fn joined(name: Str) -> TestClient {
-  if not anyone_may_join { return invited(name).0 }
-  since = checkpoint()
-  _ = post_join(name, none)
-  as_user(name).with_login(post_join(name, mailed_code(name, since)))
+  if anyone_may_join { joined_as(name, name) } else { invited(name).0 }
 }
 
 // For a name that wouldn't do in an email address.
 pub fn joined_as(login: Str, name: Str) -> TestClient {
-  since = checkpoint()
-  _ = post_join(login, none)
-  code = mailed_code(login, since)
-  joining = Server.account.join(name, "{login}@example.com", "a-password", code)
-  as_user(login).with_login(anonymous().post_call(joining))
+  as_user(login).with_login(post_join(login, name, code_to_join(login, name)))
 }
 
-fn post_join(name: Str, code: Text?) -> Reply {
-  anonymous().post_call(Server.account.join(name, "{name}@example.com", "a-password", code))
+// Joining takes two calls. This makes the first, and returns the code that the second needs.
+pub fn code_to_join(login: Str, name: Str) -> Text {
+  since = checkpoint()
+  _ = post_join(login, name, none)
+  mailed_code(login, since)
+}
+
+pub fn post_join(login: Str, name: Str, code: Text?) -> Reply {
+  anonymous().post_call(Server.account.join(name, "{login}@example.com", "a-password", code))
 }
 
 // Returns the code in the newest mail to them, which starts with that or with a link that ends in
@@ -82,63 +82,10 @@ test "signing in takes the right password, which its owner can change" with scen
 test "nobody joins without the code that was mailed to their address" with scenarios {
   play(() => {
     since = checkpoint()
-    _ = post_join("ann", none)
+    _ = post_join("ann", "ann", none)
     code = if anyone_may_join { mailed_code("ann", since) } else { "" }
     refusal = if anyone_may_join { "That code is wrong" } else { "You need an invitation" }
-    expect post_join("bo", code).contains(refusal)
+    expect post_join("bo", "bo", code).contains(refusal)
     expect anonymous().send(Server.account.sign_in("bo@example.com", "a-password")) fails _
   })
-}
-
-test "nobody joins or is invited under another member's name" with scenarios {
-  play(() => {
-    (_, since) = (joined("ann"), checkpoint())
-    inviting = Server.people.invite("ANN", "cy@example.com", :member)
-    expect signed_in("admin").send(inviting) fails e and e.message.contains("already has that name")
-    if not anyone_may_join { return }
-
-    _ = post_join("bo", none)
-    code = mailed_code("bo", since)
-    posing = Server.account.join(" Ann", "bo@example.com", "a-password", code)
-    expect anonymous().send(posing) fails e and e.message.contains("already has that name")
-    expect post_join("bo", code).status() == 200
-  })
-}
-
-test "an invisible character or a second space doesn't make a name a new one" with scenarios {
-  play(() => {
-    admin = signed_in("admin")
-    admin.send(Server.people.invite("Ann Lee", "ann@example.com", :member))
-    inviting = Server.people.invite(each("Admin\u{200b}", "Ann  Lee"), "cy@example.com", :member)
-    expect admin.send(inviting) fails e and e.message.contains("already has that name")
-  })
-}
-
-test "an admin whom the settings add gets a name of their own" with scenarios {
-  play(() => {
-    scenarios.kill()
-    scenarios.start(["ADMIN_EMAIL=second@example.com"])
-    expect signed_in("second").send(Server.account.my_name()) == "Admin 2"
-  })
-}
-
-test "no disguise gets past the check of names, and plain names in any script do" with scenarios {
-  play(() => {
-    admin = signed_in("admin")
-
-    // The first four are wide letters, bold ones, a name that's drawn backwards, and no name.
-    var disguises: List<Text> = ["Ａｄｍｉｎ", "𝐀dmin", "\u{202e}nimdA", "\u{200e}"]
-    for unseen in "\u{1}\u{ad}\u{34f}\u{200a}\u{200d}\u{2060}\u{2800}\u{3164}\u{fe0f}".chars {
-      for at in [0, 2, 5] { disguises.push("{"Admin"[..at]}{unseen}{"Admin"[at..]}") }
-    }
-
-    expect disguises.filter(name => invite_as(admin, name) != 400) == []
-    for name in ["Ádmin", "李明", "می\u{200c}نا", "👩\u{200d}🌾"] {
-      expect invite_as(admin, name) == 200
-    }
-  })
-}
-
-fn invite_as(admin: TestClient, name: Str) -> Int {
-  admin.post_call(Server.people.invite(name, "cy@example.com", :member)).status()
 }

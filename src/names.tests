@@ -1,7 +1,9 @@
+// Which names count as the same, and which are refused for their hidden characters.
 import unicode
-import server/scenarios { TestClient, anonymous, checkpoint }
+import server/scenarios { kill, start }
 import ../share/ids { TopicId }
-import ./account { joined, mailed_code, signed_in }
+import ../share/joining { anyone_may_join }
+import ./account { code_to_join, joined, post_join, signed_in }
 import ./helpers { reply }
 import ./journals { afresh }
 import ./main { play, play_on }
@@ -18,17 +20,58 @@ type Way = join | invite
 
 // Returns why `login` can't have this name, or none if they now have it.
 fn refusal(way: Way, login: Str, name: Str) -> Text? {
-  email: Text = "{login}@example.com"
-  if way is :invite {
-    signed_in("admin").send(Server.people.invite(name, email, :member)) catch e { return e.message }
-    return none
+  answer = match way {
+    :join => post_join(login, name, code_to_join(login, name))
+    :invite =>
+      signed_in("admin").post_call(Server.people.invite(name, "{login}@example.com", :member))
   }
 
-  since = checkpoint()
-  _ = anonymous().post_call(Server.account.join(name, email, "a-password", none))
-  joining = Server.account.join(name, email, "a-password", mailed_code(login, since))
-  anonymous().send(joining) catch e { return e.message }
-  none
+  if answer.status() == 200 { return none }
+  expect answer.status() == 400
+  answer.text_at("message")
+}
+
+test "nobody joins or is invited under another member's name" {
+  play(() => {
+    _ = joined("ann")
+    expect refusal(:invite, "cy", "ANN") == in_use
+    if not anyone_may_join { return }
+
+    // A refusal doesn't use up their code.
+    code = code_to_join("bo", "bo")
+    expect post_join("bo", " Ann", code).contains(in_use)
+    expect post_join("bo", "bo", code).status() == 200
+  })
+}
+
+test "an admin whom the settings add gets a name of their own" {
+  play(() => {
+    kill()
+    start(["ADMIN_EMAIL=second@example.com"])
+    expect signed_in("second").send(Server.account.my_name()) == "Admin 2"
+  })
+}
+
+test "an invisible character or a second space doesn't make a name a new one" {
+  play(() => {
+    expect refusal(:invite, "ann", "Ann Lee") is none
+    expect refusal(:invite, "cy", each("Admin\u{200b}", "Ann  Lee")) == in_use
+  })
+}
+
+test "no disguise gets past the check of names, and plain names in any script do" {
+  play(() => {
+    // The first four are wide letters, bold ones, a name that's drawn backwards, and no name.
+    var disguises: List<Text> = ["Ａｄｍｉｎ", "𝐀dmin", "\u{202e}nimdA", "\u{200e}"]
+    for unseen in "\u{1}\u{ad}\u{34f}\u{200a}\u{200d}\u{2060}\u{2800}\u{3164}\u{fe0f}".chars {
+      for at in [0, 2, 5] { disguises.push("{"Admin"[..at]}{unseen}{"Admin"[at..]}") }
+    }
+
+    expect disguises.filter(name => refusal(:invite, "cy", name) is none) == []
+    for name in ["Ádmin", "李明", "می\u{200c}نا", "👩\u{200d}🌾"] {
+      expect refusal(:invite, "cy", name) is none
+    }
+  })
 }
 
 test "a name isn't made new by a character that's drawn empty, or by marks of direction" {
