@@ -3,44 +3,12 @@
 
 Set POSTS for a larger board than the gate uses.
 """
-import http.client
-import json
 import os
-import subprocess
-import time
 from concurrent.futures import ThreadPoolExecutor
 
+from served import serving
+
 POSTS = int(os.environ.get("POSTS", 2000))
-LOGIN = {"email": "admin@example.com", "password": "a-long-password"}
-headers = {"content-type": "application/json", "origin": os.environ["URL"]}
-
-
-def call(name, **arguments):
-    connection = http.client.HTTPConnection("127.0.0.1", os.environ["PORT"], timeout=60)
-    connection.request("POST", f"/_calls/{name}", json.dumps(arguments), headers)
-    reply = connection.getresponse()
-    body = reply.read()
-    connection.close()
-    assert reply.status == 200, f"{name}: {reply.status} {body[:300]}"
-    if cookies := reply.headers.get_all("set-cookie"):
-        headers["cookie"] = "; ".join(cookie.split(";")[0] for cookie in cookies)
-    return json.loads(body or "null")
-
-
-def timed(name, **arguments):
-    start = time.monotonic()
-    result = call(name, **arguments)
-    print(f"{name}: {(time.monotonic() - start) * 1000:.0f} ms")
-    return result
-
-
-def sign_in_once_started():
-    for _ in range(300):
-        try:
-            return call("account/sign_in", **LOGIN)
-        except ConnectionRefusedError:
-            time.sleep(0.1)
-    raise SystemExit("The server didn't start.")
 
 
 def show(topic):
@@ -156,17 +124,11 @@ def search_many_merged_titles():
     timed("topic_list/list", query={}, by_merged_titles=True)
 
 
-settings = {"ADMIN_EMAIL": LOGIN["email"], "ADMIN_PASSWORD": LOGIN["password"]}
-with open("server.log", "w") as log:
-    server = subprocess.Popen([os.environ["PROGRAM"]], env=os.environ | settings, stderr=log)
-    try:
-        sign_in_once_started()
-        rearrange_long_topics()
-        search_past_the_longest_posts()
-        hide_the_longest_title()
-        search_many_long_titles()
-        search_many_merged_titles()
-        undo_long_rearrangements()
-    finally:
-        server.terminate()
-        server.wait()
+with serving() as admin:
+    call, timed = admin.call, admin.timed
+    rearrange_long_topics()
+    search_past_the_longest_posts()
+    hide_the_longest_title()
+    search_many_long_titles()
+    search_many_merged_titles()
+    undo_long_rearrangements()

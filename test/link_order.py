@@ -9,11 +9,8 @@ import os
 import random
 import shutil
 import subprocess
-import time
-import urllib.request
 
-URL = os.environ["URL"]
-LOGIN = {"email": "admin@example.com", "password": "a-long-password"}
+from served import URL, serving, wait_until
 
 
 class Tab:
@@ -53,27 +50,10 @@ class Tab:
         wait_until(lambda: self.run(
             f"location.href == '{URL + path}' && !!document.querySelector('{selector}')"))
 
-    def call(self, name, **arguments):
-        request = {"method": "POST", "headers": {"content-type": "application/json"},
-                   "body": json.dumps(arguments)}
-        status, body = self.run(f"fetch('/_calls/{name}', {json.dumps(request)})"
-                                ".then(async reply => [reply.status, await reply.text()])")
-        assert status == 200, f"{name}: {status} {body}"
-        return json.loads(body or "null")
-
-
-def wait_until(is_ready):
-    deadline = time.monotonic() + 60
-    while not is_ready():
-        assert time.monotonic() < deadline, "Gave up waiting."
-        time.sleep(0.05)
-
-
-def is_serving():
-    try:
-        return urllib.request.urlopen(f"{URL}/healthz").status == 200
-    except OSError:
-        return False
+    def act_as(self, client):
+        for cookie in client.cookies:
+            name, value = cookie.split("=", 1)
+            self.send("Network.setCookie", name=name, value=value, url=URL)
 
 
 # For each post and each of its links, the letters that take up room, line by line from the left.
@@ -106,9 +86,9 @@ def read_posts(bodies, width=1280):
              width=width, height=800, deviceScaleFactor=1, mobile=False)
     posts = []
     for start in range(0, len(bodies), 40):
-        topic = tab.call("topics/start", title="Links", body=bodies[start])
+        topic = admin.call("topics/start", title="Links", body=bodies[start])
         for body in bodies[start + 1:start + 40]:
-            tab.call("posts/reply", id=topic, body=body)
+            admin.call("posts/reply", id=topic, body=body)
         tab.visit(f"/t/{topic}", ".post .body")
         posts += tab.run(READ_POSTS)
     assert [post["text"] for post in posts] == bodies
@@ -174,16 +154,11 @@ except BrokenPipeError:
         skip.write("Chromium didn't start.")
     raise SystemExit
 
-settings = {"ADMIN_EMAIL": LOGIN["email"], "ADMIN_PASSWORD": LOGIN["password"]}
-with open("server.log", "w") as log:
-    server = subprocess.Popen([os.environ["PROGRAM"]], env=os.environ | settings, stderr=log)
-    try:
-        wait_until(is_serving)
-        tab.visit("/", "form")
-        tab.call("account/sign_in", **LOGIN)
+try:
+    with serving() as admin:
+        tab.act_as(admin)
         read_links_among_anything()
         read_a_disguised_link_and_an_ordinary_one()
-    finally:
-        for process in [server, tab.process]:
-            process.terminate()
-            process.wait()
+finally:
+    tab.process.terminate()
+    tab.process.wait()
