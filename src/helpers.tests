@@ -2,7 +2,7 @@
 import calls { Edit, Seen }
 import test_tabs { BrowserTab, css }
 import extra/data_table { Query }
-import server/scenarios { TestClient }
+import server/scenarios { TestClient, wait }
 import ../share/ids { PostId, TopicId }
 import ./moderation { MergePlan }
 import ./people { invited }
@@ -131,3 +131,10 @@ pub fn linked_post(tab: BrowserTab) -> Text {
 }
 
 pub fn unread_numbers(tab: BrowserTab) -> List<Text> { tab.texts(css(".unread .post-number")) }
+
+// Searches, and gives each row's title, followed by any line that says why it was found.
+pub fn find_topics(tab: BrowserTab, words: Str) -> List<Text> {
+  tab.type("Find a topic", words)
+  wait(1s)
+  tab.texts(css(".topic-title, .includes"))
+}

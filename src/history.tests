@@ -34,6 +34,25 @@ test "a member sees the board's history, and each topic's own" {
   })
 }
 
+test "History has 50 entries to a page, and a topic lists its latest 50" {
+  set_time_limit(2m)
+  play(() => {
+    (beans, mo) = (write_long_topic(joined("ann"), "Beans", 52), moderator("mo"))
+    for post in 2..=52 { _ = split_off(mo, beans, [post], "Part {post}") }
+    (links, latest) = (css(".entry-details a"), List.filled_by(50, i => "Entry {51 - i}"))
+    tab = joined("bo").open_tab("/history")
+    expect tab.texts(links) == latest and not tab.is_visible("Newest")
+    tab.click("Older")
+    expect tab.texts(links) == ["Entry 1"] and not tab.is_visible("Older")
+    tab.click("Newest")
+    expect tab.texts(links) == latest
+
+    tab.visit("/t/{beans}")
+    tab.click("Rearranged 51 times")
+    expect tab.texts(links) == latest
+  })
+}
+
 test "a member opens an entry, and sees where its posts are now" {
   play(() => {
     mo = moderator("mo")

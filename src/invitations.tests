@@ -2,7 +2,7 @@ import random
 import tasks
 import test_tabs { css }
 import server/scenarios { TestClient, anonymous, checkpoint, kill, start, wait }
-import ./account { mailed_code, signed_in }
+import ./account { joined, mailed_code, signed_in }
 import ./journals { afresh }
 import ./main { play, play_on }
 import ./people { id_of, invited }
@@ -60,6 +60,17 @@ test "disabling someone ends the invitations that they sent, for good" with test
   })
 }
 
+test "deleting an invitation ends its link, and frees its name and address" with test_tabs {
+  play(() => {
+    (mo, _) = invited("mo", :moderator)
+    kit = send_invitation(mo, "kit", :member)
+    office = mo.open_tab("/people")
+    office.click("Delete kit@example.com")
+    expect not office.screen().contains("kit") and not use_link(kit)
+    expect joined("kit").send(Server.account.my_name()) == "kit"
+  })
+}
+
 test "someone who has accepted can still reset their password once their sender is disabled" {
   play(() => {
     (eve, eve_id) = invited("eve", :admin)
@@ -94,7 +105,15 @@ fn disable_eve(admin: TestClient) {
   expect admin.send(Server.people.list()).any(it => it.name == "eve" and it.is_disabled)
 }
 
-test "an invitation from an earlier release outlasts its sender" {
+test "an invitation that an earlier release saved with its sender ends when she's disabled" {
+  play_on(journals.hidden_merge, () => {
+    is_disabled = each(true, false)
+    if is_disabled { disable_eve(signed_in("admin")) }
+    expect use_link(journals.code_in_hidden_merge) != is_disabled
+  })
+}
+
+test "an invitation from before senders were recorded outlasts its sender" {
   play_on(journals.disguised_names, () => {
     admin = signed_in("admin")
     disable_eve(admin)
@@ -102,7 +121,7 @@ test "an invitation from an earlier release outlasts its sender" {
   })
 }
 
-test "an invitation from an earlier release has a sender once it's sent again or given a role" {
+test "an invitation from before senders were recorded has one once it's sent again or given a role" {
   play_on(journals.disguised_names, () => {
     (admin, eve) = (signed_in("admin"), afresh(signed_in("eve")))
     if each(true, false) {

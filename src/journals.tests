@@ -16,6 +16,12 @@ pub const unrecorded_merge: [u8] = embed "../test/data/unrecorded_merge.journal"
 pub const disguised_names: [u8] = embed "../test/data/disguised_names.journal"
 pub const code_in_disguised_names = "3021df456ecc775f506f2f80938c00cn"
 
+// From the last release that called an entry a Move. ann wrote Beans (p1) and Peas (p2, p3), and bo
+// has read p2. The moderator mo merged Peas into Beans and hid its title. The admin eve has invited
+// Hal, with the code below.
+pub const hidden_merge: [u8] = embed "../test/data/hidden_merge.journal"
+pub const code_in_hidden_merge = "4f88e5bc34e147845b18873c0285a22n"
+
 // For one call on a journal that a scene saved. Every scene gives its calls the same keys, so the
 // server could otherwise take it for a repeat of one in the journal, and do nothing.
 pub fn afresh(client: TestClient) -> TestClient { client.with_header("idempotency-key", "afresh") }

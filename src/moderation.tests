@@ -3,8 +3,9 @@ import test_tabs { css }
 import server/scenarios { anonymous, kill, start, wait }
 import ./account { joined, signed_in }
 import ./helpers {
-  bodies_in, linked_post, mark_read, merge_into, merge_plan, moderator, move_to, numbered_posts,
-  pickers, rename_topic, reply, split_off, unread_counts, unread_numbers, write_topic,
+  answer, bodies_in, linked_post, mark_read, merge_into, merge_plan, moderator, move_to,
+  numbered_posts, pickers, remove_post, rename_topic, reply, split_off, unread_counts,
+  unread_numbers, write_long_topic, write_topic,
 }
 import ./links
 import ./main { play }
@@ -268,6 +269,82 @@ test "typing a topic's whole title puts it first in either picker" with test_tab
     for title in titles {
       tab.type(tool.field, title)
       expect tab.texts(css("[role=option]")).first() == "{title} (1 post)"
+    }
+  })
+}
+
+test "a long merge or split previews its first 100 posts, and takes them all" with test_tabs {
+  set_time_limit(2m)
+  play(() => {
+    ann = joined("ann")
+    beans = write_long_topic(ann, "Beans", 103)
+    _ = write_long_topic(ann, "Peas", 2)
+    tab = moderator("mo").open_tab("/t/{beans}")
+    tab.click("Merge…")
+    tab.type("Merge into", "Peas")
+    tab.click(css("[role=option]"))
+    expect tab.count(css(".renumbering")) == 100 and tab.is_visible("and 5 more")
+    expect tab.has_text(css("dialog"), "The combined topic will have 105 posts")
+    tab.click("Cancel")
+
+    tab.click("Select #2")
+    for _ in 0..2 { tab.click("Next page") }
+    tab.click("Select #103")
+    tab.click("Select all between")
+    tab.click("Split…")
+    expect tab.texts(css(".renumbering")) == List.filled_by(100, i => "#{i + 1} was #{i + 2}")
+    expect tab.is_visible("and 2 more")
+    tab.type("New topic's title", "Slugs")
+    tab.click("Split off 102 posts")
+    expect tab.texts(css("h1")) == ["Slugs"] and tab.is_visible("102 posts")
+  })
+}
+
+test "a removed post is previewed, split off, counted and quoted as a placeholder" with test_tabs {
+  play(() => {
+    (ann, bo, mo) = (joined("ann"), joined("bo"), moderator("mo"))
+    beans = write_topic(ann, "Beans", ["b1", "rude"])
+    answer(ann, beans, 2, "b3")
+    remove_post(mo, 2, "rude")
+    tab = mo.open_tab("/t/{beans}")
+    tab.click("Select #2")
+    tab.click("Split…")
+    expect tab.texts(css(".preview .excerpt")) == ["This post has been removed."]
+    tab.type("New topic's title", "Slugs")
+    tab.click("Split off 1 post")
+    tab.visit("/history/1")
+    expect tab.texts(css(".moved-post p")) == ["This post has been removed."]
+
+    expect unread_counts(bo) == ["Beans 2", "Slugs 1"]
+    expect bo.open_tab("/t/{beans}").texts(css(".quote"))
+      == ["ann, #1 in Slugs: This post has been removed."]
+  })
+}
+
+test "a move follows its destination through a merge, unless that's into the source"
+    with test_tabs {
+  play(() => {
+    ann = joined("ann")
+    beans = write_topic(ann, "Beans", ["b1", "b2"])
+    (peas, kale) = (write_topic(ann, "Peas", ["p1"]), write_topic(ann, "Kale", ["k1"]))
+    tab = moderator("mo").open_tab("/t/{beans}")
+    tab.click("Select #2")
+    tab.click("Move…")
+    tab.type("Move to", "Peas")
+    tab.click(css("[role=option]"))
+    combined = each(kale, beans)
+    merge_into(signed_in("admin"), peas, combined)
+    wait(2s)
+    tab.click("Move 1 post")
+
+    entries = ann.open_tab("/history").texts(css(".move"))
+    if combined == kale {
+      expect tab.texts(css("h1")) == ["Kale"] and linked_post(tab) == "#1 b2"
+      expect entries
+        == ["mo moved 1 post from Beans into Kale", "Admin merged the 1 post of Peas into Kale"]
+    } else {
+      expect tab.has_text(css("body"), "Those posts are already in that topic.")
+      expect entries == ["Admin merged the 1 post of Peas into Beans"]
     }
   })
 }

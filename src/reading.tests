@@ -166,6 +166,19 @@ test "a member catches up, and Undo brings back just what was unread" with test_
   })
 }
 
+test "Undo is on offer for ten seconds, and the marks stay once it has gone" with test_tabs {
+  play(() => {
+    (beans, bo) = (write_long_topic(joined("ann"), "Beans", 3), joined("bo"))
+    tab = bo.open_tab("/t/{beans}")
+    tab.click("Mark all read")
+    scenarios.wait(8s)
+    expect tab.is_visible("Undo")
+    scenarios.wait(4s)
+    expect not tab.is_visible("Undo") and tab.is_visible("You've read everything here")
+    expect unread_counts(bo) == ["Beans 0"]
+  })
+}
+
 test "an Undo that couldn't reach the server can be tried again" with test_tabs {
   play(() => {
     (beans, bo) = (write_long_topic(joined("ann"), "Beans", 3), joined("bo"))

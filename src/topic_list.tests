@@ -2,8 +2,8 @@ import test_tabs { BrowserTab, css, open_tab }
 import server/scenarios { TestClient, anonymous, kill, start }
 import ./account { join_by_form, joined, signed_in }
 import ./helpers {
-  linked_post, mark_read, merge_into, moderator, pickers, rename_topic, reply, split_off,
-  undo_entry, write_long_topic, write_topic,
+  find_topics, linked_post, mark_read, merge_into, moderator, pickers, rename_topic, reply,
+  split_off, undo_entry, write_long_topic, write_topic,
 }
 import ./journals
 import ./main { play, play_on }
@@ -91,13 +91,6 @@ test "a visitor can't see the list or start a topic" {
 
 // ## Finding a merged topic by its old title
 
-// Searches, and gives each row's title, followed by any line that says why it was found.
-fn find(tab: BrowserTab, words: Str) -> List<Text> {
-  tab.type("Find a topic", words)
-  scenarios.wait(1s)
-  tab.texts(css(".topic-title, .includes"))
-}
-
 test "a merged topic's title finds the combined topic's usual row, on both tabs" with test_tabs {
   play(() => {
     (ann, bo, mo) = (joined("ann"), joined("bo"), moderator("mo"))
@@ -106,19 +99,19 @@ test "a merged topic's title finds the combined topic's usual row, on both tabs"
     mark_read(bo, [1])
     merge_into(mo, peas, beans)
     tab = bo.open_tab("/")
-    expect find(tab, "beans") == ["Beans"] and find(tab, "") == ["Beans"]
-    expect find(tab, "PEA") == ["Beans", "Includes “Peas”"]
+    expect find_topics(tab, "beans") == ["Beans"] and find_topics(tab, "") == ["Beans"]
+    expect find_topics(tab, "PEA") == ["Beans", "Includes “Peas”"]
     expect tab.texts(css(".post-count")) == ["3"]
     tab.click("Unread (2)")
-    expect find(tab, "pea") == ["Beans", "Includes “Peas”"]
+    expect find_topics(tab, "pea") == ["Beans", "Includes “Peas”"]
     tab.click("2 unread in Beans")
     expect linked_post(tab) == "#2 p2"
 
     tab.click("Mark all read")
     tab.visit("/")
-    expect find(tab, "pea") == ["Beans", "Includes “Peas”"]
+    expect find_topics(tab, "pea") == ["Beans", "Includes “Peas”"]
     tab.click("Unread (0)")
-    expect find(tab, "pea") == []
+    expect find_topics(tab, "pea") == []
   })
 }
 
@@ -129,15 +122,15 @@ test "an old title follows its address through merges, a restart and an undo" wi
     beans = write_topic(ann, "Beans", ["p3"])
     merge_into(mo, mangetout, peas)
     merge_into(mo, peas, beans)
-    expect find(bo.open_tab("/"), "mangetout") == ["Beans", "Includes “Mangetout”"]
+    expect find_topics(bo.open_tab("/"), "mangetout") == ["Beans", "Includes “Mangetout”"]
     kill()
     start([])
     tab = bo.open_tab("/")
-    expect find(tab, "mangetout") == ["Beans", "Includes “Mangetout”"]
+    expect find_topics(tab, "mangetout") == ["Beans", "Includes “Mangetout”"]
 
     undo_entry(mo, 2)
-    expect find(tab, "peas") == ["Peas"]
-    expect find(tab, "mangetout") == ["Peas", "Includes “Mangetout”"]
+    expect find_topics(tab, "peas") == ["Peas"]
+    expect find_topics(tab, "mangetout") == ["Peas", "Includes “Mangetout”"]
   })
 }
 
@@ -149,12 +142,12 @@ test "the words must be in one title, and a row names the first topic started" w
     _ = write_topic(ann, "Pea soup", ["p4"])
     for source in [late, early] { merge_into(mo, source, beans) }
     tab = joined("bo").open_tab("/")
-    expect find(tab, "pea") == ["Pea soup", "Beans", "Includes “Early peas”"]
+    expect find_topics(tab, "pea") == ["Pea soup", "Beans", "Includes “Early peas”"]
     tab.click("Topic")
-    expect find(tab, "pea") == ["Beans", "Includes “Early peas”", "Pea soup"]
-    expect find(tab, "peas late") == ["Beans", "Includes “Late peas”"]
-    expect find(tab, "early late") == [] and find(tab, "beans peas") == []
-    expect find(tab, "LÂTE") == ["Beans", "Includes “Late peas”"]
+    expect find_topics(tab, "pea") == ["Beans", "Includes “Early peas”", "Pea soup"]
+    expect find_topics(tab, "peas late") == ["Beans", "Includes “Late peas”"]
+    expect find_topics(tab, "early late") == [] and find_topics(tab, "beans peas") == []
+    expect find_topics(tab, "LÂTE") == ["Beans", "Includes “Late peas”"]
   })
 }
 
@@ -163,9 +156,9 @@ test "a split's new topic counts as merged once the split is undone" with test_t
     mo = moderator("mo")
     _ = split_off(mo, write_topic(joined("ann"), "Beans", ["p1", "p2"]), [2], "Slugs")
     tab = joined("bo").open_tab("/")
-    expect find(tab, "slugs") == ["Slugs"] and find(tab, "beans") == ["Beans"]
+    expect find_topics(tab, "slugs") == ["Slugs"] and find_topics(tab, "beans") == ["Beans"]
     undo_entry(mo, 1)
-    expect find(tab, "slugs") == ["Beans", "Includes “Slugs”"]
+    expect find_topics(tab, "slugs") == ["Beans", "Includes “Slugs”"]
   })
 }
 
@@ -177,7 +170,8 @@ test "only a merged topic's last title counts, and not in Merge or Move" with te
     rename_topic(mo, peas, "Peas", "Pods")
     merge_into(mo, peas, beans)
     tab = joined("bo").open_tab("/")
-    expect find(tab, "peas") == [] and find(tab, "pods") == ["Beans", "Includes “Pods”"]
+    expect find_topics(tab, "peas") == []
+      and find_topics(tab, "pods") == ["Beans", "Includes “Pods”"]
 
     picker = mo.open_tab("/t/{kale}")
     picker.click("Select #1")
@@ -189,7 +183,7 @@ test "only a merged topic's last title counts, and not in Merge or Move" with te
     expect picker.texts(css("[role=option]")) == []
 
     rename_topic(mo, beans, "Beans", "Beans and pods")
-    expect find(tab, "pods") == ["Beans and pods"]
+    expect find_topics(tab, "pods") == ["Beans and pods"]
   })
 }
 
@@ -201,14 +195,14 @@ test "topics that are found by merged titles are paged, and fit on a phone" with
     for bed in beds + beds { merge_into(mo, write_topic(ann, "Weeds", ["Hoed"]), bed) }
     rows = List.filled_by(30, i => 30 - i).flat_map(n => ["Bed {n}", "Includes “Weeds”"])
     tab = joined("bo").open_tab("/")
-    expect find(tab, "weeds") == rows[..50]
+    expect find_topics(tab, "weeds") == rows[..50]
     tab.click("Next page")
     expect tab.texts(css(".topic-title, .includes")) == rows[50..]
 
     thistle = "thistle{"x".repeat(113)}"
     merge_into(mo, write_topic(ann, thistle, ["Ouch"]), beds[0])
     tab.resize(390, 800)
-    expect find(tab, "thistle") == ["Bed 1", "Includes “{thistle}”"]
+    expect find_topics(tab, "thistle") == ["Bed 1", "Includes “{thistle}”"]
     for part in ["html", "main", "table", ":has(> table)"] {
       expect not tab.overflows_horizontally(css(part))
     }
@@ -217,7 +211,7 @@ test "topics that are found by merged titles are paged, and fit on a phone" with
 
 test "a merge that an earlier release saved counts too" with test_tabs {
   play_on(journals.unrecorded_merge, () => {
-    expect find(joined("bo").open_tab("/"), "mangetout") == ["Peas", "Includes “Mangetout”"]
+    expect find_topics(joined("bo").open_tab("/"), "mangetout") == ["Peas", "Includes “Mangetout”"]
   })
 }
 
@@ -229,11 +223,11 @@ test "a hidden title finds nothing, and another topic's with the same words does
       merge_into(mo, write_topic(mo, title, ["Hi"]), beans)
     }
 
-    expect find(mo.open_tab("/"), "call") == ["Beans", "Includes “Call bo on 555 0100”"]
+    expect find_topics(mo.open_tab("/"), "call") == ["Beans", "Includes “Call bo on 555 0100”"]
     for entry in [1, 2] { mo.send(Server.moderation.hide_title(entry, :source)) }
     tab = each(joined("bo"), signed_in("admin")).open_tab("/")
-    expect find(tab, "555") == [] and find(tab, "hidden") == []
-    expect find(tab, "call") == ["Beans", "Includes “Call for seeds”"]
+    expect find_topics(tab, "555") == [] and find_topics(tab, "hidden") == []
+    expect find_topics(tab, "call") == ["Beans", "Includes “Call for seeds”"]
     expect not tab.received_text().contains("0100")
     mo.send(Server.moderation.hide_title(3, :source))
     scenarios.wait(5s)
@@ -249,8 +243,8 @@ test "a hidden title that's taken again finds its topic only until that's merged
     rename_topic(mo, rude, "Rude", "Peas")
     mo.send(Server.moderation.hide_title(1, :target))
     rename_topic(mo, rude, "Peas", "Rude")
-    expect find(mo.open_tab("/"), "rude") == ["Rude"]
+    expect find_topics(mo.open_tab("/"), "rude") == ["Rude"]
     if each(false, true) { undo_entry(mo, 1) } else { merge_into(mo, rude, beans) }
-    expect find(mo.open_tab("/"), "rude") == []
+    expect find_topics(mo.open_tab("/"), "rude") == []
   })
 }

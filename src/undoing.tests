@@ -2,12 +2,12 @@ import test_tabs { BrowserTab, css }
 import server/scenarios { TestClient, anonymous, kill, start, wait }
 import ./account { joined, signed_in }
 import ./helpers {
-  answer, bodies_in, linked_post, mark_read, merge_into, moderator, move_to, numbered_posts,
-  post_ids, rename_topic, reply, split_off, undo_entry, undo_plan, unread_counts, unread_numbers,
-  write_long_topic, write_topic,
+  answer, bodies_in, find_topics, linked_post, mark_read, merge_into, moderator, move_to,
+  numbered_posts, post_ids, rename_topic, reply, split_off, undo_entry, undo_plan, unread_counts,
+  unread_numbers, write_long_topic, write_topic,
 }
 import ./history
-import ./journals
+import ./journals { afresh }
 import ./main { play, play_on }
 import ./moderation
 import ./reading
@@ -234,6 +234,17 @@ test "a topic whose old title doesn't show needs a new one to return" {
   })
 }
 
+test "an earlier release's marks and hidden title are kept, and its merge can be undone" {
+  play_on(journals.hidden_merge, () => {
+    bo = signed_in("bo")
+    expect unread_counts(bo) == ["Beans 2"]
+    expect bo.open_tab("/history").texts(css(".move"))
+      == ["mo merged the 2 posts of (title hidden) into Beans"]
+    undo_entry(afresh(signed_in("mo")), 1, "Pods")
+    expect unread_counts(bo) == ["Beans 1", "Pods 1"]
+  })
+}
+
 // ## Through the page
 
 fn open_preview(mo: TestClient, entry: Int) -> BrowserTab {
@@ -307,6 +318,26 @@ test "a preview has the numbers that posts will have in the source, or says why 
     expect tab.has_text(css("dialog"), "new topic will leave the list")
     tab.click("Cancel")
     expect bodies_in(mo, slugs) == ["s1", "s2"]
+  })
+}
+
+test "an undo goes by the topics' present titles, and the split's entry keeps the old ones" {
+  play(() => {
+    (beans, mo) = (write_topic(joined("ann"), "Beans", ["p1", "p2"]), moderator("mo"))
+    slugs = split_off(mo, beans, [2], "Slugs")
+    rename_topic(mo, beans, "Beans", "Pods")
+    rename_topic(mo, slugs, "Slugs", "Snails")
+    tab = open_preview(mo, 1)
+    expect tab.is_visible("1 post will go from “Snails” back to “Pods”.")
+    tab.click("Send posts back")
+    expect tab.texts(css(".move")) == [
+      "mo undid entry 1, returning 1 post from Snails to Pods",
+      "mo split 1 post from Beans into Slugs",
+    ]
+
+    tab.click("Topics")
+    expect find_topics(tab, "snails") == ["Pods", "Includes “Snails”"]
+    expect find_topics(tab, "slugs") == []
   })
 }
 
