@@ -6,7 +6,6 @@
 :root { --font-heading: "Iowan Old Style", Charter, "Bitstream Charter", Georgia, serif }
 
 main.column { max-width: 56rem }
-.move { max-width: none; font-weight: 400; overflow-wrap: anywhere }
 
 .brand { font-family: var(--font-heading); font-size: 1.25rem }
 .account { flex-wrap: nowrap }

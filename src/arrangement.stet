@@ -8,11 +8,11 @@ pub data Arrangement { topic: TopicId, move_count: Int }
 // For a topic that has been merged away, this is the combined topic's.
 pub fn arrangement_of(db: State, id: TopicId) -> Arrangement {
   topic = db.leads_to(id) else id
-  Arrangement { topic, move_count: db.move_count(topic) }
+  Arrangement { topic, move_count: db.entry_count(topic) }
 }
 
 // The topic hasn't been merged away, and its history has just the entries that it had when it was
 // seen.
 pub spec fn is_current(db: State, seen: Arrangement) -> Bool {
-  db.topics.has(seen.topic) and seen.move_count == db.move_count(seen.topic)
+  db.topics.has(seen.topic) and seen.move_count == db.entry_count(seen.topic)
 }

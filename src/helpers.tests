@@ -74,16 +74,16 @@ pub fn rename_topic(client: TestClient, topic: TopicId, from: Str, to: Str) {
   _ = client.send(Server.moderation.rename(topic, Edit.of(from, to)))
 }
 
-// What this client's preview would confirm. Entries count from 1, oldest first.
-pub fn undo_plan(client: TestClient, entry: Int) -> Seen<UndoPlan> {
-  match client.send(Server.undoing.preview(entry)) {
+// What this client's preview would confirm. Entries' ids count from 1, oldest first.
+pub fn undo_plan(client: TestClient, id: Int) -> Seen<UndoPlan> {
+  match client.send(Server.undoing.preview(id)) {
     :ready(preview) => Seen.of(preview.plan)
     :refused(reason) => fail calls.invalid(reason)
   }
 }
 
-pub fn undo_entry(client: TestClient, entry: Int, title: Text? = none) {
-  client.send(Server.undoing.undo(undo_plan(client, entry), title))
+pub fn undo_entry(client: TestClient, id: Int, title: Text? = none) {
+  client.send(Server.undoing.undo(undo_plan(client, id), title))
 }
 
 // Each topic's title and unread count, as in "Beans 2", in the order of the titles.

@@ -5,15 +5,15 @@ import ../share/ids { TopicId }
 import ./access
 import ./account
 import ./glimpse { Glimpse, first_glimpses }
-import ./state { Move, State }
+import ./state { Entry, State }
 
-pub type MoveKind = state.MoveKind
+pub type EntryKind = state.EntryKind
 
 pub data NamedTopic { id: TopicId, title: Text, is_hidden: Bool }
 
-pub data ShownMove {
+pub data ShownEntry {
   key id: Int,
-  kind: MoveKind,
+  kind: EntryKind,
   moderator: Text,
   time: Moment,
   source: NamedTopic,
@@ -24,33 +24,33 @@ pub data ShownMove {
 }
 
 // `next` is what to pass as `before` for the following page, if there is one.
-pub data MovePage { moves: List<ShownMove>, next: Text? }
+pub data HistoryPage { moves: List<ShownEntry>, next: Text? }
 
 const page_size = 50
 
-export query of_board(_user: User, db: State, before: Text?) -> MovePage {
+export query of_board(_user: User, db: State, before: Text?) -> HistoryPage {
   claim if succeeds {
     every it in result.moves { it.is_right(db) }
   }
 
-  page = db.moves.all().reversed().page(before else "", page_size, (id, move) => (id, copy move))
-  MovePage { moves: page.items.map(((id, move)) => shown(db, id, move)), next: page.next }
+  page = db.moves.all().reversed().page(before else "", page_size, (id, entry) => (id, copy entry))
+  HistoryPage { moves: page.items.map(((id, entry)) => shown(db, id, entry)), next: page.next }
 }
 
-// Gives the latest moves into or out of a topic, newest first.
-export query of_topic(user: User, db: State, id: TopicId) -> List<ShownMove> {
+// Gives the latest entries that name a topic, newest first.
+export query of_topic(user: User, db: State, id: TopicId) -> List<ShownEntry> {
   claim if succeeds {
     every it in result { it.is_right(db) }
   }
 
-  moves = db.moves.all_with_key(it => it.topic, access.topic(db, user, id))
-  moves.reversed().limit(page_size).map(row => shown(db, row.key(), row.value()))
+  entries = db.moves.all_with_key(it => it.topic, access.topic(db, user, id))
+  entries.reversed().limit(page_size).map(row => shown(db, row.key(), row.value()))
 }
 
 // `posts` are the first few that it moved, each with where it is now.
-pub data OpenedMove { move: ShownMove, posts: List<Glimpse> }
+pub data OpenedEntry { move: ShownEntry, posts: List<Glimpse> }
 
-export query open(_user: User, db: State, id: Int) -> OpenedMove {
+export query open(_user: User, db: State, id: Int) -> OpenedEntry {
   claim succeeds == db.moves.has(id)
   claim if succeeds {
     result.move.id == id
@@ -63,32 +63,32 @@ export query open(_user: User, db: State, id: Int) -> OpenedMove {
     result.posts.map(it => it.id) == moved.sorted()[..min(moved.size, 100)]
   }
 
-  saved = db.moves.get(id) else fail calls.not_found("There's no such entry in the history.")
+  entry = db.moves.get(id) else fail calls.not_found("There's no such entry in the history.")
   posts = db.manifests.get(id)?.posts else []
-  OpenedMove { move: shown(db, id, saved), posts: first_glimpses(db, posts) }
+  OpenedEntry { move: shown(db, id, entry), posts: first_glimpses(db, posts) }
 }
 
 // It says what was saved in the entry, apart from any title that has been hidden.
-spec fn ShownMove.is_right(self, db: State) -> Bool {
-  db.moves.row(@id) is some(saved)
+spec fn ShownEntry.is_right(self, db: State) -> Bool {
+  db.moves.row(@id) is some(entry)
     and (@kind, @time, @post_count, @source.id, @target.id)
-      == (saved.kind, saved.time, saved.post_count, saved.source, saved.target)
+      == (entry.kind, entry.time, entry.post_count, entry.source, entry.target)
     and (@has_posts, @is_undone) == (db.manifests.has(@id), db.has_undo_of(@id))
-    and db.may_send(saved.source, saved.source_title, @source.title)
-    and db.may_send(saved.target, saved.target_title, @target.title)
+    and db.may_send(entry.source, entry.source_title, @source.title)
+    and db.may_send(entry.target, entry.target_title, @target.title)
 }
 
-fn shown(db: State, id: Int, move: Move) -> ShownMove {
-  claim result.id == id and if db.moves.row(id) == move { result.is_right(db) }
+fn shown(db: State, id: Int, entry: Entry) -> ShownEntry {
+  claim result.id == id and if db.moves.row(id) == entry { result.is_right(db) }
 
-  ShownMove {
+  ShownEntry {
     id,
-    kind: move.kind,
-    moderator: account.name_of(db, move.moderator_id),
-    time: move.time,
-    source: named(db, move.source, move.source_title),
-    target: named(db, move.target, move.target_title),
-    post_count: move.post_count,
+    kind: entry.kind,
+    moderator: account.name_of(db, entry.moderator_id),
+    time: entry.time,
+    source: named(db, entry.source, entry.source_title),
+    target: named(db, entry.target, entry.target_title),
+    post_count: entry.post_count,
     has_posts: db.manifests.has(id),
     is_undone: db.is_undone(id),
   }

@@ -27,10 +27,10 @@ test "a member sees the board's history, and each topic's own" {
     ]
 
     tab.reload()
-    expect tab.texts(css(".move")) == newest_first
+    expect tab.texts(css(".entry-sentence")) == newest_first
     tab.visit("/t/{slugs}")
     tab.click("Rearranged 2 times")
-    expect tab.texts(css(".move")) == newest_first[1..]
+    expect tab.texts(css(".entry-sentence")) == newest_first[1..]
   })
 }
 
@@ -62,7 +62,7 @@ test "a member opens an entry, and sees where its posts are now" {
     _ = reply(mo, slugs, "s3")
     tab = joined("bo").open_tab("/history")
     tab.click("Entry 1")
-    expect tab.texts(css(".move")) == ["mo split 2 posts from Beans into Slugs"]
+    expect tab.texts(css(".entry-sentence")) == ["mo split 2 posts from Beans into Slugs"]
     expect tab.texts(css(".moved-post :is(a, p)")) == ["#1 in Slugs", "s1", "#3 in Beans", "s2"]
     tab.click("#3 in Beans")
     expect linked_post(tab) == "#3 s2"
@@ -87,7 +87,7 @@ test "an entry shows its first 100 posts" {
 test "an entry from an earlier release says that its posts weren't recorded" {
   play_on(journals.unrecorded_merge, () => {
     tab = moderator("mo").open_tab("/history")
-    expect tab.texts(css(".move")) == ["Admin merged the 1 post of Mangetout into Peas"]
+    expect tab.texts(css(".entry-sentence")) == ["Admin merged the 1 post of Mangetout into Peas"]
     expect tab.has_text(css(".entry-details"), "Its posts weren't recorded.")
     expect not tab.is_visible("Undo entry 1")
     tab.click("Entry 1")
@@ -95,9 +95,8 @@ test "an entry from an earlier release says that its posts weren't recorded" {
   })
 }
 
-// Entries count from 1, oldest first.
-fn hide_by_menu(tab: BrowserTab, entry: Int, item: Str, answer: Str = "Hide it") {
-  tab.click("Hide a title in entry {entry}")
+fn hide_by_menu(tab: BrowserTab, id: Int, item: Str, answer: Str = "Hide it") {
+  tab.click("Hide a title in entry {id}")
   tab.click(item)
   tab.click(answer)
 }
@@ -120,14 +119,14 @@ test "a title that's hidden after a merge is never sent again, and its address s
     split = "mo split 1 post from (title hidden) into Slugs"
     for reader in [copy bo, admin] {
       tab = reader.open_tab("/history")
-      expect tab.texts(css(".move")) == [merged, split]
-      tab.click(css("li:first-child .move a", text: "(title hidden)"))
+      expect tab.texts(css(".entry-sentence")) == [merged, split]
+      tab.click(css("li:first-child .entry-sentence a", text: "(title hidden)"))
       expect tab.address() == "/t/{abusive}" and tab.texts(css("h1")) == ["Beans"]
       expect tab.is_visible(
         "“(title hidden)” has been merged into this topic. Replies to it land here."
       )
       tab.click("Rearranged 1 time")
-      expect tab.texts(css(".move")) == [merged]
+      expect tab.texts(css(".entry-sentence")) == [merged]
       for address in ["/t/{slugs}", "/", "/search?words=1"] { tab.visit(address) }
       expect tab.received_text().contains("Slugs") and not tab.received_text().contains("555 0100")
     }
@@ -152,7 +151,7 @@ test "a title is hidden only once it's renamed, and only as that topic's" {
     move_to(mo, rude, [4], slugs)
     wait(2s)
     hide_by_menu(tab, 2, "Hide “Rude” (source)", answer: "Cancel")
-    expect tab.texts(css(".move"))[1] == "mo split 1 post from Rude into Slugs"
+    expect tab.texts(css(".entry-sentence"))[1] == "mo split 1 post from Rude into Slugs"
 
     // This tab goes offline, so it still offers the title once it has been hidden.
     stale = signed_in("admin").open_tab("/history")
@@ -166,11 +165,11 @@ test "a title is hidden only once it's renamed, and only as that topic's" {
       "mo merged the 1 post of Rude into Beans",
     ]
 
-    expect tab.texts(css(".move")) == newest_first
+    expect tab.texts(css(".entry-sentence")) == newest_first
     stale.set_network(:ok)
     stale.click("Hide it")
     wait(5s)
-    expect stale.texts(css(".move")) == newest_first
+    expect stale.texts(css(".entry-sentence")) == newest_first
   })
 }
 
@@ -187,7 +186,7 @@ test "hiding isn't a rearrangement, and a member can't do it" {
     mo.send(Server.moderation.merge(plan))
 
     tab.visit("/history")
-    expect tab.count(css(".move")) == 2 and tab.count(css("main button")) == 0
+    expect tab.count(css(".entry-sentence")) == 2 and tab.count(css("main button")) == 0
     hiding = Server.moderation.hide_title(2, :source)
     expect bo.send(hiding) fails e and e.kind is :forbidden
     expect anonymous().send(hiding) fails e and e.kind is :signed_out
@@ -221,7 +220,7 @@ test "a hidden title stays so if its topic takes it again, and is then rearrange
     merge_into(mo, rude, beans)
     tab.visit("/t/{rude}")
     tab.click("Rearranged 2 times")
-    expect tab.count(css(".move a", text: "(title hidden)")) == 2
+    expect tab.count(css(".entry-sentence a", text: "(title hidden)")) == 2
     expect not tab.screen().contains("Rude")
   })
 }

@@ -1,4 +1,5 @@
-// Compares the server with a plain model of the brief, through long runs of random steps.
+// Compares the server with a plain model of SPEC.md and NOTES.md, through long runs of random
+// steps.
 //
 // The model works the other way round from the server. Each topic holds its own posts, each post
 // carries its date and its readers, and a merge sorts by date. The steps are drawn with no regard
@@ -12,7 +13,7 @@ import ./account { joined, signed_in }
 import ./arrangement { Arrangement }
 import ./glimpse { Glimpse }
 import ./helpers { undo_entry, write_topic }
-import ./history { MoveKind, ShownMove }
+import ./history { EntryKind, ShownEntry }
 import ./links
 import ./main { play }
 import ./moderation { MergePlan, Side }
@@ -56,7 +57,7 @@ data Naming { topic: TopicId, title: Text }
 fn ModelTopic.naming(self) -> Naming { Naming { topic: @id(), title: @title } }
 
 data ModelEntry {
-  kind: MoveKind,
+  kind: EntryKind,
   source: Naming,
   target: Naming,
   post_count: Int,
@@ -70,7 +71,7 @@ fn ModelEntry.names(self, topic: TopicId) -> Bool {
 // What an entry moved, and the addresses that its source had until then.
 data Memory { date: Int, posts: List<PostId>, addresses: List<TopicId> }
 
-// The ticket's reasons for refusing an undo, each with some of the server's words for it.
+// The reasons in NOTES.md for refusing an undo, each with some of the server's words for it.
 table Obstacle | words: Str {
   is_an_undo   | "can't itself be undone"
   undone       | "already been undone"
@@ -295,7 +296,7 @@ fn Model.lift(edit self, chosen: [PostId]) -> List<ModelPost> {
   lifted
 }
 
-fn Model.record(edit self, kind: MoveKind, to: Int, moved: [ModelPost]) {
+fn Model.record(edit self, kind: EntryKind, to: Int, moved: [ModelPost]) {
   (source, target) = (@topics[0].naming(), @topics[to].naming())
   @entries.push(ModelEntry { kind, source, target, post_count: moved.size })
   @memories.push(Memory {
@@ -577,7 +578,7 @@ fn Model.check_links(self, who: Int, topic: ModelTopic) {
   for address in topic.addresses[1..] {
     page = @people[who].send(Server.topic_page.show(address))
     merge = @entries.last_where(entry => entry.source.topic == address)
-    expect page.is_unsplit == (merge?.kind != MoveKind.merge)
+    expect page.is_unsplit == (merge?.kind != EntryKind.merge)
     expect page.id == topic.id() and page.merged_title == merge.map(it => @masked(it.source).title)
   }
 
@@ -603,7 +604,7 @@ fn Model.masked(self, naming: Naming) -> Naming {
   if @hidden.has(naming) { Naming { ..naming, title: "(title hidden)" } } else { naming }
 }
 
-fn as_entry(shown: ShownMove) -> ModelEntry {
+fn as_entry(shown: ShownEntry) -> ModelEntry {
   ModelEntry {
     kind: shown.kind,
     source: Naming { topic: shown.source.id, title: shown.source.title },
@@ -698,7 +699,7 @@ test "the server agrees with the model through a tangle of undos" with scenarios
     }
 
     expect Obstacle.all.filter(obstacle => not model.obstacles.has(obstacle)) == []
-    for kind in [MoveKind.split, :move, :merge] {
+    for kind in [EntryKind.split, :move, :merge] {
       expect model.entries.any(entry => entry.kind == kind and entry.is_undone)
     }
   })

@@ -6,7 +6,7 @@ import ./access
 import ./arrangement { Arrangement, arrangement_of }
 import ./glimpse { Glimpse, first_glimpses }
 import ./rearrange
-import ./state { Move, MoveKind, State, Topic }
+import ./state { Entry, EntryKind, State, Topic }
 import ./titles
 
 pub type Title = state.Title
@@ -33,7 +33,7 @@ export mutation split(
       and has_manifest(db, posts)
   }
 
-  claim if succeeds { state.moves_are_recorded(old db, db, tx.user_id) }
+  claim if succeeds { state.moved_posts_have_entry(old db, db, tx.user_id) }
   claim identical(db, State {
     ..old db,
     topics: db.topics,
@@ -51,8 +51,8 @@ export mutation split(
   record(edit db, tx, :split, chosen, source, target)
 
   // The history's count has gone up at both ends.
-  prove state.has_more_moves(old db, db, source)
-  prove state.has_more_moves(old db, db, target)
+  prove state.has_more_entries(old db, db, source)
+  prove state.has_more_entries(old db, db, target)
   target
 }
 
@@ -186,24 +186,24 @@ export mutation hide_title(_: Staff, edit db: State, entry: Int, side: Side) {
   claim identical(db, State { ..old db, hidden_titles: db.hidden_titles })
 
   saved = db.moves.get(entry) else fail calls.not_found("There's no such entry in the history.")
-  (id, words) = match side {
+  (topic, words) = match side {
     :source => (saved.source, saved.source_title)
     :target => (saved.target, saved.target_title)
   }
 
-  if db.topics.get(id)?.title == words {
+  if db.topics.get(topic)?.title == words {
     fail calls.invalid("That title is still in the topic list. Rename the topic first.")
   }
 
-  if not db.is_hidden(id, words) { db.hidden_titles.insert((id, words), ()) }
+  if not db.is_hidden(topic, words) { db.hidden_titles.insert((topic, words), ()) }
 }
 
-spec fn title_in(db: State, entry: Int, side: Side) -> (TopicId, Text)? {
-  saved = try db.moves.row(entry)
+spec fn title_in(db: State, id: Int, side: Side) -> (TopicId, Text)? {
+  entry = try db.moves.row(id)
   if side is :source {
-    (saved.source, saved.source_title)
+    (entry.source, entry.source_title)
   } else {
-    (saved.target, saved.target_title)
+    (entry.target, entry.target_title)
   }
 }
 
@@ -218,7 +218,7 @@ spec fn can_lift(db: State, source: TopicId, posts: [PostId]) -> Bool {
 pub spec fn is_recorded(
   before: State,
   after: State,
-  kind: MoveKind,
+  kind: EntryKind,
   moderator_id: Str,
   source: TopicId,
   target: TopicId,
@@ -266,7 +266,7 @@ fn posts_to_lift(db: State, source: TopicId, posts: [PostId]) -> List<PostId> {
 pub fn record(
   edit db: State,
   tx: Tx,
-  kind: MoveKind,
+  kind: EntryKind,
   posts: [PostId],
   source: TopicId,
   target: TopicId,
@@ -275,9 +275,9 @@ pub fn record(
   claim is_recorded(old db, db, kind, tx.user_id, source, target) and has_manifest(db, posts)
   claim not (old db).moves.has(db.moves.size())
     and db.moves.differs_only_at(old db.moves, db.moves.size())
-  claim state.has_more_moves(old db, db, source) and state.has_more_moves(old db, db, target)
+  claim state.has_more_entries(old db, db, source) and state.has_more_entries(old db, db, target)
 
-  entry = Move {
+  entry = Entry {
     kind,
     moderator_id: tx.user_id,
     time: tx.now,
@@ -288,5 +288,5 @@ pub fn record(
     post_count: posts.size,
   }
 
-  db.add_move(entry, posts)
+  db.add_entry(entry, posts)
 }

@@ -337,7 +337,7 @@ test "a move follows its destination through a merge, unless that's into the sou
     wait(2s)
     tab.click("Move 1 post")
 
-    entries = ann.open_tab("/history").texts(css(".move"))
+    entries = ann.open_tab("/history").texts(css(".entry-sentence"))
     if combined == kale {
       expect tab.texts(css("h1")) == ["Kale"] and linked_post(tab) == "#1 b2"
       expect entries

@@ -95,7 +95,7 @@ pub State is saved_state.Stored {
 
     kept_record = tx.keeps_rule(
       "a post only moves with an entry in the history",
-      moves_are_recorded(before, after, tx.user_id),
+      moved_posts_have_entry(before, after, tx.user_id),
     )
     proved require kept_record
 
@@ -247,13 +247,13 @@ fn undone_merge(before: State, after: State) -> UndoneMerge? {
 
 // A stale "Read up to here" or merge is told by a topic's count of entries (arrangement.stet), so
 // this also tests that the count has gone up at both ends.
-pub fn moves_are_recorded(before: State, after: State, user_id: Str) -> Bool {
+pub fn moved_posts_have_entry(before: State, after: State, user_id: Str) -> Bool {
   next = before.moves.size() + 1
   entry = after.moves.get(next) else return posts_stay_put(before, after)
   if before.moves.has(next) { return posts_stay_put(before, after) }
   entry.moderator_id == user_id
-    and has_more_moves(before, after, entry.source)
-    and has_more_moves(before, after, entry.target)
+    and has_more_entries(before, after, entry.source)
+    and has_more_entries(before, after, entry.target)
     and after.posts.all_changes(before.posts, (_, old_post, new_post) => {
       source = old_post?.topic else return true
       new_post?.topic == source or (source == entry.source and new_post?.topic == entry.target)
@@ -263,6 +263,6 @@ pub fn moves_are_recorded(before: State, after: State, user_id: Str) -> Bool {
 // The store's counts stop here, far beyond what would fit in memory.
 pub const max_count = 1 << 50
 
-pub fn has_more_moves(before: State, after: State, topic: TopicId) -> Bool {
-  after.move_count(topic) >= min(before.move_count(topic) + 1, max_count)
+pub fn has_more_entries(before: State, after: State, topic: TopicId) -> Bool {
+  after.entry_count(topic) >= min(before.entry_count(topic) + 1, max_count)
 }

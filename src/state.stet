@@ -63,12 +63,20 @@ pub PostIndexes is store.Indexes<PostId, Post> {
   fn add_keys(edit self, _id: PostId, post: Post) { @topic.add(post.topic) }
 }
 
+// An *entry* is one split, move, merge or undo in the history. The code says `entry` for the row,
+// and `id` for its number.
+//
+// Some names are older than that word, and can't change, since they're saved or are sent to pages
+// that may still be open. The table `moves` and the fields `move`, `moves`, `move_count`,
+// `source_moves` and `target_moves` are about entries of every kind. And where a field or an
+// export's parameter is called `entry`, it's an id.
+
 // An undo names the entry that it undid, and has that one's topics the other way round.
-pub type MoveKind = split | move | merge | undo(entry: Int)
+pub type EntryKind = split | move | merge | undo(entry: Int)
 
 // One rearrangement, with the titles that the topics had at the time.
-pub data Move {
-  kind: MoveKind,
+pub data Entry {
+  kind: EntryKind,
   moderator_id: Text,
   time: Moment,
   source: TopicId,
@@ -78,13 +86,13 @@ pub data Move {
   post_count: Int,
 }
 
-pub data MoveIndexes { topic: store.Index<TopicId>, undone: store.Index<Int> }
+pub data EntryIndexes { topic: store.Index<TopicId>, undone: store.Index<Int> }
 
-pub MoveIndexes is store.Indexes<Int, Move> {
-  fn add_keys(edit self, _id: Int, move: Move) {
-    @topic.add(move.source)
-    @topic.add(move.target)
-    if move.kind is :undo(entry) { @undone.add(entry) }
+pub EntryIndexes is store.Indexes<Int, Entry> {
+  fn add_keys(edit self, _id: Int, entry: Entry) {
+    @topic.add(entry.source)
+    @topic.add(entry.target)
+    if entry.kind is :undo(id) { @undone.add(id) }
   }
 }
 
@@ -107,9 +115,11 @@ pub type State {
   pub topics: store.Table<TopicId, Topic> = store.Table(),
   pub forwards: store.Table<TopicId, Forward, store.InMemory, ForwardIndexes> = store.Table(),
   pub posts: store.Table<PostId, Post, store.InMemory, PostIndexes> = store.Table(),
-  pub moves: store.Table<Int, Move, store.InMemory, MoveIndexes> = store.Table(),  // from 1
 
-  // By entry. Those that were saved before there was an Undo have none.
+  // The history, by ids that count from 1.
+  pub moves: store.Table<Int, Entry, store.InMemory, EntryIndexes> = store.Table(),
+
+  // By an entry's id. Those that were saved before there was an Undo have none.
   pub manifests: store.Table<Int, Manifest> = store.Table(),
 
   // The past titles that moderators have hidden. `moves` and `forwards` still have their words.
@@ -129,7 +139,7 @@ pub const store_options: saved_state.Options = saved_state.Options {
     token_transport: :cookie,
     names: :confirmed_emails,
     // So that an admin who leaves can be removed by another. Any admin can then demote or disable
-    // the rest, so say that in your README.
+    // the rest.
     top_role: Role.admin.rank(),
   },
 }
@@ -183,16 +193,16 @@ pub fn State.posts_in(self, topic: TopicId) -> List<PostId> {
 pub fn State.post_count(self, topic: TopicId) -> Int { @posts.count_by(it => it.topic, topic) }
 
 // How many entries in the history name this topic, at either end.
-pub fn State.move_count(self, topic: TopicId) -> Int { @moves.count_by(it => it.topic, topic) }
+pub fn State.entry_count(self, topic: TopicId) -> Int { @moves.count_by(it => it.topic, topic) }
 
-pub fn State.is_undone(self, entry: Int) -> Bool {
-  claim result == @has_undo_of(entry)
+pub fn State.is_undone(self, id: Int) -> Bool {
+  claim result == @has_undo_of(id)
 
-  not @moves.all_with_key(it => it.undone, entry).keys().is_empty()
+  not @moves.all_with_key(it => it.undone, id).keys().is_empty()
 }
 
-pub spec fn State.has_undo_of(self, entry: Int) -> Bool {
-  any id: Int { @moves.row(id)?.kind == MoveKind.undo(entry) }
+pub spec fn State.has_undo_of(self, id: Int) -> Bool {
+  any later: Int { @moves.row(later)?.kind == EntryKind.undo(id) }
 }
 
 // Whether the latest entry that names this topic is an undo.
@@ -237,9 +247,9 @@ pub fn State.add_post(edit self, take post: Post) -> PostId {
 }
 
 // For a merge, call this while the source is still there.
-pub fn State.add_move(edit self, take move: Move, take posts: List<PostId>) {
+pub fn State.add_entry(edit self, take entry: Entry, take posts: List<PostId>) {
   id = @moves.size() + 1
-  addresses = if move.kind is :merge { @merged_into(move.source) } else { [] }
+  addresses = if entry.kind is :merge { @merged_into(entry.source) } else { [] }
   @manifests.insert(id, Manifest { posts, newest_post: PostId(@posts.size()), addresses })
-  @moves.insert(id, move)
+  @moves.insert(id, entry)
 }

@@ -28,9 +28,9 @@ fn record(
   source: TopicId,
   target: TopicId,
   moderator_id: Str = "mo",
-  kind: MoveKind = :move,
+  kind: EntryKind = :move,
 ) {
-  entry = Move {
+  entry = Entry {
     kind,
     moderator_id,
     time: Moment.epoch(),
@@ -41,7 +41,7 @@ fn record(
     post_count: 1,
   }
 
-  db.add_move(entry, [PostId(2)])
+  db.add_entry(entry, [PostId(2)])
 }
 
 fn change_post(edit db: State, id: Int, change: fn(edit Post)) {
@@ -172,7 +172,7 @@ test "only a moderator rearranges topics" {
 test "the history is never rewritten" {
   expect not is_allowed("mo", Role.admin.rank(), db => db.moves.remove(1))
   expect broken_rule("mo", Role.admin.rank(), db => {
-    _ = db.moves.update(1, move => { move.source_title = hidden_title })
+    _ = db.moves.update(1, entry => { entry.source_title = hidden_title })
   }) == "the history is never rewritten"
 
   expect broken_rule("mo", Role.admin.rank(), db => {
@@ -295,7 +295,7 @@ fn merged_state() -> State {
   db
 }
 
-fn unmerge(edit db: State, kind: MoveKind = :undo(2), title: Title = "Beans") {
+fn unmerge(edit db: State, kind: EntryKind = :undo(2), title: Title = "Beans") {
   record(edit db, slugs, beans, kind: kind)
   for id in [1, 2] { move_unrecorded(edit db, id, beans) }
   db.forwards.remove(beans)
@@ -315,7 +315,7 @@ test "undoing a merge changes just the addresses that led to its source, and onl
 test "a merged topic only comes back by the first undo of its own merge" {
   rule = "a topic's address never stops working"
   expect broken_from(merged_state(), "mo", moderator, db => {
-    unmerge(edit db, each(MoveKind.move, :split, :merge, :undo(1), :undo(3)))
+    unmerge(edit db, each(EntryKind.move, :split, :merge, :undo(1), :undo(3)))
   }) == rule
 
   expect broken_from(merged_state(), "mo", moderator, db => {

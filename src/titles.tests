@@ -129,7 +129,7 @@ test "a board that has an invisible title starts, and that topic can be renamed 
   play_on(journals.blank_title, () => {
     mo = moderator("mo")
     tab = mo.open_tab("/history")
-    expect tab.texts(css(".move")) == ["Admin split 1 post from \u{3164} into Slugs"]
+    expect tab.texts(css(".entry-sentence")) == ["Admin split 1 post from \u{3164} into Slugs"]
     (unseen, slugs) = (TopicId(1), TopicId(2))
     if each(true, false) {
       tab.visit("/t/{unseen}")

@@ -224,7 +224,7 @@ test "a hidden title finds nothing, and another topic's with the same words does
     }
 
     expect find_topics(mo.open_tab("/"), "call") == ["Beans", "Includes “Call bo on 555 0100”"]
-    for entry in [1, 2] { mo.send(Server.moderation.hide_title(entry, :source)) }
+    for id in [1, 2] { mo.send(Server.moderation.hide_title(id, :source)) }
     tab = each(joined("bo"), signed_in("admin")).open_tab("/")
     expect find_topics(tab, "555") == [] and find_topics(tab, "hidden") == []
     expect find_topics(tab, "call") == ["Beans", "Includes “Call for seeds”"]

@@ -1,4 +1,4 @@
-// What the claims in undoing.stet mean, in the words of NOTES.md. `id` is an entry in the history.
+// What the claims in undoing.stet mean, in the words of NOTES.md. `id` is an entry's.
 part of undoing
 
 spec fn can_undo(db: State, id: Int) -> Bool {
@@ -27,8 +27,8 @@ spec fn still_brings_posts(db: State, id: Int, topic: TopicId) -> Bool {
 // Neither topic has had an entry since the preview.
 spec fn is_current(db: State, plan: UndoPlan) -> Bool {
   db.moves.row(plan.entry) is some(entry)
-    and plan.source_moves == db.move_count(entry.source)
-    and plan.target_moves == db.move_count(entry.target)
+    and plan.source_moves == db.entry_count(entry.source)
+    and plan.target_moves == db.entry_count(entry.target)
 }
 
 // ## Posts

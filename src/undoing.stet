@@ -7,7 +7,7 @@ import ../share/ids { PostId, TopicId }
 import ./glimpse { Glimpse, first_glimpses }
 import ./moderation
 import ./rearrange
-import ./state { Manifest, Move, MoveKind, State }
+import ./state { Entry, EntryKind, Manifest, State }
 import ./titles
 
 pub type Title = state.Title
@@ -15,31 +15,29 @@ pub type Title = state.Title
 // An entry, and how often each of its topics had been rearranged when the moderator looked.
 pub data UndoPlan { entry: Int, source_moves: Int, target_moves: Int }
 
-fn plan_for(db: State, id: Int, entry: Move) -> UndoPlan {
+fn plan_for(db: State, id: Int, entry: Entry) -> UndoPlan {
   UndoPlan {
     entry: id,
-    source_moves: db.move_count(entry.source),
-    target_moves: db.move_count(entry.target),
+    source_moves: db.entry_count(entry.source),
+    target_moves: db.entry_count(entry.target),
   }
 }
 
 // Replies that have come in since the moderator looked go or stay like any other post. `title` is
 // only used for a merged topic that can't have its last one back.
 export mutation undo(_: Staff, edit db: State, edit tx: Tx, seen: Seen<UndoPlan>, title: Title?) {
-  spec undone = seen.value.entry
+  spec id = seen.value.entry
   claim succeeds
-    == (can_undo(old db, undone)
-      and is_current(old db, seen.value)
-      and has_title(old db, undone, title))
-  claim if succeeds and (old db).moves.row(undone) is some(saved) {
+    == (can_undo(old db, id) and is_current(old db, seen.value) and has_title(old db, id, title))
+  claim if succeeds and (old db).moves.row(id) is some(entry) {
     db.manifests.row(db.moves.size()) is some(went)
-      and are_going_back(old db, undone, went.posts)
-      and rearrange.only_moved(old db, db, went.posts, saved.source)
-      and moderation.is_recorded(old db, db, :undo(undone), tx.user_id, saved.target, saved.source)
+      and are_going_back(old db, id, went.posts)
+      and rearrange.only_moved(old db, db, went.posts, entry.source)
+      and moderation.is_recorded(old db, db, :undo(id), tx.user_id, entry.target, entry.source)
   }
 
-  claim if succeeds and (old db).is_valid() { only_readdressed(old db, db, undone) }
-  claim if succeeds { only_relisted(old db, db, undone, title) }
+  claim if succeeds and (old db).is_valid() { only_readdressed(old db, db, id) }
+  claim if succeeds { only_relisted(old db, db, id, title) }
   claim identical(db.marks, old db.marks) and identical(db.hidden_titles, old db.hidden_titles)
   claim if succeeds and (old db).is_valid() { db.is_valid() }
 
@@ -72,7 +70,7 @@ export mutation undo(_: Staff, edit db: State, edit tx: Tx, seen: Seen<UndoPlan>
 // The posts go from the entry's target back to its source.
 pub data UndoPreview {
   plan: UndoPlan,
-  kind: MoveKind,
+  kind: EntryKind,
   source_title: Text?,  // This is none if the moderator has to type one.
   target_title: Text,
   posts: List<Glimpse>,  // the first few of `total`
@@ -95,7 +93,7 @@ export query preview(_: Staff, db: State, id: Int) -> Outlook {
       and result is :ready(shown)
       and shown.kind is :merge
       and shown.source_title is some(title) {
-    db.moves.row(id) is some(saved) and not db.is_hidden(saved.source, title)
+    db.moves.row(id) is some(entry) and not db.is_hidden(entry.source, title)
   }
 
   Undoable { entry, posts, addresses: _ } = undoable(db, id) catch e { return :refused(e.message) }
@@ -140,7 +138,7 @@ fn new_title(db: State, topic: TopicId, typed: Title?) -> Title {
 }
 
 // `posts` are those that would go back, oldest first, and `addresses` would lead back too.
-data Undoable { entry: Move, posts: List<PostId>, addresses: List<TopicId> = [] }
+data Undoable { entry: Entry, posts: List<PostId>, addresses: List<TopicId> = [] }
 
 // Fails with the reason, if the entry can't be undone as things are.
 fn undoable(db: State, id: Int) -> Undoable {
@@ -223,22 +221,22 @@ fn has_received_posts(db: State, topic: TopicId) -> Bool {
 // The posts that were moved, and those written since that answer one that's going. An answer is
 // newer than what it answers, so one pass from the oldest finds a whole chain.
 fn with_later_answers(db: State, manifest: Manifest, target: TopicId) -> Set<PostId> {
-  claim every id: PostId { result.has(id) == is_in_chain(db, manifest, target, id) }
+  claim every post: PostId { result.has(post) == is_in_chain(db, manifest, target, post) }
 
   var going = Set.of(manifest.posts)
   in_target = db.posts_in(target)
-  for done, id in in_target {
-    invariant every post: PostId {
-      going.has(post)
-        == (manifest.posts.has(post)
-          or (in_target[..done].has(post) and is_in_chain(db, manifest, target, post)))
+  for done, post in in_target {
+    invariant every other: PostId {
+      going.has(other)
+        == (manifest.posts.has(other)
+          or (in_target[..done].has(other) and is_in_chain(db, manifest, target, other)))
     }
 
-    if id > manifest.newest_post
-        and db.post(id).answers is some(earlier)
-        and earlier < id
+    if post > manifest.newest_post
+        and db.post(post).answers is some(earlier)
+        and earlier < post
         and going.has(earlier) {
-      _ = going.add(id)
+      _ = going.add(post)
     }
   }
 

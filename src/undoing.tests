@@ -16,15 +16,15 @@ import ./topic_page
 with scenarios, test_tabs
 
 // The preview and the undo itself are both refused, in the same words, and no entry is added.
-fn expect_refusal(mo: TestClient, entry: Int, reason: Str) {
+fn expect_refusal(mo: TestClient, id: Int, reason: Str) {
   listed = mo.send(Server.history.of_board(none)).moves
-  shown = mo.send(Server.history.open(entry)).move
+  shown = mo.send(Server.history.open(id)).move
   (source_moves, target_moves) = (
     listed.count(it => shown.source.id == it.source.id or shown.source.id == it.target.id),
     listed.count(it => shown.target.id == it.source.id or shown.target.id == it.target.id),
   )
-  undoing = Server.undoing.undo(Seen.of(UndoPlan { entry, source_moves, target_moves }), none)
-  expect undo_plan(mo, entry) fails e and e.message.contains(reason)
+  undoing = Server.undoing.undo(Seen.of(UndoPlan { entry: id, source_moves, target_moves }), none)
+  expect undo_plan(mo, id) fails e and e.message.contains(reason)
   expect mo.send(undoing) fails e and e.kind is :invalid and e.message.contains(reason)
   expect mo.send(Server.history.of_board(none)).moves == listed
 }
@@ -55,7 +55,7 @@ test "undoing a split takes back its later replies too, and its address leads to
     expect_refusal(mo, 2, "can't itself be undone")
 
     tab.visit("/history")
-    expect tab.texts(css(".move, .badge")) == [
+    expect tab.texts(css(".entry-sentence, .badge")) == [
       "mo undid entry 1, returning 3 posts from Slugs to Beans",
       "mo split 2 posts from Beans into Slugs",
       "Undone",
@@ -238,7 +238,7 @@ test "an earlier release's marks and hidden title are kept, and its merge can be
   play_on(journals.hidden_merge, () => {
     bo = signed_in("bo")
     expect unread_counts(bo) == ["Beans 2"]
-    expect bo.open_tab("/history").texts(css(".move"))
+    expect bo.open_tab("/history").texts(css(".entry-sentence"))
       == ["mo merged the 2 posts of (title hidden) into Beans"]
     undo_entry(afresh(signed_in("mo")), 1, "Pods")
     expect unread_counts(bo) == ["Beans 1", "Pods 1"]
@@ -247,9 +247,9 @@ test "an earlier release's marks and hidden title are kept, and its merge can be
 
 // ## Through the page
 
-fn open_preview(mo: TestClient, entry: Int) -> BrowserTab {
+fn open_preview(mo: TestClient, id: Int) -> BrowserTab {
   tab = mo.open_tab("/history")
-  tab.click("Undo entry {entry}")
+  tab.click("Undo entry {id}")
   tab
 }
 
@@ -289,7 +289,7 @@ test "a moderator previews a merge's undo, and its later answers go back with it
     expect reader.texts(css("h1")) == ["Peas"] and linked_post(reader) == "#3 p6"
 
     reader.visit("/history")
-    expect reader.texts(css(".move, .badge")) == [
+    expect reader.texts(css(".entry-sentence, .badge")) == [
       "mo undid entry 1, returning 4 posts from Beans to Peas",
       "mo merged the 2 posts of Peas into Beans",
       "Undone",
@@ -330,7 +330,7 @@ test "an undo goes by the topics' present titles, and the split's entry keeps th
     tab = open_preview(mo, 1)
     expect tab.is_visible("1 post will go from “Snails” back to “Pods”.")
     tab.click("Send posts back")
-    expect tab.texts(css(".move")) == [
+    expect tab.texts(css(".entry-sentence")) == [
       "mo undid entry 1, returning 1 post from Snails to Pods",
       "mo split 1 post from Beans into Slugs",
     ]
@@ -365,7 +365,7 @@ test "a title that's hidden while the preview is open has to be replaced" {
     expect tab.texts(css(".field-error")) == ["Enter a title of up to 120 characters."]
     tab.type("New title for the returning topic", "Peas")
     tab.click("Send posts back")
-    expect tab.texts(css(".move")) == [
+    expect tab.texts(css(".entry-sentence")) == [
       "mo undid entry 1, returning 1 post from Beans to Peas",
       "mo merged the 1 post of (title hidden) into Beans",
     ]

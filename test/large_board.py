@@ -35,9 +35,9 @@ def rearrange_long_topics():
 
 
 def undo_latest(topic, total):
-    entry = call("history/of_topic", id=topic)[0]["id"]
-    assert len(timed("history/open", id=entry)["posts"]) == 100
-    preview = timed("undoing/preview", id=entry)["ready"]
+    entry_id = call("history/of_topic", id=topic)[0]["id"]
+    assert len(timed("history/open", id=entry_id)["posts"]) == 100
+    preview = timed("undoing/preview", id=entry_id)["ready"]
     assert (preview["total"], len(preview["posts"])) == (total, 100)
     timed("undoing/undo", seen=preview["plan"], title=None)
 
@@ -92,8 +92,8 @@ def hide_the_longest_title():
 
     timed("moderation/rename", id=topic, change={"was": title, "now": unseen})
     timed("moderation/hide_title", entry=call("history/of_topic", id=topic)[0]["id"], side="source")
-    moves = timed("history/of_board")["moves"]
-    assert [move["source"]["title"] for move in moves] == ["(title hidden)"] * 50
+    entries = timed("history/of_board")["moves"]
+    assert [entry["source"]["title"] for entry in entries] == ["(title hidden)"] * 50
 
 
 def search_many_long_titles():

@@ -2,22 +2,23 @@
 import locale
 import ../../src/account
 import ../../src/history
-import ./history_screen { MoveList }
+import ./history_screen { EntryList }
 import ./layout { Shell }
 
 view EntryScreen(id: Int) at "/history/{id}" in Shell {
-  live entry = await Server.history.open(id)
+  live opened = await Server.history.open(id)
   live is_moderator = await Server.account.is_moderator()
-  live left_out = @entry.move.post_count - @entry.posts.size
+  live entry = @opened.move
+  live left_out = @entry.post_count - @opened.posts.size
 
   <title>"Entry {id} · Skein"</title>
   <main class="flow column">
     <h1>"Entry {id}"</h1>
-    <MoveList moves={[@entry.move]} may_moderate={@is_moderator}/>
-    if @entry.move.has_posts {
+    <EntryList entries={[@entry]} may_moderate={@is_moderator}/>
+    if @entry.has_posts {
       <h2>"Where its posts are now"</h2>
       <ul class="list">
-        for post in @entry.posts {
+        for post in @opened.posts {
           <li>
             <div class="moved-post">
               <a href="/p/{post.id}">"#{post.number} in {post.topic_title}"</a>

@@ -2,10 +2,10 @@
 import icons { Icon }
 import widgets/dialog
 import widgets/menus
-import ../../src/history { ShownMove }
+import ../../src/history { ShownEntry }
 import ../../src/moderation { Side }
 
-pub view HideTitleMenu(move: ShownMove) {
+pub view HideTitleMenu(entry: ShownEntry) {
   fn hide(side: Side, title: Text) {
     if await dialog.confirm(
       "Hide the title “{title}”?",
@@ -13,21 +13,21 @@ pub view HideTitleMenu(move: ShownMove) {
       accept: "Hide it",
       is_destructive: true,
     ) {
-      await Server.moderation.hide_title(move.id, side)
+      await Server.moderation.hide_title(entry.id, side)
     }
   }
 
   // The two titles can have the same words, so each item also says which topic it means.
-  <menus.Menu class="ghost small icon end" aria-label="Hide a title in entry {move.id}">
+  <menus.Menu class="ghost small icon end" aria-label="Hide a title in entry {entry.id}">
     view label() { <Icon name={icons.eye_off}/> }
-    if not move.source.is_hidden {
-      <menus.MenuItem on.click={await hide(:source, move.source.title)}>
-        "Hide “{move.source.title}” (source)"
+    if not entry.source.is_hidden {
+      <menus.MenuItem on.click={await hide(:source, entry.source.title)}>
+        "Hide “{entry.source.title}” (source)"
       </menus.MenuItem>
     }
-    if not move.target.is_hidden {
-      <menus.MenuItem on.click={await hide(:target, move.target.title)}>
-        "Hide “{move.target.title}” (destination)"
+    if not entry.target.is_hidden {
+      <menus.MenuItem on.click={await hide(:target, entry.target.title)}>
+        "Hide “{entry.target.title}” (destination)"
       </menus.MenuItem>
     }
   </menus.Menu>

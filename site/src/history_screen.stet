@@ -1,8 +1,8 @@
-// The history of splits, moves and merges.
+// The history, which has an entry for each split, move, merge and undo.
 import icons { Icon }
 import locale
 import ../../src/account
-import ../../src/history { NamedTopic, ShownMove }
+import ../../src/history { NamedTopic, ShownEntry }
 import ./hide_title_menu { HideTitleMenu }
 import ./layout { Shell }
 import ./undo_dialog { UndoDialog }
@@ -20,7 +20,7 @@ view HistoryScreen(before: Text? = none) at "/history" in Shell {
     if @page.moves.is_empty() {
       <p class="empty">"Nothing has been rearranged yet."</p>
     } else {
-      <MoveList moves={@page.moves} may_moderate={@is_moderator}/>
+      <EntryList entries={@page.moves} may_moderate={@is_moderator}/>
     }
     <nav class="row" aria-label="Pages">
       if before is not none { <a href="/history">"Newest"</a> }
@@ -29,58 +29,62 @@ view HistoryScreen(before: Text? = none) at "/history" in Shell {
   </main>
 }
 
-pub view MoveList(moves: [ShownMove], may_moderate: Bool = false) {
+pub view EntryList(entries: [ShownEntry], may_moderate: Bool = false) {
   var undoing: Int? = none
 
   <ul class="list">
-    for move in moves {
+    for entry in entries {
       <li>
-        match move.kind {
+        match entry.kind {
           :split => <Icon name={icons.split}/>
           :move => <Icon name={icons.corner_up_right}/>
           :merge => <Icon name={icons.merge}/>
           :undo(_) => <Icon name={icons.undo_2}/>
         }
         <div>
-          <Sentence move={move}/>
+          <Sentence entry={entry}/>
           <small class="entry-details">
-            if move.is_undone { <span class="badge warning">"Undone"</span> " " }
-            <a href="/history/{move.id}">"Entry {move.id}"</a>
-            " · {locale.date_time(move.time)}"
-            if not move.has_posts { " · Its posts weren't recorded." }
+            if entry.is_undone { <span class="badge warning">"Undone"</span> " " }
+            <a href="/history/{entry.id}">"Entry {entry.id}"</a>
+            " · {locale.date_time(entry.time)}"
+            if not entry.has_posts { " · Its posts weren't recorded." }
           </small>
         </div>
-        if may_moderate and move.has_posts and not move.is_undone and move.kind is not :undo(_) {
-          <button class="small end" aria-label="Undo entry {move.id}" on.click={@undoing = move.id}>
+        if may_moderate and entry.has_posts and not entry.is_undone and entry.kind is not :undo(_) {
+          <button
+            class="small end"
+            aria-label="Undo entry {entry.id}"
+            on.click={@undoing = entry.id}
+          >
             "Undo…"
           </button>
         }
-        if may_moderate and not (move.source.is_hidden and move.target.is_hidden) {
-          <HideTitleMenu move={move}/>
+        if may_moderate and not (entry.source.is_hidden and entry.target.is_hidden) {
+          <HideTitleMenu entry={entry}/>
         }
       </li>
     }
   </ul>
-  if @undoing is some(entry) { <UndoDialog entry={entry} on.close={@undoing = none}/> }
+  if @undoing is some(id) { <UndoDialog id={id} on.close={@undoing = none}/> }
 }
 
-view Sentence(move: ShownMove) {
-  live posts = move.post_count.with_noun("post", "posts")
+view Sentence(entry: ShownEntry) {
+  live posts = entry.post_count.with_noun("post", "posts")
 
-  <p class="move">
-    match move.kind {
-      :split => "{move.moderator} split {@posts} from "
-      :move => "{move.moderator} moved {@posts} from "
-      :merge => "{move.moderator} merged the {@posts} of "
-      :undo(entry) => {
-        "{move.moderator} undid "
-        <a href="/history/{entry}">"entry {entry}"</a>
+  <p class="entry-sentence">
+    match entry.kind {
+      :split => "{entry.moderator} split {@posts} from "
+      :move => "{entry.moderator} moved {@posts} from "
+      :merge => "{entry.moderator} merged the {@posts} of "
+      :undo(id) => {
+        "{entry.moderator} undid "
+        <a href="/history/{id}">"entry {id}"</a>
         ", returning {@posts} from "
       }
     }
-    <TopicLink topic={move.source}/>
-    if move.kind is :undo(_) { " to " } else { " into " }
-    <TopicLink topic={move.target}/>
+    <TopicLink topic={entry.source}/>
+    if entry.kind is :undo(_) { " to " } else { " into " }
+    <TopicLink topic={entry.target}/>
   </p>
 }
 

@@ -8,7 +8,7 @@ import ../../src/history
 import ../../src/topic_page { ShownPost, TopicPage }
 import ./catching_up { catch_up }
 import ./editors { EditorWatch }
-import ./history_screen { MoveList }
+import ./history_screen { EntryList }
 import ./layout { Shell }
 import ./post_card { PostCard }
 import ./post_selection { picking }
@@ -24,7 +24,7 @@ pub fn post_address(topic: TopicId, post: PostId) -> Href { "/t/{topic}?post={po
 // `post` is the one that a link has led to.
 view TopicScreen(id: TopicId, page: Int = 1, post: PostId? = none) at "/t/{id}" in Shell {
   live topic = await Server.topic_page.show(id, page: page, post: post)
-  live moves = await Server.history.of_topic(id)
+  live entries = await Server.history.of_topic(id)
   live latest_badges = Server.badges.of_posts(@topic.posts.map(shown => shown.id))
   live badges = calls.keep_previous(@latest_badges)
   live picked = picking(@topic.post_ids)
@@ -41,13 +41,13 @@ view TopicScreen(id: TopicId, page: Int = 1, post: PostId? = none) at "/t/{id}" 
       // The key closes a dialog if someone else merges its topic away.
       if @topic.may_moderate { <TopicTools key={Int(@topic.id)} topic={@topic}/> }
     </header>
-    if not @moves.is_empty() {
+    if not @entries.is_empty() {
       <details>
         <summary>"Rearranged {@topic.arrangement.move_count.with_noun("time", "times")}"</summary>
-        <MoveList moves={@moves}/>
+        <EntryList entries={@entries}/>
       </details>
     }
-    <MoveNotices topic={@topic}/>
+    <AddressNotices topic={@topic}/>
     <ReadingBar topic={@topic} on.read_through={await @reader.through(value)}/>
     if @topic.page_number > 1 {
       <a href="/t/{id}?page={@topic.page_number - 1}">"Earlier posts"</a>
@@ -85,7 +85,7 @@ view TopicScreen(id: TopicId, page: Int = 1, post: PostId? = none) at "/t/{id}" 
 }
 
 // Says why this isn't quite what the address asked for.
-view MoveNotices(topic: TopicPage) {
+view AddressNotices(topic: TopicPage) {
   if topic.merged_title is some(title) {
     reason = if topic.is_unsplit { ", since its split was undone" } else { "" }
     <p class="alert warning" role="status">

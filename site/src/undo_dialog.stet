@@ -6,12 +6,12 @@ import ../../src/undoing { UndoPreview }
 import ./layout { Field }
 import ./post_preview { PostPreview }
 
-pub view UndoDialog(entry: Int, on.close) {
-  live outlook = Server.undoing.preview(entry)
+pub view UndoDialog(id: Int, on.close) {
+  live outlook = Server.undoing.preview(id)
 
   <dialog.Dialog aria-label="Undo a rearrangement" class="roomy" on.close={on.close()}>
     <div class="stack">
-      <h2>"Undo entry {entry}"</h2>
+      <h2>"Undo entry {id}"</h2>
       if @outlook is some(:ready(preview)) {
         <Confirmation preview={preview} on.close={on.close()}/>
       } else {
