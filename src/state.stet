@@ -109,7 +109,7 @@ pub type State {
   pub names: store.Table<Text, UserName, store.InMemory, NameIndexes> = store.Table(),
 
   // By an invitee's id, the id of whoever last sent their invitation or set its role, until they
-  // accept. Invitations that were saved before this table have no row.
+  // accept (invitations.stet). Invitations that were saved before this table have no row.
   pub senders: store.Table<Text, Text, store.InMemory, SenderIndexes> = store.Table(),
 
   pub topics: store.Table<TopicId, Topic> = store.Table(),
