@@ -1,4 +1,5 @@
-// The list of topics, which a member can search, sort and page through.
+// The list of topics, which a member can search, sort and page through. Which topics a search
+// finds is in title_search.stet.
 import fields
 import text_search
 import extra/data_table { Query, ServerPage }
@@ -8,6 +9,7 @@ import ./account
 import ./marks
 import ./progress { Progress, progress_in }
 import ./state { State }
+import ./title_search
 
 pub data ListedTopic {
   id: TopicId,
@@ -30,7 +32,7 @@ export query list(
   only_unread: Bool = false,
   by_merged_titles: Bool = false,
 ) -> ServerPage<ListedTopic> {
-  spec all_pages = matching(db, user, query, only_unread, by_merged_titles)
+  spec all_pages = ids_to_list(db, user, query, only_unread, by_merged_titles)
   claim succeeds and every row in result.rows {
     row.is_right(db, user) and row.says_why(db, query.search_words())
   }
@@ -46,7 +48,7 @@ export query list(
       }
     }
 
-  page = query.page_of(matching(db, user, query, only_unread, by_merged_titles))
+  page = query.page_of(ids_to_list(db, user, query, only_unread, by_merged_titles))
   words = query.search_words()
   ServerPage {
     rows: page.rows.map(id => listed(db, user, id, words)),
@@ -61,10 +63,10 @@ spec fn ListedTopic.is_right(self, db: State, user: User) -> Bool {
 
 // Unless its own title matches, it names the first topic started of those that it's found through.
 spec fn ListedTopic.says_why(self, db: State, words: [Text]) -> Bool {
-  if is_match(@title, words) {
+  if title_search.is_match(@title, words) {
     @includes is none
   } else {
-    is_first_match(db, @id, words, @includes)
+    title_search.is_first_match(db, @id, words, @includes)
   }
 }
 
@@ -78,45 +80,8 @@ spec fn ListedTopic.includes_only_its_own(self, db: State) -> Bool {
   }
 }
 
-spec fn is_match(title: Str, words: [Text]) -> Bool {
-  every word in words { text_search.fold(title).contains(word) }
-}
-
-spec fn is_found_through(db: State, topic: TopicId, words: [Text], merged: TopicId) -> Bool {
-  db.forwards.row(merged) is some(forward)
-    and forward.into == topic
-    and not db.hidden_titles.has((merged, forward.title))
-    and is_match(forward.title, words)
-}
-
-spec fn is_first_match(db: State, topic: TopicId, words: [Text], title: Text?) -> Bool {
-  if title is none {
-    every merged: TopicId { not is_found_through(db, topic, words, merged) }
-  } else {
-    any first: TopicId {
-      is_found_through(db, topic, words, first)
-        and db.forwards.row(first)?.title == title
-        and every other: TopicId {
-          if is_found_through(db, topic, words, other) { first <= other }
-        }
-    }
-  }
-}
-
-spec fn is_found(db: State, id: TopicId, words: [Text], by_merged_titles: Bool) -> Bool {
-  db.topics.row(id) is some(topic)
-    and (is_match(topic.title, words)
-      or (by_merged_titles and any merged: TopicId { is_found_through(db, id, words, merged) }))
-}
-
-export query unread_total(user: User, db: State) -> Int {
-  claim succeeds and if db.is_valid() { result == marks.count_unread(db, user) }
-
-  marks.unread_total(db, user)
-}
-
 // The topics on all of the list's pages, in order.
-fn matching(
+fn ids_to_list(
   db: State,
   user: User,
   query: Query,
@@ -124,22 +89,14 @@ fn matching(
   by_merged_titles: Bool,
 ) -> List<TopicId> {
   // Only a search leaves a topic out, or the Unread tab if you've read all of it.
-  claim if query.search_words().is_empty() {
-    result.all_distinct(id => id) and every id: TopicId {
-      result.has(id) == (db.topics.has(id) and (not only_unread or has_unread(db, user, id)))
-    }
-  }
-
   claim result.all_distinct(id => id) and every id: TopicId {
     result.has(id)
-      == (query.search_words().size <= max_words
-        and is_found(db, id, query.search_words(), by_merged_titles)
+      == (query.search_words().size <= title_search.max_words
+        and title_search.is_found(db, id, query.search_words(), by_merged_titles)
         and (not only_unread or has_unread(db, user, id)))
   }
 
-  words = query.search_words()
-  if words.size > max_words { return [] }
-  var found = found_by(db, words, by_merged_titles)
+  var found = title_search.topics_with_words(db, query.search_words(), by_merged_titles)
   if only_unread { found.retain(id => has_unread(db, user, id)) }
   order = query.order("-latest_time")
   found = in_order(db, found, order.field)
@@ -151,50 +108,6 @@ fn has_unread(db: State, user: User, topic: TopicId) -> Bool {
   claim result == any post: PostId { db.is_in(post, topic) and not marks.has_read(db, user, post) }
 
   not marks.unread_in(db, user, topic).is_empty()
-}
-
-// A title of 120 characters has room for no more words than this.
-const max_words = 60
-
-fn found_by(db: State, words: [Text], by_merged_titles: Bool) -> List<TopicId> {
-  require words.size <= max_words  // Each word costs a pass over the titles.
-
-  claim result.all_distinct(id => id)
-  claim every id: TopicId { result.has(id) == is_found(db, id, words, by_merged_titles) }
-
-  topics = db.topics.all().keys()
-  if words.is_empty() {
-    topics
-  } else {
-    topics.filter(id => finds(db, id, words, by_merged_titles))
-  }
-}
-
-fn finds(db: State, id: TopicId, words: [Text], by_merged_titles: Bool) -> Bool {
-  claim result == is_found(db, id, words, by_merged_titles)
-
-  has_words(db.topic(id).title, words)
-    or (by_merged_titles and merged_title_with(db, id, words) is not none)
-}
-
-fn has_words(title: Str, words: [Text]) -> Bool {
-  claim result == is_match(title, words)
-
-  folded = text_search.fold(title)
-  words.all(word => folded.contains(word))
-}
-
-// Of the topics that have been merged into this one, the title of the first that has the words.
-// A hidden title is passed over, or a member could spell it out from what each search finds.
-fn merged_title_with(db: State, topic: TopicId, words: [Text]) -> Text? {
-  claim is_first_match(db, topic, words, result)
-
-  for id in db.merged_into(topic) {
-    title = db.forwards.get(id)?.title else panic("it has been merged")
-    if not db.is_hidden(id, title) and has_words(title, words) { return title }
-  }
-
-  none
 }
 
 // Topics that tie go by their latest posts, so that no topic is on two pages.
@@ -219,7 +132,12 @@ fn listed(db: State, user: User, id: TopicId, words: [Text]) -> ListedTopic {
   claim result.id == id and result.is_right(db, user) and result.says_why(db, words)
 
   title = db.topic(id).title
-  includes = if has_words(title, words) { none } else { merged_title_with(db, id, words) }
+  includes = if title_search.title_has_words(title, words) {
+    none
+  } else {
+    title_search.merged_title_with_words(db, id, words)
+  }
+
   latest_post = db.latest_post(id)
   latest = db.post(latest_post)
   ListedTopic {
@@ -232,4 +150,11 @@ fn listed(db: State, user: User, id: TopicId, words: [Text]) -> ListedTopic {
     latest_author: account.name_of(db, latest.author_id),
     latest_time: latest.written,
   }
+}
+
+// The count on the list's Unread tab.
+export query unread_total(user: User, db: State) -> Int {
+  claim succeeds and if db.is_valid() { result == marks.count_unread(db, user) }
+
+  marks.unread_total(db, user)
 }
