@@ -200,6 +200,22 @@ test "the notice lasts through other screens and a reload, and finds the post af
   })
 }
 
+test "going back to one edit leaves a notice for another that's open" {
+  set_time_limit(2m)
+  play(() => {
+    board = new_board(3)
+    tab = board.ann.open_tab("/t/{board.beans}")
+    begin_edit(tab, 2, "second")
+    _ = split_off(board.mo, board.beans, [2], "Slugs")
+    wait(3s)
+    begin_edit(tab, 1, "first")
+    tab.click(resume)
+    expect editor_shown(tab) == "#1 in Slugs: second"
+    tab.click(resume)
+    expect editor_shown(tab) == "#1 in Beans: first"
+  })
+}
+
 type Ending = dismissed | saved_late | removed
 
 test "the notice goes once it's dismissed, or there's nothing to go back to" {

@@ -1,8 +1,10 @@
 // Which posts are being edited, and the way back to an edit that a rearrangement has interrupted.
 import icons { Icon }
 import json { Json }
+import router
 import storage
 import ../../share/ids { PostId }
+import ../../src/arrangement { Arrangement }
 import ../../src/topic_page { TopicPage }
 
 // The posts on the screen whose editors are open.
@@ -29,8 +31,14 @@ pub fn drop_notice(post: PostId) {
   }
 }
 
-// Call this before leaving a topic because of a rearrangement.
-pub fn interrupt_all() {
+// Goes where a moderator's own split, move or merge has put the posts. `EditorWatch` takes leaving
+// a screen for the author's choice, so any open editor is given its notice here.
+pub fn follow_rearrangement(to: Href, is_topic_gone: Bool = false) {
+  interrupt_all()
+  if is_topic_gone { router.replace(to) } else { router.push(to) }
+}
+
+fn interrupt_all() {
   for post in copy @open_editors { interrupt(post) }
 }
 
@@ -39,10 +47,33 @@ fn interrupt(post: PostId) {
   @interrupted.change(it => it.posts.push(post))
 }
 
-// A topic's screen draws this once. `page` and `linked` are what its address asks for.
+// ## When a post leaves the screen
+// Nothing tells the page why a post has left, so it goes by what else has changed.
+
+// `page` and `linked` are what the screen's address asks for.
+data Showing { arrangement: Arrangement, page: Int, linked: PostId? }
+
+type Earlier = another_screen | this_screen(Showing)
+
+type Cause = navigation | rearrangement | reply
+
+fn cause_of_change(earlier: Earlier, now: Showing) -> Cause {
+  match earlier {
+    :another_screen => :navigation  // An editor that's still open was that screen's.
+    :this_screen(was) if was.arrangement != now.arrangement => :rearrangement
+    :this_screen(was) if (was.page, was.linked) != (now.page, now.linked) => :navigation
+
+    // If a split has emptied the page that's asked for, the one before it is shown, until a reply
+    // brings that page back.
+    :this_screen(_) => :reply
+  }
+}
+
+// A topic's screen draws this once. It closes an editor whose post has left, with a notice unless
+// its author chose to go elsewhere.
 pub view EditorWatch(topic: TopicPage, page: Int, linked: PostId?) {
-  var arrangement = topic.arrangement
-  var address: (Int, PostId?)? = none  // At first, any editor that's open is the last screen's.
+  var earlier = Earlier.another_screen
+  live showing = Showing { arrangement: topic.arrangement, page, linked }
   live shown = topic.posts.map(post => post.id)
 
   task resume {
@@ -57,17 +88,16 @@ pub view EditorWatch(topic: TopicPage, page: Int, linked: PostId?) {
   }
 
   task follow {
-    restart on topic.arrangement, @shown, page, linked
+    restart on @showing, @shown
 
-    is_rearranged = @arrangement != topic.arrangement
-    has_turned_page = @address != (page, linked) and not is_rearranged
-    (@arrangement, @address) = (topic.arrangement, (page, linked))
+    cause = cause_of_change(@earlier, @showing)
+    @earlier = :this_screen(@showing)
     for post in copy @open_editors {
       if @shown.has(post) { continue }
-      if has_turned_page { close(post) } else { interrupt(post) }
+      if cause is :navigation { close(post) } else { interrupt(post) }
     }
 
-    if is_rearranged { keep_in_sight() }
+    if cause is :rearrangement { keep_in_sight() }
   }
 }
 
@@ -79,6 +109,8 @@ fn keep_in_sight() {
   Window.scroll_into_view(focused?.0 else "edit-{first}")
 }
 
+// ## The notices
+
 // The layout draws this, so that a notice stays from one screen to the next. A toast won't do: if
 // they go on typing, Stet quotes their words at the foot of the window, and on a phone covers it.
 pub view InterruptedEdits() {
@@ -87,6 +119,7 @@ pub view InterruptedEdits() {
       <p class="alert warning">
         <span>
           "The post that you were editing is elsewhere now. Your words are kept. "
+          // Going back to this edit closes any other that's open, which then needs a notice too.
           <a href="/p/{post}" on.click={interrupt_all()}>"Continue editing"</a>
         </span>
         <button class="ghost small icon" aria-label="Not now" on.click={drop_notice(post)}>

@@ -1,5 +1,4 @@
 // The dialogs that ask a moderator where the selected posts should go.
-import router
 import widgets/dialog
 import widgets/toasts
 import ../../share/ids { PostId, TopicId }
@@ -21,8 +20,7 @@ pub view SplitDialog(lift: Lift, on.close) {
       on.submit={
         target = await Server.moderation.split(lift.source, lift.posts, form)
         toasts.show("Split off {lift.posts.size.with_noun("post", "posts")}.", kind: :success)
-        editors.interrupt_all()
-        router.push("/t/{target}")
+        editors.follow_rearrangement("/t/{target}")
       }
     >
       <h2>"Split into a new topic"</h2>
@@ -47,8 +45,7 @@ pub view MoveDialog(lift: Lift, on.close) {
     topic = @target else return
     await Server.moderation.move(lift.source, lift.posts, topic)
     toasts.show("Moved {@how_many}.", kind: :success)
-    editors.interrupt_all()
-    router.push("/p/{lift.posts[0]}")
+    editors.follow_rearrangement("/p/{lift.posts[0]}")
   }
 
   <dialog.Dialog aria-label="Move to another topic" class="roomy" on.close={on.close()}>

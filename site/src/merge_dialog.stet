@@ -1,6 +1,5 @@
 // Asks a moderator which topic to merge this one into, and shows how the two will be woven.
 import calls
-import router
 import widgets/dialog
 import widgets/toasts
 import ../../share/ids { TopicId }
@@ -43,8 +42,7 @@ view Confirmation(preview: MergePreview, on.close) {
     target = preview.plan.target.topic
     await Server.moderation.merge(@decision.seen)
     toasts.show("The topics have been merged.", kind: :success)
-    editors.interrupt_all()
-    router.replace("/t/{target}")
+    editors.follow_rearrangement("/t/{target}", is_topic_gone: true)
   }
 
   <PostPreview posts={preview.posts} total={preview.total} arriving={preview.plan.source.topic}/>
