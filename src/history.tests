@@ -63,7 +63,7 @@ test "a member opens an entry, and sees where its posts are now" {
     tab = joined("bo").open_tab("/history")
     tab.click("Entry 1")
     expect tab.texts(css(".entry-sentence")) == ["mo split 2 posts from Beans into Slugs"]
-    expect tab.texts(css(".moved-post :is(a, p)")) == ["#1 in Slugs", "s1", "#3 in Beans", "s2"]
+    expect tab.texts(css(".glimpse :is(a, p)")) == ["#1 in Slugs", "s1", "#3 in Beans", "s2"]
     tab.click("#3 in Beans")
     expect linked_post(tab) == "#3 s2"
 
@@ -79,7 +79,7 @@ test "an entry shows its first 100 posts" {
     peas = write_long_topic(mo, "Peas", 102)
     merge_into(mo, peas, write_topic(mo, "Beans", ["b1"]))
     tab = mo.open_tab("/history/1")
-    expect tab.texts(css(".moved-post p")) == List.filled_by(100, i => "p{i + 1}")
+    expect tab.texts(css(".glimpse p")) == List.filled_by(100, i => "p{i + 1}")
     expect tab.is_visible("and 2 more")
   })
 }
@@ -91,7 +91,7 @@ test "an entry from an earlier release says that its posts weren't recorded" {
     expect tab.has_text(css(".entry-details"), "Its posts weren't recorded.")
     expect not tab.is_visible("Undo entry 1")
     tab.click("Entry 1")
-    expect tab.count(css(".moved-post")) == 0 and tab.has_text(css("main"), "can't be undone")
+    expect tab.count(css(".glimpse")) == 0 and tab.has_text(css("main"), "can't be undone")
   })
 }
 

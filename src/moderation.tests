@@ -313,7 +313,7 @@ test "a removed post is previewed, split off, counted and quoted as a placeholde
     tab.type("New topic's title", "Slugs")
     tab.click("Split off 1 post")
     tab.visit("/history/1")
-    expect tab.texts(css(".moved-post p")) == ["This post has been removed."]
+    expect tab.texts(css(".glimpse p")) == ["This post has been removed."]
 
     expect unread_counts(bo) == ["Beans 2", "Slugs 1"]
     expect bo.open_tab("/t/{beans}").texts(css(".quote"))

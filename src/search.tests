@@ -20,7 +20,7 @@ test "a search finds posts where they are now, and not those that were removed" 
     expect tab.is_visible("No posts were found.")
     tab.type("Words to find", "TRAP beer")
     tab.click("Find posts")
-    expect tab.texts(css(".hit a, .list .badge"))
+    expect tab.texts(css(".glimpse a, .list .badge"))
       == ["#1 in Slugs", "Moderator", "Unread", "#2 in Beans", "Moderator"]
     tab.click("#1 in Slugs")
     expect linked_post(tab) == "#1 a trap of beer"
@@ -32,9 +32,9 @@ test "a search of older posts starts where the first one stopped" {
     ann = joined("ann")
     _ = write_long_topic(ann, "Beans", 32)
     tab = ann.open_tab("/search?words=p")
-    expect tab.texts(css(".hit p")).last() == "p3"
+    expect tab.texts(css(".glimpse p")).last() == "p3"
     tab.click("Search older posts")
-    expect tab.texts(css(".hit p")) == ["p2", "p1"] and not tab.is_visible("Search older posts")
+    expect tab.texts(css(".glimpse p")) == ["p2", "p1"] and not tab.is_visible("Search older posts")
   })
 }
 
@@ -44,7 +44,7 @@ test "searching again for the same words finds a post that has been written sinc
     tab = ann.open_tab("/search?words=kale")
     _ = write_topic(ann, "Greens", ["kale"])
     tab.click("Find posts")
-    expect tab.texts(css(".hit a")) == ["#1 in Greens"]
+    expect tab.texts(css(".glimpse a")) == ["#1 in Greens"]
   })
 }
 
@@ -66,7 +66,7 @@ test "Find posts always gives what a new tab would" {
     }
 
     tab.click("Find posts")
-    expect tab.texts(css(".hit")) == mo.open_tab("/search?words=kale").texts(css(".hit"))
+    expect tab.texts(css(".glimpse")) == mo.open_tab("/search?words=kale").texts(css(".glimpse"))
   })
 }
 
@@ -78,7 +78,7 @@ test "a wide space or a no-break space separates the words of either search" {
     tab = ann.open_tab("/search")
     tab.type("Words to find", words)
     tab.click("Find posts")
-    expect tab.texts(css(".hit p")) == ["東京の豆"]
+    expect tab.texts(css(".glimpse p")) == ["東京の豆"]
 
     tab.click("Topics")
     tab.type("Find a topic", words)

@@ -295,7 +295,7 @@ test "a moderator previews a merge's undo, and its later answers go back with it
       "Undone",
     ]
     reader.click("entry 1")
-    expect reader.texts(css(".moved-post :is(a, p)")) == ["#1 in Peas", "p2", "#2 in Peas", "p4"]
+    expect reader.texts(css(".glimpse :is(a, p)")) == ["#1 in Peas", "p2", "#2 in Peas", "p4"]
   })
 }
 

@@ -1,7 +1,7 @@
 // One entry in the history, with the posts that it moved.
-import locale
 import ../../src/account
 import ../../src/history
+import ./glimpse_row { GlimpseRow }
 import ./history_screen { EntryList }
 import ./layout { Shell }
 
@@ -18,15 +18,7 @@ view EntryScreen(id: Int) at "/history/{id}" in Shell {
     if @entry.has_posts {
       <h2>"Where its posts are now"</h2>
       <ul class="list">
-        for post in @opened.posts {
-          <li>
-            <div class="moved-post">
-              <a href="/p/{post.id}">"#{post.number} in {post.topic_title}"</a>
-              <p>{post.excerpt}</p>
-              <small><bdi>{post.author}</bdi> " · {locale.date_time(post.written)}"</small>
-            </div>
-          </li>
-        }
+        for post in @opened.posts { <GlimpseRow post={post}/> }
         if @left_out > 0 { <li class="muted">"and {@left_out.with_commas()} more"</li> }
       </ul>
     } else {

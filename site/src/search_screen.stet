@@ -1,11 +1,10 @@
 // Searching every post.
-import locale
 import router
 import ../../share/ids { PostId }
-import ../../src/badges { Badge }
+import ../../src/badges
 import ../../src/search { Hit, Hits, SearchText }
+import ./glimpse_row { GlimpseRow }
 import ./layout { Shell }
-import ./role_badge { RoleBadge }
 
 view SearchScreen(words: SearchText = "", before: PostId? = none) at "/search" in Shell {
   var found: Hits? = none
@@ -61,22 +60,8 @@ view HitList(hits: [Hit]) {
   live badges = Server.badges.of_posts(hits.map(hit => hit.post.id))
 
   <ul class="list">
-    for hit in hits key hit.post.id { <HitRow hit={hit} badge={@badges?.get(hit.post.id)}/> }
+    for hit in hits key hit.post.id {
+      <GlimpseRow post={hit.post} badge={@badges?.get(hit.post.id)} is_unread={not hit.is_read}/>
+    }
   </ul>
-}
-
-view HitRow(hit: Hit, badge: Badge?) {
-  live post = hit.post
-
-  <li>
-    <div class="hit">
-      <a href="/p/{@post.id}">"#{@post.number} in {@post.topic_title}"</a>
-      <p>{@post.excerpt}</p>
-      <small>
-        <bdi>{@post.author}</bdi> " " <RoleBadge badge={badge}/>
-        " · {locale.date_time(@post.written)}"
-      </small>
-    </div>
-    if not hit.is_read { <span class="badge primary">"Unread"</span> }
-  </li>
 }
