@@ -1,38 +1,31 @@
 # Skein
 
-A discussion board that remembers exactly which posts each member has read, while moderators split and merge the topics around them.
+Skein is a discussion board for groups whose long conversations wander. Moderators can split a topic, or weave two together by date, and nobody loses track of what they've read.
 
-- **Members** write posts and mark the stretches that they've read: one post, a selection, or everything up to a post. The topic list shows their own unread counts, a strip of where those posts are, and a jump to the first. Every post has a link that follows it, and a search finds it wherever it has gone. "Find a topic" also goes by the titles of topics that have been merged away, unless they're hidden, and lists the combined topic.
-- **Moderators** select posts and split them into a new topic or move them to another, and merge whole topics by date. A split or a merge shows the new numbering first, and everyone can read the history, and open an entry to see where its posts are now. Moderators can undo an entry there, after a preview, and can hide a past title, such as an abusive one.
+- **Members** write posts, and mark the ones that they've read, however scattered those are. The topic list shows each member their own unread counts, with a jump to their first unread post. Every post has a link that follows it, and a search finds it wherever it has gone.
+- **Moderators** split chosen posts into a new topic, move them to another, or merge whole topics. Each split, move, merge or undo is an *entry* in History, which every member can read. From there, a moderator can undo an entry, or hide a past title that was abusive.
+- **Admins** can do all of that, and also make people moderators on the People screen.
 
-**An entry that was saved before there was an Undo can't be undone,** since its posts weren't recorded. It says so in History. Nor can an undo itself be undone.
+SPEC.md is the owner's brief, and NOTES.md has the detailed rules.
 
-The store saves at most 64 MiB in one change. So a split, move, merge or undo is refused if its posts have more text than that, which takes some 1,700 posts of the greatest size.
+## Trying it
+You need Stet, and Node 22.15 or later. Run this in the project's folder:
 
-Names that only look alike are still accepted, such as "Admin" with a Cyrillic first letter. So trust the badge, "Admin" or "Moderator", that's beside a post's author on a topic's page and in search results, and not the name. Members who joined before the present checks of invisible characters also keep their names, and one of those may read as someone else's.
+    ADMIN_EMAIL=you@example.com ADMIN_PASSWORD=a-long-password stet run --watch
 
-There's no limit on posting, and no deleting a topic. So the only defense against spam is to disable the account, and remove its posts one at a time.
+1. **Write a topic.** Open http://127.0.0.1:8081, and sign in with that address and password. Press "New topic", and start one called Beans that says "Sow in May." Then post four replies: "Slugs ate mine.", "Pinch out the tips.", "Try a beer trap." and "Pick them young."
+2. **Join as a member.** Open the same address in a private window, and press "Create an account". Enter bo@example.com, the name bo and a password, and press "Join". No mail is really sent, so copy the code that's printed in the terminal, and press "Join" again. bo's list says that Beans has 5 unread.
+3. **Mark scattered posts.** As bo, open Beans, and press "Mark read" under #1 and #4. The topic says "3 unread of 5". Press "Topics" to go back to the list.
+4. **Split the topic.** As the admin, tick the boxes on #2 and #4, and press "Split…". Enter the title Slugs, and press "Split off 2 posts". bo's list now has **2 unread in Beans and 1 unread in Slugs,** since he has read "Try a beer trap." wherever it is.
+5. **Merge it back.** As the admin, press "Merge…" in Slugs, choose Beans, and press "Merge topics". bo has **3 unread in Beans** again, and pressing that count takes him to #2.
 
-NOTES.md has the rules.
-
-## Starting it
-
-    ADMIN_EMAIL=you@example.com ADMIN_PASSWORD=… stet run --watch    # http://127.0.0.1:8081
-    stet prove && stet test --scripts
-
-That needs Node 22.15 or later, and two test scripts need Python 3. Anyone can join, with a code that's mailed to them, and `stet run` prints the mail. The board also starts with no settings, but then has no admin.
-
-The admin makes people moderators on the People screen. Moderators can invite members and disable them. Admins can demote or disable each other.
-
-An invitation that hasn't been accepted ends when its sender is disabled, or is given a role that couldn't have sent it. **Invitations that were saved before this rule don't end that way,** since nobody knows who sent them. So after upgrading, look for "invited" on the People screen, and delete any that you don't trust. Sending one again, or setting its role, makes you its sender.
-
-One disabling or demotion deletes up to 20,000 invitations. Any more stay on the People screen, but let nobody in, and go before their sender is enabled or promoted. With some hundreds of thousands left, that step is refused for its size. slow/many_invitations.py tests this, and the gate doesn't run it.
+The board is saved in data/, so delete that folder to start again. It also starts with no settings, but then has no admin.
 
 ## What's proved and what's tested
 
-A topic's *address* is its link, which goes on working after a merge. An *entry* is one split, move, merge or undo in the history.
+A proof covers every input, and a test covers only those that it tries. A topic's *address* is its link, which goes on working after a merge.
 
-**Proved of every change,** and also checked before each is saved (src/rules.stet):
+**These are proved of every change,** and are also checked before each is saved (src/rules.stet):
 - A change that moves a post changes nobody's read marks, and only you can change yours.
 - A post is never lost, and keeps its id, author and date. Nobody posts as another account. Only its author changes its words, though a moderator can remove them.
 - Only a moderator or an admin moves posts, renames or merges a topic, or brings one back.
@@ -47,10 +40,10 @@ A topic's *address* is its link, which goes on working after a merge. An *entry*
 - Ids count up from 1 and none is used twice, so the order of posts' ids is the order in which they were saved.
 - Only a post that exists is marked as read.
 
-**Proved of what a member is shown:**
+**These are proved of what a member is shown:**
 - In the list and on a topic's page, the unread count is the number of posts now in the topic that you haven't read. The jump is to the earliest of them, and the strip covers those posts and none that you've read (src/progress.stet).
 - With no search, the list has every topic once. The Unread tab has just those with a post that you haven't read, with or without a search (src/topic_list.stet).
-- A search of up to 60 words lists just the topics that have them all in one title: their own, or that of a topic which has been merged into them, unless it's hidden. It lists each once, and none that has been merged away.
+- A search of up to 60 words lists just the topics that have them all in one title: their own, or that of a topic which has been merged into them, unless it's hidden. It lists each once, and none that has been merged away (src/title_search.stet).
 - A row says Includes “Peas” exactly when its own title doesn't match. It names the matching topic that was started first, and never a hidden title.
 - The board's unread total is the number of posts that you haven't read.
 - A topic's pages have its title, and all of its posts between them, in order, each with its words, its date and your mark. A merged topic's address gives the combined topic.
@@ -61,7 +54,7 @@ A topic's *address* is its link, which goes on working after a merge. An *entry*
 - A post's badge is its author's present role, and a member's post gets none (src/badges.stet). That the page puts it on the right post is only tested.
 - Nobody else's marks make any difference to a topic's page or its refusal, to a topic's counts, jump and strip, or to your total (src/privacy.stet).
 
-**Proved of the calls that change things:**
+**These are proved of the calls that change things:**
 - Marking is accepted exactly when all of the posts exist, and changes just their marks.
 - "Read up to here" is accepted exactly when the topic is still there, and hasn't been rearranged since you saw it. It marks just the topic's unread posts up to that one, and returns them for Undo.
 - A new topic is accepted exactly when its title shows.
@@ -82,25 +75,50 @@ A topic's *address* is its link, which goes on working after a merge. An *entry*
 
 "Accepted" means that the call's own rules don't refuse it. It can still be refused for the caller's role, for a title or a post that's blank or too long, or for being over 64 MiB. That the checks of a valid board let every fair change through is only tested.
 
-**Only tested:**
-- Everything in the browser, accounts, when an invitation ends, and who may read what.
-- The list's order and its division into pages. How a search's words are split, how case and accents are ignored, and that Merge and Move leave out merged titles. Which posts a search of posts finds.
-- Which posts a preview has, their numbers there, and an undo's total. Which reason a refusal gives, and the notice that a split was undone.
-- The moderator's name in the history, the titles and counts that are saved there, and which entries a list has. The author's name beside a post.
-- When an edit, a removal or a renaming is accepted.
-- Which names count as the same, and which have hidden characters. Every change is checked for both, and a test tries each character that's invisible in a title.
+**The rest is only tested:**
+- Nothing is proved about the browser, accounts, when an invitation ends, or who may read what.
+- Only tests cover the list's order and its pages, how a search's words are split, and how case and accents are ignored. The same goes for which posts a search of posts finds, and for Merge and Move leaving out merged titles.
+- Only tests cover which posts a preview has, their numbers there, an undo's total, which reason a refusal gives, and the notice that a split was undone.
+- Only tests cover the names of moderators and authors that are shown, the titles and counts that are saved in an entry, and which entries a list has.
+- When an edit, a removal or a renaming is accepted is only tested.
+- So is which names count as the same, and which have hidden characters. Every change is checked for both, and a test tries each character that's invisible in a title.
 
-**Other checks and tests:**
+**These checks and tests stand behind the proofs:**
 - Read marks are private rows, which only their owner's calls and one check of the rules can open. For the routes that aren't proved to keep them secret, a test compares what others are sent with and without your marks. Nothing checks whether a reply's timing gives them away.
 - Every undo of a merge checks that the addresses which it recorded are all still merged away.
 - A plain model is compared with the server through random posts, edits, removals, marks, rearrangements, undos, renamings and hidings, with topics of several pages, stale screens, refused requests and searches of titles.
 - Another model follows invitations through random changes of role, disablings and acceptances. One test rearranges at random under an open editor, on a desktop and a phone.
 - Two more tests compare every route's replies, to see that nobody can tell what a hidden title was, and that a member can't tell who is disabled.
 - A script reads links off the screen in Chromium, letter by letter, with marks of direction round them and in them (test/link_order.py).
-- Other tests race, crash and restart the server, and start it on data from an earlier release (test/data/).
+- Other tests race, crash and restart the server, and start it on data from earlier releases (src/journals.tests). One follows the example above, press by press (src/main.tests).
+
+## Limits
+
+- A post is plain text of up to 10,000 characters, and a title has up to 120. A search of posts has up to 100 characters, and a search of titles finds nothing if it has over 60 words.
+- A preview shows the first 100 posts, and so does an opened entry. A topic's page lists its latest 50 entries, though History has them all.
+- There's no limit on posting, and no deleting a topic. So the only defense against spam is to disable the account, and remove its posts one at a time.
+- The store saves at most 64 MiB in one change. So a split, move, merge or undo is refused, in the store's own technical words, if its posts have more text than that. A member can block one on purpose with some 1,700 posts of the greatest size, though nothing is lost.
+- A member can make a page slow for its readers. A topic with 40 posts full of short links took 8 seconds to open, and one with 40 posts full of accents took 17.
+- An undo can't itself be undone. Nor can an entry that was saved before there was an Undo, since its posts weren't recorded, and History says so.
+- Names that only look alike are accepted, such as "Admin" with a Cyrillic first letter. So trust the badge beside a post's author, and not the name, though that can't tell two members apart. Members who joined before the present checks of invisible characters keep their names, and one of those may read as someone else's.
+- A member's name can't be changed, so an abusive one can't be taken down. It stays on their removed posts and in the topic list, even once they're disabled.
+- A title that ends in a right-to-left override (U+202E) garbles the rest of its entry in History, so that "Seeds into Beans" reads "SeedssnaeB otni".
+- Merge and Move offer at most 25 topics. If more than that have the same title, the one that you want may have to be renamed first.
+- "Mark all read" isn't stopped if you return to a topic that was merged away while you were on another screen, or if you reload. It then marks the posts that were woven in too, and you have ten seconds to undo it.
+- Only the latest "Mark all read" or "Read up to here" can be undone, so a second press takes away the first one's Undo. Leaving the site while Undo is on offer brings up the browser's "Leave site?" prompt, though the marks are saved.
+- A half-written answer forgets which post it answers, and doesn't say so, if you leave the screen or press a post's number. It's then saved as a plain reply, which an undo won't take back with that post.
+- A split can lose a reader's place. If they came by a post's link and have read on, their screen can jump back with no notice. Their marks aren't affected.
+- Keys that are pressed after a rearrangement has closed a post's editor are dropped, though everything typed before that is kept.
+- A search doesn't find Hangul that was saved as separate letters by its syllables, or half-width kana by the full-width. Quotation marks are searched for as typed, and don't make a phrase.
+- An invitation is accepted for sending even if the mail relay then can't deliver it. Only the server's log says so.
+- One disabling or demotion deletes up to 20,000 of that person's invitations. Any more stay on the People screen, but let nobody in, and are deleted before their sender is enabled or promoted. With some hundreds of thousands left, that step is refused for its size.
+- Any admin can demote or disable any other.
+- Making and restoring a backup has never been tried, since `stet deploy` didn't run where Skein was written.
 
 ## Finding your way
-src/ is the server, site/ is the page, and both use share/. Start with src/state.stet and src/marks.stet. A mark goes by a post's id, and neither counts nor numbers are saved, so moving a post changes just that post's row. The price is that showing a topic reads the ids of all its posts, and the list's Unread tab reads those of the whole board. A topic of 20,000 posts took 30 ms in test/large_board.py. Merging it took about 250 ms, and so did undoing that. A search of titles reads every one, including the merged topics', and took 25 ms with 3,000 of each. Each entry also saves the ids of the posts that it moved, for src/undoing.stet.
+src/ is the server, site/ is the page, and both use share/. AGENTS.md says what's in each, and how to run the proofs and the tests.
+
+A mark goes by a post's id, and neither counts nor numbers are saved, so moving a post changes just that post's row. The price is that showing a topic reads the ids of all its posts, and the list's Unread tab reads those of the whole board. A topic of 20,000 posts took 30 ms in test/large_board.py. Merging it took about 250 ms, and so did undoing that. A search of titles reads every one, including the merged topics', and took 25 ms with 3,000 of each. Each entry also saves the ids of the posts that it moved, for src/undoing.stet.
 
 The page uses Stet's look, data table, pagination, selection, tabs, dialogs, menus, combobox, toasts and tooltips. The field in Move and Merge has the combobox's list under an input of its own, so that it can hold back Enter. The page leaves out the shortcuts widget, since it has no keys of its own, and MultiSelect, since posts are selected where they're read. The history, an entry's posts and search results are sentences with nothing to sort by, so they're plain lists and not data tables. The notice about an interrupted edit isn't a toast, since on a phone Stet's own quote of the typed words would cover one. People is the starter's screen.
 
@@ -108,6 +126,8 @@ The page uses Stet's look, data table, pagination, selection, tabs, dialogs, men
 Stet's pages are experimental, and `stet doc KNOWN.pages` lists their known bugs.
 
 Once a title has been hidden, a release from before that feature refuses the data. Don't force it to start, since it would show those titles again. Likewise, once anything has been rearranged, a release from before Undo refuses the data. Forcing it would lose the record of what each entry moved, and it can't read an undo's entry at all. And once anyone has been invited, a release from before senders were recorded refuses the data. Forcing it would forget who sent each invitation.
+
+**Invitations that were saved before senders were recorded don't end when their sender is disabled or demoted,** since nobody knows who sent them. So after upgrading, look for "invited" on the People screen, and delete any that you don't trust. Sending one again, or setting its role, makes you its sender.
 
 An edit that was left half written under a release from before edits followed their posts isn't put back in its editor. It's quoted at the foot of its topic, to copy.
 
